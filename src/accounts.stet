@@ -1,0 +1,58 @@
+// Signing up, logging in, leaving, and appointing curators.
+import error
+import server/account
+import server/http { Anyone, NoLimit, Request, Response, SignedIn, Staff }
+import server/members
+import server/verbs { Verbs }
+import ./roles
+import ./state { database }
+
+pub fn add_routes(edit router: http.Router<Text>) {
+  router.write("POST /logout", log_out)
+  router.write("PUT /curators/:name", appoint_curator)
+  router.write("DELETE /curators/:name", dismiss_curator)
+
+  // These hash a password, so they get a longer time limit.
+  router.with(members.slow, group => {
+    group.write("POST /join", join)
+    group.write("POST /login", log_in)
+    group.write("DELETE /me", leave)
+  })
+}
+
+// server/members limits the rate of these two itself.
+fn join(_: Anyone<NoLimit>, request: Request) -> Response {
+  members.sign_up_by_name(request, database)
+}
+
+fn log_in(_: Anyone<NoLimit>, request: Request) -> Response {
+  members.log_in_by_name(request, database)
+}
+
+fn log_out(caller: SignedIn<Text>, request: Request) -> Response {
+  members.log_out(request, caller, database)
+}
+
+// Ten minutes after logging in, a member has to send their password to do this.
+fn leave(caller: SignedIn<Text>, request: Request) -> Response {
+  password = account.password_if_sent(request)
+  members.delete_account(request, caller, password, database, password_grace: 600s)
+}
+
+fn appoint_curator(caller: Staff<Text>, request: Request, name: Str) -> Response {
+  set_role(caller, request, name, roles.curator)
+}
+
+fn dismiss_curator(caller: Staff<Text>, request: Request, name: Str) -> Response {
+  set_role(caller, request, name, roles.artist)
+}
+
+fn set_role(caller: Staff<Text>, request: Request, name: Str, role: Int) -> Response {
+  database.write(request, caller, (_, tx) => {
+    if tx.role < roles.admin { fail error.forbidden("Only an admin chooses curators.") }
+    member = error.found(tx.members.by_name(name))
+    if member.role >= roles.admin { fail error.conflict("An admin stays one.", code: "is_admin") }
+    members.set_role(edit tx, member.id, role, members.as_staff(caller), database)
+    http.empty(204)
+  })
+}

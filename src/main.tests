@@ -1,0 +1,54 @@
+// These tests run the real server on a simulated network, disk and clock.
+import server/scenarios { TestClient, anonymous, as_user, day, kill, start, wait }
+
+with scenarios
+
+fn with_server(scene: fn()) {
+  scenarios.run(main, settings: ["ADMIN_NAME=admin", "ADMIN_PASSWORD=admin password"], scene)
+}
+
+fn sign_up(name: Str) -> TestClient {
+  as_user(name).with_login(anonymous().post("/join", "name={name}&password={name}+password", :form))
+}
+
+fn log_in(name: Str) -> TestClient {
+  as_user(name)
+    .with_login(anonymous().post("/login", "name={name}&password={name}+password", :form))
+}
+
+test "a curator defines a tag, and nobody else can" {
+  with_server(() => {
+    tag = `{"aliases":["猫"]}`
+    expect anonymous().put("/tags/cat", tag).status() == 401
+    expect sign_up("ann").put("/tags/cat", tag).status() == 403
+
+    admin = log_in("admin")
+    expect admin.put("/tags/cat", tag).text_at("aliases.0") == "猫"
+    expect admin.put("/tags/Cat", tag).status() == 404
+  })
+}
+
+test "an old session needs the password to delete the account" {
+  with_server(() => {
+    ann = sign_up("ann")
+    wait(day)
+    expect ann.delete("/me").status() == 403
+    expect ann.call("DELETE", "/me", `{"password":"ann password"}`).status() == 204
+  })
+}
+
+test "only an admin appoints and dismisses curators" {
+  with_server(() => {
+    (admin, ann, bo) = (log_in("admin"), sign_up("ann"), sign_up("bo"))
+    expect bo.put("/curators/bo", "").status() == 403
+    expect admin.put("/curators/nobody", "").status() == 404
+    expect admin.delete("/curators/admin").status() == 409
+
+    expect admin.put("/curators/ann", "").status() == 204
+    expect ann.put("/tags/cat", `{}`).status() == 200
+    expect ann.put("/curators/bo", "").status() == 403
+
+    expect admin.delete("/curators/ann").status() == 204
+    expect ann.put("/tags/dog", `{}`).status() == 403
+  })
+}

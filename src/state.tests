@@ -1,0 +1,16 @@
+// These tests break each rule in `State.rules` on purpose, which the routes never do.
+import ./tags { Tag }
+
+fn is_allowed(user_id: Str, role: Int, make_edit: fn(edit State)) -> Bool {
+  before = State {}
+  var after = copy before, tx = saved_state.fake_tx(user_id, Moment.epoch(), role)
+  make_edit(edit after)
+  saved_state.run_rules(before, after, edit tx)
+  tx.broken_rule is none
+}
+
+test "only curators change the catalog" {
+  role = each(roles.artist, roles.curator, roles.admin)
+  expect is_allowed("ann", role, state => state.catalog.put_tag("cat", Tag {}))
+    == (role != roles.artist)
+}
