@@ -1,27 +1,62 @@
-// The routes by which curators maintain the catalog.
+// The routes for the catalog, which any member may read and only curators may edit.
+import error
 import format { Flat }
 import json { Json }
-import server/http { Request, Response, Staff }
+import server/http { Request, Response, SignedIn, Staff }
 import server/verbs { Verbs }
+import ./catalog { Catalog }
+import ./paging { Page, Wanted }
+import ./refusals { Refusal }
 import ./state { database }
-import ./tags { Id, Tag, TagId }
+import ./tags { Tag, TagId }
 
 pub fn add_routes(edit router: http.Router<Text>) {
+  router.read("GET /tags", list_tags)
+  router.read("GET /tags/:id", show_tag)
+
   // allow(mass-assignment): a curator sets every field of a tag.
   router.write("PUT /tags/:id", put_tag)
+  router.write("DELETE /tags/:id", delete_tag)
 }
 
 // A definition, with its id beside its own fields.
 data Entry<T> { id: Text, definition: Flat<T> }
 Entry<T: Json> is Json
 
-fn entry<T>(id: Str, take definition: T) -> Entry<T> {
-  Entry { id, definition: Flat { value: definition } }
+fn entry<T>(id: Str, take definition: T) -> Entry<T> { Entry { id, definition: Flat(definition) } }
+
+// Makes one edit. If the catalog refuses it, nothing is saved and the curator is told why.
+fn edit_catalog(
+  curator: Staff<Text>,
+  request: Request,
+  change: fn(edit Catalog) -> Response fails Refusal | error.Error,
+) -> Response {
+  database.write(request, curator, (state, _) => {
+    change(edit state.catalog) catch Refusal(refusal) { http.json(409, json.encode(refusal)) }
+  })
+}
+
+fn list_tags(_: SignedIn<Text>, request: Request, wanted: Wanted) -> Page<Entry<Tag>> {
+  database.read(request, state => {
+    Page.of(state.catalog.tags.all().page(wanted.from, wanted.limit, (id, tag) => entry(id, tag)))
+  })
+}
+
+fn show_tag(_: SignedIn<Text>, id: TagId) -> Entry<Tag> {
+  entry(id, error.found(database.state().catalog.tags.get(id)))
 }
 
 fn put_tag(curator: Staff<Text>, request: Request, id: TagId, tag: Tag) -> Response {
-  database.write(request, curator, (state, _) => {
-    state.catalog.put_tag(id, tag)
+  edit_catalog(curator, request, catalog => {
+    catalog.put_tag(id, tag)
     http.json_of(200, entry(id, tag))
+  })
+}
+
+fn delete_tag(curator: Staff<Text>, request: Request, id: TagId) -> Response {
+  edit_catalog(curator, request, catalog => {
+    if not catalog.tags.has(id) { fail error.not_found() }
+    catalog.remove_tag(id)
+    http.empty(204)
   })
 }

@@ -52,3 +52,22 @@ test "only an admin appoints and dismisses curators" {
     expect ann.put("/tags/dog", `{}`).status() == 403
   })
 }
+
+test "any member reads the tags, and a refused edit says why" {
+  with_server(() => {
+    (admin, ann) = (log_in("admin"), sign_up("ann"))
+    for id in ["dog", "cat"] { expect admin.put("/tags/{id}", `{}`).status() == 200 }
+    expect admin.put("/tags/dog", `{"aliases":[" "]}`).status() == 400
+
+    refused = admin.put("/tags/dog", `{"aliases":["Cat"]}`)
+    expect refused.status() == 409 and refused.text_at("error") == "alias_is_an_id"
+    expect ann.get("/tags/dog").int_at("aliases.size") == 0
+
+    first = ann.get("/tags?limit=1")
+    expect first.text_at("items.0.id") == "cat"
+    expect ann.get("/tags?from={first.text_at("next")}").text_at("items.0.id") == "dog"
+
+    expect admin.delete("/tags/dog").status() == 204
+    expect admin.delete("/tags/dog").status() == 404 and ann.get("/tags/dog").status() == 404
+  })
+}

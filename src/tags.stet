@@ -1,5 +1,6 @@
 // Tags, as curators define them.
 import json { Json }
+import ./names { Name }
 
 // Curators choose the ids of what they define, such as `rem_rezero`.
 pub type Id = Text where is_id(it), "must be 1 to 64 of a-z, 0-9, _ and -"
@@ -9,6 +10,13 @@ fn is_id(text: Str) -> Bool {
   1 <= text.size <= 64 and text.bytes.all(byte => byte is 'a'..='z' | '0'..='9' | '_' | '-')
 }
 
-pub type Aliases = List<Text> where it.size <= 50
+pub type Aliases = List<Name> where it.size <= 50
 
 pub data Tag is Json { aliases: Aliases = [] }
+
+// The keys of all the names that mean this tag, each once. Its id is one of them.
+pub fn Tag.name_keys(self, id: Str) -> Set<Text> {
+  var keys = Set.of(@aliases.map(alias => names.key(alias)))
+  keys.add(id)
+  keys
+}

@@ -1,0 +1,44 @@
+// The names that people type for a tag, and which spellings count as the same name.
+import unicode
+
+pub type Name = Text where is_name(it), "must be 1 to 100 characters, and not blank"
+
+fn is_name(text: Str) -> Bool { text.char_count() <= 100 and not key(text).is_empty() }
+
+// Two spellings are the same name if they have the same key. It ignores width, case, spacing and
+// invisible characters, but keeps hiragana and katakana apart, since they can name different
+// characters.
+pub fn key(name: Str) -> Text {
+  var visible = ""
+  for char in name.chars {
+    // For one key press, some systems type a wave dash and others a full-width tilde.
+    if char == '〜' {
+      visible.push('~')
+    } else if not unicode.is_default_ignorable(char) {
+      visible.push_char(char)
+    }
+  }
+
+  // Folding the case can undo the normal form, so that's restored afterward.
+  folded = unicode.nfkc(unicode.fold_full(unicode.nfkc(visible)))
+  unicode.words(folded).join(" ")
+}
+
+test "width, case, spacing and invisible characters don't make another name" {
+  expect key("ｾｲﾊﾞｰ") == key("セイバー")
+  expect key("セイハ\u{3099}ー") == key("セイバー")
+  expect key("\u{3000}Ｈａｔｓｕｎｅ\u{3000} MIKU ") == "hatsune miku"
+  expect key("葛\u{e0100}城\u{200b}") == "葛城"
+  expect key("ぬ〜べ〜") == key("ぬ～べ～")
+}
+
+test "kana, voicing and accents do" {
+  expect key("れむ") != key("レム")
+  expect key("ハク") != key("バク")
+  expect key("rosé") != key("rose")
+}
+
+test "a name has 1 to 100 characters, and something to see" {
+  expect is_name("猫".repeat(100))
+  expect not is_name(each("", " ", "\u{3000}\u{200b}", "猫".repeat(101)))
+}
