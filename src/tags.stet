@@ -10,6 +10,7 @@ fn is_id(text: Str) -> Bool {
   1 <= text.size <= 64 and text.bytes.all(byte => byte is 'a'..='z' | '0'..='9' | '_' | '-')
 }
 
+pub type TagIds = List<TagId> where it.size <= 20
 pub type Aliases = List<Name> where it.size <= 50
 
 pub data Tag is Json { aliases: Aliases = [] }

@@ -1,0 +1,57 @@
+// Puts rules in stages, so that a tag is settled before any rule asks whether it's absent. That can
+// be done unless some tag depends on its own absence.
+import graph
+import ./tag_rules { Dependency, Rule, RuleId }
+import ./tags { TagId }
+
+pub type Rulebook {
+  pub readonly rules: Map<RuleId, Rule>,
+  pub readonly stage_of: Map<TagId, Size>,  // The stage that settles each tag in the rules.
+  pub readonly stages: List<List<RuleId>>,  // The rules that each stage tries.
+}
+
+// The first tag depends on the absence of the second, and each depends on the next, until the last
+// leads back to the first.
+pub data Cycle { chain: List<Dependency> }
+
+pub fn Rulebook.of(take rules: Map<RuleId, Rule>) -> Rulebook {
+  (stage_of, stage_count) = assign_stages(rules)
+  var stages = List.filled(stage_count, List<RuleId>())
+  for id, rule in rules {
+    if not waits_for_conditions(rule, stage_of) { panic("rule {id} is staged too early") }
+    stages[stage_of[rule.then]].push(id)
+  }
+
+  Rulebook { rules, stage_of, stages }
+}
+
+// What a rule needs is settled in its own stage or before, and what it excludes is settled before.
+fn waits_for_conditions(rule: Rule, stage_of: Map<TagId, Size>) -> Bool {
+  stage = stage_of.get(rule.then) else return false
+  rule.when.all(tag => stage_of.get(tag) is some(other) and other <= stage)
+    and rule.unless.all(tag => stage_of.get(tag) is some(other) and other < stage)
+}
+
+// Tags that depend on each other share a stage, which comes after all others that they depend on.
+// Returns each tag's stage, and the number of stages.
+fn assign_stages(rules: Map<RuleId, Rule>) -> (Map<TagId, Size>, Size) {
+  var dependencies = List<Dependency>(), nodes = Map<TagId, ()>()
+  for id, rule in rules { dependencies.append(rule.dependencies(id)) }
+  edges = dependencies.map(dependency => {
+    (nodes.position_or_insert(dependency.tag, ()), nodes.position_or_insert(dependency.of, ()))
+  })
+
+  network = graph.Network.from_edges(nodes.size, edges) else panic("every tag has a node")
+  components = network.graph.strongly_connected_components()
+  for at, (tag, of) in edges {
+    if dependencies[at].depends_on is :absence and components.labels[tag] == components.labels[of] {
+      way_back = network.shortest_path(of, tag, List.filled(edges.size, u32(1)))
+        else panic("the tags of a component lead to each other")
+      fail Cycle { chain: [dependencies[at]] + way_back.edges.map(edge => dependencies[edge]) }
+    }
+  }
+
+  var stage_of = Map<TagId, Size>()
+  for node, stage in components.labels { stage_of[nodes.key_at(node)] = stage }
+  (stage_of, components.count)
+}

@@ -1,0 +1,19 @@
+// Rules that infer a tag from the presence or absence of others.
+import json { Json }
+import ./tags { Id, TagId, TagIds }
+
+pub type RuleId = Id
+
+// A work gets the tag `then` if it has all the tags in `when`, and none of those in `unless`.
+pub data Rule is Json { when: TagIds = [], unless: TagIds = [], then: TagId }
+  where not when.is_empty() or not unless.is_empty(), "needs a tag in `when` or `unless`"
+
+pub type Condition = presence | absence
+
+// Because of `rule`, `tag` depends on the presence or the absence of the tag `of`.
+pub data Dependency is Json { tag: TagId, depends_on: Condition, of: TagId, rule: RuleId }
+
+pub fn Rule.dependencies(self, id: RuleId) -> List<Dependency> {
+  @when.map(of => Dependency { tag: @then, depends_on: :presence, of, rule: id })
+    + @unless.map(of => Dependency { tag: @then, depends_on: :absence, of, rule: id })
+}
