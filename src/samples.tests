@@ -56,3 +56,37 @@ pub fn has_tag_that_needs_own_absence(rules: [Rule]) -> Bool {
     }
   }
 }
+
+// Keeps each rule unless it would make a tag depend on its own absence, as the service does.
+pub fn allowed_rules(sketches: [Sketch]) -> List<Rule> {
+  var rules = List<Rule>()
+  for sketch in sketches {
+    rules.push(sketch.to_rule())
+    if has_tag_that_needs_own_absence(rules) { _ = rules.pop() }
+  }
+
+  rules
+}
+
+// A slow model that has no stages. It guesses every set of tags, judges absence by the guess, and
+// keeps the guesses that the rules then reproduce. There has to be just one.
+pub fn model_tags(rules: [Rule], given: [Letter]) -> List<Text> {
+  var answers = List<List<Text>>()
+  for bits in 0..(1 << Letter.all.size) {
+    guess =
+      Letter.all.filter(letter => ((bits >> Int(letter)) & 1) == 1).map(letter => "{letter.name}")
+    var derived = Set.of(given.map(letter => "{letter.name}"))
+    for _ in Letter.all {
+      for one in rules {
+        if one.when.all(tag => derived.has(tag)) and one.unless.all(tag => not guess.has(tag)) {
+          derived.add(one.then)
+        }
+      }
+    }
+
+    if derived.keys().sorted() == guess { answers.push(guess) }
+  }
+
+  expect answers.size == 1
+  answers[0]
+}
