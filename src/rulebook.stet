@@ -1,5 +1,7 @@
 // Puts rules in stages, so that a tag is settled before any rule asks whether it's absent. That can
 // be done unless some tag depends on its own absence.
+part proofs/cycles
+
 import graph
 import ./tag_rules { Dependency, Rule, RuleId }
 import ./tags { TagId }
@@ -9,12 +11,39 @@ pub type Rulebook {
   pub readonly stage_of: Map<TagId, Size>,  // The stage that settles each tag in the rules.
   pub readonly stages: List<List<RuleId>>,  // The rules that each stage tries.
 }
+  claim is_staged(@rules, @stage_of)
+  // Each rule is tried in the stage that settles its tag, and in no other.
+  claim every id, rule in @rules {
+    @stage_of.get(rule.then) is some(stage) and stage < @stages.size and @stages[stage].has(id)
+  }
+  claim every stage, ids in @stages {
+    every id in ids {
+      @rules.get(id) is some(rule) and @stage_of.get(rule.then) == stage
+    }
+  }
+
+// Returns -1 for a tag that no rule mentions.
+pub spec fn stage_number(stage_of: Map<TagId, Size>, tag: TagId) -> Int {
+  stage_of.get(tag) else -1
+}
+
+pub spec fn is_staged(rules: Map<RuleId, Rule>, stage_of: Map<TagId, Size>) -> Bool {
+  every _, rule in rules { is_staged_rule(rule, stage_of) }
+}
+
+pub spec fn is_staged_rule(rule: Rule, stage_of: Map<TagId, Size>) -> Bool {
+  stage = stage_number(stage_of, rule.then)
+  (every tag in rule.when { stage_number(stage_of, tag) <= stage })
+    and every tag in rule.unless { stage_number(stage_of, tag) < stage }
+}
 
 // The first tag depends on the absence of the second, and each depends on the next, until the last
 // leads back to the first.
 pub data Cycle { chain: List<Dependency> }
 
 pub fn Rulebook.of(take rules: Map<RuleId, Rule>) -> Rulebook {
+  claim if succeeds { identical(result.rules, old rules) }
+
   (stage_of, stage_count) = assign_stages(rules)
   var stages = List.filled(stage_count, List<RuleId>())
   for id, rule in rules {
@@ -27,6 +56,8 @@ pub fn Rulebook.of(take rules: Map<RuleId, Rule>) -> Rulebook {
 
 // What a rule needs is settled in its own stage or before, and what it excludes is settled before.
 fn waits_for_conditions(rule: Rule, stage_of: Map<TagId, Size>) -> Bool {
+  claim if result { is_staged_rule(rule, stage_of) }
+
   stage = stage_of.get(rule.then) else return false
   rule.when.all(tag => stage_of.get(tag) is some(other) and other <= stage)
     and rule.unless.all(tag => stage_of.get(tag) is some(other) and other < stage)
