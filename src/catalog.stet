@@ -1,12 +1,16 @@
 // All that the curators maintain. Only this module can edit the tables, so every edit is checked
 // here.
+import graph
 import server/store
 import ./names
 import ./refusals
+import ./rulebook { Rulebook }
+import ./tag_rules { Rule, RuleId }
 import ./tags { Tag, TagId }
 
 const max_tags = 200_000
 const max_meanings = 50
+const max_rules = 20_000
 
 data TagIndexes { name: store.Index<Text> }
 
@@ -16,8 +20,19 @@ TagIndexes is store.Indexes<TagId, Tag> {
   }
 }
 
+data RuleIndexes { when: store.Index<Text>, unless: store.Index<Text>, then: store.Index<Text> }
+
+RuleIndexes is store.Indexes<RuleId, Rule> {
+  fn add_keys(edit self, _id: RuleId, rule: Rule) {
+    for tag in rule.when { @when.add(tag) }
+    for tag in rule.unless { @unless.add(tag) }
+    @then.add(rule.then)
+  }
+}
+
 pub type Catalog {
   pub readonly tags: store.Table<TagId, Tag, store.InMemory, TagIndexes> = store.Table(),
+  pub readonly rules: store.Table<RuleId, Rule, store.InMemory, RuleIndexes> = store.Table(),
 }
 
 pub Catalog is store.Tables
@@ -25,8 +40,9 @@ pub Catalog is store.Tables
 pub fn Catalog.new() -> Catalog { Catalog {} }
 
 pub fn Catalog.is_unchanged_since(self, before: Catalog) -> Bool {
-  Catalog { tags } = self  // A new table won't compile until it's listed here.
+  Catalog { tags, rules } = self  // A new table won't compile until it's listed here.
   tags.all_changes(before.tags, (_, _, _) => false)
+    and rules.all_changes(before.rules, (_, _, _) => false)
 }
 
 // The tags that a name may mean, in the order of their ids.
@@ -54,4 +70,52 @@ pub fn Catalog.put_tag(edit self, id: TagId, take tag: Tag) {
   @tags.put(id, tag)
 }
 
-pub fn Catalog.remove_tag(edit self, id: TagId) { @tags.remove(id) }
+pub fn Catalog.remove_tag(edit self, id: TagId) {
+  rules = @rules_that_test(id) + @rules.all_with_key(it => it.then, id).keys()
+  if rules.first() is some(rule) { fail refusals.tag_in_use(id, "the rule {rule}") }
+
+  @tags.remove(id)
+}
+
+fn Catalog.check_defined(self, tags: [TagId]) {
+  for tag in tags {
+    if not @tags.has(tag) { fail refusals.unknown_tag(tag) }
+  }
+}
+
+// Adds a rule, or replaces the one with this id.
+pub fn Catalog.put_rule(edit self, id: RuleId, take rule: Rule) {
+  if not @rules.has(id) and @rules.size() >= max_rules {
+    fail refusals.limit_reached(max_rules, "rules")
+  }
+
+  @check_defined(rule.when + rule.unless + [rule.then])
+
+  // The saved rules have no cycle, so a new one has to lead from this rule's tag back to this rule.
+  var affected = @rules_affected_by(rule.then)
+  affected[id] = rule
+  _ = Rulebook.of(affected) catch cycle { fail refusals.depends_on_own_absence(cycle) }
+
+  @rules.put(id, rule)
+}
+
+pub fn Catalog.remove_rule(edit self, id: RuleId) { @rules.remove(id) }
+
+fn Catalog.rules_that_test(self, tag: TagId) -> List<RuleId> {
+  @rules.all_with_key(it => it.when, tag).keys() + @rules.all_with_key(it => it.unless, tag).keys()
+}
+
+// The rules that depend on whether a work has this tag, directly or through others.
+fn Catalog.rules_affected_by(self, tag: TagId) -> Map<RuleId, Rule> {
+  var affected = Map<RuleId, Rule>()
+  _ = graph.reachable([tag], condition => {
+    @rules_that_test(condition).map(id => {
+      affected.get_or_insert_by(
+        id,
+        () => @rules.get(id) else panic("an index has only saved rules"),
+      ).then
+    })
+  })
+
+  affected
+}

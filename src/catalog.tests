@@ -1,4 +1,5 @@
 import ./refusals { Refusal }
+import ./samples { Letter, Sketch, catalog_of, has_tag_that_needs_own_absence, rule }
 
 test "tags may share an alias, however it's spelled" {
   var catalog = Catalog()
@@ -30,4 +31,53 @@ test "a name has at most 50 meanings" {
   for i in 0..50 { catalog.put_tag("sakura_{i}", sakura) }
   catalog.put_tag("sakura_0", sakura)
   expect catalog.put_tag("sakura_50", sakura) fails Refusal { error: :limit_reached, .. }
+}
+
+test "a rule needs its tags, and keeps them from being removed" {
+  var catalog = catalog_of([rule("a a !b > c")])
+  expect catalog.put_rule("new", rule(each("x > a", "!x > a", "a > x"))) fails Refusal {
+    error: :unknown_tag,
+    ..,
+  }
+
+  used: TagId = each("a", "b", "c")
+  expect catalog.remove_tag(used) fails Refusal { error: :tag_in_use, .. }
+  catalog.remove_rule("r0")
+  catalog.remove_tag(used)
+  expect not catalog.tags.has(used)
+}
+
+test "a rule isn't refused because of the one that it replaces" {
+  var catalog = catalog_of([rule("!a > b")])
+  expect catalog.put_rule("r1", rule("!b > a")) fails Refusal { error: :depends_on_own_absence, .. }
+  catalog.put_rule("r0", rule("!b > a"))
+}
+
+type RuleEdit = put(Letter, Sketch) | remove(Letter)
+
+test "after any edits, a rule is refused just when the model says so" (edits: List<RuleEdit>) {
+  var catalog = catalog_of([]), saved = Map<RuleId, Rule>()
+  for one in edits {
+    match one {
+      :remove(id) => {
+        catalog.remove_rule(id.name)
+        saved.swap_remove(id.name)
+      }
+      :put(id, sketch) => {
+        var wanted = copy saved
+        wanted[id.name] = sketch.to_rule()
+        if has_tag_that_needs_own_absence(wanted.values()) {
+          expect catalog.put_rule(id.name, sketch.to_rule()) fails Refusal {
+            error: :depends_on_own_absence,
+            ..,
+          }
+        } else {
+          catalog.put_rule(id.name, sketch.to_rule())
+          saved = wanted
+        }
+      }
+    }
+
+    expect Map.of_pairs(catalog.rules.all().to_list()) == saved
+  }
 }

@@ -8,6 +8,7 @@ import ./catalog { Catalog }
 import ./paging { Page, Wanted }
 import ./refusals { Refusal }
 import ./state { database }
+import ./tag_rules { Rule, RuleId }
 import ./tags { Tag, TagId }
 
 pub fn add_routes(edit router: http.Router<Text>) {
@@ -17,6 +18,13 @@ pub fn add_routes(edit router: http.Router<Text>) {
   // allow(mass-assignment): a curator sets every field of a tag.
   router.write("PUT /tags/:id", put_tag)
   router.write("DELETE /tags/:id", delete_tag)
+
+  router.read("GET /rules", list_rules)
+  router.read("GET /rules/:id", show_rule)
+
+  // allow(mass-assignment): a curator sets every field of a rule.
+  router.write("PUT /rules/:id", put_rule)
+  router.write("DELETE /rules/:id", delete_rule)
 }
 
 // A definition, with its id beside its own fields.
@@ -57,6 +65,33 @@ fn delete_tag(curator: Staff<Text>, request: Request, id: TagId) -> Response {
   edit_catalog(curator, request, catalog => {
     if not catalog.tags.has(id) { fail error.not_found() }
     catalog.remove_tag(id)
+    http.empty(204)
+  })
+}
+
+fn list_rules(_: SignedIn<Text>, request: Request, wanted: Wanted) -> Page<Entry<Rule>> {
+  database.read(request, state => {
+    Page.of(
+      state.catalog.rules.all().page(wanted.from, wanted.limit, (id, rule) => entry(id, rule))
+    )
+  })
+}
+
+fn show_rule(_: SignedIn<Text>, id: RuleId) -> Entry<Rule> {
+  entry(id, error.found(database.state().catalog.rules.get(id)))
+}
+
+fn put_rule(curator: Staff<Text>, request: Request, id: RuleId, rule: Rule) -> Response {
+  edit_catalog(curator, request, catalog => {
+    catalog.put_rule(id, rule)
+    http.json_of(200, entry(id, rule))
+  })
+}
+
+fn delete_rule(curator: Staff<Text>, request: Request, id: RuleId) -> Response {
+  edit_catalog(curator, request, catalog => {
+    if not catalog.rules.has(id) { fail error.not_found() }
+    catalog.remove_rule(id)
     http.empty(204)
   })
 }

@@ -1,4 +1,5 @@
 // These tests run the real server on a simulated network, disk and clock.
+import tasks
 import server/scenarios { TestClient, anonymous, as_user, day, kill, start, wait }
 
 with scenarios
@@ -69,5 +70,41 @@ test "any member reads the tags, and a refused edit says why" {
 
     expect admin.delete("/tags/dog").status() == 204
     expect admin.delete("/tags/dog").status() == 404 and ann.get("/tags/dog").status() == 404
+  })
+}
+
+fn define(curator: TestClient, path: Str, body: Str) {
+  expect curator.put(path, body).status() == 200
+}
+
+test "a rule that makes a tag depend on its own absence is refused, with the cycle" {
+  with_server(() => {
+    admin = log_in("admin")
+    for id in ["fanart", "original"] { define(admin, "/tags/{id}", `{}`) }
+    define(admin, "/rules/default", `{"unless":["fanart"],"then":"original"}`)
+    expect admin.put("/rules/always", `{"then":"original"}`).status() == 400
+
+    refused = admin.put("/rules/back", `{"when":["original"],"then":"fanart"}`)
+    expect refused.status() == 409 and refused.text_at("error") == "depends_on_own_absence"
+    expect refused.json_at("cycle.0")
+      == `{"tag":"original","depends_on":"absence","of":"fanart","rule":"default"}`
+    expect refused.text_at("cycle.1.rule") == "back"
+    expect admin.get("/rules").int_at("items.size") == 1
+
+    expect admin.delete("/rules/default").status() == 204
+    define(admin, "/rules/back", `{"when":["original"],"then":"fanart"}`)
+    expect admin.get("/rules/back").text_at("then") == "fanart"
+  })
+}
+
+test "when three requests each add a third of a cycle at once, just one is refused" {
+  with_server(() => {
+    admin = log_in("admin")
+    for i in 0..3 { define(admin, "/tags/t{i}", `{}`) }
+    statuses = simulate(only: [], () => tasks.map_index(3, i => {
+      admin.put("/rules/r{i}", "\{\"unless\":[\"t{i}\"],\"then\":\"t{(i + 1) % 3}\"}").status()
+    }))
+
+    expect statuses.sorted() == [200, 200, 409]
   })
 }

@@ -1,9 +1,11 @@
 // Why an edit to the catalog was refused. A curator gets this as the body of a 409.
 import json { Json }
+import ./rulebook { Cycle }
+import ./tag_rules { Dependency }
 
-pub type Code = alias_is_an_id | limit_reached
+pub type Code = alias_is_an_id | limit_reached | unknown_tag | tag_in_use | depends_on_own_absence
 
-pub data Refusal is Json { error: Code, message: Text }
+pub data Refusal is Json { error: Code, message: Text, cycle: List<Dependency>? = none }
 
 pub fn alias_is_an_id(id: Str) -> Refusal {
   Refusal { error: :alias_is_an_id, message: "{id} can't be one tag's id and another's alias." }
@@ -11,4 +13,20 @@ pub fn alias_is_an_id(id: Str) -> Refusal {
 
 pub fn limit_reached(limit: Int, things: Str) -> Refusal {
   Refusal { error: :limit_reached, message: "There can be at most {limit} {things}." }
+}
+
+pub fn unknown_tag(id: Str) -> Refusal {
+  Refusal { error: :unknown_tag, message: "There's no tag {id}." }
+}
+
+pub fn tag_in_use(id: Str, user: Str) -> Refusal {
+  Refusal { error: :tag_in_use, message: "The tag {id} is used by {user}." }
+}
+
+pub fn depends_on_own_absence(cycle: Cycle) -> Refusal {
+  Refusal {
+    error: :depends_on_own_absence,
+    message: "The tag {cycle.chain[0].tag} would depend on its own absence.",
+    cycle: cycle.chain,
+  }
 }

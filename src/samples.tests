@@ -1,6 +1,7 @@
 // Rules for tests, written by hand or generated.
+import ./catalog { Catalog }
 import ./tag_rules { Rule, RuleId }
-import ./tags { TagId }
+import ./tags { Tag, TagId }
 
 // Reads a rule such as "cat !dog > pet", where ! marks a tag that has to be absent.
 pub fn rule(text: Str) -> Rule {
@@ -89,4 +90,12 @@ pub fn model_tags(rules: [Rule], given: [Letter]) -> List<Text> {
 
   expect answers.size == 1
   answers[0]
+}
+
+// A catalog that has these rules, and a tag for each letter.
+pub fn catalog_of(rules: [Rule]) -> Catalog {
+  var catalog = Catalog()
+  for letter in Letter.all { catalog.put_tag(letter.name, Tag {}) }
+  for id, one in numbered(rules) { catalog.put_rule(id, one) }
+  catalog
 }
