@@ -20,10 +20,14 @@ TagIndexes is store.Indexes<TagId, Tag> {
   }
 }
 
+// Stands in the `when` index for a rule that needs no tag. It's not a valid id.
+const no_tag = ""
+
 data RuleIndexes { when: store.Index<Text>, unless: store.Index<Text>, then: store.Index<Text> }
 
 RuleIndexes is store.Indexes<RuleId, Rule> {
   fn add_keys(edit self, _id: RuleId, rule: Rule) {
+    if rule.when.is_empty() { @when.add(no_tag) }
     for tag in rule.when { @when.add(tag) }
     for tag in rule.unless { @unless.add(tag) }
     @then.add(rule.then)
@@ -118,4 +122,25 @@ fn Catalog.rules_affected_by(self, tag: TagId) -> Map<RuleId, Rule> {
   })
 
   affected
+}
+
+// The rules that could apply to a work with these tags, if no `unless` stopped any. Other rules
+// can't affect it, so explaining a work doesn't take longer as the rest of the catalog grows.
+pub fn Catalog.rulebook_for(self, given: [TagId]) -> Rulebook {
+  var rules = Map<RuleId, Rule>(), possible = Set<Text>(), waiting = Deque<Text>()
+  waiting.push_back(no_tag)
+  for tag in given { waiting.push_back(tag) }
+
+  while waiting.pop_front() is some(tag) {
+    if not possible.add(tag) { continue }
+    for row in @rules.all_with_key(it => it.when, tag) {
+      rule = row.value()
+      if rule.when.all(needed => possible.has(needed)) {
+        waiting.push_back(rule.then)
+        rules[row.key()] = rule
+      }
+    }
+  }
+
+  Rulebook.of(rules) catch _ { panic("put_rule refuses every cycle") }
 }

@@ -13,10 +13,12 @@ import ./accounts
 import ./catalog_routes
 import ./roles
 import ./state { database }
+import ./work_routes
 
 fn add_routes(edit router: http.Router<Text>) {
   accounts.add_routes(edit router)
   catalog_routes.add_routes(edit router)
+  work_routes.add_routes(edit router)
   router.health("/healthz", () => true)
 }
 

@@ -108,3 +108,19 @@ test "when three requests each add a third of a cycle at once, just one is refus
     expect statuses.sorted() == [200, 200, 409]
   })
 }
+
+test "an artist's names are expanded through aliases and rules" {
+  with_server(() => {
+    (admin, ann) = (log_in("admin"), sign_up("ann"))
+    define(admin, "/tags/cat", `{"aliases":["猫"]}`)
+    define(admin, "/tags/animal", `{}`)
+    define(admin, "/rules/cats", `{"when":["cat"],"then":"animal"}`)
+
+    reply = ann.post("/inferences", `{"tags":["猫","謎"]}`)
+    expect reply.json_at("tags.0")
+      == `{"tag":"animal","reason":{"kind":"inferred","rule":"cats","present":["cat"],"absent":[]}}`
+    expect reply.text_at("tags.1.reason.kind") == "named"
+    expect reply.json_at("unresolved") == `[{"name":"謎","reason":"unknown","candidates":[]}]`
+    expect anonymous().post("/inferences", `{"tags":[]}`).status() == 401
+  })
+}

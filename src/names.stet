@@ -2,6 +2,7 @@
 import unicode
 
 pub type Name = Text where is_name(it), "must be 1 to 100 characters, and not blank"
+pub type Names = List<Name> where it.size <= 100
 
 fn is_name(text: Str) -> Bool { text.char_count() <= 100 and not key(text).is_empty() }
 

@@ -1,0 +1,66 @@
+// What the service makes of an artist's tags, and why.
+import json { Json }
+import ./catalog { Catalog }
+import ./inference { Finding, infer }
+import ./names { Name, Names }
+import ./resolution { Resolved, Unresolved, resolve }
+import ./rulebook { Rulebook }
+import ./tag_rules { RuleId }
+import ./tags { TagId }
+
+pub data Submission is Json { tags: Names }
+
+pub data Explanation is Json {
+  tags: List<ExplainedTag>,
+  unresolved: List<Unresolved>,
+  blocked: List<Blocked>,
+}
+
+pub data ExplainedTag { tag: TagId, reason: Reason }
+
+pub type Reason = named(Named) | inferred(Inferred)
+pub Reason is Json { tag = :member("kind") }
+
+pub data Named { names: List<Name> }
+pub data Inferred { rule: RuleId, present: List<TagId>, absent: List<TagId> }
+
+// A tag that the work lacks, and that `rule` would have added but for the tags in `by`.
+pub data Blocked { tag: TagId, rule: RuleId, by: List<TagId> }
+
+pub fn explain(catalog: Catalog, submission: Submission) -> Explanation {
+  // A tag may have several good reasons. Sorting the names makes the one that's shown the same,
+  // whatever order they were typed in.
+  var names = submission.tags.sorted()
+  names.dedup()
+  resolution = resolve(catalog, names)
+  given = resolution.resolved.map(one => one.tag)
+  book = catalog.rulebook_for(given)
+  found = infer(book, given)
+  tags = found.map((tag, finding) => ExplainedTag {
+    tag,
+    reason: reason_for(tag, finding, book, resolution.resolved),
+  })
+
+  Explanation {
+    tags: tags.sorted_by(one => one.tag[..]),
+    unresolved: resolution.unresolved,
+    blocked: blocked_rules(book, found),
+  }
+}
+
+fn reason_for(tag: TagId, finding: Finding, book: Rulebook, resolved: [Resolved]) -> Reason {
+  match finding.rule {
+    some(rule) =>
+      :inferred(Inferred { rule, present: book.rules[rule].when, absent: book.rules[rule].unless })
+    none => :named(Named { names: resolved.filter(one => one.tag == tag).map(one => one.name) })
+  }
+}
+
+fn blocked_rules(book: Rulebook, found: Map<TagId, Finding>) -> List<Blocked> {
+  blocked = book.rules.filter_map((id, rule) => {
+    if found.has(rule.then) or not rule.when.all(tag => found.has(tag)) { return none }
+    Blocked { tag: rule.then, rule: id, by: rule.unless.filter(tag => found.has(tag)) }
+  })
+
+  blocked.sorted_by(one => one.rule[..])
+}
