@@ -12,11 +12,12 @@ const max_tags = 200_000
 const max_meanings = 50
 const max_rules = 20_000
 
-data TagIndexes { name: store.Index<Text> }
+data TagIndexes { name: store.Index<Text>, series: store.Index<Text> }
 
 TagIndexes is store.Indexes<TagId, Tag> {
   fn add_keys(edit self, id: TagId, tag: Tag) {
     for key in tag.name_keys(id) { @name.add(key) }
+    for series in tag.series { @series.add(series) }
   }
 }
 
@@ -49,6 +50,11 @@ pub fn Catalog.is_unchanged_since(self, before: Catalog) -> Bool {
     and rules.all_changes(before.rules, (_, _, _) => false)
 }
 
+// For a tag that the catalog has named, and so has.
+pub fn Catalog.tag(self, id: TagId) -> Tag {
+  @tags.get(id) else panic("a tag that's in use can't be removed")
+}
+
 // The tags that a name may mean, in the order of their ids.
 pub fn Catalog.meanings(self, name: Str) -> List<TagId> { @tags_with_key(names.key(name)) }
 
@@ -63,6 +69,7 @@ pub fn Catalog.put_tag(edit self, id: TagId, take tag: Tag) {
     fail refusals.limit_reached(max_tags, "tags")
   }
 
+  @check_defined(tag.series.filter(series => series != id))
   for key in tag.name_keys(id) {
     others = @tags_with_key(key).filter(other => other != id)
     if others.any(other => key == other or key == id) { fail refusals.alias_is_an_id(key) }
@@ -77,6 +84,9 @@ pub fn Catalog.put_tag(edit self, id: TagId, take tag: Tag) {
 pub fn Catalog.remove_tag(edit self, id: TagId) {
   rules = @rules_that_test(id) + @rules.all_with_key(it => it.then, id).keys()
   if rules.first() is some(rule) { fail refusals.tag_in_use(id, "the rule {rule}") }
+
+  characters = @tags.all_with_key(it => it.series, id).keys().filter(other => other != id)
+  if characters.first() is some(character) { fail refusals.tag_in_use(id, "the tag {character}") }
 
   @tags.remove(id)
 }
@@ -124,9 +134,9 @@ fn Catalog.rules_affected_by(self, tag: TagId) -> Map<RuleId, Rule> {
   affected
 }
 
-// The rules that could apply to a work with these tags, if no `unless` stopped any. Other rules
-// can't affect it, so explaining a work doesn't take longer as the rest of the catalog grows.
-pub fn Catalog.rulebook_for(self, given: [TagId]) -> Rulebook {
+// The wanted rules that could apply to a work with these tags, if no `unless` stopped any. Other
+// rules can't affect it, so explaining a work doesn't take longer as the rest of the catalog grows.
+pub fn Catalog.rulebook_for(self, given: [TagId], is_wanted: fn(Rule) -> Bool) -> Rulebook {
   var rules = Map<RuleId, Rule>(), possible = Set<Text>(), waiting = Deque<Text>()
   waiting.push_back(no_tag)
   for tag in given { waiting.push_back(tag) }
@@ -135,7 +145,7 @@ pub fn Catalog.rulebook_for(self, given: [TagId]) -> Rulebook {
     if not possible.add(tag) { continue }
     for row in @rules.all_with_key(it => it.when, tag) {
       rule = row.value()
-      if rule.when.all(needed => possible.has(needed)) {
+      if is_wanted(rule) and rule.when.all(needed => possible.has(needed)) {
         waiting.push_back(rule.then)
         rules[row.key()] = rule
       }

@@ -81,3 +81,12 @@ test "after any edits, a rule is refused just when the model says so" (edits: Li
     expect Map.of_pairs(catalog.rules.all().to_list()) == saved
   }
 }
+
+test "a series has to exist, and stays while another tag names it" {
+  var catalog = catalog_of([])
+  expect catalog.put_tag("a", Tag { series: ["x"] }) fails Refusal { error: :unknown_tag, .. }
+  catalog.put_tag("a", Tag { series: ["a", "b"] })
+  expect catalog.remove_tag("b") fails Refusal { error: :tag_in_use, .. }
+  catalog.remove_tag("a")
+  catalog.remove_tag("b")
+}

@@ -21,7 +21,10 @@ pub data ExplainedTag { tag: TagId, reason: Reason }
 pub type Reason = named(Named) | inferred(Inferred)
 pub Reason is Json { tag = :member("kind") }
 
-pub data Named { names: List<Name> }
+// The artist's names that mean the tag, each with the clues that settled it if it's shared.
+pub data Named { names: List<TypedName> }
+pub data TypedName { name: Name, clues: List<TagId> = [] }
+
 pub data Inferred { rule: RuleId, present: List<TagId>, absent: List<TagId> }
 
 // A tag that the work lacks, and that `rule` would have added but for the tags in `by`.
@@ -34,7 +37,7 @@ pub fn explain(catalog: Catalog, submission: Submission) -> Explanation {
   names.dedup()
   resolution = resolve(catalog, names)
   given = resolution.resolved.map(one => one.tag)
-  book = catalog.rulebook_for(given)
+  book = catalog.rulebook_for(given, _ => true)
   found = infer(book, given)
   tags = found.map((tag, finding) => ExplainedTag {
     tag,
@@ -52,7 +55,11 @@ fn reason_for(tag: TagId, finding: Finding, book: Rulebook, resolved: [Resolved]
   match finding.rule {
     some(rule) =>
       :inferred(Inferred { rule, present: book.rules[rule].when, absent: book.rules[rule].unless })
-    none => :named(Named { names: resolved.filter(one => one.tag == tag).map(one => one.name) })
+    none => :named(Named {
+      names: resolved
+        .filter(one => one.tag == tag)
+        .map(one => TypedName { name: one.name, clues: one.clues }),
+    })
   }
 }
 

@@ -6,7 +6,10 @@ test "each tag has its reason, and so has one that was blocked" {
   catalog.put_tag("a", Tag { aliases: ["エー"] })
   expect explain(catalog, Submission { tags: ["ｴｰ", "謎", "A", "A"] }) == Explanation {
     tags: [
-      ExplainedTag { tag: "a", reason: :named(Named { names: ["A", "ｴｰ"] }) },
+      ExplainedTag {
+        tag: "a",
+        reason: :named(Named { names: [TypedName { name: "A" }, TypedName { name: "ｴｰ" }] }),
+      },
       ExplainedTag {
         tag: "b",
         reason: :inferred(Inferred { rule: "r0", present: ["a"], absent: ["d"] }),

@@ -13,7 +13,8 @@ fn is_id(text: Str) -> Bool {
 pub type TagIds = List<TagId> where it.size <= 20
 pub type Aliases = List<Name> where it.size <= 50
 
-pub data Tag is Json { aliases: Aliases = [] }
+// `series` only settles an alias that's shared with other tags. It takes a rule to add the series.
+pub data Tag is Json { aliases: Aliases = [], series: TagIds = [] }
 
 // The keys of all the names that mean this tag, each once. Its id is one of them.
 pub fn Tag.name_keys(self, id: Str) -> Set<Text> {
