@@ -2,18 +2,20 @@
 import json { Json }
 import ./catalog { Catalog }
 import ./inference { Finding, infer }
+import ./labels { Decision, Label, Minimum }
 import ./names { Name, Names }
 import ./resolution { Resolved, Unresolved, resolve }
 import ./rulebook { Rulebook }
 import ./tag_rules { RuleId }
 import ./tags { TagId }
 
-pub data Submission is Json { tags: Names }
+pub data Submission is Json { tags: Names, label: Label }
 
 pub data Explanation is Json {
   tags: List<ExplainedTag>,
   unresolved: List<Unresolved>,
   blocked: List<Blocked>,
+  label: Decision,
 }
 
 pub data ExplainedTag { tag: TagId, reason: Reason }
@@ -31,6 +33,10 @@ pub data Inferred { rule: RuleId, present: List<TagId>, absent: List<TagId> }
 pub data Blocked { tag: TagId, rule: RuleId, by: List<TagId> }
 
 pub fn explain(catalog: Catalog, submission: Submission) -> Explanation {
+  // Inference never lowers the artist's label, nor leaves it below that of one of the work's tags.
+  claim result.label.chosen == submission.label and result.label.value.rank >= submission.label.rank
+  claim every one in result.tags { result.label.value.rank >= catalog.tag(one.tag).label.rank }
+
   // A tag may have several good reasons. Sorting the names makes the one that's shown the same,
   // whatever order they were typed in.
   var names = submission.tags.sorted()
@@ -39,15 +45,20 @@ pub fn explain(catalog: Catalog, submission: Submission) -> Explanation {
   given = resolution.resolved.map(one => one.tag)
   book = catalog.rulebook_for(given, _ => true)
   found = infer(book, given)
-  tags = found.map((tag, finding) => ExplainedTag {
+  var tags = found.map((tag, finding) => ExplainedTag {
     tag,
     reason: reason_for(tag, finding, book, resolution.resolved),
   })
 
+  tags.sort_by(one => one.tag[..])
+  minimums = tags.map(one => Minimum { label: catalog.tag(one.tag).label, source: :tag(one.tag) })
+    + resolution.unresolved.filter_map(name => minimum_for(name, catalog))
+
   Explanation {
-    tags: tags.sorted_by(one => one.tag[..]),
+    tags,
     unresolved: resolution.unresolved,
     blocked: blocked_rules(book, found),
+    label: labels.decide(submission.label, minimums),
   }
 }
 
@@ -61,6 +72,13 @@ fn reason_for(tag: TagId, finding: Finding, book: Rulebook, resolved: [Resolved]
         .map(one => TypedName { name: one.name, clues: one.clues }),
     })
   }
+}
+
+// A shared name means one of its candidates, so it calls for the lowest of their labels. Otherwise
+// a name whose every meaning is adult would pass as suiting all ages.
+fn minimum_for(name: Unresolved, catalog: Catalog) -> Minimum? {
+  possible = name.candidates.map(candidate => catalog.tag(candidate.tag).label)
+  Minimum { label: try possible.min_by(label => label.rank), source: :unresolved_name(name.name) }
 }
 
 fn blocked_rules(book: Rulebook, found: Map<TagId, Finding>) -> List<Blocked> {

@@ -4,7 +4,7 @@ import ./tags { Tag }
 test "each tag has its reason, and so has one that was blocked" {
   var catalog = catalog_of([rule("a !d > b"), rule("b !a > c"), rule("f !a > e")])
   catalog.put_tag("a", Tag { aliases: ["エー"] })
-  expect explain(catalog, Submission { tags: ["ｴｰ", "謎", "A", "A"] }) == Explanation {
+  expect explain(catalog, Submission { tags: ["ｴｰ", "謎", "A", "A"], label: :r15 }) == Explanation {
     tags: [
       ExplainedTag {
         tag: "a",
@@ -17,11 +17,12 @@ test "each tag has its reason, and so has one that was blocked" {
     ],
     unresolved: [Unresolved { name: "謎", reason: :unknown, candidates: [] }],
     blocked: [Blocked { tag: "c", rule: "r1", by: ["a"] }],
+    label: Decision { value: :r15, chosen: :r15, raised_by: [] },
   }
 }
 
 fn submit(letters: [Letter]) -> Submission {
-  Submission { tags: letters.map(letter => Name(letter.name)) }
+  Submission { tags: letters.map(letter => Name(letter.name)), label: :all_ages }
 }
 
 type Letters = List<Letter> where it.size <= 100
@@ -38,4 +39,25 @@ test "the catalog finds every rule that matters, in any order" (
 
   reordered = explain(catalog_of(rules.reversed()), submit(letters))
   expect reordered.tags.map(one => one.tag) == explained.tags.map(one => one.tag)
+}
+
+test "an inferred tag raises the label, and never lowers it" {
+  var catalog = catalog_of([rule("a > b")])
+  catalog.put_tag("b", Tag { label: :r18 })
+  expect explain(catalog, Submission { tags: ["a"], label: :r15 }).label == Decision {
+    value: :r18,
+    chosen: :r15,
+    raised_by: [Minimum { label: :r18, source: :tag("b") }],
+  }
+
+  expect explain(catalog, Submission { tags: ["a"], label: :r18g }).label.value == :r18g
+}
+
+test "an unresolved name gets the lowest label that it could mean" {
+  var catalog = catalog_of([])
+  catalog.put_tag("a", Tag { aliases: ["血"], label: :r18g })
+  catalog.put_tag("b", Tag { aliases: ["血"], label: :r15 })
+  label = explain(catalog, Submission { tags: ["血", "謎"], label: :all_ages }).label
+  expect label.value == :r15
+  expect label.raised_by == [Minimum { label: :r15, source: :unresolved_name("血") }]
 }

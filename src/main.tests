@@ -116,11 +116,15 @@ test "an artist's names are expanded through aliases and rules" {
     define(admin, "/tags/animal", `{}`)
     define(admin, "/rules/cats", `{"when":["cat"],"then":"animal"}`)
 
-    reply = ann.post("/inferences", `{"tags":["猫","謎"]}`)
+    reply = ann.post("/inferences", `{"tags":["猫","謎"],"label":"r15"}`)
     expect reply.json_at("tags.0")
       == `{"tag":"animal","reason":{"kind":"inferred","rule":"cats","present":["cat"],"absent":[]}}`
     expect reply.text_at("tags.1.reason.kind") == "named"
     expect reply.json_at("unresolved") == `[{"name":"謎","reason":"unknown","candidates":[]}]`
+    expect reply.json_at("label") == `{"value":"r15","chosen":"r15","raised_by":[]}`
+
+    // The artist has to choose a label.
+    expect ann.post("/inferences", `{"tags":[]}`).status() == 400
     expect anonymous().post("/inferences", `{"tags":[]}`).status() == 401
   })
 }

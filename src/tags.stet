@@ -1,5 +1,6 @@
 // Tags, as curators define them.
 import json { Json }
+import ./labels { Label }
 import ./names { Name }
 
 // Curators choose the ids of what they define, such as `rem_rezero`.
@@ -13,8 +14,10 @@ fn is_id(text: Str) -> Bool {
 pub type TagIds = List<TagId> where it.size <= 20
 pub type Aliases = List<Name> where it.size <= 50
 
+// A work that has this tag gets at least its `label`.
+//
 // `series` only settles an alias that's shared with other tags. It takes a rule to add the series.
-pub data Tag is Json { aliases: Aliases = [], series: TagIds = [] }
+pub data Tag is Json { aliases: Aliases = [], series: TagIds = [], label: Label = :all_ages }
 
 // The keys of all the names that mean this tag, each once. Its id is one of them.
 pub fn Tag.name_keys(self, id: Str) -> Set<Text> {
