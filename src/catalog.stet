@@ -7,10 +7,12 @@ import ./refusals
 import ./rulebook { Rulebook }
 import ./tag_rules { Rule, RuleId }
 import ./tags { Tag, TagId }
+import ./viewers { Filter, Viewer, ViewerId }
 
 const max_tags = 200_000
 const max_meanings = 50
 const max_rules = 20_000
+const max_viewers = 50
 
 data TagIndexes { name: store.Index<Text>, series: store.Index<Text> }
 
@@ -38,6 +40,7 @@ RuleIndexes is store.Indexes<RuleId, Rule> {
 pub type Catalog {
   pub readonly tags: store.Table<TagId, Tag, store.InMemory, TagIndexes> = store.Table(),
   pub readonly rules: store.Table<RuleId, Rule, store.InMemory, RuleIndexes> = store.Table(),
+  filters: store.Table<ViewerId, Filter> = store.Table(),
 }
 
 pub Catalog is store.Tables
@@ -45,9 +48,10 @@ pub Catalog is store.Tables
 pub fn Catalog.new() -> Catalog { Catalog {} }
 
 pub fn Catalog.is_unchanged_since(self, before: Catalog) -> Bool {
-  Catalog { tags, rules } = self  // A new table won't compile until it's listed here.
+  Catalog { tags, rules, filters } = self  // A new table won't compile until it's listed here.
   tags.all_changes(before.tags, (_, _, _) => false)
     and rules.all_changes(before.rules, (_, _, _) => false)
+    and filters.all_changes(before.filters, (_, _, _) => false)
 }
 
 // For a tag that the catalog has named, and so has.
@@ -87,6 +91,10 @@ pub fn Catalog.remove_tag(edit self, id: TagId) {
 
   characters = @tags.all_with_key(it => it.series, id).keys().filter(other => other != id)
   if characters.first() is some(character) { fail refusals.tag_in_use(id, "the tag {character}") }
+
+  if @viewers().first_where(one => one.filter.muted.has(id)) is some(viewer) {
+    fail refusals.tag_in_use(id, "the viewer {viewer.id}")
+  }
 
   @tags.remove(id)
 }
@@ -153,4 +161,28 @@ pub fn Catalog.rulebook_for(self, given: [TagId], is_wanted: fn(Rule) -> Bool) -
   }
 
   Rulebook.of(rules) catch _ { panic("put_rule refuses every cycle") }
+}
+
+// The built-in viewers, and then the curators' own.
+pub fn Catalog.viewers(self) -> List<Viewer> {
+  viewers.built_in() + @filters.all().to_list().map(((id, filter)) => Viewer { id, filter })
+}
+
+pub fn Catalog.put_viewer(edit self, id: ViewerId, take filter: Filter) {
+  check_not_built_in(id)
+  if not @filters.has(id) and @filters.size() >= max_viewers {
+    fail refusals.limit_reached(max_viewers, "viewers")
+  }
+
+  @check_defined(filter.muted)
+  @filters.put(id, filter)
+}
+
+pub fn Catalog.remove_viewer(edit self, id: ViewerId) {
+  check_not_built_in(id)
+  @filters.remove(id)
+}
+
+fn check_not_built_in(id: ViewerId) {
+  if viewers.built_in().any(viewer => viewer.id == id) { fail refusals.built_in(id) }
 }

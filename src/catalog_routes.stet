@@ -10,6 +10,7 @@ import ./refusals { Refusal }
 import ./state { database }
 import ./tag_rules { Rule, RuleId }
 import ./tags { Tag, TagId }
+import ./viewers { Filter, ViewerId }
 
 pub fn add_routes(edit router: http.Router<Text>) {
   router.read("GET /tags", list_tags)
@@ -25,6 +26,12 @@ pub fn add_routes(edit router: http.Router<Text>) {
   // allow(mass-assignment): a curator sets every field of a rule.
   router.write("PUT /rules/:id", put_rule)
   router.write("DELETE /rules/:id", delete_rule)
+
+  router.read("GET /viewers", list_viewers)
+
+  // allow(mass-assignment): a curator sets every field of a filter.
+  router.write("PUT /viewers/:id", put_viewer)
+  router.write("DELETE /viewers/:id", delete_viewer)
 }
 
 // A definition, with its id beside its own fields.
@@ -92,6 +99,29 @@ fn delete_rule(curator: Staff<Text>, request: Request, id: RuleId) -> Response {
   edit_catalog(curator, request, catalog => {
     if not catalog.rules.has(id) { fail error.not_found() }
     catalog.remove_rule(id)
+    http.empty(204)
+  })
+}
+
+// There are few enough for one page.
+fn list_viewers(_: SignedIn<Text>) -> Page<Entry<Filter>> {
+  Page {
+    items: database.state().catalog.viewers().map(one => entry(one.id, one.filter)),
+    next: none,
+  }
+}
+
+fn put_viewer(curator: Staff<Text>, request: Request, id: ViewerId, filter: Filter) -> Response {
+  edit_catalog(curator, request, catalog => {
+    catalog.put_viewer(id, filter)
+    http.json_of(200, entry(id, filter))
+  })
+}
+
+fn delete_viewer(curator: Staff<Text>, request: Request, id: ViewerId) -> Response {
+  edit_catalog(curator, request, catalog => {
+    if not catalog.viewers().any(viewer => viewer.id == id) { fail error.not_found() }
+    catalog.remove_viewer(id)
     http.empty(204)
   })
 }

@@ -8,6 +8,7 @@ import ./resolution { Resolved, Unresolved, resolve }
 import ./rulebook { Rulebook }
 import ./tag_rules { RuleId }
 import ./tags { TagId }
+import ./viewers { Verdict }
 
 pub data Submission is Json { tags: Names, label: Label }
 
@@ -16,6 +17,7 @@ pub data Explanation is Json {
   unresolved: List<Unresolved>,
   blocked: List<Blocked>,
   label: Decision,
+  audience: List<Verdict>,
 }
 
 pub data ExplainedTag { tag: TagId, reason: Reason }
@@ -37,6 +39,16 @@ pub fn explain(catalog: Catalog, submission: Submission) -> Explanation {
   claim result.label.chosen == submission.label and result.label.value.rank >= submission.label.rank
   claim every one in result.tags { result.label.value.rank >= catalog.tag(one.tag).label.rank }
 
+  // A viewer is said to see the work just when it's within their limit, and they muted none of its
+  // tags.
+  claim result.audience.size == catalog.viewers().size
+  claim every at, viewer in catalog.viewers() {
+    result.audience[at].viewer == viewer.id
+      and result.audience[at].sees
+        == (result.label.value.rank <= viewer.filter.up_to.rank
+          and every one in result.tags { not viewer.filter.muted.has(one.tag) })
+  }
+
   // A tag may have several good reasons. Sorting the names makes the one that's shown the same,
   // whatever order they were typed in.
   var names = submission.tags.sorted()
@@ -54,11 +66,14 @@ pub fn explain(catalog: Catalog, submission: Submission) -> Explanation {
   minimums = tags.map(one => Minimum { label: catalog.tag(one.tag).label, source: :tag(one.tag) })
     + resolution.unresolved.filter_map(name => minimum_for(name, catalog))
 
+  label = labels.decide(submission.label, minimums)
+  tag_set = Set.of(tags.map(one => one.tag))
   Explanation {
     tags,
     unresolved: resolution.unresolved,
     blocked: blocked_rules(book, found),
-    label: labels.decide(submission.label, minimums),
+    label,
+    audience: catalog.viewers().map(viewer => viewer.judge(label.value, tag_set)),
   }
 }
 

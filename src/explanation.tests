@@ -18,6 +18,12 @@ test "each tag has its reason, and so has one that was blocked" {
     unresolved: [Unresolved { name: "謎", reason: :unknown, candidates: [] }],
     blocked: [Blocked { tag: "c", rule: "r1", by: ["a"] }],
     label: Decision { value: :r15, chosen: :r15, raised_by: [] },
+    audience: [
+      Verdict { viewer: "all_ages", sees: false, hidden_by: [:label(:r15)] },
+      Verdict { viewer: "r15", sees: true, hidden_by: [] },
+      Verdict { viewer: "r18", sees: true, hidden_by: [] },
+      Verdict { viewer: "r18g", sees: true, hidden_by: [] },
+    ],
   }
 }
 

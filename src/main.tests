@@ -128,3 +128,28 @@ test "an artist's names are expanded through aliases and rules" {
     expect anonymous().post("/inferences", `{"tags":[]}`).status() == 401
   })
 }
+
+test "a sample viewer doesn't see a work with a muted tag, even one that's inferred" {
+  with_server(() => {
+    admin = log_in("admin")
+    for id in ["tarantula", "spider"] { define(admin, "/tags/{id}", `{}`) }
+    define(admin, "/rules/spiders", `{"when":["tarantula"],"then":"spider"}`)
+    define(admin, "/viewers/no_spiders", `{"up_to":"r18","muted":["spider"]}`)
+    expect admin.get("/viewers").text_at("items.4.id") == "no_spiders"
+
+    reply = sign_up("ann").post("/inferences", `{"tags":["tarantula"],"label":"all_ages"}`)
+    expect reply.json_at("audience.0") == `{"viewer":"all_ages","sees":true,"hidden_by":[]}`
+    expect reply.json_at("audience.4")
+      == `{"viewer":"no_spiders","sees":false,"hidden_by":[{"muted_tag":"spider"}]}`
+
+    expect admin.put("/viewers/x", `{"up_to":"r18","muted":["moth"]}`).text_at("error")
+      == "unknown_tag"
+    expect admin.put("/viewers/all_ages", `{"up_to":"r18"}`).text_at("error") == "built_in"
+    expect admin.delete("/viewers/all_ages").text_at("error") == "built_in"
+
+    expect admin.delete("/rules/spiders").status() == 204
+    expect admin.delete("/tags/spider").text_at("error") == "tag_in_use"
+    expect admin.delete("/viewers/no_spiders").status() == 204
+    expect admin.delete("/tags/spider").status() == 204
+  })
+}

@@ -3,7 +3,13 @@ import json { Json }
 import ./rulebook { Cycle }
 import ./tag_rules { Dependency }
 
-pub type Code = alias_is_an_id | limit_reached | unknown_tag | tag_in_use | depends_on_own_absence
+pub type Code =
+  | alias_is_an_id
+  | limit_reached
+  | unknown_tag
+  | tag_in_use
+  | depends_on_own_absence
+  | built_in
 
 pub data Refusal is Json { error: Code, message: Text, cycle: List<Dependency>? = none }
 
@@ -29,4 +35,8 @@ pub fn depends_on_own_absence(cycle: Cycle) -> Refusal {
     message: "The tag {cycle.chain[0].tag} would depend on its own absence.",
     cycle: cycle.chain,
   }
+}
+
+pub fn built_in(id: Str) -> Refusal {
+  Refusal { error: :built_in, message: "The viewer {id} is built in, and can't be changed." }
 }

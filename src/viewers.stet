@@ -1,0 +1,37 @@
+// Sample viewers, who stand for the filters that the community's members set.
+import json { Json }
+import ./labels { Label }
+import ./tags { Id, TagId }
+
+pub type ViewerId = Id
+pub type Muted = List<TagId> where it.size <= 100
+
+pub data Filter is Json { up_to: Label, muted: Muted = [] }
+
+pub data Viewer { id: ViewerId, filter: Filter }
+
+// Each label has a viewer of the same name, who accepts up to that label and mutes nothing.
+pub fn built_in() -> List<Viewer> {
+  Label.all.map(label => Viewer { id: label.name, filter: Filter { up_to: label } })
+}
+
+pub type Obstacle = label(Label) | muted_tag(TagId)
+
+pub data Verdict is Json { viewer: ViewerId, sees: Bool, hidden_by: List<Obstacle> }
+
+pub fn Viewer.judge(self, label: Label, tags: Set<TagId>) -> Verdict {
+  claim result.viewer == @id and result.sees == result.hidden_by.is_empty()
+  claim result.sees
+    == (label.rank <= @filter.up_to.rank and every tag in @filter.muted { not tags.has(tag) })
+
+  var hidden_by = @filter.muted.filter(tag => tags.has(tag)).map(tag => Obstacle.muted_tag(tag))
+  if label.rank > @filter.up_to.rank { hidden_by.push(:label(label)) }
+  Verdict { viewer: @id, sees: hidden_by.is_empty(), hidden_by }
+}
+
+test "a viewer is given every reason that a work is hidden" {
+  viewer = Viewer { id: "teen", filter: Filter { up_to: :r15, muted: ["spider", "blood"] } }
+  expect viewer.judge(:r15, Set.of<TagId>(["cat"])).sees
+  expect viewer.judge(:r18, Set.of<TagId>(["cat", "blood"])).hidden_by
+    == [:muted_tag("blood"), :label(:r18)]
+}
