@@ -8,12 +8,17 @@ import server/auth
 import server/config
 import server/http
 import server/members
+import server/private_rows
 import server/saved_state
+import ./access
 import ./accounts
 import ./catalog_routes
 import ./roles
 import ./state { database }
 import ./work_routes
+
+// A saved work can only be read through src/access.stet.
+claim never uses private_rows.read_as except [access.artist_for, access.writer_for]
 
 fn add_routes(edit router: http.Router<Text>) {
   accounts.add_routes(edit router)
