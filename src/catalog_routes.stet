@@ -47,7 +47,7 @@ fn edit_catalog(
   change: fn(edit Catalog) -> Response fails Refusal | error.Error,
 ) -> Response {
   database.write(request, curator, (state, _) => {
-    change(edit state.catalog) catch Refusal(refusal) { http.json(409, json.encode(refusal)) }
+    change(edit state.catalog) catch Refusal(refusal) { refusal.to_response() }
   })
 }
 

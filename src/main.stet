@@ -13,16 +13,22 @@ import server/saved_state
 import ./access
 import ./accounts
 import ./catalog_routes
+import ./preview_routes
 import ./roles
 import ./state { database }
 import ./work_routes
 
 // A saved work can only be read through src/access.stet.
-claim never uses private_rows.read_as except [access.artist_for, access.writer_for]
+claim never uses private_rows.read_as except [
+  access.artist_for,
+  access.writer_for,
+  access.read_as_curator,
+]
 
 fn add_routes(edit router: http.Router<Text>) {
   accounts.add_routes(edit router)
   catalog_routes.add_routes(edit router)
+  preview_routes.add_routes(edit router)
   work_routes.add_routes(edit router)
   router.health("/healthz", () => true)
 }

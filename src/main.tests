@@ -162,9 +162,8 @@ test "a saved work follows the catalog as it changes, and outlasts a crash" {
     saved = ann.post("/works", sketch)
     expect saved.status() == 201 and saved.text_at("explanation.unresolved.0.name") == "猫"
 
-    define(admin, "/tags/cat", `{"aliases":["猫"]}`)
-    define(admin, "/tags/claws", `{"label":"r15"}`)
-    define(admin, "/rules/claws", `{"when":["cat"],"then":"claws"}`)
+    define_cats(admin)
+    define(admin, "/rules/claws", claws_rule)
     define(admin, "/viewers/no_cats", `{"up_to":"r18g","muted":["cat"]}`)
     kill()
     start([])
@@ -207,4 +206,68 @@ test "whatever fails, an acknowledged work is kept and a retry doesn't save it t
 
 fn save_once(artist: TestClient, key: Int) -> scenarios.Reply {
   artist.with_header("idempotency-key", "key-{key}").post("/works", sketch)
+}
+
+const claws_rule = `{"when":["cat"],"then":"claws"}`
+
+fn define_cats(curator: TestClient) {
+  define(curator, "/tags/cat", `{"aliases":["猫"]}`)
+  define(curator, "/tags/claws", `{"label":"r15"}`)
+}
+
+test "a preview lists the works that a rule would hide, and saves nothing" {
+  with_server(() => {
+    (admin, ann) = (log_in("admin"), sign_up("ann"))
+    define_cats(admin)
+    id = ann.post("/works", sketch).text_at("id")
+    _ = ann.post("/works", `{"title":"犬","tags":["犬"],"label":"all_ages"}`)
+    expect ann.post("/rules/claws/preview", claws_rule).status() == 403
+
+    preview = admin.post("/rules/claws/preview", claws_rule)
+    expect preview.int_at("checked") == 2 and preview.json_at("next") == "null"
+    expect preview.int_at("items.size") == 1 and preview.text_at("items.0.work") == id
+    expect preview.json_at("items.0.hidden_from")
+      == `[{"viewer":"all_ages","sees":false,"hidden_by":[{"label":"r15"}]}]`
+    expect admin.get("/rules/claws").status() == 404
+    expect ann.get("/works/{id}").json_at("explanation.audience.0.sees") == "true"
+
+    define(admin, "/rules/claws", claws_rule)
+    expect ann.get("/works/{id}").json_at("explanation.audience.0")
+      == preview.json_at("items.0.hidden_from.0")
+
+    // Under the same id, a rule is previewed in place of the saved one.
+    replaced = admin.post("/rules/claws/preview", `{"unless":["cat"],"then":"claws"}`)
+    expect replaced.int_at("items.size") == 2 and replaced.contains(`"revealed_to":["all_ages"]`)
+
+    refused = admin.post("/rules/loop/preview", `{"unless":["claws"],"then":"cat"}`)
+    expect refused.status() == 409 and refused.text_at("error") == "depends_on_own_absence"
+  })
+}
+
+test "a preview's pages cover every artist's works once" {
+  with_server(() => {
+    (admin, artists) = (log_in("admin"), [sign_up("ann"), sign_up("bo")])
+    define_cats(admin)
+    var cats = List<Text>()
+    for i in 0..50 {
+      if i % 5 < 3 {
+        cats.push(artists[i % 2].post("/works", sketch).text_at("id"))
+      } else {
+        _ = artists[i % 2].post("/works", `{"title":"無題","tags":[],"label":"all_ages"}`)
+      }
+    }
+
+    limit = each(7, 200)
+    var listed = List<Text>(), checked = 0, cursor = ""
+    loop {
+      page = admin.post("/rules/claws/preview?limit={limit}&from={cursor}", claws_rule)
+      expect page.int_at("items.size") <= limit
+      for at in 0..page.int_at("items.size") { listed.push(page.text_at("items.{at}.work")) }
+      checked += page.int_at("checked")
+      if page.json_at("next") == "null" { break }
+      cursor = page.text_at("next")
+    }
+
+    expect checked == 50 and listed.sorted() == cats.sorted()
+  })
 }

@@ -1,5 +1,6 @@
-// Why an edit to the catalog was refused. A curator gets this as the body of a 409.
+// Why an edit to the catalog was refused.
 import json { Json }
+import server/http
 import ./rulebook { Cycle }
 import ./tag_rules { Dependency }
 
@@ -12,6 +13,8 @@ pub type Code =
   | built_in
 
 pub data Refusal is Json { error: Code, message: Text, cycle: List<Dependency>? = none }
+
+pub fn Refusal.to_response(self) -> http.Response { http.json(409, json.encode(self)) }
 
 pub fn alias_is_an_id(id: Str) -> Refusal {
   Refusal { error: :alias_is_an_id, message: "{id} can't be one tag's id and another's alias." }

@@ -1,0 +1,57 @@
+import ./names { Name }
+import ./samples { Letter, Sketch, allowed_rules, catalog_of, model_tags, rule }
+import ./tags { Tag }
+import ./viewers { Filter }
+import ./tag_rules
+
+// The tag e is for adults, and one viewer mutes the tag f.
+fn moderated(rules: [tag_rules.Rule]) -> Catalog {
+  var catalog = catalog_of(rules)
+  catalog.put_tag("e", Tag { label: :r18 })
+  catalog.put_viewer("no_f", Filter { up_to: :r18g, muted: ["f"] })
+  catalog
+}
+
+test "one rule can hide a work from some viewers and reveal it to others" {
+  rules = [rule("a !f > e"), rule("a > f")]
+  work = Submission { tags: ["a"], label: :r15 }
+  expect of_change(moderated(rules[..1]), moderated(rules), work) == Impact {
+    hidden_from: [Verdict { viewer: "no_f", sees: false, hidden_by: [:muted_tag("f")] }],
+    revealed_to: ["r15"],
+    gained_tags: ["f"],
+    lost_tags: ["e"],
+    label_before: :r18,
+    label_after: :r15,
+  }
+}
+
+test "a work that's already hidden isn't listed" {
+  work = Submission { tags: ["a"], label: :r18 }
+  expect of_change(moderated([]), moderated([rule("a > e")]), work) is none
+}
+
+fn model_audience(tags: [Text]) -> List<Text> {
+  var audience: List<Text> = if tags.has("e") {
+    ["r18", "r18g"]
+  } else {
+    ["all_ages", "r15", "r18", "r18g"]
+  }
+
+  if not tags.has("f") { audience.push("no_f") }
+  audience
+}
+
+test "a rule's impact is the model's" (sketches: List<Sketch>, letters: [Letter; 2]) {
+  rules = allowed_rules(sketches)
+  work = Submission { tags: letters.map(letter => Name(letter.name)), label: :all_ages }
+  for count in 0..rules.size {
+    before = model_audience(model_tags(rules[..count], letters))
+    after = model_audience(model_tags(rules[..count + 1], letters))
+    if of_change(moderated(rules[..count]), moderated(rules[..count + 1]), work) is some(impact) {
+      expect impact.hidden_from.map(one => "{one.viewer}") == before.filter(id => not after.has(id))
+      expect impact.revealed_to.map(id => "{id}") == after.filter(id => not before.has(id))
+    } else {
+      expect before == after
+    }
+  }
+}

@@ -1,0 +1,85 @@
+// The route by which a curator sees what a rule would do to the saved works, before saving it.
+import format { Flat }
+import json { Json }
+import server/http { Request, Response, Staff }
+import server/verbs { Verbs }
+import ./access
+import ./catalog { Catalog }
+import ./explanation { Submission }
+import ./impact { Impact }
+import ./paging { Wanted }
+import ./state { State, database }
+import ./tag_rules { Rule, RuleId }
+
+// A page ends after about this long, even if it isn't full, so any number of works can be checked.
+const page_time = 5s
+
+// The time is read between batches of this many works.
+const batch_size = 20
+
+pub fn add_routes(edit router: http.Router<Text>) {
+  router.with(http.Options { cpu: 20s }, group => {
+    // allow(mass-assignment): the rule isn't saved.
+    group.read("POST /rules/:id/preview", preview_rule)
+  })
+}
+
+data AffectedWork {
+  artist: Text,
+  work: Text,
+  title: Text,
+  submitted: Submission,
+  impact: Flat<Impact>,
+}
+
+// `checked` counts the works that this page covers. All have been covered once `next` is none.
+data Preview { items: List<AffectedWork> = [], checked: Int = 0, next: Text? }
+Preview is Json { writes_null = true }
+
+fn preview_rule(
+  curator: Staff<Text>,
+  request: Request,
+  id: RuleId,
+  wanted: Wanted,
+  rule: Rule,
+) -> Response {
+  state = database.state()
+
+  // This is the same edit that saving makes, so it's refused for the same reasons.
+  var proposed = copy state.catalog
+
+  // allow(lost-edit): a preview saves nothing.
+  proposed.put_rule(id, rule) catch refusal { return refusal.to_response() }
+
+  deadline = Clock.monotonic() + page_time
+  var preview = Preview { next: wanted.from }
+  while preview.next is some(cursor)
+      and preview.items.size < wanted.limit
+      and Clock.monotonic() < deadline {
+    count = min(batch_size, wanted.limit - preview.items.size)
+    batch = request.compute(() => check_batch(curator, state, proposed, cursor, count))
+    preview.items.append(batch.items)
+    preview.checked += batch.checked
+    preview.next = batch.next
+  }
+
+  http.json_of(200, preview)
+}
+
+fn check_batch(
+  curator: Staff<Text>,
+  state: State,
+  proposed: Catalog,
+  cursor: Str,
+  count: Int,
+) -> Preview {
+  page = state.works.all()
+    .page(cursor, count, (key, stored) => (key, access.read_as_curator(curator, stored)))
+  items = page.items.filter_map((((artist, id), work)) => {
+    submitted = work.submission()
+    found = try impact.of_change(state.catalog, proposed, submitted)
+    AffectedWork { artist, work: id, title: work.title, submitted, impact: Flat(found) }
+  })
+
+  Preview { items, checked: page.items.size, next: page.next }
+}
