@@ -1,6 +1,9 @@
 // These tests run the real server on a simulated network, disk and clock.
 import tasks
+import server/access_test { Customer }
+import server/request_search
 import server/scenarios { TestClient, anonymous, as_user, day, kill, start, wait }
+import server/two_worlds
 
 with scenarios
 
@@ -269,5 +272,52 @@ test "a preview's pages cover every artist's works once" {
     }
 
     expect checked == 50 and listed.sorted() == cats.sorted()
+  })
+}
+
+// The next three tests find each route by themselves. A customer is one artist here.
+fn set_up_artist(name: Str) -> Customer {
+  (artist, spare, admin) = (sign_up(name), log_in(name), log_in("admin"))
+  define_cats(admin)
+  define(admin, "/rules/claws", claws_rule)
+  define(admin, "/viewers/no_cats", `{"up_to":"r18g","muted":["cat"]}`)
+  expect artist.post("/works", sketch.replace("落書き", name)).status() == 201
+  define(admin, "/tags/unused", `{}`)
+  expect admin.delete("/tags/unused").status() == 204
+
+  Customer {
+    people: [artist],
+    leavers: [(spare, spare.new_request("POST", "/logout", ""))],
+    staff: [admin],
+    staff_only: [
+      "/curators/*",
+      "/rules/:id/preview",
+      "PUT DELETE /tags/:id",
+      "PUT DELETE /rules/:id",
+      "PUT DELETE /viewers/:id",
+    ],
+  }
+}
+
+test "each route keeps artists apart" {
+  set_time_limit(5m)
+
+  // There's one catalog, which every member may read, and an inference reads nothing else.
+  access_test.run(with_server, set_up_artist, [
+    :shared("GET /tags/*"),
+    :shared("GET /rules/*"),
+    :shared("GET /viewers"),
+    :shared("POST /inferences"),
+  ])
+}
+
+test "no sequence of requests breaks a rule, panics or gets a 500" (seed: request_search.Seed) {
+  request_search.run(with_server, seed, set_up_artist)
+}
+
+test "no other artist can tell that Ann has saved a work" {
+  two_worlds.run(with_server, worlds => {
+    (ann, bo) = (set_up_artist("ann").people[0], set_up_artist("bo").people[0])
+    _ = worlds.secretly(owner: ann, outsiders: [bo, anonymous()], () => ann.post("/works", sketch))
   })
 }
