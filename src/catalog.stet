@@ -152,8 +152,8 @@ pub fn Catalog.rulebook_for(self, given: [TagId], is_wanted: fn(Rule) -> Bool) -
   while waiting.pop_front() is some(tag) {
     if not possible.add(tag) { continue }
     for row in @rules.all_with_key(it => it.when, tag) {
-      rule = row.value()
-      if is_wanted(rule) and rule.when.all(needed => possible.has(needed)) {
+      if row.read(rule => is_wanted(rule) and rule.when.all(needed => possible.has(needed))) {
+        rule = row.value()
         waiting.push_back(rule.then)
         rules[row.key()] = rule
       }

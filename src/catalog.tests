@@ -90,3 +90,11 @@ test "a series has to exist, and stays while another tag names it" {
   catalog.remove_tag("a")
   catalog.remove_tag("b")
 }
+
+test "a full catalog takes no more tags, though its own can be replaced" {
+  set_time_limit(120s)
+  var catalog = Catalog()
+  for i in 0..200_000 { catalog.put_tag("t{i}", Tag {}) }
+  catalog.put_tag("t0", Tag { label: :r15 })
+  expect catalog.put_tag("more", Tag {}) fails Refusal { error: :limit_reached, .. }
+}

@@ -27,9 +27,14 @@ claim never uses private_rows.read_as except [
 
 fn add_routes(edit router: http.Router<Text>) {
   accounts.add_routes(edit router)
-  catalog_routes.add_routes(edit router)
   preview_routes.add_routes(edit router)
-  work_routes.add_routes(edit router)
+
+  // Saving a rule or explaining a work takes about half a second if every rule is involved.
+  router.with(http.Options { cpu: 5s }, group => {
+    catalog_routes.add_routes(edit group)
+    work_routes.add_routes(edit group)
+  })
+
   router.health("/healthz", () => true)
 }
 

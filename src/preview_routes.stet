@@ -15,10 +15,10 @@ import ./tag_rules { Rule, RuleId }
 const page_time = 5s
 
 // The time is read between batches of this many works.
-const batch_size = 20
+const batch_size = 5
 
 pub fn add_routes(edit router: http.Router<Text>) {
-  router.with(http.Options { cpu: 20s }, group => {
+  router.with(http.Options { cpu: 30s }, group => {
     // allow(mass-assignment): the rule isn't saved.
     group.read("POST /rules/:id/preview", preview_rule)
   })

@@ -3,7 +3,7 @@
 part proofs/cycles
 
 import graph
-import ./tag_rules { Dependency, Rule, RuleId }
+import ./tag_rules { Condition, Dependency, Rule, RuleId }
 import ./tags { TagId }
 
 pub type Rulebook {
@@ -66,19 +66,32 @@ fn waits_for_conditions(rule: Rule, stage_of: Map<TagId, Size>) -> Bool {
 // Tags that depend on each other share a stage, which comes after all others that they depend on.
 // Returns each tag's stage, and the number of stages.
 fn assign_stages(rules: Map<RuleId, Rule>) -> (Map<TagId, Size>, Size) {
-  var dependencies = List<Dependency>(), nodes = Map<TagId, ()>()
-  for id, rule in rules { dependencies.append(rule.dependencies(id)) }
-  edges = dependencies.map(dependency => {
-    (nodes.position_or_insert(dependency.tag, ()), nodes.position_or_insert(dependency.of, ()))
-  })
+  // An edge leads from a rule's tag to one of its conditions. There can be hundreds of thousands,
+  // so they hold positions and not ids.
+  var nodes = Map<TagId, ()>(), edges = List<(Int, Int)>(), origins = List<(Int, Condition)>()
+  for position in 0..rules.size {
+    rule = rules.value_at(position)
+    tag = nodes.position_or_insert(rule.then, ())
+    for at, condition in rule.when + rule.unless {
+      edges.push((tag, nodes.position_or_insert(condition, ())))
+      origins.push((position, if at < rule.when.size { :presence } else { :absence }))
+    }
+  }
 
   network = graph.Network.from_edges(nodes.size, edges) else panic("every tag has a node")
   components = network.graph.strongly_connected_components()
   for at, (tag, of) in edges {
-    if dependencies[at].depends_on is :absence and components.labels[tag] == components.labels[of] {
+    if origins[at].1 is :absence and components.labels[tag] == components.labels[of] {
       way_back = network.shortest_path(of, tag, List.filled(edges.size, u32(1)))
         else panic("the tags of a component lead to each other")
-      fail Cycle { chain: [dependencies[at]] + way_back.edges.map(edge => dependencies[edge]) }
+      chain = ([u32(at)] + way_back.edges).map(edge => Dependency {
+        tag: nodes.key_at(edges[edge].0),
+        depends_on: origins[edge].1,
+        of: nodes.key_at(edges[edge].1),
+        rule: rules.key_at(origins[edge].0),
+      })
+
+      fail Cycle { chain }
     }
   }
 

@@ -12,8 +12,3 @@ pub type Condition = presence | absence
 
 // Because of `rule`, `tag` depends on the presence or the absence of the tag `of`.
 pub data Dependency is Json { tag: TagId, depends_on: Condition, of: TagId, rule: RuleId }
-
-pub fn Rule.dependencies(self, id: RuleId) -> List<Dependency> {
-  @when.map(of => Dependency { tag: @then, depends_on: :presence, of, rule: id })
-    + @unless.map(of => Dependency { tag: @then, depends_on: :absence, of, rule: id })
-}

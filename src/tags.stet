@@ -11,7 +11,7 @@ fn is_id(text: Str) -> Bool {
   1 <= text.size <= 64 and text.bytes.all(byte => byte is 'a'..='z' | '0'..='9' | '_' | '-')
 }
 
-pub type TagIds = List<TagId> where it.size <= 20
+pub type TagIds = List<TagId> where it.size <= 10
 pub type Aliases = List<Name> where it.size <= 50
 
 // A work that has this tag gets at least its `label`.

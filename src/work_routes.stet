@@ -4,7 +4,6 @@ import server/http { Request, Response, SignedIn }
 import server/private_rows { Private }
 import server/verbs { Verbs }
 import ./access
-import ./catalog { Catalog }
 import ./explanation { Explanation, Submission, explain }
 import ./labels { Label }
 import ./names { Names }
@@ -33,9 +32,8 @@ data ExplainedWork is Json {
   explanation: Explanation,
 }
 
-fn explained(catalog: Catalog, id: Str, work: Work) -> ExplainedWork {
-  submitted = work.submission()
-  ExplainedWork { id, title: work.title, submitted, explanation: explain(catalog, submitted) }
+fn explained(id: Str, work: Work, take explanation: Explanation) -> ExplainedWork {
+  ExplainedWork { id, title: work.title, submitted: work.submission(), explanation }
 }
 
 fn try_tags(_: SignedIn<Text>, request: Request, submission: Submission) -> Explanation {
@@ -54,24 +52,31 @@ fn list_works(caller: SignedIn<Text>, request: Request, wanted: Wanted) -> Page<
 
 fn show_work(caller: SignedIn<Text>, request: Request, id: Str) -> ExplainedWork {
   database.read(request, state => {
-    explained(state.catalog, id, access.artist_for(caller).work(state, id))
+    work = access.artist_for(caller).work(state, id)
+    explained(id, work, explain(state.catalog, work.submission()))
   })
 }
 
+// This and `replace_work` explain the work before their change, which other writers have to wait
+// for.
 fn add_work(caller: SignedIn<Text>, request: Request, sent: SentWork) -> Response {
+  work = sent.to_work()
+  explanation = try_tags(caller, request, work.submission())
   database.write(request, caller, (state, tx) => {
-    (id, work) = (tx.new_id(), sent.to_work())
+    id = tx.new_id()
     state.works.insert(access.writer_for(tx).key(id), Private(tx.user_id, work))
-    http.json_of(201, explained(state.catalog, id, work))
+    http.json_of(201, explained(id, work, explanation))
   })
 }
 
 fn replace_work(caller: SignedIn<Text>, request: Request, id: Str, sent: SentWork) -> Response {
+  work = sent.to_work()
+  explanation = try_tags(caller, request, work.submission())
   database.write(request, caller, (state, tx) => {
-    (artist, work) = (access.writer_for(tx), sent.to_work())
+    artist = access.writer_for(tx)
     _ = artist.work(state, id)  // This fails unless the artist has such a work.
     state.works.put(artist.key(id), Private(tx.user_id, work))
-    http.json_of(200, explained(state.catalog, id, work))
+    http.json_of(200, explained(id, work, explanation))
   })
 }
 

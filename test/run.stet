@@ -1,0 +1,116 @@
+// Runs the built server with the most rules that it allows, all as large as can be and all applying
+// to one work. That shows what a simulation can't: real sockets and files, time and memory.
+import exec
+import json { Json }
+import settings
+import tasks
+import web
+
+const rule_count = 20_000
+const max_reply = 64 << 20
+
+data Login is Json { name: Text, password: Text }
+data Session is Json { token: Text }
+data Rule is Json { when: List<Text> = [], unless: List<Text> = [], then: Text }
+data Filter is Json { up_to: Text, muted: List<Text> }
+data Work is Json { title: Text, tags: List<Text>, label: Text }
+
+const admin = Login { name: "admin", password: "a long password" }
+
+fn start() -> exec.Child {
+  program = settings.program("PROGRAM") else panic("PROGRAM isn't set")
+  options = exec.Start {
+    output: :pipe,
+    env: [
+      exec.Variable { name: "ADMIN_NAME", value: admin.name },
+      exec.Variable { name: "ADMIN_PASSWORD", value: admin.password },
+    ],
+    overrides: exec.any_environment(),
+  }
+
+  :started(server) = exec.start(program, options) else panic("the server didn't start")
+  if Exec.stream(server, :output)?.next() is none { panic("the server didn't start") }
+  server
+}
+
+fn id(number: Int) -> Text { "t{number}".pad_end(64, '_') }
+
+fn ids(from: Int, count: Size) -> List<Text> { List.filled_by(count, i => id(max(from + i, 0))) }
+
+fn call(api: web.Client, method: Str, path: Url, body: Text, status: Int) -> json.Doc {
+  request = web.Request {
+    method,
+    body: :bytes("application/json", body.bytes),
+    max_body: max_reply,
+    timeout: 60s,
+  }
+
+  :response(response) = api.send(path, request) else panic("{method} got no response")
+  if response.status != status { panic("{method} got {response.status}, and not {status}") }
+  json.parse(response.body)
+}
+
+fn check(holds: Bool, what: Str) {
+  if not holds { panic("it's not true that {what}") }
+}
+
+// Each tag follows from the ten before it, unless a work has one of ten others.
+fn define_chain(api: web.Client) {
+  _ = tasks.map_index(rule_count + 11, max_tasks: 8, i => {
+    _ = call(
+      api,
+      "PUT",
+      "/tags/{id(i)}",
+      if i == rule_count { `{"label":"r18"}` } else { `{}` },
+      200,
+    )
+  })
+
+  _ = tasks.map_index(rule_count, max_tasks: 8, i => {
+    rule = Rule { when: ids(i - 9, 10), unless: ids(rule_count + 1, 10), then: id(i + 1) }
+    _ = call(api, "PUT", "/rules/{id(i)}", json.encode(rule), 200)
+  })
+
+  filter = json.encode(Filter { up_to: "r18g", muted: ids(1, 100) })
+  for i in 0..=50 {
+    _ = call(api, "PUT", "/viewers/{id(i)}", filter, if i < 50 { 200 } else { 409 })
+  }
+}
+
+fn main() {
+  url = settings.url("URL") else panic("URL isn't set")
+  var api = web.Client { site: web.site(url) }, server = start()
+  api.auth = web.bearer_from_secret(api.post_json<Session>("/login", json.encode(admin)).token, url)
+  define_chain(api)
+
+  last: Url = "/rules/{id(rule_count - 1)}"
+  cycle = json.encode(Rule { unless: [id(rule_count - 1)], then: id(0) })
+  check(
+    call(api, "PUT", last, cycle, 409).at("error").text() == "depends_on_own_absence",
+    "the cycle is refused",
+  )
+  check(
+    call(api, "PUT", "/rules/more", cycle, 409).at("error").text() == "limit_reached",
+    "the rules are full",
+  )
+
+  names = [id(0)] + List.filled_by(99, i => "{i.zero_pad(2)}{"猫".repeat(98)}")
+  work = json.encode(Work { title: "絵".repeat(200), tags: names, label: "r15" })
+  saved = call(api, "POST", "/works", work, 201).at("id").text()
+
+  // It's all really on the disk.
+  _ = exec.stop(server, :kill, 0s)
+  server = start()
+  shown = call(api, "GET", "/works/{saved}", "", 200)
+  explanation = shown.at("explanation")
+  check(explanation.at("tags").items().count() == rule_count + 1, "every tag is inferred")
+  check(explanation.at("unresolved").items().count() == 99, "the other names are unresolved")
+  check(explanation.at("label").at("value").text() == "r18", "the last tag raises the label")
+
+  // This rule stops all the others.
+  stop = json.encode(Rule { when: [id(0)], then: id(rule_count + 1) })
+  preview = call(api, "POST", "/rules/{id(rule_count - 1)}/preview", stop, 200)
+  check(preview.at("items").item(0).at("revealed_to").items().count() == 51, "the work is revealed")
+
+  check(exec.stop(server, :term, 10s) is :exited(0), "the server stops cleanly")
+}
