@@ -43,10 +43,12 @@ pub State is saved_state.Stored {
     tx.guard_rule("only curators change the catalog", by_curator)
 
     only_own = works.all_changes(before.works, ((artist, _), _, _) => artist == tx.user_id)
-    tx.guard_rule("an artist changes only their own works", only_own)
+    kept_only_own = tx.keeps_rule("an artist changes only their own works", only_own)
+    proved require kept_only_own
 
     true_owner = works.all_new_values(before.works, row => row.owner, id => id == tx.user_id)
-    tx.guard_rule("a work belongs to the artist who saved it", true_owner)
+    kept_true_owner = tx.keeps_rule("a work belongs to the artist who saved it", true_owner)
+    proved require kept_true_owner
 
     tx.guard_rule(
       "an artist has at most 10,000 works",
