@@ -34,10 +34,26 @@ pub data Inferred { rule: RuleId, present: List<TagId>, absent: List<TagId> }
 // A tag that the work lacks, and that `rule` would have added but for the tags in `by`.
 pub data Blocked { tag: TagId, rule: RuleId, by: List<TagId> }
 
+spec fn lists(tags: [ExplainedTag], tag: TagId) -> Bool {
+  any one in tags { one.tag == tag }
+}
+
+// Each rule that's given as a reason is true of the tags that the artist is shown.
+spec fn has_true_reasons(tags: [ExplainedTag]) -> Bool {
+  every one in tags {
+    if one.reason is :inferred(why) {
+      (every tag in why.present { lists(tags, tag) })
+        and every tag in why.absent { not lists(tags, tag) }
+    }
+  }
+}
+
 pub fn explain(catalog: Catalog, submission: Submission) -> Explanation {
   // Inference never lowers the artist's label, nor leaves it below that of one of the work's tags.
   claim result.label.chosen == submission.label and result.label.value.rank >= submission.label.rank
   claim every one in result.tags { result.label.value.rank >= catalog.tag(one.tag).label.rank }
+
+  claim has_true_reasons(result.tags)
 
   // A viewer is said to see the work just when it's within their limit, and they muted none of its
   // tags.
@@ -51,30 +67,59 @@ pub fn explain(catalog: Catalog, submission: Submission) -> Explanation {
 
   // A tag may have several good reasons. Sorting the names makes the one that's shown the same,
   // whatever order they were typed in.
-  var names = submission.tags.sorted()
+  explain_sorted(catalog, submission.tags.sorted(), submission.label)
+}
+
+// The whole explanation is the same, whatever order the artist's names are in.
+pub proof fn order_of_names_never_matters(catalog: Catalog, a: Submission, b: Submission) {
+  require is_permutation(a.tags, b.tags), a.label == b.label
+  claim if explain(catalog, a) returns first and explain(catalog, b) returns second {
+    first == second
+  }
+
+  prove identical(a.tags.sorted(), b.tags.sorted())
+}
+
+fn explain_sorted(catalog: Catalog, take names: List<Name>, chosen: Label) -> Explanation {
   names.dedup()
   resolution = resolve(catalog, names)
-  given = resolution.resolved.map(one => one.tag)
-  book = catalog.rulebook_for(given, _ => true)
-  found = infer(book, given)
-  var tags = found.map((tag, finding) => ExplainedTag {
-    tag,
-    reason: reason_for(tag, finding, book, resolution.resolved),
-  })
-
-  tags.sort_by(one => one.tag[..])
+  book = catalog.rulebook_for(resolution.resolved.map(one => one.tag), _ => true)
+  (tags, blocked) = apply_rules(book, resolution.resolved)
   minimums = tags.map(one => Minimum { label: catalog.tag(one.tag).label, source: :tag(one.tag) })
     + resolution.unresolved.filter_map(name => minimum_for(name, catalog))
 
-  label = labels.decide(submission.label, minimums)
+  label = labels.decide(chosen, minimums)
   tag_set = Set.of(tags.map(one => one.tag))
   Explanation {
     tags,
     unresolved: resolution.unresolved,
-    blocked: blocked_rules(book, found),
+    blocked,
     label,
     audience: catalog.viewers().map(viewer => viewer.judge(label.value, tag_set)),
   }
+}
+
+fn apply_rules(book: Rulebook, resolved: [Resolved]) -> (List<ExplainedTag>, List<Blocked>) {
+  claim has_true_reasons(result.0)
+
+  found = infer(book, resolved.map(one => one.tag))
+  var tags = List<ExplainedTag>()
+  for tag, finding in found {
+    invariant every one in tags { found.has(one.tag) and is_true_of(one.reason, found) }
+    invariant every done, _ in found { _rest.has(done) or lists(tags, done) }
+
+    tags.push(ExplainedTag { tag, reason: reason_for(tag, finding, book, resolved) })
+  }
+
+  tags.sort_by(one => one.tag[..])
+  prove every tag: TagId { lists(tags, tag) == found.has(tag) }
+  prove every one in tags { is_true_of(one.reason, found) }
+  (tags, blocked_rules(book, found))
+}
+
+spec fn is_true_of(reason: Reason, found: Map<TagId, Finding>) -> Bool {
+  :inferred(why) = reason else return true
+  (every tag in why.present { found.has(tag) }) and every tag in why.absent { not found.has(tag) }
 }
 
 fn reason_for(tag: TagId, finding: Finding, book: Rulebook, resolved: [Resolved]) -> Reason {

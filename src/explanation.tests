@@ -1,5 +1,7 @@
+import ./refusals { Refusal }
 import ./samples { Letter, Sketch, allowed_rules, catalog_of, model_tags, rule }
 import ./tags { Tag }
+import ./viewers { Filter }
 
 test "each tag has its reason, and so has one that was blocked" {
   var catalog = catalog_of([rule("a !d > b"), rule("b !a > c"), rule("f !a > e")])
@@ -66,4 +68,49 @@ test "an unresolved name gets the lowest label that it could mean" {
   label = explain(catalog, Submission { tags: ["血", "謎"], label: :all_ages }).label
   expect label.value == :r15
   expect label.raised_by == [Minimum { label: :r15, source: :unresolved_name("血") }]
+}
+
+// There are two aliases, so that tags often share one.
+type Alias = sakura | rem
+
+type Edit =
+  | put_tag(Letter, Alias, Letter, Label)
+  | remove_tag(Letter)
+  | put_rule(Letter, Sketch)
+  | remove_rule(Letter)
+  | mute(Letter)
+
+fn Edit.apply(self, edit catalog: Catalog) {
+  match self {
+    :put_tag(id, alias, series, label) =>
+      catalog.put_tag(id.name, Tag { aliases: [alias.name], series: [series.name], label })
+    :remove_tag(id) => catalog.remove_tag(id.name)
+    :put_rule(id, sketch) => catalog.put_rule(id.name, sketch.to_rule())
+    :remove_rule(id) => catalog.remove_rule(id.name)
+    :mute(tag) => catalog.put_viewer("picky", Filter { up_to: :r18, muted: [tag.name] })
+  }
+}
+
+test "after any edits, each name is accounted for once, and each clue is one of the work's tags" (
+  edits: List<Edit>,
+  letters: [Letter; 2],
+) {
+  var catalog = catalog_of([])
+  names = submit(letters).tags + ["sakura", "rem"]
+  for one in edits {
+    one.apply(edit catalog) catch Refusal(_) { continue }
+    explained = explain(catalog, Submission { tags: names, label: :all_ages })
+    expect explain(catalog, Submission { tags: names.reversed(), label: :all_ages }) == explained
+
+    var accounted = explained.unresolved.map(unresolved => unresolved.name)
+    for tag in explained.tags {
+      :named(named) = tag.reason else continue
+      for typed in named.names {
+        accounted.push(typed.name)
+        expect typed.clues.all(clue => explained.tags.any(other => other.tag == clue))
+      }
+    }
+
+    expect accounted.sorted() == Set.of(names).keys().sorted()
+  }
 }
