@@ -7,7 +7,7 @@ SPEC.md is a brief, so these were decided without the owner.
 - **What does a shared name mean when a work has both series?** It stays unresolved. The service doesn't guess, and doesn't take both.
 - **Should a rule be able to show a work to more people?** It can, by supplying a tag whose absence another rule needed. The label still never falls below the artist's, and a preview lists such works too.
 - **Are hiragana and katakana the same spelling?** No, since they can name different characters. A curator adds both as aliases.
-- **Who may see a saved work?** Its artist and the curators. Viewers are only sample filters, and the service shows them nothing.
+- **Who may see a saved work?** Its artist, and any curator whose preview lists it. Viewers are only sample filters, and the service shows them nothing.
 
 ## Rules that must always hold
 1. I get the same tags whatever order I type mine in, and whatever order the curators wrote their rules in.
@@ -17,3 +17,21 @@ SPEC.md is a brief, so these were decided without the owner.
 5. A viewer is never said to see a work that's above their limit, or has a tag that they muted.
 6. A preview saves nothing, and lists just the works that saving the rule would hide or reveal.
 7. Only curators change tags, rules and viewers. Only I change my works, and no other artist can read them.
+
+## Other rules
+- Spellings are the same name if they differ only in width, case, extra spaces, invisible characters, or 〜 for ～.
+- A tag's id is also one of its names, and can't be another tag's alias, so typing the id always settles a doubt.
+- A name with one meaning always resolves. A shared name resolves if just one of its meanings has a clue: the work has that tag already, or one of its `series`. Otherwise it's unresolved, as `no_clue` or `conflicting_clues`.
+- Clues come from names with one meaning, and from rules that have no `unless`. One shared name never settles another.
+- Naming a `series` doesn't add it to a work. That takes a rule.
+- An unresolved name adds no tag, so rules and muted tags don't see it. A shared one still raises the label to the lowest of its meanings' own labels.
+- Rules only add tags, and never remove one that the artist named. Tags may imply each other. A rule needs at least one condition.
+- A cycle through an absence is refused even if no work could set it off.
+- If several rules support a tag, the reason names one of them.
+- A saved work keeps only what its artist sent, and is explained by the catalog as it is at each read. So a curator's edit applies to old works at once. An artist may change the label that they chose, in either direction.
+- `PUT` replaces a whole definition, and the last one wins. A tag can't be deleted while a rule, a viewer or another tag names it.
+- Each label has a built-in viewer of the same name, who mutes nothing and can't be changed.
+- A preview stands in for the saved rule with the same id, and is refused just as saving would be. It leaves out works whose audience wouldn't change. Each page sees the data as it is then.
+- Anyone may join as an artist. Leaving deletes a member's works, and keeps what they curated. To replace a lost admin, start the server with a new `ADMIN_NAME`.
+- A work has at most 100 names of 100 characters, and a title of 200. An artist has at most 10,000 works.
+- An id is 1 to 64 of a-z, 0-9, _ and -. There are at most 200,000 tags, each with 50 aliases and 10 series, and 50 meanings for a name. There are at most 20,000 rules, each with 10 tags in `when` and 10 in `unless`, and 50 viewers besides the built-in ones, each muting 100 tags.

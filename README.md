@@ -1,3 +1,106 @@
 # Artwork Tag Inference
 
-An HTTP service that expands an illustration's tags through aliases and conditional rules, then explains its content label and who would see it.
+An HTTP service that expands an illustration's tags through aliases and conditional rules, then explains its content label and who would see it. Curators maintain the tags, rules and sample viewers, and can preview which saved works a rule would hide.
+
+## Run it
+
+    stet build
+    ADMIN_NAME=admin ADMIN_PASSWORD='a long password' tmp/main
+
+It listens on 127.0.0.1:8080 and keeps its data in data/. `HOST`, `PORT` and `DATA` change those. The admin is the first curator, and appoints the others.
+
+## Try it
+
+In another shell, log in as the admin, and sign up as an artist:
+
+```sh
+enter() { curl -s 127.0.0.1:8080$1 --json "$2" | sed 's/.*"token":"\([^"]*\)".*/\1/'; }
+ADMIN=$(enter /login '{"name":"admin","password":"a long password"}')
+ANN=$(enter /join '{"name":"ann","password":"another long password"}')
+api() { curl -s -H "Authorization: Bearer $1" -X $2 127.0.0.1:8080$3 --json "$4"; echo; }
+```
+
+Two series each have a character called レム. A work that isn't fan art counts as original.
+
+```sh
+api $ADMIN PUT /tags/rezero '{"aliases":["リゼロ","Re:Zero"]}'
+api $ADMIN PUT /tags/deathnote '{"aliases":["デスノート"]}'
+api $ADMIN PUT /tags/rem_rezero '{"aliases":["レム","Rem"],"series":["rezero"]}'
+api $ADMIN PUT /tags/rem_deathnote '{"aliases":["レム","Rem"],"series":["deathnote"]}'
+api $ADMIN PUT /tags/blood '{"aliases":["流血"],"label":"r15"}'
+api $ADMIN PUT /tags/fanart '{}'
+api $ADMIN PUT /tags/original '{}'
+api $ADMIN PUT /rules/rezero '{"when":["rezero"],"then":"fanart"}'
+api $ADMIN PUT /rules/original '{"unless":["fanart"],"then":"original"}'
+api $ADMIN PUT /viewers/no_spoilers '{"up_to":"r18","muted":["rem_deathnote"]}'
+api $ANN POST /inferences '{"tags":["ﾚﾑ","リゼロ","流血","青髪"],"label":"all_ages"}'
+```
+```json
+{
+  "tags": [
+    {"tag":"blood","reason":{"kind":"named","names":[{"name":"流血","clues":[]}]}},
+    {"tag":"fanart","reason":{"kind":"inferred","rule":"rezero","present":["rezero"],"absent":[]}},
+    {"tag":"rem_rezero","reason":{"kind":"named","names":[{"name":"ﾚﾑ","clues":["rezero"]}]}},
+    {"tag":"rezero","reason":{"kind":"named","names":[{"name":"リゼロ","clues":[]}]}}
+  ],
+  "unresolved": [{"name":"青髪","reason":"unknown","candidates":[]}],
+  "blocked": [{"tag":"original","rule":"original","by":["fanart"]}],
+  "label": {"value":"r15","chosen":"all_ages","raised_by":[{"label":"r15","source":{"tag":"blood"}}]},
+  "audience": [
+    {"viewer":"all_ages","sees":false,"hidden_by":[{"label":"r15"}]},
+    {"viewer":"r15","sees":true,"hidden_by":[]},
+    {"viewer":"r18","sees":true,"hidden_by":[]},
+    {"viewer":"r18g","sees":true,"hidden_by":[]},
+    {"viewer":"no_spoilers","sees":true,"hidden_by":[]}
+  ]
+}
+```
+
+Save a work, and preview a rule that would hide it from `all_ages`. The last rule is refused, with the cycle that it would make.
+
+```sh
+api $ANN POST /works '{"title":"鬼化","tags":["レム","リゼロ"],"label":"all_ages"}'
+api $ADMIN POST /rules/oni/preview '{"when":["rem_rezero"],"then":"blood"}'
+api $ADMIN PUT /rules/circular '{"when":["original"],"then":"fanart"}'
+```
+
+## Routes
+
+| Route | Who | Body |
+|-|-|-|
+| `POST /join`, `POST /login` | anyone | `name`, `password` |
+| `POST /logout`, `DELETE /me` | a member | `password`, to leave more than ten minutes after logging in |
+| `POST /inferences` | a member | `tags`, `label`. Nothing is saved |
+| `POST /works`, `PUT /works/:id` | the artist | `title`, `tags`, `label` |
+| `GET /works`, `GET` or `DELETE /works/:id` | the artist | |
+| `GET /tags`, `/tags/:id`, `/rules`, `/rules/:id`, `/viewers` | a member | |
+| `PUT` or `DELETE /tags/:id` | a curator | `aliases`, `series`, and the least `label` of a work that has it |
+| `PUT` or `DELETE /rules/:id` | a curator | `when` (all present), `unless` (all absent), `then` |
+| `PUT` or `DELETE /viewers/:id` | a curator | `up_to` (a label), `muted` |
+| `POST /rules/:id/preview` | a curator | the rule, as for `PUT` |
+| `PUT` or `DELETE /curators/:name` | the admin | |
+| `GET /healthz` | anyone | |
+
+Labels rise from `all_ages` through `r15` and `r18` to `r18g`. A refused edit gets 409, with an `error` code and a `message`.
+
+Lists and previews come in pages, of `?limit=` items. Pass a page's `next` as `?from=` until it's null. A preview's page also ends after about five seconds, which was some 17,000 ordinary works when measured, so **an empty page isn't the last unless `next` is null.**
+
+## What's proved, and what isn't
+
+Proved, for every call that returns:
+- The whole explanation is the same whatever order the artist's names are in.
+- From a set of rules and resolved tags, inference gives those tags and all that the rules call for, and no tag without a reason that leads back to them or to an absence. The order and the ids of the rules make no difference to the tags.
+- When an explanation gives a rule as a reason, the tags that it calls present are listed, and those that it calls absent aren't.
+- A work's label is never below the artist's, or below that of any tag that it's given.
+- A viewer is said to see a work just when its label is within their limit and they muted none of its tags.
+- Given a work's audience before and after, a preview says that it's hidden from just those who saw it and no longer would.
+- No route changes another artist's works. Apart from the function that reads for curators, a work can only be read for its artist. This trusts sign-in and the store.
+
+Checked at run time:
+- Whenever a rule is saved or rules are applied, those involved are checked to be in an order that settles each tag before its absence is tested. It's proved that rules in such an order can't make a tag depend on its own absence.
+- Every change is checked to leave the catalog alone unless a curator makes it.
+
+Only tested:
+- Finding the saved rules that bear on a work or on a new rule, that no harmless rule is refused, and that a preview lists the right works and viewers. These are compared with slow models on generated rules.
+- Matching spellings, settling shared names, listing blocked rules, paging, the roles that routes ask for, simultaneous edits, and keeping data through crashes and disk faults.
+- The limits. test/run.stet runs the built server with 20,000 of the largest rules, all applying to one work.
