@@ -101,6 +101,9 @@ fn explain_sorted(catalog: Catalog, take names: List<Name>, chosen: Label) -> Ex
 
 fn apply_rules(book: Rulebook, resolved: [Resolved]) -> (List<ExplainedTag>, List<Blocked>) {
   claim has_true_reasons(result.0)
+  claim every tag: TagId {
+    lists(result.0, tag) == infer(book, resolved.map(one => one.tag)).has(tag)
+  }
 
   found = infer(book, resolved.map(one => one.tag))
   var tags = List<ExplainedTag>()
