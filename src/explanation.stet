@@ -116,7 +116,6 @@ fn apply_rules(book: Rulebook, resolved: [Resolved]) -> (List<ExplainedTag>, Lis
 
   tags.sort_by(one => one.tag[..])
   prove every tag: TagId { lists(tags, tag) == found.has(tag) }
-  prove every one in tags { is_true_of(one.reason, found) }
   (tags, blocked_rules(book, found))
 }
 

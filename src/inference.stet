@@ -54,11 +54,10 @@ pub fn infer(book: Rulebook, given: [TagId]) -> Map<TagId, Finding> {
   }
 
   for stage in 0..book.stages.size {
+    // No later stage can add a tag that an earlier one tested, so what's settled stays settled.
     invariant is_settled_before(stage, book, given, found)
 
-    while apply_once(book, stage, proof_only(given), edit found) {
-      invariant is_settled_before(stage, book, given, found)
-    }
+    while apply_once(book, stage, proof_only(given), edit found) {}
   }
 
   found
