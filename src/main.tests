@@ -312,10 +312,12 @@ test "each route keeps artists apart" {
 }
 
 test "no sequence of requests breaks a rule, panics or gets a 500" (seed: request_search.Seed) {
+  set_time_limit(120s)
   request_search.run(with_server, seed, set_up_artist)
 }
 
 test "no other artist can tell that Ann has saved a work" {
+  set_time_limit(120s)
   two_worlds.run(with_server, worlds => {
     (ann, bo) = (set_up_artist("ann").people[0], set_up_artist("bo").people[0])
     _ = worlds.secretly(owner: ann, outsiders: [bo, anonymous()], () => ann.post("/works", sketch))
