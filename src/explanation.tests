@@ -1,3 +1,5 @@
+import random
+import ./model { CatalogSketch, Model, WorkSketch }
 import ./refusals { Refusal }
 import ./samples { Letter, Sketch, allowed_rules, catalog_of, model_tags, rule }
 import ./tags { Tag }
@@ -112,5 +114,50 @@ test "after any edits, each name is accounted for once, and each clue is one of 
     }
 
     expect accounted.sorted() == Set.of(names).keys().sorted()
+  }
+}
+
+test "names, tags, blocked rules, the label and the audience are the model's" (
+  sketch: CatalogSketch,
+  works: [WorkSketch; 8],
+) {
+  model = sketch.to_model()
+  catalog = model.to_catalog()
+  for work in works.map(one => one.to_submission()) {
+    (explained, expected) = (explain(catalog, work), model.explain(work))
+    expect explained.unresolved == expected.unresolved
+    expect explained.tags.map(one => "{one.tag}") == expected.tags
+    expect explained.blocked == expected.blocked
+    expect explained.label
+      == Decision { value: expected.label, chosen: work.label, raised_by: expected.raised_by }
+    expect explained.audience.filter(one => one.sees).map(one => "{one.viewer}")
+      == expected.audience
+
+    for one in explained.tags {
+      typed = expected.resolved.filter(name => name.tag == one.tag)
+      match one.reason {
+        :named(named) =>
+          expect named.names == typed.map(name => TypedName { name: name.name, clues: name.clues })
+        :inferred(_) => expect typed.is_empty()
+      }
+    }
+  }
+}
+
+// A rule's position gives it its id, so shuffling changes the ids as well as the order of saving.
+test "the order of the rules doesn't change how shared names are settled, or what follows" (
+  sketch: CatalogSketch,
+  works: [WorkSketch; 8],
+  seed: u64,
+) {
+  model = sketch.to_model()
+  var rules = copy model.rules, rng = random.new(seed)
+  rng.shuffle(edit rules)
+  (catalog, shuffled) = (model.to_catalog(), Model { ..model, rules }.to_catalog())
+  for work in works.map(one => one.to_submission()) {
+    (first, second) = (explain(catalog, work), explain(shuffled, work))
+    expect first.tags.map(one => one.tag) == second.tags.map(one => one.tag)
+    expect first.unresolved == second.unresolved
+    expect first.label == second.label and first.audience == second.audience
   }
 }

@@ -1,0 +1,126 @@
+// A slow model of a whole explanation, written from NOTES.md. It has no indexes, stages or
+// rulebooks, and calls none of the code that it checks.
+import ./catalog { Catalog }
+import ./explanation { Blocked, Submission }
+import ./labels { Label, Minimum }
+import ./names { Name }
+import ./resolution { Candidate, Resolved, Unresolved }
+import ./samples { Letter, Sketch, allowed_rules, catalog_of, model_tags }
+import ./tag_rules { Rule }
+import ./tags { Tag, TagId }
+import ./viewers { Filter }
+
+// There are few aliases, so that tags often share one.
+pub type Alias = sakura | rem | ram
+
+pub data TagSketch { alias: Alias, other_alias: Alias?, series: [Letter?; 2], label: Label }
+
+// There's a tag for each letter, and one viewer besides the built-in ones.
+pub data CatalogSketch { tags: [TagSketch; 6], rules: [Sketch; 8], up_to: Label, muted: Letter }
+
+pub data WorkSketch { ids: [Letter?; 2], aliases: [Alias; 2], label: Label }
+
+pub fn WorkSketch.to_submission(self) -> Submission {
+  names = @ids.filter_map(id => id?.name) + @aliases.map(alias => alias.name)
+  Submission { tags: names.map(name => Name(name)), label: @label }
+}
+
+// Each tag's position is its letter's, and each rule's gives it its id.
+pub data Model { tags: List<Tag>, rules: List<Rule>, filter: Filter }
+
+pub fn CatalogSketch.to_model(self) -> Model {
+  tags = @tags.map(tag => Tag {
+    aliases: [some(tag.alias), tag.other_alias].filter_map(alias => Name((try alias).name)),
+    series: tag.series.filter_map(series => TagId((try series).name)),
+    label: tag.label,
+  })
+
+  Model { tags, rules: allowed_rules(@rules), filter: Filter { up_to: @up_to, muted: [@muted.name] } }
+}
+
+pub fn Model.to_catalog(self) -> Catalog {
+  var catalog = catalog_of(@rules)
+  for letter in Letter.all { catalog.put_tag(letter.name, @tags[Int(letter)]) }
+  catalog.put_viewer("picky", @filter)
+  catalog
+}
+
+fn letter_of(id: Str) -> Letter { Letter.from_name(id) else panic("each tag is a letter") }
+
+fn Model.tag(self, id: Str) -> Tag { @tags[Int(letter_of(id))] }
+
+fn Model.meanings(self, name: Name) -> List<TagId> {
+  Letter.all.map(letter => TagId(letter.name)).filter(id => id == name or @tag(id).aliases.has(name))
+}
+
+// What a work should get. Each list is in the order that an explanation has it.
+pub data Expected {
+  resolved: List<Resolved> = [],
+  unresolved: List<Unresolved> = [],
+  tags: List<Text> = [],
+  blocked: List<Blocked> = [],
+  label: Label,
+  raised_by: List<Minimum> = [],
+  audience: List<Text> = [],
+}
+
+pub fn Model.explain(self, work: Submission) -> Expected {
+  var expected = Expected { label: work.label }
+  @settle_names(Set.of(work.tags).keys().sorted(), edit expected)
+  tags = model_tags(@rules, expected.resolved.map(one => letter_of(one.tag)))
+  expected.tags = tags
+
+  for at, rule in @rules {
+    by = rule.unless.filter(tag => tags.has(tag))
+    if rule.when.all(tag => tags.has(tag)) and not by.is_empty() and not tags.has(rule.then) {
+      expected.blocked.push(Blocked { tag: rule.then, rule: "r{at}", by })
+    }
+  }
+
+  @raise_label(work.label, edit expected)
+  expected.audience = Label.all.filter(limit => Int(limit) >= Int(expected.label)).map(limit => "{limit.name}")
+  if Int(@filter.up_to) >= Int(expected.label) and not @filter.muted.any(tag => tags.has(tag)) {
+    expected.audience.push("picky")
+  }
+
+  expected
+}
+
+fn Model.settle_names(self, names: [Name], edit expected: Expected) {
+  // Clues come from names with one meaning, and from rules that have no `unless`.
+  plain = names.filter(name => @meanings(name).size == 1).map(name => letter_of(@meanings(name)[0]))
+  clues = model_tags(@rules.filter(rule => rule.unless.is_empty()), plain)
+
+  for name in names {
+    candidates = @meanings(name).map(tag => {
+      Candidate { tag, clues: ([tag] + @tag(tag).series).filter(clue => clues.has(clue)) }
+    })
+
+    backed = candidates.filter(candidate => candidate.clues.size > 0)
+    match (candidates.size, backed.size) {
+      (0, _) => expected.unresolved.push(Unresolved { name, reason: :unknown })
+      (1, _) => expected.resolved.push(Resolved { name, tag: candidates[0].tag })
+      (_, 0) => expected.unresolved.push(Unresolved { name, reason: :no_clue, candidates })
+      (_, 1) => expected.resolved.push(Resolved { name, tag: backed[0].tag, clues: backed[0].clues })
+      else => expected.unresolved.push(Unresolved { name, reason: :conflicting_clues, candidates })
+    }
+  }
+
+  // Names that need no clues are listed before the shared ones.
+  expected.resolved.sort_by(one => not one.clues.is_empty())
+  expected.unresolved.sort_by(one => not one.candidates.is_empty())
+}
+
+// Labels are compared by their positions here, so that a slip in their ranks would show.
+fn Model.raise_label(self, chosen: Label, edit expected: Expected) {
+  var minimums = expected.tags.map(tag => Minimum { label: @tag(tag).label, source: :tag(tag) })
+  for one in expected.unresolved {
+    lowest = Label.all.first_where(label => one.candidates.any(may => @tag(may.tag).label == label))
+    minimums.push(Minimum { label: lowest else continue, source: :unresolved_name(one.name) })
+  }
+
+  expected.raised_by = minimums.filter(minimum => Int(minimum.label) > Int(chosen))
+  for minimum in expected.raised_by {
+    if Int(minimum.label) > Int(expected.label) { expected.label = minimum.label }
+  }
+}
