@@ -1,11 +1,13 @@
 // All that the curators maintain. Only this module can edit the tables, so every edit is checked
 // here.
+part proofs/picking
+
 import graph
 import server/store
 import ./names
 import ./refusals
 import ./rulebook { Rulebook }
-import ./tag_rules { Rule, RuleId }
+import ./tag_rules { Kind, Rule, RuleId }
 import ./tags { Tag, TagId }
 import ./viewers { Filter, Viewer, ViewerId }
 
@@ -26,10 +28,24 @@ TagIndexes is store.Indexes<TagId, Tag> {
 // Stands in the `when` index for a rule that needs no tag. It's not a valid id.
 const no_tag = ""
 
+spec fn is_waiting_for(rule: Rule, key: Text) -> Bool {
+  (rule.when.is_empty() and key == no_tag) or any tag in rule.when { tag == key }
+}
+
 data RuleIndexes { when: store.Index<Text>, unless: store.Index<Text>, then: store.Index<Text> }
 
 RuleIndexes is store.Indexes<RuleId, Rule> {
   fn add_keys(edit self, _id: RuleId, rule: Rule) {
+    claim every key: Text {
+      @when.has(key) == ((old @when).has(key) or is_waiting_for(rule, key))
+    }
+
+    claim every key: Text {
+      @unless.has(key) == ((old @unless).has(key) or any tag in rule.unless { tag == key })
+    }
+
+    claim every key: Text { @then.has(key) == ((old @then).has(key) or rule.then == key) }
+
     if rule.when.is_empty() { @when.add(no_tag) }
     for tag in rule.when { @when.add(tag) }
     for tag in rule.unless { @unless.add(tag) }
@@ -142,17 +158,51 @@ fn Catalog.rules_affected_by(self, tag: TagId) -> Map<RuleId, Rule> {
   affected
 }
 
+// `picked` has only saved rules of the wanted kind, and each of those whose `when` could be met.
+pub spec fn Catalog.is_covered_by(
+  self,
+  picked: Map<RuleId, Rule>,
+  given: [TagId],
+  wanted: Kind,
+) -> Bool {
+  (every id, rule in picked { @rules.row(id) == rule and rule.is_of(wanted) })
+    and every id: RuleId {
+      if @rules.row(id) is some(rule)
+          and rule.is_of(wanted)
+          and every needed in rule.when { could_supply(picked, given, needed) } {
+        picked.has(id)
+      }
+    }
+}
+
+pub spec fn could_supply(rules: Map<RuleId, Rule>, given: [TagId], tag: TagId) -> Bool {
+  given.has(tag) or any _, rule in rules { rule.then == tag }
+}
+
 // The wanted rules that could apply to a work with these tags, if no `unless` stopped any. Other
 // rules can't affect it, so explaining a work doesn't take longer as the rest of the catalog grows.
-pub fn Catalog.rulebook_for(self, given: [TagId], is_wanted: fn(Rule) -> Bool) -> Rulebook {
+pub fn Catalog.rulebook_for(self, given: [TagId], wanted: Kind) -> Rulebook {
+  claim @is_covered_by(result.rules, given, wanted)
+
   var rules = Map<RuleId, Rule>(), possible = Set<Text>(), waiting = Deque<Text>()
   waiting.push_back(no_tag)
-  for tag in given { waiting.push_back(tag) }
+  for at, tag in given {
+    invariant waiting.items().has(no_tag)
+    invariant every earlier in given[..at] { waiting.items().has(earlier) }
+
+    waiting.push_back(tag)
+  }
 
   while waiting.pop_front() is some(tag) {
+    invariant is_all_noted(given, rules, possible, waiting.items())
+    invariant @has_picked(rules, wanted, possible, SpecMap<RuleId, Rule>())
+
     if not possible.add(tag) { continue }
     for row in @rules.all_with_key(it => it.when, tag) {
-      if row.read(rule => is_wanted(rule) and rule.when.all(needed => possible.has(needed))) {
+      invariant is_all_noted(given, rules, possible, waiting.items())
+      invariant @has_picked(rules, wanted, possible, _rest.rows_left())
+
+      if row.read(rule => rule.is_of(wanted) and rule.when.all(needed => possible.has(needed))) {
         rule = row.value()
         waiting.push_back(rule.then)
         rules[row.key()] = rule

@@ -1,12 +1,12 @@
 // What the service makes of an artist's tags, and why.
 import json { Json }
-import ./catalog { Catalog }
+import ./catalog { Catalog, could_supply }
 import ./inference { Finding, infer }
 import ./labels { Decision, Label, Minimum }
 import ./names { Name, Names }
 import ./resolution { Resolved, Unresolved, resolve }
 import ./rulebook { Rulebook }
-import ./tag_rules { RuleId }
+import ./tag_rules { Rule, RuleId }
 import ./tags { TagId }
 import ./viewers { Verdict }
 
@@ -48,12 +48,54 @@ spec fn has_true_reasons(tags: [ExplainedTag]) -> Bool {
   }
 }
 
+spec fn obeys_saved_rules(tags: [ExplainedTag], catalog: Catalog) -> Bool {
+  every id: RuleId {
+    if catalog.rules.row(id) is some(rule) { obeys(tags, rule) }
+  }
+}
+
+// The work has the rule's tag, unless one of the rule's conditions isn't met.
+spec fn obeys(tags: [ExplainedTag], rule: Rule) -> Bool {
+  lists(tags, rule.then)
+    or (any tag in rule.when { not lists(tags, tag) })
+    or any tag in rule.unless { lists(tags, tag) }
+}
+
+// A rule that's given as the reason is one that gives this tag, on just the conditions shown.
+spec fn quotes(one: ExplainedTag, why: Inferred, rule: Rule) -> Bool {
+  rule.then == one.tag and rule.when == why.present and rule.unless == why.absent
+}
+
+// Each reason needs only tags of earlier steps, so following reasons never goes in a circle.
+spec fn is_in_steps(tags: [ExplainedTag], found: Map<TagId, Finding>) -> Bool {
+  every one in tags {
+    if one.reason is :inferred(why) {
+      every needed in why.present {
+        found.get(needed) is some(earlier)
+          and found.get(one.tag) is some(later)
+          and earlier.step < later.step
+      }
+    }
+  }
+}
+
 pub fn explain(catalog: Catalog, submission: Submission) -> Explanation {
   // Inference never lowers the artist's label, nor leaves it below that of one of the work's tags.
   claim result.label.chosen == submission.label and result.label.value.rank >= submission.label.rank
   claim every one in result.tags { result.label.value.rank >= catalog.tag(one.tag).label.rank }
 
+  // The work gets every tag that the saved rules call for.
+  claim obeys_saved_rules(result.tags, catalog)
+
+  // An inferred tag's reason is a saved rule whose conditions are met, and isn't circular.
+  claim every one in result.tags {
+    if one.reason is :inferred(why) {
+      catalog.rules.row(why.rule) is some(rule) and quotes(one, why, rule)
+    }
+  }
+
   claim has_true_reasons(result.tags)
+  claim any found: Map<TagId, Finding> { is_in_steps(result.tags, found) }
 
   // A viewer is said to see the work just when it's within their limit, and they muted none of its
   // tags.
@@ -81,10 +123,20 @@ pub proof fn order_of_names_never_matters(catalog: Catalog, a: Submission, b: Su
 }
 
 fn explain_sorted(catalog: Catalog, take names: List<Name>, chosen: Label) -> Explanation {
+  claim obeys_saved_rules(result.tags, catalog)
+
   names.dedup()
   resolution = resolve(catalog, names)
-  book = catalog.rulebook_for(resolution.resolved.map(one => one.tag), _ => true)
+  given = resolution.resolved.map(one => one.tag)
+  book = catalog.rulebook_for(given, :any_rule)
   (tags, blocked) = apply_rules(book, resolution.resolved)
+
+  // A rule that isn't in the book needs a tag that nothing could supply, so it's obeyed too.
+  prove obeys_saved_rules(tags, catalog) by {
+    prove every one in tags { could_supply(book.rules, given, one.tag) }
+    prove every _, rule in book.rules { obeys(tags, rule) }
+  }
+
   minimums = tags.map(one => Minimum { label: catalog.tag(one.tag).label, source: :tag(one.tag) })
     + resolution.unresolved.filter_map(name => minimum_for(name, catalog))
 
@@ -105,10 +157,25 @@ fn apply_rules(book: Rulebook, resolved: [Resolved]) -> (List<ExplainedTag>, Lis
     lists(result.0, tag) == infer(book, resolved.map(one => one.tag)).has(tag)
   }
 
+  claim every one in result.0 {
+    if one.reason is :inferred(why) {
+      book.rules.get(why.rule) is some(rule) and quotes(one, why, rule)
+    }
+  }
+
+  claim is_in_steps(result.0, infer(book, resolved.map(one => one.tag)))
+
   found = infer(book, resolved.map(one => one.tag))
   var tags = List<ExplainedTag>()
   for tag, finding in found {
     invariant every one in tags { found.has(one.tag) and is_true_of(one.reason, found) }
+    invariant every one in tags {
+      if one.reason is :inferred(why) {
+        book.rules.get(why.rule) is some(rule) and quotes(one, why, rule)
+      }
+    }
+
+    invariant is_in_steps(tags, found)
     invariant every done, _ in found { _rest.has(done) or lists(tags, done) }
 
     tags.push(ExplainedTag { tag, reason: reason_for(tag, finding, book, resolved) })

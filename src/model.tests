@@ -35,7 +35,11 @@ pub fn CatalogSketch.to_model(self) -> Model {
     label: tag.label,
   })
 
-  Model { tags, rules: allowed_rules(@rules), filter: Filter { up_to: @up_to, muted: [@muted.name] } }
+  Model {
+    tags,
+    rules: allowed_rules(@rules),
+    filter: Filter { up_to: @up_to, muted: [@muted.name] },
+  }
 }
 
 pub fn Model.to_catalog(self) -> Catalog {
@@ -50,7 +54,9 @@ fn letter_of(id: Str) -> Letter { Letter.from_name(id) else panic("each tag is a
 fn Model.tag(self, id: Str) -> Tag { @tags[Int(letter_of(id))] }
 
 fn Model.meanings(self, name: Name) -> List<TagId> {
-  Letter.all.map(letter => TagId(letter.name)).filter(id => id == name or @tag(id).aliases.has(name))
+  Letter.all
+    .map(letter => TagId(letter.name))
+    .filter(id => id == name or @tag(id).aliases.has(name))
 }
 
 // What a work should get. Each list is in the order that an explanation has it.
@@ -78,7 +84,8 @@ pub fn Model.explain(self, work: Submission) -> Expected {
   }
 
   @raise_label(work.label, edit expected)
-  expected.audience = Label.all.filter(limit => Int(limit) >= Int(expected.label)).map(limit => "{limit.name}")
+  expected.audience =
+    Label.all.filter(limit => Int(limit) >= Int(expected.label)).map(limit => "{limit.name}")
   if Int(@filter.up_to) >= Int(expected.label) and not @filter.muted.any(tag => tags.has(tag)) {
     expected.audience.push("picky")
   }
@@ -101,7 +108,8 @@ fn Model.settle_names(self, names: [Name], edit expected: Expected) {
       (0, _) => expected.unresolved.push(Unresolved { name, reason: :unknown })
       (1, _) => expected.resolved.push(Resolved { name, tag: candidates[0].tag })
       (_, 0) => expected.unresolved.push(Unresolved { name, reason: :no_clue, candidates })
-      (_, 1) => expected.resolved.push(Resolved { name, tag: backed[0].tag, clues: backed[0].clues })
+      (_, 1) =>
+        expected.resolved.push(Resolved { name, tag: backed[0].tag, clues: backed[0].clues })
       else => expected.unresolved.push(Unresolved { name, reason: :conflicting_clues, candidates })
     }
   }

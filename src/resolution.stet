@@ -53,6 +53,6 @@ pub fn resolve(catalog: Catalog, names: [Name]) -> Resolution {
 // `unless` is left out, since settling a name could stop it, and so take away the clue that settled
 // the name.
 fn certain_tags(catalog: Catalog, given: [TagId]) -> Set<TagId> {
-  book = catalog.rulebook_for(given, rule => rule.unless.is_empty())
+  book = catalog.rulebook_for(given, :presence_only)
   Set.of(infer(book, given).keys())
 }

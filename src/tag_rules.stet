@@ -8,6 +8,11 @@ pub type RuleId = Id
 pub data Rule is Json { when: TagIds = [], unless: TagIds = [], then: TagId }
   where not when.is_empty() or not unless.is_empty(), "needs a tag in `when` or `unless`"
 
+// Which rules to apply: all of them, or only those that have no `unless`.
+pub type Kind = any_rule | presence_only
+
+pub fn Rule.is_of(self, kind: Kind) -> Bool { kind is :any_rule or @unless.is_empty() }
+
 pub type Condition = presence | absence
 
 // Because of `rule`, `tag` depends on the presence or the absence of the tag `of`.

@@ -1,0 +1,35 @@
+// What holds while `rulebook_for` searches the saved rules.
+part of catalog
+
+// Each tag that could be supplied has been looked up, or is waiting to be.
+spec fn is_all_noted(
+  given: [TagId],
+  rules: Map<RuleId, Rule>,
+  possible: Set<Text>,
+  waiting: [Text],
+) -> Bool {
+  (possible.has(no_tag) or waiting.has(no_tag))
+    and (every tag in given { possible.has(tag) or waiting.has(tag) })
+    and every _, rule in rules { possible.has(rule.then) or waiting.has(rule.then) }
+}
+
+// A rule is picked when the last tag that it needs is looked up. `unread` is the rest of that
+// lookup.
+spec fn Catalog.has_picked(
+  self,
+  rules: Map<RuleId, Rule>,
+  wanted: Kind,
+  possible: Set<Text>,
+  unread: SpecMap<RuleId, Rule>,
+) -> Bool {
+  (every id, rule in rules { @rules.row(id) == rule and rule.is_of(wanted) }) and every id: RuleId {
+    if @rules.row(id) is some(rule) and rule.is_of(wanted) and is_met(rule, possible) {
+      rules.has(id) or unread.has(id)
+    }
+  }
+}
+
+spec fn is_met(rule: Rule, possible: Set<Text>) -> Bool {
+  (possible.has(no_tag) or not rule.when.is_empty())
+    and every needed in rule.when { possible.has(needed) }
+}
