@@ -4,7 +4,7 @@ import ./catalog { Catalog, could_supply }
 import ./inference { Finding, infer }
 import ./labels { Decision, Label, Minimum }
 import ./names { Name, Names }
-import ./resolution { Resolved, Unresolved, resolve }
+import ./resolution { Resolution, Resolved, Unresolved, resolve }
 import ./rulebook { Rulebook }
 import ./tag_rules { Rule, RuleId }
 import ./tags { TagId }
@@ -36,6 +36,10 @@ pub data Blocked { tag: TagId, rule: RuleId, by: List<TagId> }
 
 spec fn lists(tags: [ExplainedTag], tag: TagId) -> Bool {
   any one in tags { one.tag == tag }
+}
+
+spec fn is_named_by(one: ExplainedTag, name: Name) -> Bool {
+  one.reason is :named(named) and any typed in named.names { typed.name == name }
 }
 
 // Each rule that's given as a reason is true of the tags that the artist is shown.
@@ -84,6 +88,21 @@ pub fn explain(catalog: Catalog, submission: Submission) -> Explanation {
   claim result.label.chosen == submission.label and result.label.value.rank >= submission.label.rank
   claim every one in result.tags { result.label.value.rank >= catalog.tag(one.tag).label.rank }
 
+  // Each of the artist's names gives the work a tag that it means, or is listed as unresolved. That
+  // never happens to a name with a single meaning.
+  claim every name in submission.tags {
+    (any one in result.tags { is_named_by(one, name) })
+      or (catalog.meanings(name).size != 1 and any one in result.unresolved { one.name == name })
+  }
+
+  claim every one in result.tags {
+    if one.reason is :named(named) {
+      not named.names.is_empty() and every typed in named.names {
+        submission.tags.has(typed.name) and catalog.meanings(typed.name).has(one.tag)
+      }
+    }
+  }
+
   // The work gets every tag that the saved rules call for.
   claim obeys_saved_rules(result.tags, catalog)
 
@@ -107,9 +126,25 @@ pub fn explain(catalog: Catalog, submission: Submission) -> Explanation {
           and every one in result.tags { not viewer.filter.muted.has(one.tag) })
   }
 
-  // A tag may have several good reasons. Sorting the names makes the one that's shown the same,
-  // whatever order they were typed in.
-  explain_sorted(catalog, submission.tags.sorted(), submission.label)
+  resolution = resolve(catalog, in_order(submission.tags))
+  explained = explain_resolved(catalog, resolution, submission.label)
+  prove every name in resolution.resolved {
+    any one in explained.tags { is_named_by(one, name.name) }
+  }
+
+  prove every name in resolution.resolved { submission.tags.has(name.name) }
+  prove every name in submission.tags { in_order(submission.tags).has(name) }
+  explained
+}
+
+// A tag may have several good reasons. Sorting the names makes the one that's shown the same,
+// whatever order they were typed in.
+fn in_order(names: [Name]) -> List<Name> {
+  claim every name: Name { result.has(name) == names.has(name) }
+
+  var sorted = names.sorted()
+  sorted.dedup()
+  sorted
 }
 
 // The whole explanation is the same, whatever order the artist's names are in.
@@ -122,11 +157,12 @@ pub proof fn order_of_names_never_matters(catalog: Catalog, a: Submission, b: Su
   prove identical(a.tags.sorted(), b.tags.sorted())
 }
 
-fn explain_sorted(catalog: Catalog, take names: List<Name>, chosen: Label) -> Explanation {
+fn explain_resolved(catalog: Catalog, resolution: Resolution, chosen: Label) -> Explanation {
   claim obeys_saved_rules(result.tags, catalog)
+  claim result.unresolved == resolution.unresolved
+  claim every name in resolution.resolved { lists(result.tags, name.tag) }
+  claim every one in result.tags { credits_names(one, resolution.resolved) }
 
-  names.dedup()
-  resolution = resolve(catalog, names)
   given = resolution.resolved.map(one => one.tag)
   book = catalog.rulebook_for(given, :any_rule)
   (tags, blocked) = apply_rules(book, resolution.resolved)
@@ -163,6 +199,7 @@ fn apply_rules(book: Rulebook, resolved: [Resolved]) -> (List<ExplainedTag>, Lis
     }
   }
 
+  claim every one in result.0 { credits_names(one, resolved) }
   claim is_in_steps(result.0, infer(book, resolved.map(one => one.tag)))
 
   found = infer(book, resolved.map(one => one.tag))
@@ -176,6 +213,7 @@ fn apply_rules(book: Rulebook, resolved: [Resolved]) -> (List<ExplainedTag>, Lis
     }
 
     invariant is_in_steps(tags, found)
+    invariant every one in tags { credits_names(one, resolved) }
     invariant every done, _ in found { _rest.has(done) or lists(tags, done) }
 
     tags.push(ExplainedTag { tag, reason: reason_for(tag, finding, book, resolved) })
@@ -184,6 +222,18 @@ fn apply_rules(book: Rulebook, resolved: [Resolved]) -> (List<ExplainedTag>, Lis
   tags.sort_by(one => one.tag[..])
   prove every tag: TagId { lists(tags, tag) == found.has(tag) }
   (tags, blocked_rules(book, found))
+}
+
+// A tag's reason has just the names that were resolved to it, and is a rule only if there are none.
+spec fn credits_names(one: ExplainedTag, resolved: [Resolved]) -> Bool {
+  (every name in resolved {
+    if name.tag == one.tag { is_named_by(one, name.name) }
+  })
+    and if one.reason is :named(named) {
+      not named.names.is_empty() and every typed in named.names {
+        any name in resolved { name.tag == one.tag and name.name == typed.name }
+      }
+    }
 }
 
 spec fn is_true_of(reason: Reason, found: Map<TagId, Finding>) -> Bool {

@@ -42,6 +42,7 @@ pub spec fn is_justified(
 // Returns the given tags and all that follow from them, in the order that they were found.
 pub fn infer(book: Rulebook, given: [TagId]) -> Map<TagId, Finding> {
   claim is_right(book.rules, given, result)
+  claim every tag in given { result.get(tag) is some(finding) and finding.rule is none }
 
   var found = Map<TagId, Finding>()
   for at, tag in given {
@@ -101,7 +102,7 @@ spec fn is_settled_before(
   given: [TagId],
   found: Map<TagId, Finding>,
 ) -> Bool {
-  (every tag in given { found.has(tag) })
+  (every tag in given { found.get(tag) is some(finding) and finding.rule is none })
     and (every _, rule in book.rules {
       if stage_number(book.stage_of, rule.then) < stage { is_obeyed(rule, found) }
     })

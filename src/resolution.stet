@@ -18,31 +18,115 @@ pub data Unresolved is Json { name: Name, reason: Doubt, candidates: List<Candid
 
 pub data Resolution { resolved: List<Resolved> = [], unresolved: List<Unresolved> = [] }
 
+// A name, and the tags that it may mean.
+data Lookup { name: Name, meanings: List<TagId> }
+
+type Outcome = resolved(Resolved) | unresolved(Unresolved)
+
 pub fn resolve(catalog: Catalog, names: [Name]) -> Resolution {
-  var resolution = Resolution {}, shared = List<(Name, List<TagId>)>()
-  for name in names {
-    meanings = catalog.meanings(name)
-    match meanings {
-      [] => resolution.unresolved.push(Unresolved { name, reason: :unknown })
-      [tag] => resolution.resolved.push(Resolved { name, tag })
-      else => shared.push((name, meanings))
+  // No name is lost, and one that has a single meaning always resolves.
+  claim every name in names {
+    (any one in result.resolved { one.name == name })
+      or (catalog.meanings(name).size != 1 and any one in result.unresolved { one.name == name })
+  }
+
+  // A name never stands for a tag that it doesn't mean.
+  claim every one in result.resolved {
+    names.has(one.name) and catalog.meanings(one.name).has(one.tag)
+  }
+
+  claim every one in result.unresolved {
+    names.has(one.name)
+      and one.candidates.map(candidate => candidate.tag) == catalog.meanings(one.name)
+  }
+
+  lookups = look_up(catalog, names)
+
+  // All the shared names are judged by the same tags, so none can settle another by coming first.
+  certain = if lookups.any(one => one.is_shared()) {
+    certain_tags(catalog, lookups.filter(one => one.meanings.size == 1).map(one => one.meanings[0]))
+  } else {
+    Set<TagId>()
+  }
+
+  gather(lookups.map(one => settle(catalog, one, certain)))
+}
+
+fn Lookup.is_shared(self) -> Bool { @meanings.size > 1 }
+
+// The shared names come last.
+fn look_up(catalog: Catalog, names: [Name]) -> List<Lookup> {
+  claim every name in names {
+    any one in result { one.name == name }
+  }
+
+  claim every one in result {
+    names.has(one.name) and one.meanings == catalog.meanings(one.name)
+  }
+
+  names
+    .map(name => Lookup { name, meanings: catalog.meanings(name) })
+    .sorted_by(one => one.is_shared())
+}
+
+fn settle(catalog: Catalog, lookup: Lookup, certain: Set<TagId>) -> Outcome {
+  claim match result {
+    :resolved(one) => one.name == lookup.name and lookup.meanings.has(one.tag)
+    :unresolved(one) => one.name == lookup.name
+      and lookup.meanings.size != 1
+      and one.candidates.map(candidate => candidate.tag) == lookup.meanings
+  }
+
+  name = lookup.name
+  match lookup.meanings {
+    [] => :unresolved(Unresolved { name, reason: :unknown })
+    [tag] => :resolved(Resolved { name, tag })
+    else => settle_shared(name, candidates_for(catalog, lookup.meanings, certain))
+  }
+}
+
+fn candidates_for(catalog: Catalog, meanings: [TagId], certain: Set<TagId>) -> List<Candidate> {
+  claim result.map(one => one.tag) == meanings
+
+  // A meaning's clues are those of the certain tags that are the tag itself, or one of its series.
+  claim every one in result {
+    every clue: TagId {
+      one.clues.has(clue)
+        == (certain.has(clue) and (clue == one.tag or catalog.tag(one.tag).series.has(clue)))
     }
   }
 
-  if shared.is_empty() { return resolution }
+  meanings.map(tag => {
+    Candidate { tag, clues: ([tag] + catalog.tag(tag).series).filter(clue => certain.has(clue)) }
+  })
+}
 
-  // All the shared names are judged by the same tags, so none can settle another by coming first.
-  certain = certain_tags(catalog, resolution.resolved.map(one => one.tag))
-  for (name, meanings) in shared {
-    candidates = meanings.map(tag => {
-      Candidate { tag, clues: ([tag] + catalog.tag(tag).series).filter(clue => certain.has(clue)) }
-    })
+fn settle_shared(name: Name, candidates: [Candidate]) -> Outcome {
+  // Nothing is guessed: a shared name resolves just when one of its meanings alone has a clue.
+  claim (result is :resolved(_)) == (candidates.count(one => not one.clues.is_empty()) == 1)
+  claim match result {
+    :resolved(one) => one.name == name
+      and not one.clues.is_empty()
+      and any candidate in candidates { candidate.tag == one.tag and candidate.clues == one.clues }
+    :unresolved(one) => one.name == name and one.candidates == candidates
+  }
 
-    match candidates.filter(candidate => not candidate.clues.is_empty()) {
-      [] => resolution.unresolved.push(Unresolved { name, reason: :no_clue, candidates })
-      [only] => resolution.resolved.push(Resolved { name, tag: only.tag, clues: only.clues })
-      else =>
-        resolution.unresolved.push(Unresolved { name, reason: :conflicting_clues, candidates })
+  match candidates.filter(candidate => not candidate.clues.is_empty()) {
+    [] => :unresolved(Unresolved { name, reason: :no_clue, candidates })
+    [only] => :resolved(Resolved { name, tag: only.tag, clues: only.clues })
+    else => :unresolved(Unresolved { name, reason: :conflicting_clues, candidates })
+  }
+}
+
+fn gather(outcomes: [Outcome]) -> Resolution {
+  claim every one: Resolved { result.resolved.has(one) == outcomes.has(:resolved(one)) }
+  claim every one: Unresolved { result.unresolved.has(one) == outcomes.has(:unresolved(one)) }
+
+  var resolution = Resolution {}
+  for outcome in outcomes {
+    match outcome {
+      :resolved(one) => resolution.resolved.push(one)
+      :unresolved(one) => resolution.unresolved.push(one)
     }
   }
 
