@@ -4,6 +4,7 @@ part proofs/picking
 
 import graph
 import server/store
+import ./inference { could_supply, infer, order_never_matters }
 import ./names
 import ./refusals
 import ./rulebook { Rulebook }
@@ -175,10 +176,6 @@ pub spec fn Catalog.is_covered_by(
     }
 }
 
-pub spec fn could_supply(rules: Map<RuleId, Rule>, given: [TagId], tag: TagId) -> Bool {
-  given.has(tag) or any _, rule in rules { rule.then == tag }
-}
-
 // The wanted rules that could apply to a work with these tags, if no `unless` stopped any. Other
 // rules can't affect it, so explaining a work doesn't take longer as the rest of the catalog grows.
 pub fn Catalog.rulebook_for(self, given: [TagId], wanted: Kind) -> Rulebook {
@@ -211,6 +208,20 @@ pub fn Catalog.rulebook_for(self, given: [TagId], wanted: Kind) -> Rulebook {
   }
 
   Rulebook.of(rules) catch _ { panic("put_rule refuses every cycle") }
+}
+
+// The two catalogs have the same tags and the same rules, though the rules' ids may differ, and so
+// may the order that they were saved in.
+pub spec fn Catalog.is_reordering_of(self, other: Catalog) -> Bool {
+  identical(@tags, other.tags) and @has_rules_of(other) and other.has_rules_of(self)
+}
+
+spec fn Catalog.has_rules_of(self, other: Catalog) -> Bool {
+  every id: RuleId {
+    if other.rules.row(id) is some(rule) {
+      any same: RuleId { @rules.row(same) == rule }
+    }
+  }
 }
 
 // The built-in viewers, and then the curators' own.

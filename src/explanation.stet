@@ -1,10 +1,10 @@
 // What the service makes of an artist's tags, and why.
 import json { Json }
-import ./catalog { Catalog, could_supply }
-import ./inference { Finding, infer }
+import ./catalog { Catalog, reordering_gives_same_tags }
+import ./inference { Finding, could_supply, infer }
 import ./labels { Decision, Label, Minimum }
 import ./names { Name, Names }
-import ./resolution { Resolution, Resolved, Unresolved, resolve }
+import ./resolution { Resolution, Resolved, Unresolved, reordering_settles_names_alike, resolve }
 import ./rulebook { Rulebook }
 import ./tag_rules { Rule, RuleId }
 import ./tags { TagId }
@@ -157,8 +157,31 @@ pub proof fn order_of_names_never_matters(catalog: Catalog, a: Submission, b: Su
   prove identical(a.tags.sorted(), b.tags.sorted())
 }
 
+// A work gets the same tags and unresolved names, whatever order the curators saved their rules in,
+// and whatever ids they gave them.
+pub proof fn order_of_rules_never_matters(a: Catalog, b: Catalog, work: Submission) {
+  require a.is_reordering_of(b)
+  claim if explain(a, work) returns first and explain(b, work) returns second {
+    first.unresolved == second.unresolved
+      and every tag: TagId { lists(first.tags, tag) == lists(second.tags, tag) }
+  }
+
+  if explain(a, work) returns _ and explain(b, work) returns _ {
+    names = in_order(work.tags)
+    reordering_settles_names_alike(a, b, names)
+    reordering_gives_same_tags(a, b, resolve(a, names).resolved.map(one => one.tag), :any_rule)
+  }
+}
+
 fn explain_resolved(catalog: Catalog, resolution: Resolution, chosen: Label) -> Explanation {
   claim obeys_saved_rules(result.tags, catalog)
+  spec named = resolution.resolved.map(one => one.tag)
+  claim catalog.rulebook_for(named, :any_rule) returns _
+  claim infer(catalog.rulebook_for(named, :any_rule), named) returns _
+  claim every tag: TagId {
+    lists(result.tags, tag) == infer(catalog.rulebook_for(named, :any_rule), named).has(tag)
+  }
+
   claim result.unresolved == resolution.unresolved
   claim every name in resolution.resolved { lists(result.tags, name.tag) }
   claim every one in result.tags { credits_names(one, resolution.resolved) }

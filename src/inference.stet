@@ -1,7 +1,7 @@
 // Applies a rulebook to a work's tags.
 part proofs/order
 
-import ./rulebook { Rulebook, is_staged, stage_number }
+import ./rulebook { Rulebook, is_staged, is_staged_rule, stage_number }
 import ./tag_rules { Rule, RuleId }
 import ./tags { TagId }
 
@@ -37,6 +37,11 @@ pub spec fn is_justified(
       found.get(needed) is some(other) and other.step < finding.step
     })
     and every excluded in rule.unless { not found.has(excluded) }
+}
+
+// Inference could find the tag, if no `unless` stopped any of these rules.
+pub spec fn could_supply(rules: Map<RuleId, Rule>, given: [TagId], tag: TagId) -> Bool {
+  given.has(tag) or any _, rule in rules { rule.then == tag }
 }
 
 // Returns the given tags and all that follow from them, in the order that they were found.

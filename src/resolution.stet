@@ -1,6 +1,8 @@
 // Works out which tag each of an artist's names means.
+part proofs/settling
+
 import json { Json }
-import ./catalog { Catalog }
+import ./catalog { Catalog, reordering_gives_same_tags }
 import ./inference { infer }
 import ./names { Name }
 import ./tags { TagId }
@@ -43,12 +45,7 @@ pub fn resolve(catalog: Catalog, names: [Name]) -> Resolution {
   lookups = look_up(catalog, names)
 
   // All the shared names are judged by the same tags, so none can settle another by coming first.
-  certain = if lookups.any(one => one.is_shared()) {
-    certain_tags(catalog, lookups.filter(one => one.meanings.size == 1).map(one => one.meanings[0]))
-  } else {
-    Set<TagId>()
-  }
-
+  certain = certain_tags(catalog, lookups)
   gather(lookups.map(one => settle(catalog, one, certain)))
 }
 
@@ -136,7 +133,12 @@ fn gather(outcomes: [Outcome]) -> Resolution {
 // The tags that a work will have whatever its shared names turn out to mean. A rule with an
 // `unless` is left out, since settling a name could stop it, and so take away the clue that settled
 // the name.
-fn certain_tags(catalog: Catalog, given: [TagId]) -> Set<TagId> {
-  book = catalog.rulebook_for(given, :presence_only)
-  Set.of(infer(book, given).keys())
+fn certain_tags(catalog: Catalog, lookups: [Lookup]) -> Set<TagId> {
+  if not lookups.any(one => one.is_shared()) { return Set() }  // No name needs a clue.
+  given = sole_meanings(lookups)
+  Set.of(infer(catalog.rulebook_for(given, :presence_only), given).keys())
+}
+
+fn sole_meanings(lookups: [Lookup]) -> List<TagId> {
+  lookups.filter(one => one.meanings.size == 1).map(one => one.meanings[0])
 }

@@ -1,15 +1,22 @@
 // Why the order of tags and rules can't matter: only one set of tags is right.
 part of inference
 
-// Every rule of `a` is in `b` too, under any id.
-pub spec fn has_rules_of(b: Map<RuleId, Rule>, a: Map<RuleId, Rule>) -> Bool {
-  every _, rule in a {
-    any _, other in b { other == rule }
+// Each of `others` is among `rules` too, under any id, unless it needs a tag that can't be
+// supplied.
+pub spec fn has_usable_rules_of(
+  rules: Map<RuleId, Rule>,
+  given: [TagId],
+  others: Map<RuleId, Rule>,
+) -> Bool {
+  every _, other in others {
+    if every needed in other.when { could_supply(rules, given, needed) } {
+      any _, rule in rules { rule == other }
+    }
   }
 }
 
-// The same rules and the same given tags lead to the same tags, however either is ordered, and
-// whatever the rules' ids are.
+// The same usable rules and the same given tags lead to the same tags, however either is ordered,
+// and whatever the rules' ids are.
 pub proof fn order_never_matters(
   a: Rulebook,
   b: Rulebook,
@@ -17,7 +24,8 @@ pub proof fn order_never_matters(
   given_b: [TagId],
   tag: TagId,
 ) {
-  require has_rules_of(a.rules, b.rules), has_rules_of(b.rules, a.rules)
+  require has_usable_rules_of(a.rules, given_a, b.rules)
+  require has_usable_rules_of(b.rules, given_b, a.rules)
   require every one in given_a { given_b.has(one) }, every one in given_b { given_a.has(one) }
   claim infer(a, given_a).has(tag) == infer(b, given_b).has(tag)
 
@@ -33,8 +41,9 @@ spec data Run { rules: Map<RuleId, Rule>, given: [TagId], found: Map<TagId, Find
 // both runs have that. What its rule excludes has an earlier stage, so neither has that.
 proof fn is_found_by_both(a: Run, b: Run, stage_of: Map<TagId, Size>, tag: TagId) {
   require is_right(a.rules, a.given, a.found), is_right(b.rules, b.given, b.found)
-  require is_staged(a.rules, stage_of), is_staged(b.rules, stage_of)
-  require has_rules_of(a.rules, b.rules), has_rules_of(b.rules, a.rules)
+  require is_staged(a.rules, stage_of) or is_staged(b.rules, stage_of)
+  require has_usable_rules_of(a.rules, a.given, b.rules)
+  require has_usable_rules_of(b.rules, b.given, a.rules)
   require every one in a.given { b.given.has(one) }, every one in b.given { a.given.has(one) }
   require a.found.has(tag)
   claim b.found.has(tag)
@@ -42,12 +51,32 @@ proof fn is_found_by_both(a: Run, b: Run, stage_of: Map<TagId, Size>, tag: TagId
 
   if a.found[tag].rule is some(id) {
     rule = a.rules[id]
+    uses_shared_rule(a, b, tag)
+    prove is_staged_rule(rule, stage_of) and is_obeyed(rule, b.found)
     prove every needed in rule.when { b.found.has(needed) } by {
       is_found_by_both(a, b, stage_of, needed)
     }
 
     prove every excluded in rule.unless { not b.found.has(excluded) } by {
       if b.found.has(excluded) { is_found_by_both(b, a, stage_of, excluded) }
+    }
+  }
+}
+
+// By induction on the tag's step, all that its rule needs could be supplied in the other run too.
+proof fn uses_shared_rule(a: Run, b: Run, tag: TagId) {
+  require is_right(a.rules, a.given, a.found), a.found.has(tag)
+  require has_usable_rules_of(b.rules, b.given, a.rules), every one in a.given { b.given.has(one) }
+  claim could_supply(b.rules, b.given, tag)
+  claim if a.found[tag].rule is some(id) {
+    any _, rule in b.rules { rule == a.rules[id] }
+  }
+
+  decreases a.found[tag].step
+
+  if a.found[tag].rule is some(id) {
+    prove every needed in a.rules[id].when { could_supply(b.rules, b.given, needed) } by {
+      uses_shared_rule(a, b, needed)
     }
   }
 }

@@ -1,4 +1,4 @@
-// What holds while `rulebook_for` searches the saved rules.
+// Why `rulebook_for` picks all the saved rules that matter, whatever their order.
 part of catalog
 
 // Each tag that could be supplied has been looked up, or is waiting to be.
@@ -32,4 +32,23 @@ spec fn Catalog.has_picked(
 spec fn is_met(rule: Rule, possible: Set<Text>) -> Bool {
   (possible.has(no_tag) or not rule.when.is_empty())
     and every needed in rule.when { possible.has(needed) }
+}
+
+pub proof fn reordering_gives_same_tags(a: Catalog, b: Catalog, given: [TagId], wanted: Kind) {
+  require a.is_reordering_of(b)
+  claim if a.rulebook_for(given, wanted) returns first
+      and b.rulebook_for(given, wanted) returns second
+      and infer(first, given) returns found_a
+      and infer(second, given) returns found_b {
+    every tag: TagId { found_a.has(tag) == found_b.has(tag) }
+  }
+
+  if a.rulebook_for(given, wanted) returns first
+      and b.rulebook_for(given, wanted) returns second
+      and infer(first, given) returns found_a
+      and infer(second, given) returns found_b {
+    prove every tag: TagId { found_a.has(tag) == found_b.has(tag) } by {
+      order_never_matters(first, second, given, given, tag)
+    }
+  }
 }
