@@ -1,14 +1,13 @@
 // All that the curators maintain. Only this module can edit the tables, so every edit is checked
 // here.
-part proofs/picking
+part proofs/picking, proofs/saving
 
-import graph
 import server/store
 import ./inference { could_supply, infer, order_never_matters }
 import ./names
 import ./refusals
-import ./rulebook { Rulebook }
-import ./tag_rules { Kind, Rule, RuleId }
+import ./rulebook { Rulebook, is_chain, is_link_of, no_tag_depends_on_its_own_absence }
+import ./tag_rules { Dependency, Kind, Rule, RuleId }
 import ./tags { Tag, TagId }
 import ./viewers { Filter, Viewer, ViewerId }
 
@@ -122,8 +121,31 @@ fn Catalog.check_defined(self, tags: [TagId]) {
   }
 }
 
+// By the saved rules, the chain leads from a tag back to that tag, and passes an absence.
+spec fn Catalog.has_cycle(self, chain: [Dependency]) -> Bool {
+  (any link in chain { link.depends_on is :absence })
+    and (every link in chain {
+      @rules.row(link.rule) is some(rule) and is_link_of(link, rule)
+    })
+    and (every at in 1..chain.size { chain[at - 1].of == chain[at].tag })
+    and chain[chain.size - 1].of == chain[0].tag
+}
+
+// No tag depends on its own absence, through any number of saved rules.
+pub spec fn Catalog.has_no_cycle(self) -> Bool {
+  every chain: List<Dependency> { not @has_cycle(chain) }
+}
+
 // Adds a rule, or replaces the one with this id.
 pub fn Catalog.put_rule(edit self, id: RuleId, take rule: Rule) {
+  claim if (old self).has_no_cycle() { @has_no_cycle() }
+  claim if fails { identical(self, old self) }
+  claim if succeeds {
+    @rules.row(id) == old rule and @rules.differs_only_at(old @rules, id)
+  }
+
+  claim identical(self, Catalog { ..old self, rules: @rules })
+
   if not @rules.has(id) and @rules.size() >= max_rules {
     fail refusals.limit_reached(max_rules, "rules")
   }
@@ -132,31 +154,77 @@ pub fn Catalog.put_rule(edit self, id: RuleId, take rule: Rule) {
 
   // The saved rules have no cycle, so a new one has to lead from this rule's tag back to this rule.
   var affected = @rules_affected_by(rule.then)
+  spec (before, new, reached) = (self, rule, affected)
   affected[id] = rule
-  _ = Rulebook.of(affected) catch cycle { fail refusals.depends_on_own_absence(cycle) }
+  _book = Rulebook.of(affected) catch cycle { fail refusals.depends_on_own_absence(cycle) }
 
   @rules.put(id, rule)
+  prove if before.has_no_cycle() { @has_no_cycle() } by {
+    prove every chain: List<Dependency> { not @has_cycle(chain) } by {
+      checking_affected_rules_is_enough(before, self, id, new, reached, _book, chain)
+    }
+  }
 }
 
-pub fn Catalog.remove_rule(edit self, id: RuleId) { @rules.remove(id) }
+pub fn Catalog.remove_rule(edit self, id: RuleId) {
+  claim if (old self).has_no_cycle() { @has_no_cycle() }
+
+  spec before = self
+  @rules.remove(id)
+  prove every chain: List<Dependency> {
+    if @has_cycle(chain) { before.has_cycle(chain) }
+  }
+}
 
 fn Catalog.rules_that_test(self, tag: TagId) -> List<RuleId> {
+  claim every id: RuleId {
+    if @rules.row(id) is some(rule) and (rule.when.has(tag) or rule.unless.has(tag)) {
+      result.has(id)
+    }
+  }
+
   @rules.all_with_key(it => it.when, tag).keys() + @rules.all_with_key(it => it.unless, tag).keys()
 }
 
 // The rules that depend on whether a work has this tag, directly or through others.
 fn Catalog.rules_affected_by(self, tag: TagId) -> Map<RuleId, Rule> {
-  var affected = Map<RuleId, Rule>()
-  _ = graph.reachable([tag], condition => {
-    @rules_that_test(condition).map(id => {
-      affected.get_or_insert_by(
-        id,
-        () => @rules.get(id) else panic("an index has only saved rules"),
-      ).then
-    })
-  })
+  claim @has_dependents_in(result, tag)
+
+  var affected = Map<RuleId, Rule>(), seen = Set<TagId>(), waiting = Deque<TagId>()
+  waiting.push_back(tag)
+  while waiting.pop_front() is some(condition) {
+    invariant @is_all_reached(tag, affected, seen, waiting.items())
+    invariant @has_testers(affected, seen, [])
+
+    if not seen.add(condition) { continue }
+    testers = @rules_that_test(condition)
+    for at, id in testers {
+      invariant @is_all_reached(tag, affected, seen, waiting.items())
+      invariant @has_testers(affected, seen, testers[at..])
+
+      if affected.has(id) { continue }
+      rule = @rules.get(id) else panic("an index has only saved rules")
+      waiting.push_back(rule.then)
+      affected[id] = rule
+    }
+  }
 
   affected
+}
+
+// `affected` has only saved rules, and each that tests `tag` or the tag of another in `affected`.
+spec fn Catalog.has_dependents_in(self, affected: Map<RuleId, Rule>, tag: TagId) -> Bool {
+  (every id, rule in affected { @rules.row(id) == rule }) and every id: RuleId {
+    if @rules.row(id) is some(rule)
+        and ((any tested in rule.when { is_reached(affected, tag, tested) })
+          or any tested in rule.unless { is_reached(affected, tag, tested) }) {
+      affected.has(id)
+    }
+  }
+}
+
+spec fn is_reached(affected: Map<RuleId, Rule>, start: TagId, tag: TagId) -> Bool {
+  tag == start or any _, rule in affected { rule.then == tag }
 }
 
 // `picked` has only saved rules of the wanted kind, and each of those whose `when` could be met.

@@ -55,5 +55,13 @@ pub State is saved_state.Stored {
       works.count_under(tx.user_id) <= max_works_per_artist,
       message: "You have too many works.",
     )
+
+    // No change saves rules that make a tag depend on its own absence. This is proved and never
+    // run, since a test would have to read every rule.
+    if not tx.skips_proof {
+      proved require if before.catalog.has_no_cycle() { catalog.has_no_cycle() }
+    }
   }
 }
+
+pub proof fn new_state_has_no_cycle() { claim State {}.catalog.has_no_cycle() }

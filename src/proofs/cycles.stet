@@ -1,16 +1,16 @@
 // Why rules that are in stages can't make a tag depend on its own absence.
 part of rulebook
 
+// The link is one of this rule's conditions.
+pub spec fn is_link_of(link: Dependency, rule: Rule) -> Bool {
+  rule.then == link.tag
+    and if link.depends_on is :absence { rule.unless.has(link.of) } else { rule.when.has(link.of) }
+}
+
 // Each link is one of a rule's conditions, and is about the tag that the link before depends on.
 pub spec fn is_chain(rules: Map<RuleId, Rule>, chain: [Dependency]) -> Bool {
   (every link in chain {
-    rules.get(link.rule) is some(rule)
-      and rule.then == link.tag
-      and (if link.depends_on is :absence {
-        rule.unless.has(link.of)
-      } else {
-        rule.when.has(link.of)
-      })
+    rules.get(link.rule) is some(rule) and is_link_of(link, rule)
   }) and every at in 1..chain.size { chain[at - 1].of == chain[at].tag }
 }
 
