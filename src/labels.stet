@@ -26,6 +26,10 @@ pub fn decide(chosen: Label, minimums: [Minimum]) -> Decision {
   claim result.value == chosen
     or any reason in result.raised_by { reason.label == result.value and minimums.has(reason) }
 
+  claim every minimum: Minimum {
+    result.raised_by.has(minimum) == (minimums.has(minimum) and minimum.label.rank > chosen.rank)
+  }
+
   raised_by = minimums.filter(minimum => minimum.label.rank > chosen.rank)
   value = raised_by.max_by(minimum => minimum.label.rank)?.label else chosen
   Decision { value, chosen, raised_by }

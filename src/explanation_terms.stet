@@ -1,0 +1,119 @@
+// The terms in which `explain` makes its claims.
+part of explanation
+
+spec fn lists(tags: [ExplainedTag], tag: TagId) -> Bool {
+  any one in tags { one.tag == tag }
+}
+
+spec fn is_named_by(one: ExplainedTag, name: Name) -> Bool {
+  one.reason is :named(named) and any typed in named.names { typed.name == name }
+}
+
+// Each rule that's given as a reason is true of the tags that the artist is shown.
+spec fn has_true_reasons(tags: [ExplainedTag]) -> Bool {
+  every one in tags {
+    if one.reason is :inferred(why) {
+      (every tag in why.present { lists(tags, tag) })
+        and every tag in why.absent { not lists(tags, tag) }
+    }
+  }
+}
+
+spec fn obeys_saved_rules(tags: [ExplainedTag], catalog: Catalog) -> Bool {
+  every id: RuleId {
+    if catalog.rules.row(id) is some(rule) { obeys(tags, rule) }
+  }
+}
+
+// The work has the rule's tag, unless one of the rule's conditions isn't met.
+spec fn obeys(tags: [ExplainedTag], rule: Rule) -> Bool {
+  lists(tags, rule.then)
+    or (any tag in rule.when { not lists(tags, tag) })
+    or any tag in rule.unless { lists(tags, tag) }
+}
+
+// A rule that's given as the reason is one that gives this tag, on just the conditions shown.
+spec fn quotes(one: ExplainedTag, why: Inferred, rule: Rule) -> Bool {
+  rule.then == one.tag and rule.when == why.present and rule.unless == why.absent
+}
+
+spec fn quotes_saved_rules(tags: [ExplainedTag], catalog: Catalog) -> Bool {
+  every one in tags {
+    if one.reason is :inferred(why) {
+      catalog.rules.row(why.rule) is some(rule) and quotes(one, why, rule)
+    }
+  }
+}
+
+// Each reason needs only tags of earlier steps, so following reasons never goes in a circle.
+spec fn is_in_steps(tags: [ExplainedTag], found: Map<TagId, Finding>) -> Bool {
+  every one in tags {
+    if one.reason is :inferred(why) {
+      every needed in why.present {
+        found.get(needed) is some(earlier)
+          and found.get(one.tag) is some(later)
+          and earlier.step < later.step
+      }
+    }
+  }
+}
+
+spec fn label_of(catalog: Catalog, tag: TagId) -> Label {
+  catalog.tags.row(tag)?.label else :all_ages
+}
+
+spec fn is_lowest_label(label: Label, name: Unresolved, catalog: Catalog) -> Bool {
+  (any one in name.candidates { label_of(catalog, one.tag) == label })
+    and every one in name.candidates { label.rank <= label_of(catalog, one.tag).rank }
+}
+
+spec fn is_called_for(
+  minimum: Minimum,
+  tags: [ExplainedTag],
+  unresolved: [Unresolved],
+  catalog: Catalog,
+) -> Bool {
+  match minimum.source {
+    :tag(id) => any one in tags {
+      one.tag == id and label_of(catalog, one.tag) == minimum.label
+    }
+    :unresolved_name(name) => any one in unresolved {
+      one.name == name and is_lowest_label(minimum.label, one, catalog)
+    }
+  }
+}
+
+// The label is the highest of the artist's, those of the work's tags, and the lowest that each
+// unresolved name could mean. If it's above the artist's, they're shown a true reason.
+spec fn has_right_label(
+  label: Decision,
+  tags: [ExplainedTag],
+  unresolved: [Unresolved],
+  catalog: Catalog,
+) -> Bool {
+  label.value.rank >= label.chosen.rank
+    and (every one in tags { label.value.rank >= label_of(catalog, one.tag).rank })
+    and (every name in unresolved {
+      name.candidates.is_empty()
+        or any one in name.candidates { label.value.rank >= label_of(catalog, one.tag).rank }
+    })
+    and (label.value == label.chosen
+      or any reason in label.raised_by { reason.label == label.value })
+    and every reason in label.raised_by { is_called_for(reason, tags, unresolved, catalog) }
+}
+
+// There's a verdict for each viewer. They're said to see the work just when it's within their
+// limit, and they muted none of its tags.
+spec fn is_audience(
+  audience: [Verdict],
+  viewers: [Viewer],
+  label: Label,
+  tags: [ExplainedTag],
+) -> Bool {
+  audience.size == viewers.size and every at, viewer in viewers {
+    audience[at].viewer == viewer.id
+      and audience[at].sees
+        == (label.rank <= viewer.filter.up_to.rank
+          and every one in tags { not viewer.filter.muted.has(one.tag) })
+  }
+}
