@@ -294,6 +294,12 @@ spec fn Catalog.has_rules_of(self, other: Catalog) -> Bool {
 
 // The built-in viewers, and then the curators' own.
 pub fn Catalog.viewers(self) -> List<Viewer> {
+  claim every id: ViewerId {
+    if @filters.row(id) is some(filter) {
+      any one in result { one.id == id and one.filter == filter }
+    }
+  }
+
   viewers.built_in() + @filters.all().to_list().map(((id, filter)) => Viewer { id, filter })
 }
 

@@ -69,6 +69,7 @@ pub fn explain(catalog: Catalog, submission: Submission) -> Explanation {
   claim has_true_reasons(result.tags)
   claim any found: Map<TagId, Finding> { is_in_steps(result.tags, found) }
 
+  claim are_blocked_rules(result.blocked, result.tags, catalog)
   claim is_audience(result.audience, catalog.viewers(), result.label.value, result.tags)
 
   resolution = resolve(catalog, in_order(submission.tags))
@@ -101,6 +102,7 @@ fn expand(catalog: Catalog, resolved: [Resolved]) -> (List<ExplainedTag>, List<B
   }
 
   claim every one in result.0 { credits_names(one, resolved) }
+  claim are_blocked_rules(result.1, result.0, catalog)
 
   // These are for `order_of_rules_never_matters`.
   spec named = resolved.map(one => one.tag)
@@ -115,10 +117,10 @@ fn expand(catalog: Catalog, resolved: [Resolved]) -> (List<ExplainedTag>, List<B
   (tags, blocked) = apply_rules(book, resolved)
   prove every name in resolved { given.has(name.tag) }
   prove every name in resolved { lists(tags, name.tag) }
+  prove every one in tags { could_supply(book.rules, given, one.tag) }
 
   // A rule that isn't in the book needs a tag that nothing could supply, so it's obeyed too.
   prove obeys_saved_rules(tags, catalog) by {
-    prove every one in tags { could_supply(book.rules, given, one.tag) }
     prove every _, rule in book.rules { obeys(tags, rule) }
   }
 
@@ -138,6 +140,16 @@ fn apply_rules(book: Rulebook, resolved: [Resolved]) -> (List<ExplainedTag>, Lis
   }
 
   claim every one in result.0 { credits_names(one, resolved) }
+  claim every one in result.1 {
+    book.rules.get(one.rule) is some(rule) and describes(one, rule, result.0)
+  }
+
+  claim every id, rule in book.rules {
+    if is_stopped(rule, result.0) {
+      any one in result.1 { one.rule == id }
+    }
+  }
+
   claim is_in_steps(result.0, infer(book, resolved.map(one => one.tag)))
 
   found = infer(book, resolved.map(one => one.tag))
@@ -222,6 +234,20 @@ fn audience_for(viewers: [Viewer], label: Label, tags: [ExplainedTag]) -> List<V
 }
 
 fn blocked_rules(book: Rulebook, found: Map<TagId, Finding>) -> List<Blocked> {
+  claim every one in result {
+    book.rules.get(one.rule) is some(rule)
+      and one.tag == rule.then
+      and not found.has(rule.then)
+      and (every tag in rule.when { found.has(tag) })
+      and every tag: TagId { one.by.has(tag) == (rule.unless.has(tag) and found.has(tag)) }
+  }
+
+  claim every id, rule in book.rules {
+    if not found.has(rule.then) and every tag in rule.when { found.has(tag) } {
+      any one in result { one.rule == id }
+    }
+  }
+
   blocked = book.rules.filter_map((id, rule) => {
     if found.has(rule.then) or not rule.when.all(tag => found.has(tag)) { return none }
     Blocked { tag: rule.then, rule: id, by: rule.unless.filter(tag => found.has(tag)) }

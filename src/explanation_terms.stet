@@ -58,6 +58,30 @@ spec fn is_in_steps(tags: [ExplainedTag], found: Map<TagId, Finding>) -> Bool {
   }
 }
 
+// The work has all that the rule needs, and yet lacks its tag.
+spec fn is_stopped(rule: Rule, tags: [ExplainedTag]) -> Bool {
+  not lists(tags, rule.then) and every tag in rule.when { lists(tags, tag) }
+}
+
+// `by` has just those of the rule's excluded tags that the work has.
+spec fn describes(one: Blocked, rule: Rule, tags: [ExplainedTag]) -> Bool {
+  is_stopped(rule, tags) and one.tag == rule.then and every tag: TagId {
+    one.by.has(tag) == (rule.unless.has(tag) and lists(tags, tag))
+  }
+}
+
+// The blocked rules are just the saved rules that were stopped, each with what stopped it.
+spec fn are_blocked_rules(blocked: [Blocked], tags: [ExplainedTag], catalog: Catalog) -> Bool {
+  (every one in blocked {
+    catalog.rules.row(one.rule) is some(rule) and describes(one, rule, tags)
+  })
+    and every id: RuleId {
+      if catalog.rules.row(id) is some(rule) and is_stopped(rule, tags) {
+        any one in blocked { one.rule == id }
+      }
+    }
+}
+
 spec fn label_of(catalog: Catalog, tag: TagId) -> Label {
   catalog.tags.row(tag)?.label else :all_ages
 }
