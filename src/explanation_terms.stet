@@ -1,7 +1,7 @@
 // The terms in which `explain` makes its claims.
 part of explanation
 
-spec fn lists(tags: [ExplainedTag], tag: TagId) -> Bool {
+pub spec fn lists(tags: [ExplainedTag], tag: TagId) -> Bool {
   any one in tags { one.tag == tag }
 }
 

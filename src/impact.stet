@@ -1,7 +1,7 @@
 // What a change to the catalog would do to one work's audience.
 import json { Json }
 import ./catalog { Catalog }
-import ./explanation { Explanation, Submission, explain }
+import ./explanation { Explanation, Submission, explain, lists }
 import ./labels { Label }
 import ./tags { TagId }
 import ./viewers { Verdict, ViewerId }
@@ -16,27 +16,57 @@ pub data Impact is Json {
   label_after: Label,
 }
 
+spec fn has_same_audience(before: Explanation, after: Explanation) -> Bool {
+  before.audience.size == after.audience.size
+    and every at, verdict in after.audience { verdict.sees == before.audience[at].sees }
+}
+
+// The work is hidden from just those who saw it and no longer would, and revealed to just those who
+// didn't see it and now would.
+spec fn has_right_viewers(impact: Impact, before: [Verdict], after: [Verdict]) -> Bool {
+  before.size == after.size
+    and (every at, verdict in after {
+      if before[at].sees and not verdict.sees { impact.hidden_from.has(verdict) }
+    })
+    and (every hidden in impact.hidden_from {
+      not hidden.sees and any at, verdict in after { verdict == hidden and before[at].sees }
+    })
+    and (every at, verdict in after {
+      if verdict.sees and not before[at].sees { impact.revealed_to.has(verdict.viewer) }
+    })
+    and every viewer in impact.revealed_to {
+      any at, verdict in after {
+        verdict.viewer == viewer and verdict.sees and not before[at].sees
+      }
+    }
+}
+
+spec fn has_just_tags_only_in(tags: [TagId], one: Explanation, other: Explanation) -> Bool {
+  every tag: TagId {
+    tags.has(tag) == (lists(one.tags, tag) and not lists(other.tags, tag))
+  }
+}
+
+spec fn is_impact(found: Impact?, before: Explanation, after: Explanation) -> Bool {
+  impact = found else return has_same_audience(before, after)
+  not has_same_audience(before, after)
+    and has_right_viewers(impact, before.audience, after.audience)
+    and has_just_tags_only_in(impact.gained_tags, after, before)
+    and has_just_tags_only_in(impact.lost_tags, before, after)
+    and impact.label_before == before.label.value
+    and impact.label_after == after.label.value
+}
+
 // Returns none if the same viewers would see the work. Both catalogs have the same viewers.
 pub fn of_change(current: Catalog, proposed: Catalog, work: Submission) -> Impact? {
+  claim is_impact(result, explain(current, work), explain(proposed, work))
+
   compare(explain(current, work), explain(proposed, work))
 }
 
 fn compare(before: Explanation, after: Explanation) -> Impact? {
   require before.audience.size == after.audience.size
-  claim (result is none)
-    == every at, verdict in after.audience { verdict.sees == before.audience[at].sees }
-  claim if result is some(impact) {
-    every at, verdict in after.audience {
-      if before.audience[at].sees and not verdict.sees { impact.hidden_from.has(verdict) }
-    }
-  }
-
-  claim if result is some(impact) {
-    every hidden in impact.hidden_from {
-      not hidden.sees
-        and any at, verdict in after.audience { verdict == hidden and before.audience[at].sees }
-    }
-  }
+  claim is_impact(result, before, after)
 
   var hidden_from = List<Verdict>(), revealed_to = List<ViewerId>()
   for at, verdict in after.audience {
@@ -56,6 +86,8 @@ fn compare(before: Explanation, after: Explanation) -> Impact? {
 }
 
 fn tags_only_in(one: Explanation, other: Explanation) -> List<TagId> {
+  claim has_just_tags_only_in(result, one, other)
+
   others = Set.of(other.tags.map(explained => explained.tag))
   one.tags.map(explained => explained.tag).filter(tag => not others.has(tag))
 }

@@ -1,5 +1,8 @@
+import ./model { CatalogSketch, Model, WorkSketch }
 import ./names { Name }
-import ./samples { Letter, Sketch, allowed_rules, catalog_of, model_tags, rule }
+import ./samples {
+  Letter, Sketch, allowed_rules, catalog_of, has_tag_that_needs_own_absence, model_tags, rule,
+}
 import ./tags { Tag }
 import ./viewers { Filter }
 import ./tag_rules
@@ -55,3 +58,34 @@ test "a rule's impact is the model's" (sketches: List<Sketch>, letters: [Letter;
     }
   }
 }
+
+test "adding or replacing a rule has the model's impact, with shared names and any labels" (
+  sketch: CatalogSketch,
+  proposal: Sketch,
+  works: [WorkSketch; 4],
+) {
+  model = sketch.to_model()
+  current = model.to_catalog()
+  for at in 0..=model.rules.size {
+    rules = model.rules[..at] + [proposal.to_rule()] + model.rules[min(at + 1, model.rules.size)..]
+    if has_tag_that_needs_own_absence(rules) { continue }
+
+    var proposed = copy current
+    proposed.put_rule("r{at}", proposal.to_rule())
+    for work in works.map(one => one.to_submission()) {
+      (before, after) = (model.explain(work), Model { ..model, rules }.explain(work))
+      found = of_change(current, proposed, work)
+      expect (found is none) == (before.audience == after.audience)
+
+      impact = found else continue
+      expect impact.hidden_from.map(one => "{one.viewer}")
+        == only_in(before.audience, after.audience)
+      expect impact.revealed_to.map(id => "{id}") == only_in(after.audience, before.audience)
+      expect impact.gained_tags.map(id => "{id}") == only_in(after.tags, before.tags)
+      expect impact.lost_tags.map(id => "{id}") == only_in(before.tags, after.tags)
+      expect (impact.label_before, impact.label_after) == (before.label, after.label)
+    }
+  }
+}
+
+fn only_in(ids: [Text], others: [Text]) -> List<Text> { ids.filter(id => not others.has(id)) }
