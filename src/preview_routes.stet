@@ -51,19 +51,27 @@ fn preview_rule(
   // allow(lost-edit): a preview saves nothing.
   proposed.put_rule(id, rule) catch refusal { return refusal.to_response() }
 
+  preview = fill_page(wanted, (cursor, count) => {
+    request.compute(() => check_batch(curator, state, proposed, cursor, count))
+  })
+
+  http.json_of(200, preview)
+}
+
+// Joins batches until the page is full, its time is up or no works are left.
+fn fill_page<E>(wanted: Wanted, next_batch: fn(Str, Int) -> Preview fails E) -> Preview {
   deadline = Clock.monotonic() + page_time
   var preview = Preview { next: wanted.from }
   while preview.next is some(cursor)
       and preview.items.size < wanted.limit
       and Clock.monotonic() < deadline {
-    count = min(batch_size, wanted.limit - preview.items.size)
-    batch = request.compute(() => check_batch(curator, state, proposed, cursor, count))
+    batch = next_batch(cursor, min(batch_size, wanted.limit - preview.items.size))
     preview.items.append(batch.items)
     preview.checked += batch.checked
     preview.next = batch.next
   }
 
-  http.json_of(200, preview)
+  preview
 }
 
 fn check_batch(

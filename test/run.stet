@@ -7,6 +7,7 @@ import tasks
 import web
 
 const rule_count = 20_000
+const slow_work_count = 199
 const max_reply = 64 << 20
 
 data Login is Json { name: Text, password: Text }
@@ -81,6 +82,13 @@ fn main() {
   url = settings.url("URL") else panic("URL isn't set")
   var api = web.Client { site: web.site(url) }, server = start()
   api.auth = web.bearer_from_secret(api.post_json<Session>("/login", json.encode(admin)).token, url)
+
+  // These are saved first, while that's quick. Later each takes most of a second to preview.
+  slow_work = json.encode(Work { title: "絵", tags: [id(0)], label: "r15" })
+  slow_works = List.filled_by(
+    slow_work_count,
+    _ => call(api, "POST", "/works", slow_work, 201).at("id").text(),
+  )
   define_chain(api)
 
   last: Url = "/rules/{id(rule_count - 1)}"
@@ -109,8 +117,19 @@ fn main() {
 
   // This rule stops all the others.
   stop = json.encode(Rule { when: [id(0)], then: id(rule_count + 1) })
-  preview = call(api, "POST", "/rules/{id(rule_count - 1)}/preview", stop, 200)
+  preview = call(api, "POST", "/rules/{id(rule_count - 1)}/preview?limit=200", stop, 200)
   check(preview.at("items").item(0).at("revealed_to").items().count() == 51, "the work is revealed")
+
+  // All the works would fit in a page, so only its time can have ended it.
+  checked = preview.at("checked").int()
+  check(checked < slow_work_count, "the page ends by its time")
+  check(preview.at("items").items().count() == checked, "each work so far is listed")
+  from = preview.at("next").text()
+  next = call(api, "POST", "/rules/{id(rule_count - 1)}/preview?limit=1&from={from}", stop, 200)
+  check(
+    next.at("items").item(0).at("work").text() == slow_works[checked],
+    "the next page goes on from there",
+  )
 
   check(exec.stop(server, :term, 10s) is :exited(0), "the server stops cleanly")
 }

@@ -1,0 +1,66 @@
+// A scene's clock stands still while the server computes, so these tests use batches that sleep.
+import tasks
+
+fn affected(number: Int) -> AffectedWork {
+  AffectedWork {
+    artist: "ann",
+    work: "{number}",
+    title: "無題",
+    submitted: Submission { tags: [], label: :all_ages },
+    impact: Flat(Impact {
+      hidden_from: [],
+      revealed_to: ["all_ages"],
+      gained_tags: [],
+      lost_tags: [],
+      label_before: :r15,
+      label_after: :all_ages,
+    }),
+  }
+}
+
+// A work's position is its id and its cursor. Checking each takes `time`.
+fn page_of(is_affected: [Bool], time: Duration, wanted: Wanted) -> Preview {
+  fill_page(wanted, (cursor, count) => {
+    from = if cursor.is_empty() { 0 } else { cursor.to_int() else panic("a cursor is a position") }
+    end = min(from + count, is_affected.size)
+    var batch = Preview {
+      checked: end - from,
+      next: if end < is_affected.size { "{end}" } else { none },
+    }
+
+    for at in from..end {
+      _ = tasks.sleep(time)
+      if is_affected[at] { batch.items.push(affected(at)) }
+    }
+
+    batch
+  })
+}
+
+test "a page ends after five seconds, even if it's empty, and the next goes on from there" {
+  works = List.filled_by(60, at => at == 50)
+  started = Clock.monotonic()
+  first = page_of(works, 100ms, Wanted {})
+  expect Clock.monotonic() - started == 5s
+  expect first.items.is_empty() and first.checked == 50
+
+  second = page_of(works, 100ms, Wanted { from: first.next else panic("ten works are left") })
+  expect second.items.map(one => one.work) == ["50"]
+  expect second.checked == 10 and second.next is none
+}
+
+test "however slow the works are, the pages list each affected one once" (works: List<Bool>) {
+  time = each(0s, 300ms, 1m)
+  var wanted = Wanted { limit: each(1, 7, 200) }, listed = List<Text>(), checked = 0
+  loop {
+    page = page_of(works, time, wanted)
+    expect page.items.size <= wanted.limit
+    listed.append(page.items.map(one => one.work))
+    checked += page.checked
+    wanted.from = page.next else break
+    expect page.checked > 0
+  }
+
+  expect checked == works.size
+  expect listed == List.filled_by(works.size, at => at).filter(at => works[at]).map(at => "{at}")
+}
