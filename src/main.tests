@@ -1,9 +1,12 @@
 // These tests run the real server on a simulated network, disk and clock.
+import json
 import tasks
 import server/access_test { Customer }
 import server/request_search
 import server/scenarios { TestClient, anonymous, as_user, day, kill, start, wait }
 import server/two_worlds
+import ./model { CatalogSketch, WorkSketch }
+import ./samples { Letter }
 
 with scenarios
 
@@ -272,6 +275,68 @@ test "a preview's pages cover every artist's works once" {
     }
 
     expect checked == 50 and listed.sorted() == cats.sorted()
+  })
+}
+
+// Returns who sees each of these works.
+fn audiences(artist: TestClient, works: [Text]) -> List<List<Text>> {
+  works.map(id => {
+    verdicts = json.parse(artist.get("/works/{id}").json_at("explanation.audience"))
+    verdicts.root().items().filter(one => one.at("sees").bool()).map(one => one.at("viewer").text())
+  })
+}
+
+// Returns each listed work, with the viewers that it would be hidden from or revealed to.
+fn listed_changes(preview: scenarios.Reply) -> List<(Text, Set<Text>)> {
+  json.parse(preview.body).at("items").items().map(item => {
+    hidden_from = item.at("hidden_from").items().map(one => one.at("viewer").text())
+    revealed_to = item.at("revealed_to").items().map(one => one.text())
+    (item.at("work").text(), Set.of(hidden_from + revealed_to))
+  })
+}
+
+test "a preview changes nothing, and foretells just what saving the rule then does" (
+  catalog: CatalogSketch,
+  sent: [WorkSketch; 4],
+) {
+  set_time_limit(120s)
+  with_server(() => {
+    (admin, ann, model) = (log_in("admin"), sign_up("ann"), catalog.to_model())
+    for letter in Letter.all { define(admin, "/tags/{letter.name}", `{}`) }
+    for at, tag in model.tags {
+      define(admin, "/tags/{Letter.all[at].name}", json.encode(tag))
+    }
+
+    define(admin, "/viewers/picky", json.encode(model.filter))
+    works = sent.map(one => {
+      work = one.to_submission()
+      body = json.object().put("title", "無題").put("tags", work.tags).put("label", work.label)
+      ann.post("/works", body.finish()).text_at("id")
+    })
+
+    // Some of these rules make a cycle, and the last few replace earlier ones.
+    for at, proposal in catalog.rules {
+      (path, rule) = ("/rules/r{at % 5}", json.encode(proposal.to_rule()))
+      (rules, before) = (admin.get("/rules").body, audiences(ann, works))
+      preview = admin.post("{path}/preview", rule)
+      expect admin.get("/rules").body == rules
+
+      saved = admin.put(path, rule)
+      expect preview.status() == saved.status()
+      if saved.status() != 200 {
+        expect saved.text_at("error") == "depends_on_own_absence" and preview.body == saved.body
+        expect admin.get("/rules").body == rules
+        continue
+      }
+
+      var changes = List<(Text, Set<Text>)>()
+      for i, after in audiences(ann, works) {
+        changed = (before[i] + after).filter(viewer => before[i].has(viewer) != after.has(viewer))
+        if not changed.is_empty() { changes.push((works[i], Set.of(changed))) }
+      }
+
+      expect listed_changes(preview) == changes and preview.json_at("next") == "null"
+    }
   })
 }
 
