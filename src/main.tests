@@ -60,6 +60,22 @@ test "only an admin appoints and dismisses curators" {
   })
 }
 
+test "a curator who's dismissed during an edit either makes it or is told no" {
+  with_server(() => {
+    (admin, ann) = (log_in("admin"), sign_up("ann"))
+    expect admin.put("/curators/ann", "").status() == 204
+    statuses = simulate(only: [], () => tasks.map_index(3, i => {
+      reply = if i == 0 { admin.delete("/curators/ann") } else { ann.put("/tags/t{i}", `{}`) }
+      reply.status()
+    }))
+
+    expect statuses[0] == 204
+    for i in 1..3 {
+      expect (statuses[i], admin.get("/tags/t{i}").status()) is (200, 200) | (403, 404)
+    }
+  })
+}
+
 test "any member reads the tags, and a refused edit says why" {
   with_server(() => {
     (admin, ann) = (log_in("admin"), sign_up("ann"))

@@ -40,7 +40,8 @@ pub State is saved_state.Stored {
     State { catalog, works } = after  // A new table won't compile until it's listed here.
 
     by_curator = tx.role >= roles.curator or catalog.is_unchanged_since(before.catalog)
-    tx.guard_rule("only curators change the catalog", by_curator)
+    kept_by_curator = tx.keeps_rule("only curators change the catalog", by_curator)
+    proved require kept_by_curator
 
     only_own = works.all_changes(before.works, ((artist, _), _, _) => artist == tx.user_id)
     kept_only_own = tx.keeps_rule("an artist changes only their own works", only_own)
