@@ -169,11 +169,7 @@ pub fn Catalog.put_rule(edit self, id: RuleId, take rule: Rule) {
 pub fn Catalog.remove_rule(edit self, id: RuleId) {
   claim if (old self).has_no_cycle() { @has_no_cycle() }
 
-  spec before = self
   @rules.remove(id)
-  prove every chain: List<Dependency> {
-    if @has_cycle(chain) { before.has_cycle(chain) }
-  }
 }
 
 fn Catalog.rules_that_test(self, tag: TagId) -> List<RuleId> {

@@ -73,7 +73,6 @@ pub fn explain(catalog: Catalog, submission: Submission) -> Explanation {
   claim is_audience(result.audience, catalog.viewers(), result.label.value, result.tags)
 
   resolution = resolve(catalog, in_order(submission.tags))
-  prove every name in resolution.resolved { submission.tags.has(name.name) }
   prove every name in submission.tags { in_order(submission.tags).has(name) }
 
   (tags, blocked) = expand(catalog, resolution.resolved)

@@ -52,7 +52,6 @@ proof fn is_found_by_both(a: Run, b: Run, stage_of: Map<TagId, Size>, tag: TagId
   if a.found[tag].rule is some(id) {
     rule = a.rules[id]
     uses_shared_rule(a, b, tag)
-    prove is_staged_rule(rule, stage_of) and is_obeyed(rule, b.found)
     prove every needed in rule.when { b.found.has(needed) } by {
       is_found_by_both(a, b, stage_of, needed)
     }

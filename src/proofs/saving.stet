@@ -50,13 +50,14 @@ proof fn checking_affected_rules_is_enough(
     prove not before.has_cycle(chain)
     if chain.find_where(link => link.rule == id) is some(new) {
       reaches_earlier_links(before, after, id, rule, affected, chain, new)
+
+      // The first link's tag is the last one's condition, so the search goes on from the end.
       prove is_reached(affected, rule.then, chain[chain.size - 1].of)
       reaches_link(before, after, id, rule, affected, chain, chain.size - 1)
       reaches_earlier_links(before, after, id, rule, affected, chain, chain.size - 1)
       prove every at in 0..chain.size {
         book.rules.get(chain[at].rule) is some(one) and is_link_of(chain[at], one)
       } by {
-        if at + 1 < chain.size { prove is_reached(affected, rule.then, chain[at + 1].tag) }
         reaches_link(before, after, id, rule, affected, chain, at)
       }
 
@@ -106,7 +107,6 @@ proof fn reaches_earlier_links(
   claim every at in 0..=last { is_reached(affected, rule.then, chain[at].tag) }
 
   if last > 0 {
-    reaches_link(before, after, id, rule, affected, chain, last - 1)
     reaches_earlier_links(before, after, id, rule, affected, chain, last - 1)
   }
 }

@@ -38,7 +38,6 @@ proof fn gives_same_clues(
 
   if candidates_for(a, meanings, certain_a) returns first
       and candidates_for(b, meanings, certain_b) returns second {
-    prove first.size == meanings.size and second.size == meanings.size
     prove every at in 0..meanings.size { identical(first[at], second[at]) } by {
       if a.tags.row(meanings[at]) is some(tag) {
         possible = [meanings[at]] + tag.series
