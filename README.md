@@ -87,20 +87,36 @@ Lists and previews come in pages, of `?limit=` items. Pass a page's `next` as `?
 
 ## What's proved, and what isn't
 
-Proved, for every call that returns:
-- The whole explanation is the same whatever order the artist's names are in.
-- From a set of rules and resolved tags, inference gives those tags and all that the rules call for, and no tag without a reason that leads back to them or to an absence. The order and the ids of the rules make no difference to the tags.
-- When an explanation gives a rule as a reason, the tags that it calls present are listed, and those that it calls absent aren't.
-- A work's label is never below the artist's, or below that of any tag that it's given.
-- A viewer is said to see a work just when its label is within their limit and they muted none of its tags.
-- Given a work's audience before and after, a preview says that it's hidden from just those who saw it and no longer would.
-- No route changes another artist's works. Apart from the function that reads for curators, a work can only be read for its artist. This trusts sign-in and the store.
+The proofs are about calls that return, and trust sign-in and the store.
+
+Proved of the explanation that the routes work out, for any catalog:
+- It's the same whatever order the artist's names are in.
+- Its tags and unresolved names are the same whatever order the rules were saved in, and whatever their ids, even with shared names. The rule that's given as a reason may differ.
+- The work gets every tag that any saved rule calls for. Each of its tags is a meaning of a name that the artist typed, or comes from a saved rule whose conditions are met, and those reasons never go in a circle.
+- No name is lost. One with a single meaning always gives its tag, and an unresolved one lists all its meanings. Finding a name's meanings from its spelling is only tested.
+- The blocked rules are just those whose `when` is met and whose tag the work lacks, each with the tags that stopped it.
+- The label is exactly the highest of the artist's, those of the work's tags, and the lowest that each unresolved name could mean. If it's raised, a true reason is given.
+- Each viewer, including all that curators saved, is said to see the work just when its label is within their limit and they muted none of its tags.
+
+Proved of one step:
+- Given a shared name's meanings and their clues, it resolves just when one alone has a clue, and to that one. Which of a work's tags count as clues is only tested.
+- Given a work and the catalog with and without a rule, a preview has an entry for it just when someone's verdict changes. The entry has just the viewers that it's hidden from and revealed to, the tags gained and lost, and both labels. Going through the saved works is only tested.
+
+Proved for every route:
+- The saved rules never come to make a tag depend on its own absence, and a refused rule changes nothing. This starts from an empty store, so data that's been edited by other means isn't covered. It rests on the check below. That no harmless rule is refused is only tested.
+- Only curators change tags, rules and viewers, and nobody changes another artist's works.
+- Apart from the function that reads for curators, a work can only be read for its artist.
+
+Checked by the compiler: a preview saves nothing.
 
 Checked at run time:
-- Whenever a rule is saved or rules are applied, those involved are checked to be in an order that settles each tag before its absence is tested. It's proved that rules in such an order can't make a tag depend on its own absence.
-- Every change is checked to leave the catalog alone unless a curator makes it.
+- Whenever a rule is saved or rules are applied, those involved are checked to be in an order that settles each tag before its absence is tested. The request fails if they aren't.
+- An artist has at most 10,000 works.
 
 Only tested:
-- Finding the saved rules that bear on a work or on a new rule, that no harmless rule is refused, and that a preview lists the right works and viewers. These are compared with slow models on generated rules.
-- Matching spellings, settling shared names, listing blocked rules, paging, the roles that routes ask for, simultaneous edits, and keeping data through crashes and disk faults.
+- That an explanation never panics, that no harmless rule is refused, and that a refusal's cycle is a real one.
+- Settling shared names from start to finish, the order of the labels, and the built-in viewers. Whole explanations and a rule's impact are compared with a slow model, src/model.tests, on generated catalogs.
+- That the preview route lists just the works whose audience changes when the rule is then saved, and that its pages cover each work once, whether they end by size or by time.
+- That no reply tells another artist of a work, as by a count or a refusal.
+- Matching spellings, keeping a tag that's in use, paging, the replies that routes send, the roles that they ask for, simultaneous edits, and keeping data through crashes and disk faults.
 - The limits. test/run.stet runs the built server with 20,000 of the largest rules, all applying to one work.
