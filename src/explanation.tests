@@ -72,6 +72,24 @@ test "an unresolved name gets the lowest label that it could mean" {
   expect label.raised_by == [Minimum { label: :r15, source: :unresolved_name("血") }]
 }
 
+// レム may mean a, whose series is b, or else f.
+fn explain_rem(rules: [Str], other: Name) -> List<ExplainedTag> {
+  var catalog = catalog_of(rules.map(text => rule(text)))
+  catalog.put_tag("a", Tag { aliases: ["レム"], series: ["b"] })
+  catalog.put_tag("f", Tag { aliases: ["レム"] })
+  explain(catalog, Submission { tags: ["レム", other], label: :all_ages }).tags
+}
+
+test "a series that settled a shared name isn't explained by that name's tag" {
+  tags = explain_rem(["a > b", "c > d", "d > b"], "c")
+  expect tags[0].reason == :named(Named { names: [TypedName { name: "レム", clues: ["b"] }] })
+  expect tags[1].reason == :inferred(Inferred { rule: "r2", present: ["d"], absent: [] })
+}
+
+test "a tag that was its own clue is explained by the rule that supplied it" {
+  expect explain_rem(["c > a"], "c")[0].reason is :inferred(why) and why.rule == "r0"
+}
+
 // There are two aliases, so that tags often share one.
 type Alias = sakura | rem
 
