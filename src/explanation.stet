@@ -64,9 +64,11 @@ pub fn explain(catalog: Catalog, submission: Submission) -> Explanation {
   // The work gets every tag that the saved rules call for.
   claim obeys_saved_rules(result.tags, catalog)
 
-  // An inferred tag's reason is a saved rule whose conditions are met, and isn't circular.
+  // An inferred tag's reason is a saved rule whose conditions are met.
   claim quotes_saved_rules(result.tags, catalog)
   claim has_true_reasons(result.tags)
+
+  // No reason is circular, whether it leads through rules or through a shared name's clues.
   claim any found: Map<TagId, Finding> { is_in_steps(result.tags, found) }
 
   claim are_blocked_rules(result.blocked, result.tags, catalog)

@@ -162,6 +162,34 @@ test "names, tags, blocked rules, the label and the audience are the model's" (
   }
 }
 
+// Reads an explanation as an artist would, accepting a reason only once all that it cites has been.
+fn believable(tags: [ExplainedTag]) -> Set<TagId> {
+  var accepted = Set<TagId>()
+  for _ in tags {
+    for one in tags {
+      is_founded = match one.reason {
+        :inferred(why) => why.present.all(tag => accepted.has(tag))
+        :named(named) => named.names.any(typed => typed.clues.all(clue => accepted.has(clue)))
+      }
+
+      if is_founded { accepted.add(one.tag) }
+    }
+  }
+
+  accepted
+}
+
+test "every tag's reason leads back to what the artist typed or left out" (
+  sketch: CatalogSketch,
+  works: [WorkSketch; 8],
+) {
+  catalog = sketch.to_model().to_catalog()
+  for work in works {
+    tags = explain(catalog, work.to_submission()).tags
+    expect believable(tags) == Set.of(tags.map(one => one.tag))
+  }
+}
+
 // A rule's position gives it its id, so shuffling changes the ids as well as the order of saving.
 test "the order of the rules doesn't change how shared names are settled, or what follows" (
   sketch: CatalogSketch,

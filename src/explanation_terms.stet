@@ -45,17 +45,25 @@ spec fn quotes_saved_rules(tags: [ExplainedTag], catalog: Catalog) -> Bool {
   }
 }
 
-// Each reason needs only tags of earlier steps, so following reasons never goes in a circle.
+// Each reason needs only tags of earlier steps, so following reasons never goes in a circle. A rule
+// needs its conditions, and a name needs the clues that settled it.
 spec fn is_in_steps(tags: [ExplainedTag], found: Map<TagId, Finding>) -> Bool {
-  every one in tags {
-    if one.reason is :inferred(why) {
-      every needed in why.present {
-        found.get(needed) is some(earlier)
-          and found.get(one.tag) is some(later)
-          and earlier.step < later.step
-      }
+  every one in tags { rests_on_earlier_steps(one, found) }
+}
+
+spec fn rests_on_earlier_steps(one: ExplainedTag, found: Map<TagId, Finding>) -> Bool {
+  match one.reason {
+    :inferred(why) => every needed in why.present { is_earlier(needed, one.tag, found) }
+    :named(named) => any typed in named.names {
+      every clue in typed.clues { is_earlier(clue, one.tag, found) }
     }
   }
+}
+
+spec fn is_earlier(first: TagId, second: TagId, found: Map<TagId, Finding>) -> Bool {
+  found.get(first) is some(earlier)
+    and found.get(second) is some(later)
+    and earlier.step < later.step
 }
 
 // The work has all that the rule needs, and yet lacks its tag.
