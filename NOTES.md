@@ -27,7 +27,7 @@ SPEC.md is a brief, so these were decided without the owner.
 - An unresolved name adds no tag, so rules and muted tags don't see it. A shared one still raises the label to the lowest of its meanings' own labels.
 - Rules only add tags, and never remove one that the artist named. Tags may imply each other. A rule needs at least one condition.
 - A cycle through an absence is refused even if no work could set it off.
-- If several rules support a tag, the reason names one of them.
+- If several rules support a tag, the reason names one of them. A tag that could be a clue gets a reason that needs no shared name. If that's a rule, any shared names that also mean the tag are listed in the reason's `names`.
 - A saved work keeps only what its artist sent, and is explained by the catalog as it is at each read. So a curator's edit applies to old works at once. An artist may change the label that they chose, in either direction.
 - `PUT` replaces a whole definition, and the last one wins. A tag can't be deleted while a rule, a viewer or another tag names it.
 - Each label has a built-in viewer of the same name, who mutes nothing and can't be changed.

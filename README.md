@@ -92,7 +92,7 @@ The proofs are about calls that return, and trust sign-in and the store.
 Proved of the explanation that the routes work out, for any catalog:
 - It's the same whatever order the artist's names are in.
 - Its tags and unresolved names are the same whatever order the rules were saved in, and whatever their ids, even with shared names. The rule that's given as a reason may differ.
-- The work gets every tag that any saved rule calls for. Each of its tags is a meaning of a name that the artist typed, or comes from a saved rule whose conditions are met, and those reasons never go in a circle.
+- The work gets every tag that any saved rule calls for. Each of its tags is a meaning of a name that the artist typed, or comes from a saved rule whose conditions are met. Those reasons never go in a circle, even through the clues that settled a shared name.
 - No name is lost. One with a single meaning always gives its tag, and an unresolved one lists all its meanings. Finding a name's meanings from its spelling is only tested.
 - The blocked rules are just those whose `when` is met and whose tag the work lacks, each with the tags that stopped it.
 - The label is exactly the highest of the artist's, those of the work's tags, and the lowest that each unresolved name could mean. If it's raised, a true reason is given.

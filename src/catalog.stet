@@ -3,7 +3,7 @@
 part proofs/picking, proofs/saving
 
 import server/store
-import ./inference { could_supply, infer, order_never_matters }
+import ./inference { Finding, could_supply, infer, is_earlier, order_never_matters }
 import ./names
 import ./refusals
 import ./rulebook { Rulebook, is_chain, is_link_of, no_tag_depends_on_its_own_absence }
@@ -272,6 +272,20 @@ pub fn Catalog.rulebook_for(self, given: [TagId], wanted: Kind) -> Rulebook {
   }
 
   Rulebook.of(rules) catch _ { panic("put_rule refuses every cycle") }
+}
+
+// Each finding's rule is a saved one of this kind, which gives that tag. What it needs was found
+// at an earlier step, and what it excludes wasn't found.
+pub spec fn Catalog.supports(self, found: Map<TagId, Finding>, kind: Kind) -> Bool {
+  every tag, finding in found {
+    if finding.rule is some(id) {
+      @rules.row(id) is some(rule)
+        and rule.is_of(kind)
+        and rule.then == tag
+        and (every needed in rule.when { is_earlier(needed, tag, found) })
+        and every excluded in rule.unless { not found.has(excluded) }
+    }
+  }
 }
 
 // The two catalogs have the same tags and the same rules, though the rules' ids may differ, and so

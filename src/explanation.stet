@@ -3,10 +3,10 @@ part explanation_terms, proofs/explaining
 
 import json { Json }
 import ./catalog { Catalog, reordering_gives_same_tags }
-import ./inference { Finding, could_supply, infer }
+import ./inference { Finding, could_supply, infer, is_earlier, is_obeyed }
 import ./labels { Decision, Label, Minimum }
 import ./names { Name, Names }
-import ./resolution { Resolved, Unresolved, reordering_settles_names_alike, resolve }
+import ./resolution { Resolution, Resolved, Unresolved, reordering_settles_names_alike, resolve }
 import ./rulebook { Rulebook }
 import ./tag_rules { Rule, RuleId }
 import ./tags { TagId }
@@ -31,7 +31,15 @@ pub Reason is Json { tag = :member("kind") }
 pub data Named { names: List<TypedName> }
 pub data TypedName { name: Name, clues: List<TagId> = [] }
 
-pub data Inferred { rule: RuleId, present: List<TagId>, absent: List<TagId> }
+// `names` has any shared names that mean the tag, if the work would have it even without them.
+pub data Inferred {
+  rule: RuleId,
+  present: List<TagId>,
+  absent: List<TagId>,
+  names: List<TypedName> = [],
+}
+
+pub Inferred is Json { omits_defaults = true }
 
 // A tag that the work lacks, and that `rule` would have added but for the tags in `by`.
 pub data Blocked { tag: TagId, rule: RuleId, by: List<TagId> }
@@ -54,11 +62,10 @@ pub fn explain(catalog: Catalog, submission: Submission) -> Explanation {
   }
 
   claim every one in result.tags {
-    if one.reason is :named(named) {
-      not named.names.is_empty() and every typed in named.names {
+    (if one.reason is :named(named) { not named.names.is_empty() })
+      and every typed in names_in(one.reason) {
         submission.tags.has(typed.name) and catalog.meanings(typed.name).has(one.tag)
       }
-    }
   }
 
   // The work gets every tag that the saved rules call for.
@@ -77,7 +84,7 @@ pub fn explain(catalog: Catalog, submission: Submission) -> Explanation {
   resolution = resolve(catalog, in_order(submission.tags))
   prove every name in submission.tags { in_order(submission.tags).has(name) }
 
-  (tags, blocked) = expand(catalog, resolution.resolved)
+  (tags, blocked) = expand(catalog, resolution)
   label = label_for(submission.label, tags, resolution.unresolved, catalog)
   audience = audience_for(catalog.viewers(), label.value, tags)
   Explanation { tags, unresolved: resolution.unresolved, blocked, label, audience }
@@ -94,97 +101,103 @@ fn in_order(names: [Name]) -> List<Name> {
 }
 
 // Applies the saved rules to the tags that the artist named.
-fn expand(catalog: Catalog, resolved: [Resolved]) -> (List<ExplainedTag>, List<Blocked>) {
+fn expand(catalog: Catalog, resolution: Resolution) -> (List<ExplainedTag>, List<Blocked>) {
+  proved require resolution.has_founded_clues(catalog)
   claim obeys_saved_rules(result.0, catalog) and quotes_saved_rules(result.0, catalog)
   claim has_true_reasons(result.0)
   claim any found: Map<TagId, Finding> { is_in_steps(result.0, found) }
-  claim every name in resolved {
+  claim every name in resolution.resolved {
     any one in result.0 { is_named_by(one, name.name) }
   }
 
-  claim every one in result.0 { credits_names(one, resolved) }
+  claim every one in result.0 { credits_names(one, resolution.resolved) }
   claim are_blocked_rules(result.1, result.0, catalog)
 
   // These are for `order_of_rules_never_matters`.
-  spec named = resolved.map(one => one.tag)
+  spec named = resolution.resolved.map(one => one.tag)
   claim catalog.rulebook_for(named, :any_rule) returns _
   claim infer(catalog.rulebook_for(named, :any_rule), named) returns _
   claim every tag: TagId {
     lists(result.0, tag) == infer(catalog.rulebook_for(named, :any_rule), named).has(tag)
   }
 
-  given = resolved.map(one => one.tag)
+  given = resolution.resolved.map(one => one.tag)
   book = catalog.rulebook_for(given, :any_rule)
-  (tags, blocked) = apply_rules(book, resolved)
-  prove every name in resolved { given.has(name.tag) }
-  prove every name in resolved { lists(tags, name.tag) }
-  prove every one in tags { could_supply(book.rules, given, one.tag) }
+  found = infer(book, given)
+  prove every name in resolution.resolved { given.has(name.tag) }
+  prove every name in resolution.resolved { found.has(name.tag) }
+  prove every tag, _ in found { could_supply(book.rules, given, tag) }
 
   // A rule that isn't in the book needs a tag that nothing could supply, so it's obeyed too.
-  prove obeys_saved_rules(tags, catalog) by {
-    prove every _, rule in book.rules { obeys(tags, rule) }
+  prove is_closed(found, catalog)
+  prove catalog.supports(found, :any_rule)
+  prove every tag, _ in resolution.certain { found.has(tag) } by {
+    certain_tag_is_found(catalog, resolution, found, tag)
   }
 
-  (tags, blocked)
+  findings = clues_first(resolution.certain, found)
+  proof clues_first_is_founded(catalog, resolution, found, findings)
+  tags = with_reasons(catalog, findings, resolution.resolved)
+  prove is_in_steps(tags, findings)
+  prove every tag: TagId { lists(tags, tag) == found.has(tag) }
+  prove every id: RuleId {
+    if catalog.rules.row(id) is some(rule) and is_stopped(rule, tags) { book.rules.get(id) == rule }
+  }
+
+  (tags, blocked_rules(book, found))
 }
 
-fn apply_rules(book: Rulebook, resolved: [Resolved]) -> (List<ExplainedTag>, List<Blocked>) {
-  claim has_true_reasons(result.0)
-  claim every tag: TagId {
-    lists(result.0, tag) == infer(book, resolved.map(one => one.tag)).has(tag)
+// A tag that could be a clue keeps the reason that it had before any shared name was settled, and
+// comes before the rest. Otherwise a clue might be explained by the very name that it settled.
+fn clues_first(certain: Map<TagId, Finding>, found: Map<TagId, Finding>) -> Map<TagId, Finding> {
+  claim has_clues_first(result, certain, found)
+
+  var findings = Map<TagId, Finding>()
+  for tag, finding in found {
+    invariant every done, _ in found { _rest.has(done) or findings.has(done) }
+    invariant every done, one in findings { is_carried_over(done, one, certain, found) }
+
+    findings[tag] = certain.get(tag) else Finding { ..finding, step: certain.size + finding.step }
   }
 
-  claim every one in result.0 {
-    if one.reason is :inferred(why) {
-      book.rules.get(why.rule) is some(rule) and quotes(one, why, rule)
-    }
-  }
+  findings
+}
 
-  claim every one in result.0 { credits_names(one, resolved) }
-  claim every one in result.1 {
-    book.rules.get(one.rule) is some(rule) and describes(one, rule, result.0)
-  }
+fn with_reasons(
+  catalog: Catalog,
+  found: Map<TagId, Finding>,
+  resolved: [Resolved],
+) -> List<ExplainedTag> {
+  proved require catalog.supports(found, :any_rule) and names_support(resolved, found)
+  claim every tag: TagId { lists(result, tag) == found.has(tag) }
+  claim has_true_reasons(result) and quotes_saved_rules(result, catalog)
+  claim every one in result { credits_names(one, resolved) }
+  claim is_in_steps(result, found)
 
-  claim every id, rule in book.rules {
-    if is_stopped(rule, result.0) {
-      any one in result.1 { one.rule == id }
-    }
-  }
-
-  claim is_in_steps(result.0, infer(book, resolved.map(one => one.tag)))
-
-  found = infer(book, resolved.map(one => one.tag))
   var tags = List<ExplainedTag>()
   for tag, finding in found {
     invariant every one in tags { found.has(one.tag) and is_true_of(one.reason, found) }
-    invariant every one in tags {
-      if one.reason is :inferred(why) {
-        book.rules.get(why.rule) is some(rule) and quotes(one, why, rule)
-      }
-    }
-
+    invariant quotes_saved_rules(tags, catalog)
     invariant is_in_steps(tags, found)
     invariant every one in tags { credits_names(one, resolved) }
     invariant every done, _ in found { _rest.has(done) or lists(tags, done) }
 
-    tags.push(ExplainedTag { tag, reason: reason_for(tag, finding, book, resolved) })
+    tags.push(ExplainedTag { tag, reason: reason_for(tag, finding, catalog, resolved) })
   }
 
   tags.sort_by(one => one.tag[..])
   prove every tag: TagId { lists(tags, tag) == found.has(tag) }
-  (tags, blocked_rules(book, found))
+  tags
 }
 
-fn reason_for(tag: TagId, finding: Finding, book: Rulebook, resolved: [Resolved]) -> Reason {
-  match finding.rule {
-    some(rule) =>
-      :inferred(Inferred { rule, present: book.rules[rule].when, absent: book.rules[rule].unless })
-    none => :named(Named {
-      names: resolved
-        .filter(one => one.tag == tag)
-        .map(one => TypedName { name: one.name, clues: one.clues }),
-    })
-  }
+fn reason_for(tag: TagId, finding: Finding, catalog: Catalog, resolved: [Resolved]) -> Reason {
+  names = resolved
+    .filter(one => one.tag == tag)
+    .map(one => TypedName { name: one.name, clues: one.clues })
+
+  id = finding.rule else return :named(Named { names })
+  rule = catalog.rules.get(id) else panic("a tag is found only by a saved rule")
+  :inferred(Inferred { rule: id, present: rule.when, absent: rule.unless, names })
 }
 
 fn label_for(

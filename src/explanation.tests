@@ -87,7 +87,10 @@ test "a series that settled a shared name isn't explained by that name's tag" {
 }
 
 test "a tag that was its own clue is explained by the rule that supplied it" {
-  expect explain_rem(["c > a"], "c")[0].reason is :inferred(why) and why.rule == "r0"
+  reason = explain_rem(["c > a"], "c")[0].reason
+  expect json.encode(reason)
+    == `{"kind":"inferred","rule":"r0","present":["c"],"absent":[],`
+      + `"names":[{"name":"レム","clues":["a"]}]}`
 }
 
 // There are two aliases, so that tags often share one.
@@ -111,6 +114,13 @@ fn Edit.apply(self, edit catalog: Catalog) {
   }
 }
 
+fn typed_names(reason: Reason) -> List<TypedName> {
+  match reason {
+    :named(named) => named.names
+    :inferred(why) => why.names
+  }
+}
+
 test "after any edits, each name is accounted for once, and each clue is one of the work's tags" (
   edits: List<Edit>,
   letters: [Letter; 2],
@@ -124,8 +134,7 @@ test "after any edits, each name is accounted for once, and each clue is one of 
 
     var accounted = explained.unresolved.map(unresolved => unresolved.name)
     for tag in explained.tags {
-      :named(named) = tag.reason else continue
-      for typed in named.names {
+      for typed in typed_names(tag.reason) {
         accounted.push(typed.name)
         expect typed.clues.all(clue => explained.tags.any(other => other.tag == clue))
       }
@@ -153,11 +162,12 @@ test "names, tags, blocked rules, the label and the audience are the model's" (
 
     for one in explained.tags {
       typed = expected.resolved.filter(name => name.tag == one.tag)
-      match one.reason {
-        :named(named) =>
-          expect named.names == typed.map(name => TypedName { name: name.name, clues: name.clues })
-        :inferred(_) => expect typed.is_empty()
-      }
+      expect typed_names(one.reason)
+        == typed.map(name => TypedName { name: name.name, clues: name.clues })
+
+      // A shared name is the reason only for a tag that wasn't certain without it.
+      expect (one.reason is :named(_))
+        == typed.any(name => name.clues.is_empty() or not name.clues.has(one.tag))
     }
   }
 }

@@ -5,8 +5,15 @@ pub spec fn lists(tags: [ExplainedTag], tag: TagId) -> Bool {
   any one in tags { one.tag == tag }
 }
 
+spec fn names_in(reason: Reason) -> [TypedName] {
+  match reason {
+    :named(named) => named.names
+    :inferred(why) => why.names
+  }
+}
+
 spec fn is_named_by(one: ExplainedTag, name: Name) -> Bool {
-  one.reason is :named(named) and any typed in named.names { typed.name == name }
+  any typed in names_in(one.reason) { typed.name == name }
 }
 
 // Each rule that's given as a reason is true of the tags that the artist is shown.
@@ -58,12 +65,6 @@ spec fn rests_on_earlier_steps(one: ExplainedTag, found: Map<TagId, Finding>) ->
       every clue in typed.clues { is_earlier(clue, one.tag, found) }
     }
   }
-}
-
-spec fn is_earlier(first: TagId, second: TagId, found: Map<TagId, Finding>) -> Bool {
-  found.get(first) is some(earlier)
-    and found.get(second) is some(later)
-    and earlier.step < later.step
 }
 
 // The work has all that the rule needs, and yet lacks its tag.

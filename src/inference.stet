@@ -8,6 +8,12 @@ import ./tags { TagId }
 // How a tag was found: at which step, and by which rule, if it wasn't one of those given.
 pub data Finding { step: Size, rule: RuleId? }
 
+pub spec fn is_earlier(first: TagId, second: TagId, found: Map<TagId, Finding>) -> Bool {
+  found.get(first) is some(earlier)
+    and found.get(second) is some(later)
+    and earlier.step < later.step
+}
+
 // `found` has the given tags and all that the rules call for, and each of its tags has a true
 // reason.
 pub spec fn is_right(rules: Map<RuleId, Rule>, given: [TagId], found: Map<TagId, Finding>) -> Bool {
@@ -48,6 +54,7 @@ pub spec fn could_supply(rules: Map<RuleId, Rule>, given: [TagId], tag: TagId) -
 pub fn infer(book: Rulebook, given: [TagId]) -> Map<TagId, Finding> {
   claim is_right(book.rules, given, result)
   claim every tag in given { result.get(tag) is some(finding) and finding.rule is none }
+  claim every _, finding in result { finding.step < result.size }
 
   var found = Map<TagId, Finding>()
   for at, tag in given {

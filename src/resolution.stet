@@ -3,7 +3,7 @@ part proofs/settling
 
 import json { Json }
 import ./catalog { Catalog, reordering_gives_same_tags }
-import ./inference { infer }
+import ./inference { Finding, infer }
 import ./names { Name }
 import ./tags { TagId }
 
@@ -18,7 +18,27 @@ pub type Doubt = unknown | no_clue | conflicting_clues
 
 pub data Unresolved is Json { name: Name, reason: Doubt, candidates: List<Candidate> = [] }
 
-pub data Resolution { resolved: List<Resolved> = [], unresolved: List<Unresolved> = [] }
+// `certain` has the tags that could serve as clues, and how each was found without a shared name.
+pub data Resolution {
+  resolved: List<Resolved> = [],
+  unresolved: List<Unresolved> = [],
+  certain: Map<TagId, Finding> = Map(),
+}
+
+// Each clue is a certain tag. Each of those has a name that needed no clue, or follows from earlier
+// ones by a rule that has no `unless`.
+pub spec fn Resolution.has_founded_clues(self, catalog: Catalog) -> Bool {
+  (every one in @resolved {
+    every clue in one.clues { @certain.has(clue) }
+  })
+    and catalog.supports(@certain, :presence_only)
+    and every tag, finding in @certain {
+      finding.step < @certain.size
+        and if finding.rule is none {
+          any one in @resolved { one.tag == tag and one.clues.is_empty() }
+        }
+    }
+}
 
 // A name, and the tags that it may mean.
 data Lookup { name: Name, meanings: List<TagId> }
@@ -42,11 +62,24 @@ pub fn resolve(catalog: Catalog, names: [Name]) -> Resolution {
       and one.candidates.map(candidate => candidate.tag) == catalog.meanings(one.name)
   }
 
+  claim result.has_founded_clues(catalog)
+
   lookups = look_up(catalog, names)
 
   // All the shared names are judged by the same tags, so none can settle another by coming first.
   certain = certain_tags(catalog, lookups)
-  gather(lookups.map(one => settle(catalog, one, certain)))
+  settled = gather(lookups.map(one => settle(catalog, one, certain)))
+  prove every one in settled.resolved {
+    every clue in one.clues { certain.has(clue) }
+  }
+
+  prove every lookup in lookups {
+    if lookup.meanings.size == 1 {
+      any one in settled.resolved { one.tag == lookup.meanings[0] and one.clues.is_empty() }
+    }
+  }
+
+  Resolution { ..settled, certain }
 }
 
 fn Lookup.is_shared(self) -> Bool { @meanings.size > 1 }
@@ -66,7 +99,11 @@ fn look_up(catalog: Catalog, names: [Name]) -> List<Lookup> {
     .sorted_by(one => one.is_shared())
 }
 
-fn settle(catalog: Catalog, lookup: Lookup, certain: Set<TagId>) -> Outcome {
+fn settle(catalog: Catalog, lookup: Lookup, certain: Map<TagId, Finding>) -> Outcome {
+  claim if result is :resolved(one) {
+    (lookup.is_shared() or one.clues.is_empty()) and every clue in one.clues { certain.has(clue) }
+  }
+
   claim match result {
     :resolved(one) => one.name == lookup.name and lookup.meanings.has(one.tag)
     :unresolved(one) => one.name == lookup.name
@@ -82,7 +119,11 @@ fn settle(catalog: Catalog, lookup: Lookup, certain: Set<TagId>) -> Outcome {
   }
 }
 
-fn candidates_for(catalog: Catalog, meanings: [TagId], certain: Set<TagId>) -> List<Candidate> {
+fn candidates_for(
+  catalog: Catalog,
+  meanings: [TagId],
+  certain: Map<TagId, Finding>,
+) -> List<Candidate> {
   claim result.map(one => one.tag) == meanings
 
   // A meaning's clues are those of the certain tags that are the tag itself, or one of its series.
@@ -133,10 +174,18 @@ fn gather(outcomes: [Outcome]) -> Resolution {
 // The tags that a work will have whatever its shared names turn out to mean. A rule with an
 // `unless` is left out, since settling a name could stop it, and so take away the clue that settled
 // the name.
-fn certain_tags(catalog: Catalog, lookups: [Lookup]) -> Set<TagId> {
-  if not lookups.any(one => one.is_shared()) { return Set() }  // No name needs a clue.
+fn certain_tags(catalog: Catalog, lookups: [Lookup]) -> Map<TagId, Finding> {
+  claim catalog.supports(result, :presence_only)
+  claim every tag, finding in result {
+    finding.step < result.size
+      and if finding.rule is none {
+        any one in lookups { one.meanings.size == 1 and one.meanings[0] == tag }
+      }
+  }
+
+  if not lookups.any(one => one.is_shared()) { return Map() }  // No name needs a clue.
   given = sole_meanings(lookups)
-  Set.of(infer(catalog.rulebook_for(given, :presence_only), given).keys())
+  infer(catalog.rulebook_for(given, :presence_only), given)
 }
 
 fn sole_meanings(lookups: [Lookup]) -> List<TagId> {

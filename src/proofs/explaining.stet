@@ -27,16 +27,94 @@ pub proof fn order_of_rules_never_matters(a: Catalog, b: Catalog, work: Submissi
   }
 }
 
-// A tag's reason has just the names that were resolved to it, and is a rule only if there are none.
+// A tag's reason has just the names that were resolved to it, and is a rule if there are none.
 spec fn credits_names(one: ExplainedTag, resolved: [Resolved]) -> Bool {
   (every name in resolved {
     if name.tag == one.tag { is_named_by(one, name.name) }
   })
-    and if one.reason is :named(named) {
-      not named.names.is_empty() and every typed in named.names {
-        any name in resolved { name.tag == one.tag and name.name == typed.name }
+    and (if one.reason is :named(named) { not named.names.is_empty() })
+    and every typed in names_in(one.reason) {
+      any name in resolved { name.tag == one.tag and name.name == typed.name }
+    }
+}
+
+// `found` has every tag that the saved rules call for.
+spec fn is_closed(found: Map<TagId, Finding>, catalog: Catalog) -> Bool {
+  every id: RuleId {
+    if catalog.rules.row(id) is some(rule) { is_obeyed(rule, found) }
+  }
+}
+
+// However the shared names were settled, the work has each certain tag. By induction on its step.
+proof fn certain_tag_is_found(
+  catalog: Catalog,
+  resolution: Resolution,
+  found: Map<TagId, Finding>,
+  tag: TagId,
+) {
+  require resolution.has_founded_clues(catalog), resolution.certain.has(tag)
+  require is_closed(found, catalog), every name in resolution.resolved { found.has(name.tag) }
+  claim found.has(tag)
+  decreases resolution.certain[tag].step
+
+  if resolution.certain[tag].rule is some(id) and catalog.rules.row(id) is some(rule) {
+    prove every needed in rule.when { found.has(needed) } by {
+      certain_tag_is_found(catalog, resolution, found, needed)
+    }
+  }
+}
+
+// `findings` has the tags of `found`. The certain ones are as in `certain`, and the rest follow.
+spec fn has_clues_first(
+  findings: Map<TagId, Finding>,
+  certain: Map<TagId, Finding>,
+  found: Map<TagId, Finding>,
+) -> Bool {
+  (every tag, _ in found { findings.has(tag) })
+    and every tag, finding in findings { is_carried_over(tag, finding, certain, found) }
+}
+
+spec fn is_carried_over(
+  tag: TagId,
+  finding: Finding,
+  certain: Map<TagId, Finding>,
+  found: Map<TagId, Finding>,
+) -> Bool {
+  later = found.get(tag) else return false
+  match certain.get(tag) {
+    some(first) => finding == first
+    none => finding.rule == later.rule and finding.step == certain.size + later.step
+  }
+}
+
+// Each tag that no rule gave has a name whose clues were all found before it.
+spec fn names_support(resolved: [Resolved], found: Map<TagId, Finding>) -> Bool {
+  every tag, finding in found {
+    if finding.rule is none {
+      any name in resolved {
+        name.tag == tag and every clue in name.clues { is_earlier(clue, tag, found) }
       }
     }
+  }
+}
+
+proof fn clues_first_is_founded(
+  catalog: Catalog,
+  resolution: Resolution,
+  found: Map<TagId, Finding>,
+  findings: Map<TagId, Finding>,
+) {
+  require resolution.has_founded_clues(catalog), catalog.supports(found, :any_rule)
+  require every tag, _ in resolution.certain { found.has(tag) }
+  require every tag, finding in found {
+    if finding.rule is none {
+      any name in resolution.resolved { name.tag == tag }
+    }
+  }
+
+  require has_clues_first(findings, resolution.certain, found)
+  claim catalog.supports(findings, :any_rule)
+  claim names_support(resolution.resolved, findings)
 }
 
 spec fn is_true_of(reason: Reason, found: Map<TagId, Finding>) -> Bool {

@@ -4,7 +4,7 @@ part of resolution
 pub proof fn reordering_settles_names_alike(a: Catalog, b: Catalog, names: [Name]) {
   require a.is_reordering_of(b)
   claim if resolve(a, names) returns first and resolve(b, names) returns second {
-    identical(first, second)
+    identical(first.resolved, second.resolved) and identical(first.unresolved, second.unresolved)
   }
 
   if resolve(a, names) returns _ and resolve(b, names) returns _ {
@@ -27,8 +27,8 @@ proof fn gives_same_clues(
   a: Catalog,
   b: Catalog,
   meanings: [TagId],
-  certain_a: Set<TagId>,
-  certain_b: Set<TagId>,
+  certain_a: Map<TagId, Finding>,
+  certain_b: Map<TagId, Finding>,
 ) {
   require identical(a.tags, b.tags), every tag: TagId { certain_a.has(tag) == certain_b.has(tag) }
   claim if candidates_for(a, meanings, certain_a) returns first
