@@ -1,4 +1,5 @@
 import random
+import tasks
 import ./model { CatalogSketch, Model, WorkSketch }
 import ./refusals { Refusal }
 import ./samples { Letter, Sketch, allowed_rules, catalog_of, model_tags, rule }
@@ -49,6 +50,18 @@ test "the catalog finds every rule that matters, in any order" (
 
   reordered = explain(catalog_of(rules.reversed()), submit(letters))
   expect reordered.tags.map(one => one.tag) == explained.tags.map(one => one.tag)
+}
+
+// The stopped rules reach the ring's tags in one order, and they really follow in the other.
+test "a ring of tags that imply each other is explained quickly, with the most rules allowed" {
+  set_time_limit(120s)
+  var catalog = catalog_of([])
+  for i in 0..10_000 { catalog.put_tag("t{i}", Tag {}) }
+  for i in 0..10_000 { catalog.put_rule("s{i.zero_pad(4)}", rule("a !b > t{i}")) }
+  for i in reverse 0..10_000 { catalog.put_rule("r{i}", rule("t{(i + 1) % 10_000} > t{i}")) }
+  work = Submission { tags: ["a", "b", "t0"], label: :all_ages }
+  limits = tasks.Limits { cpu: :total(5s) }  // as the routes have
+  expect tasks.isolated(limits: limits, () => explain(catalog, work).tags.size) == 10_002
 }
 
 test "an inferred tag raises the label, and never lowers it" {
