@@ -1,3 +1,5 @@
+import random
+import tasks
 import ./samples { Letter, Sketch, allowed_rules, model_tags, numbered, rule }
 
 fn tags_from(rules: [Rule], given: [TagId]) -> Text {
@@ -26,4 +28,30 @@ test "the tags are the model's, in either order" (sketches: List<Sketch>, letter
   expected = model_tags(rules, letters).join(" ")
   expect tags_from(rules, given) == expected
   expect tags_from(rules.reversed(), given.reversed()) == expected
+}
+
+type Width = Int where 1 <= it <= 10
+
+// Each tag needs the `width` before it. Each `loop_size` of them also lead back to their first, and
+// so share a stage. A test counts CPU time in steps, so the limit is the same on any machine.
+test "the work grows only with the rules, however they're ordered or grouped" (
+  seed: u64,
+  width: Width,
+) {
+  set_time_limit(120s)
+  (count, loop_size) = (1_000, each(1, 30, 1_000))
+  var rules = List<Rule>(), rng = random.new(seed)
+  for i in 0..count {
+    rules.push(Rule {
+      when: List.filled_by(width, back => TagId("t{max(i - back, 0)}")),
+      then: "t{i + 1}",
+    })
+
+    if (i + 1) % loop_size == 0 { rules.push(rule("t{i + 1} > t{i + 1 - loop_size}")) }
+  }
+
+  rng.shuffle(edit rules)
+  book = Rulebook.of(numbered(rules))
+  limits = tasks.Limits { cpu: :total(50ms) }
+  expect tasks.isolated(limits: limits, () => infer(book, ["t0"]).size) == count + 1
 }
