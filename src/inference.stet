@@ -70,41 +70,58 @@ pub fn infer(book: Rulebook, given: [TagId]) -> Map<TagId, Finding> {
     // No later stage can add a tag that an earlier one tested, so what's settled stays settled.
     invariant is_settled_before(stage, book, given, found)
 
-    while apply_once(book, stage, proof_only(given), edit found) {}
+    run_stage(book, stage, proof_only(given), edit found)
   }
 
   found
 }
 
-// Tries each of a stage's rules, and returns whether any added a tag.
-fn apply_once(
+// Adds all that a stage's rules call for. A rule that lacks a tag is set aside until that tag is
+// found, so it's tried again at most once for each tag that it needs.
+fn run_stage(
   book: Rulebook,
   stage: Size,
   given: ProofOnly<[TagId]>,
   edit found: Map<TagId, Finding>,
-) -> Bool {
+) {
   proved require stage < book.stages.size and is_settled_before(stage, book, given, found)
-  claim is_settled_before(stage, book, given, found)
-  claim result or is_settled_before(stage + 1, book, given, found)
+  claim is_settled_before(stage + 1, book, given, found)
 
-  var has_added = false
-  for at, id in book.stages[stage] {
+  var untried = Deque.of(book.stages[stage]), waiting_for = Map<TagId, List<RuleId>>()
+  while untried.pop_front() is some(id) {
     invariant is_settled_before(stage, book, given, found)
-    invariant has_added
-      or every tried in book.stages[stage][..at] { is_obeyed(book.rules[tried], found) }
+    invariant every next in untried.items() { book.stages[stage].has(next) }
+    invariant every _, ids in waiting_for { every later in ids { book.stages[stage].has(later) } }
+    invariant every one in book.stages[stage] {
+      untried.items().has(one) or needs_no_try(one, book.rules[one], waiting_for, found)
+    }
 
     rule = book.rules[id]
-    if not found.has(rule.then) and applies(rule, found) {
-      found[rule.then] = Finding { step: found.size, rule: id }
-      has_added = true
+    if found.has(rule.then) or rule.unless.any(tag => found.has(tag)) { continue }
+    if rule.when.first_where(tag => not found.has(tag)) is some(missing) {
+      waiting_for.get_or_insert(missing, []).push(id)
+      continue
     }
-  }
 
-  has_added
+    found[rule.then] = Finding { step: found.size, rule: id }
+    woken = waiting_for.get(rule.then) else continue
+    spec earlier = untried.items()
+    for at, next in woken {
+      invariant untried.items() == earlier + woken[..at]
+
+      untried.push_back(next)
+    }
+
+    prove every next in earlier { untried.items().has(next) }
+    prove every next in woken { untried.items().has(next) }
+  }
 }
 
-fn applies(rule: Rule, found: Map<TagId, Finding>) -> Bool {
-  rule.when.all(tag => found.has(tag)) and not rule.unless.any(tag => found.has(tag))
+// The rule can never add anything, or it's waiting for a tag that it needs.
+spec fn needs_no_try(id: RuleId, rule: Rule, waiting_for: Map<TagId, List<RuleId>>, found: Map<TagId, Finding>) -> Bool {
+  found.has(rule.then)
+    or (any tag in rule.unless { found.has(tag) })
+    or any tag in rule.when { not found.has(tag) and waiting_for.get(tag) is some(ids) and ids.has(id) }
 }
 
 // What holds while `stage` runs. The rules of earlier stages are obeyed, and no later one has run.

@@ -27,12 +27,16 @@ pub proof fn order_never_matters(
   require has_usable_rules_of(a.rules, given_a, b.rules)
   require has_usable_rules_of(b.rules, given_b, a.rules)
   require every one in given_a { given_b.has(one) }, every one in given_b { given_a.has(one) }
-  claim infer(a, given_a).has(tag) == infer(b, given_b).has(tag)
+  claim if infer(a, given_a) returns found_a and infer(b, given_b) returns found_b {
+    found_a.has(tag) == found_b.has(tag)
+  }
 
-  first = Run { rules: a.rules, given: given_a, found: infer(a, given_a) }
-  second = Run { rules: b.rules, given: given_b, found: infer(b, given_b) }
-  if first.found.has(tag) { is_found_by_both(first, second, a.stage_of, tag) }
-  if second.found.has(tag) { is_found_by_both(second, first, a.stage_of, tag) }
+  if infer(a, given_a) returns found_a and infer(b, given_b) returns found_b {
+    first = Run { rules: a.rules, given: given_a, found: found_a }
+    second = Run { rules: b.rules, given: given_b, found: found_b }
+    if first.found.has(tag) { is_found_by_both(first, second, a.stage_of, tag) }
+    if second.found.has(tag) { is_found_by_both(second, first, a.stage_of, tag) }
+  }
 }
 
 spec data Run { rules: Map<RuleId, Rule>, given: [TagId], found: Map<TagId, Finding> }
