@@ -1,5 +1,8 @@
 // A scene's clock stands still while the server computes, so these tests use batches that sleep.
+import json
 import tasks
+import ./tags { TagId }
+import ./viewers { Obstacle, Verdict }
 
 fn affected(number: Int) -> AffectedWork {
   AffectedWork {
@@ -63,4 +66,39 @@ test "however slow the works are, the pages list each affected one once" (works:
 
   expect checked == works.size
   expect listed == List.filled_by(works.size, at => at).filter(at => works[at]).map(at => "{at}")
+}
+
+const longest_id: TagId = "t".repeat(64)
+
+// A work that gains and loses this many tags, and is hidden from viewers who each mute 100 of them.
+fn heavy(number: Int, gained: Size, lost: Size, viewers: Size) -> AffectedWork {
+  var work = affected(number)
+  hidden_by = List.filled(100, Obstacle.muted_tag(longest_id))
+  work.impact.value.gained_tags = List.filled(gained, longest_id)
+  work.impact.value.lost_tags = List.filled(lost, longest_id)
+  work.impact.value.hidden_from =
+    List.filled(viewers, Verdict { viewer: longest_id, sees: false, hidden_by })
+  work
+}
+
+// There are 200 works, and all are affected.
+fn heavy_page(from: Text, work_at: fn(Int) -> AffectedWork) -> Preview {
+  fill_page(Wanted { from, limit: 200 }, (cursor, count) => {
+    start = cursor.to_int() else panic("a cursor is a position")
+    end = min(start + count, 200)
+    Preview {
+      items: List.filled_by(end - start, at => work_at(start + at)),
+      checked: end - start,
+      next: if end < 200 { "{end}" } else { none },
+    }
+  })
+}
+
+test "a page of works that each gain 3,000 tags fits in a request's memory" {
+  set_time_limit(120s)
+  size = tasks.isolated(limits: tasks.Limits { memory: 256 << 20 }, () => {
+    json.encode(heavy_page("0", at => heavy(at, 3_000, 0, 50))).size
+  })
+
+  expect size > 0
 }
