@@ -102,3 +102,20 @@ test "a page of works that each gain 3,000 tags fits in a request's memory" {
 
   expect size > 0
 }
+
+// Each tag that's gained or lost takes a rule of its own.
+type TagCount = Int where 0 <= it <= 20_000
+type ViewerCount = Int where 0 <= it <= 50
+
+test "however much a rule does to each work, a page is under 32 MB and the next goes on from it" (
+  changed: TagCount,
+  viewers: ViewerCount,
+  are_gained: Bool,
+) {
+  set_time_limit(120s)
+  (gained, lost) = if are_gained { (changed, 0) } else { (0, changed) }
+  page = heavy_page("0", at => heavy(at, gained, lost, viewers))
+  expect json.encode(page).size < 32_000_000
+  expect page.checked > 0 and page.items.size == page.checked
+  expect (page.next else "200") == "{page.checked}"
+}
