@@ -91,7 +91,10 @@ fn run_stage(
   while untried.pop_front() is some(id) {
     invariant is_settled_before(stage, book, given, found)
     invariant every next in untried.items() { book.stages[stage].has(next) }
-    invariant every _, ids in waiting_for { every later in ids { book.stages[stage].has(later) } }
+    invariant every _, ids in waiting_for {
+      every later in ids { book.stages[stage].has(later) }
+    }
+
     invariant every one in book.stages[stage] {
       untried.items().has(one) or needs_no_try(one, book.rules[one], waiting_for, found)
     }
@@ -118,10 +121,15 @@ fn run_stage(
 }
 
 // The rule can never add anything, or it's waiting for a tag that it needs.
-spec fn needs_no_try(id: RuleId, rule: Rule, waiting_for: Map<TagId, List<RuleId>>, found: Map<TagId, Finding>) -> Bool {
-  found.has(rule.then)
-    or (any tag in rule.unless { found.has(tag) })
-    or any tag in rule.when { not found.has(tag) and waiting_for.get(tag) is some(ids) and ids.has(id) }
+spec fn needs_no_try(
+  id: RuleId,
+  rule: Rule,
+  waiting_for: Map<TagId, List<RuleId>>,
+  found: Map<TagId, Finding>,
+) -> Bool {
+  found.has(rule.then) or (any tag in rule.unless { found.has(tag) }) or any tag in rule.when {
+    not found.has(tag) and waiting_for.get(tag) is some(ids) and ids.has(id)
+  }
 }
 
 // What holds while `stage` runs. The rules of earlier stages are obeyed, and no later one has run.
