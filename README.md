@@ -83,7 +83,7 @@ api $ADMIN PUT /rules/circular '{"when":["original"],"then":"fanart"}'
 
 Labels rise from `all_ages` through `r15` and `r18` to `r18g`. A refused edit gets 409, with an `error` code and a `message`.
 
-Lists and previews come in pages, of `?limit=` items. Pass a page's `next` as `?from=` until it's null. A preview's page also ends after about five seconds, which was some 17,000 ordinary works when measured, so **an empty page isn't the last unless `next` is null.**
+Lists and previews come in pages, of `?limit=` items. Pass a page's `next` as `?from=` until it's null. A preview's page also ends once it cites about 100,000 tags and viewers, or after about five seconds, which was some 17,000 ordinary works when measured. So **an empty page isn't the last unless `next` is null.**
 
 ## What's proved, and what isn't
 

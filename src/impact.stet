@@ -16,6 +16,14 @@ pub data Impact is Json {
   label_after: Label,
 }
 
+// How many tags, viewers and labels its lists cite.
+pub fn Impact.weight(self) -> Int {
+  @gained_tags.size
+    + @lost_tags.size
+    + @revealed_to.size
+    + @hidden_from.sum(verdict => 1 + verdict.hidden_by.size)
+}
+
 spec fn has_same_audience(before: Explanation, after: Explanation) -> Bool {
   before.audience.size == after.audience.size
     and every at, verdict in after.audience { verdict.sees == before.audience[at].sees }

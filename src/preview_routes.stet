@@ -14,7 +14,10 @@ import ./tag_rules { Rule, RuleId }
 // A page ends after about this long, even if it isn't full, so any number of works can be checked.
 const page_time = 5s
 
-// The time is read between batches of this many works.
+// It also ends once its impacts cite this many tags and viewers, so that it fits in memory.
+const page_weight = 100_000
+
+// Both are checked between batches of this many works.
 const batch_size = 5
 
 pub fn add_routes(edit router: http.Router<Text>) {
@@ -58,14 +61,16 @@ fn preview_rule(
   http.json_of(200, preview)
 }
 
-// Joins batches until the page is full, its time is up or no works are left.
+// Joins batches until the page is full or too heavy, its time is up or no works are left.
 fn fill_page<E>(wanted: Wanted, next_batch: fn(Str, Int) -> Preview fails E) -> Preview {
   deadline = Clock.monotonic() + page_time
-  var preview = Preview { next: wanted.from }
+  var preview = Preview { next: wanted.from }, weight = 0
   while preview.next is some(cursor)
       and preview.items.size < wanted.limit
+      and weight < page_weight
       and Clock.monotonic() < deadline {
     batch = next_batch(cursor, min(batch_size, wanted.limit - preview.items.size))
+    weight += batch.items.sum(item => item.impact.value.weight())
     preview.items.append(batch.items)
     preview.checked += batch.checked
     preview.next = batch.next

@@ -115,17 +115,22 @@ fn main() {
   check(explanation.at("unresolved").items().count() == 99, "the other names are unresolved")
   check(explanation.at("label").at("value").text() == "r18", "the last tag raises the label")
 
-  // This rule stops all the others.
+  // This rule stops all the others, so each work loses 20,000 tags.
+  previewed: Url = "/rules/{id(rule_count - 1)}/preview?limit=200"
   stop = json.encode(Rule { when: [id(0)], then: id(rule_count + 1) })
-  preview = call(api, "POST", "/rules/{id(rule_count - 1)}/preview?limit=200", stop, 200)
-  check(preview.at("items").item(0).at("revealed_to").items().count() == 51, "the work is revealed")
+  large = call(api, "POST", previewed, stop, 200)
+  check(large.at("items").item(0).at("revealed_to").items().count() == 51, "the work is revealed")
+  check(large.at("checked").int() == 5, "the page ends by its size")
 
-  // All the works would fit in a page, so only its time can have ended it.
+  // This one takes away only the last tag. All the works would fit in a page, so only its time can
+  // have ended it.
+  shorten = json.encode(Rule { when: [id(0)], then: id(1) })
+  preview = call(api, "POST", previewed, shorten, 200)
   checked = preview.at("checked").int()
   check(checked < slow_work_count, "the page ends by its time")
   check(preview.at("items").items().count() == checked, "each work so far is listed")
   from = preview.at("next").text()
-  next = call(api, "POST", "/rules/{id(rule_count - 1)}/preview?limit=1&from={from}", stop, 200)
+  next = call(api, "POST", "/rules/{id(rule_count - 1)}/preview?limit=1&from={from}", shorten, 200)
   check(
     next.at("items").item(0).at("work").text() == slow_works[checked],
     "the next page goes on from there",
