@@ -60,6 +60,18 @@ test "only an admin appoints and dismisses curators" {
   })
 }
 
+test "a member whose name has an @ can be appointed and dismissed like any other" {
+  with_server(() => {
+    name = each("絵師@c104", "hana@example.jp")
+    (admin, member) = (log_in("admin"), sign_up(name))
+    path = "/curators/{name.percent_encode()}"
+    expect admin.put(path, "").status() == 204
+    expect member.put("/tags/cat", `{}`).status() == 200
+    expect admin.delete(path).status() == 204
+    expect member.put("/tags/dog", `{}`).status() == 403
+  })
+}
+
 test "a curator who's dismissed during an edit either makes it or is told no" {
   with_server(() => {
     (admin, ann) = (log_in("admin"), sign_up("ann"))
