@@ -32,6 +32,6 @@ SPEC.md is a brief, so these were decided without the owner.
 - `PUT` replaces a whole definition, and the last one wins. A tag can't be deleted while a rule, a viewer or another tag names it.
 - Each label has a built-in viewer of the same name, who mutes nothing and can't be changed.
 - A preview stands in for the saved rule with the same id, and is refused just as saving would be. It leaves out works whose audience wouldn't change. Each page sees the data as it is then.
-- Anyone may join as an artist. Leaving deletes a member's works, and keeps what they curated. To replace a lost admin, start the server with a new `ADMIN_NAME`.
+- Anyone may join as an artist, under any name that's free. One that looks like an e-mail address isn't checked, so it says nothing of who they are. Leaving deletes a member's works, and keeps what they curated. To replace a lost admin, start the server with a new `ADMIN_NAME`.
 - A work has at most 100 names of 100 characters, and a title of 200. An artist has at most 10,000 works.
 - An id is 1 to 64 of a-z, 0-9, _ and -. There are at most 200,000 tags, each with 50 aliases and 10 series, and 50 meanings for a name. There are at most 20,000 rules, each with 10 tags in `when` and 10 in `unless`, and 50 viewers besides the built-in ones, each muting 100 tags.

@@ -52,7 +52,9 @@ fn dismiss_curator(caller: Staff<Text>, request: Request, name: Str) -> Response
 fn set_role(caller: Staff<Text>, request: Request, name: Str, role: Int) -> Response {
   database.write(request, caller, (_, tx) => {
     if tx.role < roles.admin { fail error.forbidden("Only an admin chooses curators.") }
-    member = error.found(tx.members.by_name(name))
+
+    // `by_name` takes a name with an @ for an unconfirmed address. Here it's a name like any other.
+    member = error.found(tx.members.any_by_name(name))
     if member.role >= roles.admin { fail error.conflict("An admin stays one.", code: "is_admin") }
     members.set_role(edit tx, member.id, role, members.as_staff(caller), database)
     http.empty(204)

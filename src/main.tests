@@ -64,6 +64,8 @@ test "a member whose name has an @ can be appointed and dismissed like any other
   with_server(() => {
     name = each("絵師@c104", "hana@example.jp")
     (admin, member) = (log_in("admin"), sign_up(name))
+    expect anonymous().post("/join", "name={name}&password=other+password", :form).status() == 409
+
     path = "/curators/{name.percent_encode()}"
     expect admin.put(path, "").status() == 204
     expect member.put("/tags/cat", `{}`).status() == 200
