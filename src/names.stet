@@ -33,6 +33,12 @@ test "width, case, spacing and invisible characters don't make another name" {
   expect key("ぬ〜べ〜") == key("ぬ～べ～")
 }
 
+test "nor does a voicing mark's width, or a stray control character" {
+  expect key("あ゛あ゛") == key("あﾞあﾞ")
+  expect key("ウ゛ァンハ゜イア") == key("ヴァンパイア")
+  expect key("流血\u{8}") == key("流血")
+}
+
 test "kana, voicing and accents do" {
   expect key("れむ") != key("レム")
   expect key("ハク") != key("バク")
