@@ -4,19 +4,31 @@ import unicode
 pub type Name = Text where is_name(it), "must be 1 to 100 characters, and not blank"
 pub type Names = List<Name> where it.size <= 100
 
-fn is_name(text: Str) -> Bool { text.char_count() <= 100 and not key(text).is_empty() }
+// Saved names have to pass this at every start, so it mustn't come to refuse more, as `key`
+// changes.
+fn is_name(text: Str) -> Bool {
+  text.char_count() <= 100
+    and text.chars.any(char => not char.is_space() and not unicode.is_default_ignorable(char))
+}
 
-// Two spellings are the same name if they have the same key. It ignores width, case, spacing and
-// invisible characters, but keeps hiragana and katakana apart, since they can name different
+fn is_invisible(char: Char) -> Bool {
+  unicode.is_default_ignorable(char) or (unicode.category(char) is :control and not char.is_space())
+}
+
+// Two spellings are the same name if they have the same key. It ignores width, case, extra spaces
+// and invisible characters, but keeps hiragana and katakana apart, since they can name different
 // characters.
 pub fn key(name: Str) -> Text {
   var visible = ""
   for char in name.chars {
-    // For one key press, some systems type a wave dash and others a full-width tilde.
-    if char == '〜' {
-      visible.push('~')
-    } else if not unicode.is_default_ignorable(char) {
-      visible.push_char(char)
+    match char {
+      // For one key press, some systems type a wave dash and others a full-width tilde.
+      '〜' => visible.push('~')
+
+      // NFKC would put a space before these, though it joins their half-width forms to the kana.
+      '゛' => visible.push_char('\u{3099}')
+      '゜' => visible.push_char('\u{309a}')
+      else => if not is_invisible(char) { visible.push_char(char) }
     }
   }
 
