@@ -96,7 +96,7 @@ Proved of the explanation that the routes work out, for any catalog:
 - No name is lost. One with a single meaning always gives its tag, and an unresolved one lists all its meanings. Finding a name's meanings from its spelling is only tested.
 - The blocked rules are just those whose `when` is met and whose tag the work lacks, each with the tags that stopped it.
 - The label is exactly the highest of the artist's, those of the work's tags, and the lowest that each unresolved name could mean. If it's raised, a true reason is given.
-- Each viewer, including all that curators saved, is said to see the work just when its label is within their limit and they muted none of its tags.
+- Each viewer, including all that curators saved, is said to see the work just when its label is within their limit and they muted none of its tags. If it's hidden, the reasons given are just that label or those tags.
 
 Proved of one step:
 - Given a shared name's meanings and their clues, it resolves just when one alone has a clue, and to that one. Which of a work's tags count as clues is only tested.

@@ -148,5 +148,22 @@ spec fn is_audience(
       and audience[at].sees
         == (label.rank <= viewer.filter.up_to.rank
           and every one in tags { not viewer.filter.muted.has(one.tag) })
+      and has_right_obstacles(audience[at], viewer, label, tags)
   }
+}
+
+// The reasons given are just the work's tags that the viewer muted, and a label above their limit.
+spec fn has_right_obstacles(
+  verdict: Verdict,
+  viewer: Viewer,
+  label: Label,
+  tags: [ExplainedTag],
+) -> Bool {
+  (every tag: TagId {
+    verdict.hidden_by.has(:muted_tag(tag)) == (viewer.filter.muted.has(tag) and lists(tags, tag))
+  })
+    and every shown: Label {
+      verdict.hidden_by.has(:label(shown))
+        == (shown == label and label.rank > viewer.filter.up_to.rank)
+    }
 }

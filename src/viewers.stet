@@ -24,6 +24,14 @@ pub fn Viewer.judge(self, label: Label, tags: Set<TagId>) -> Verdict {
   claim result.sees
     == (label.rank <= @filter.up_to.rank and every tag in @filter.muted { not tags.has(tag) })
 
+  claim every tag: TagId {
+    result.hidden_by.has(:muted_tag(tag)) == (@filter.muted.has(tag) and tags.has(tag))
+  }
+
+  claim every shown: Label {
+    result.hidden_by.has(:label(shown)) == (shown == label and label.rank > @filter.up_to.rank)
+  }
+
   var hidden_by = @filter.muted.filter(tag => tags.has(tag)).map(tag => Obstacle.muted_tag(tag))
   if label.rank > @filter.up_to.rank { hidden_by.push(:label(label)) }
   Verdict { viewer: @id, sees: hidden_by.is_empty(), hidden_by }
