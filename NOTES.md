@@ -5,9 +5,12 @@ SPEC.md is a brief, so these were decided without the owner.
 
 - **Which content labels are there?** Four, in rising order: `all_ages`, `r15`, `r18` and `r18g`. A viewer who accepts one accepts those below it, so nobody can ask for `r18g` without `r18`.
 - **What does a shared name mean when a work has both series?** It stays unresolved. The service doesn't guess, and doesn't take both.
+- **Should an unresolved name be judged more strictly?** It counts only for the lowest of its meanings' own labels. So a work is said to suit all ages even if a rule would make every meaning adult, or if both meanings that have clues are adult and a third isn't. A viewer who muted every meaning is said to see it, too. The alternative is to judge the work under each meaning, or to take the highest label, which would hide some harmless works.
 - **Should a rule be able to show a work to more people?** It can, by supplying a tag whose absence another rule needed. The label still never falls below the artist's, and a preview lists such works too.
 - **Are hiragana and katakana the same spelling?** No, since they can name different characters. A curator adds both as aliases.
 - **Who may see a saved work?** Its artist, and any curator whose preview lists it. Viewers are only sample filters, and the service shows them nothing.
+- **Should one admin be able to dismiss another?** None can. Starting the server with a new `ADMIN_NAME` adds an admin, but the old one keeps every right, even if their password was stolen. The alternative is to let the newest admin dismiss the others.
+- **Should joining or storage be limited further?** Anyone may join, and the largest works that one artist may save come to about 400 MB of memory. A few dozen accounts could fill a server, which then refuses new works. The alternative is invitations, or a quota in bytes.
 
 ## Rules that must always hold
 1. I get the same tags whatever order I type mine in, and whatever order the curators wrote their rules in.
@@ -32,6 +35,8 @@ SPEC.md is a brief, so these were decided without the owner.
 - `PUT` replaces a whole definition, and the last one wins. A tag can't be deleted while a rule, a viewer or another tag names it.
 - Each label has a built-in viewer of the same name, who mutes nothing and can't be changed.
 - A preview stands in for the saved rule with the same id, and is refused just as saving would be. It leaves out works whose audience wouldn't change. Each page sees the data as it is then.
+- A `?from=` that isn't a page's `next` gets the first page of a list or a preview, and not an error.
+- A write that's repeated with the same `idempotency-key` is done once. The repeat gets the first reply, or 409 `already_done` if that was too large to keep.
 - Anyone may join as an artist, under any name that's free. One that looks like an e-mail address isn't checked, so it says nothing of who they are. Leaving deletes a member's works, and keeps what they curated. To replace a lost admin, start the server with a new `ADMIN_NAME`.
 - A work has at most 100 names of 100 characters, and a title of 200. An artist has at most 10,000 works.
 - An id is 1 to 64 of a-z, 0-9, _ and -. There are at most 200,000 tags, each with 50 aliases and 10 series, and 50 meanings for a name. There are at most 20,000 rules, each with 10 tags in `when` and 10 in `unless`, and 50 viewers besides the built-in ones, each muting 100 tags.

@@ -116,7 +116,7 @@ Checked at run time:
 Only tested:
 - That an explanation never panics, that no harmless rule is refused, and that a refusal's cycle is a real one.
 - Settling shared names from start to finish, the order of the labels, and the built-in viewers. Whole explanations and a rule's impact are compared with a slow model, src/model.tests, on generated catalogs.
-- That the preview route lists just the works whose audience changes when the rule is then saved, and that its pages cover each work once, whether they end by size or by time.
+- That the preview route lists just the works whose audience changes when the rule is then saved, and that its pages cover each work once, whether they end by size or by time, and fit in memory.
 - That no reply tells another artist of a work, as by a count or a refusal.
 - Matching spellings, keeping a tag that's in use, paging, the replies that routes send, the roles that they ask for, simultaneous edits, and keeping data through crashes and disk faults.
-- The limits. test/run.stet runs the built server with 20,000 of the largest rules, all applying to one work.
+- The limits. test/run.stet runs the built server with 20,000 of the largest rules, all applying to one work. Other tests bound the work of inference, in any order of the rules and with tags that imply each other.
