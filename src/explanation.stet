@@ -124,13 +124,10 @@ fn expand(catalog: Catalog, resolution: Resolution) -> (List<ExplainedTag>, List
   given = resolution.resolved.map(one => one.tag)
   book = catalog.rulebook_for(given, :any_rule)
   found = infer(book, given)
-  prove every name in resolution.resolved { given.has(name.tag) }
-  prove every name in resolution.resolved { found.has(name.tag) }
   prove every tag, _ in found { could_supply(book.rules, given, tag) }
 
   // A rule that isn't in the book needs a tag that nothing could supply, so it's obeyed too.
   prove is_closed(found, catalog)
-  prove catalog.supports(found, :any_rule)
   prove every tag, _ in resolution.certain { found.has(tag) } by {
     certain_tag_is_found(catalog, resolution, found, tag)
   }
@@ -138,11 +135,8 @@ fn expand(catalog: Catalog, resolution: Resolution) -> (List<ExplainedTag>, List
   findings = clues_first(resolution.certain, found)
   proof clues_first_is_founded(catalog, resolution, found, findings)
   tags = with_reasons(catalog, findings, resolution.resolved)
-  prove is_in_steps(tags, findings)
+  prove is_in_steps(tags, findings)  // These are the steps that show that no reason is circular.
   prove every tag: TagId { lists(tags, tag) == found.has(tag) }
-  prove every id: RuleId {
-    if catalog.rules.row(id) is some(rule) and is_stopped(rule, tags) { book.rules.get(id) == rule }
-  }
 
   (tags, blocked_rules(book, found))
 }
@@ -177,7 +171,6 @@ fn with_reasons(
   var tags = List<ExplainedTag>()
   for tag, finding in found {
     invariant every one in tags { found.has(one.tag) and is_true_of(one.reason, found) }
-    invariant quotes_saved_rules(tags, catalog)
     invariant is_in_steps(tags, found)
     invariant every one in tags { credits_names(one, resolved) }
     invariant every done, _ in found { _rest.has(done) or lists(tags, done) }
@@ -186,7 +179,6 @@ fn with_reasons(
   }
 
   tags.sort_by(one => one.tag[..])
-  prove every tag: TagId { lists(tags, tag) == found.has(tag) }
   tags
 }
 

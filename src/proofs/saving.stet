@@ -47,7 +47,7 @@ proof fn checking_affected_rules_is_enough(
   claim not after.has_cycle(chain)
 
   if after.has_cycle(chain) {
-    prove not before.has_cycle(chain)
+    prove not before.has_cycle(chain)  // So the chain has to use the new rule.
     if chain.find_where(link => link.rule == id) is some(new) {
       reaches_earlier_links(before, after, id, rule, affected, chain, new)
 

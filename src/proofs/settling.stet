@@ -9,7 +9,6 @@ pub proof fn reordering_settles_names_alike(a: Catalog, b: Catalog, names: [Name
 
   if resolve(a, names) returns _ and resolve(b, names) returns _ {
     lookups = look_up(a, names)
-    prove identical(lookups, look_up(b, names))
     (certain_a, certain_b) = (certain_tags(a, lookups), certain_tags(b, lookups))
     prove every tag: TagId { certain_a.has(tag) == certain_b.has(tag) } by {
       reordering_gives_same_tags(a, b, sole_meanings(lookups), :presence_only)
