@@ -370,6 +370,42 @@ test "a preview changes nothing, and foretells just what saving the rule then do
   })
 }
 
+// Makes the catalog of README.md's "Try it", and returns the admin and Ann.
+fn try_it() -> (TestClient, TestClient) {
+  (admin, ann) = (log_in("admin"), sign_up("ann"))
+  define(admin, "/tags/rezero", `{"aliases":["リゼロ","Re:Zero"]}`)
+  define(admin, "/tags/deathnote", `{"aliases":["デスノート"]}`)
+  define(admin, "/tags/rem_rezero", `{"aliases":["レム","Rem"],"series":["rezero"]}`)
+  define(admin, "/tags/rem_deathnote", `{"aliases":["レム","Rem"],"series":["deathnote"]}`)
+  define(admin, "/tags/blood", `{"aliases":["流血"],"label":"r15"}`)
+  for id in ["fanart", "original"] { define(admin, "/tags/{id}", `{}`) }
+  define(admin, "/rules/rezero", `{"when":["rezero"],"then":"fanart"}`)
+  define(admin, "/rules/original", `{"unless":["fanart"],"then":"original"}`)
+  define(admin, "/viewers/no_spoilers", `{"up_to":"r18","muted":["rem_deathnote"]}`)
+  (admin, ann)
+}
+
+fn ask(artist: TestClient, names: List<Text>) -> scenarios.Reply {
+  artist.post("/inferences", json.object().put("tags", names).put("label", "all_ages").finish())
+}
+
+// Each viewer that the work is hidden from, with their `hidden_by`.
+fn hidden(reply: scenarios.Reply, audience: Str = "audience") -> List<(Text, Text)> {
+  List
+    .filled_by(Size(reply.int_at("{audience}.size")), at => "{audience}.{at}")
+    .filter(verdict => reply.json_at("{verdict}.sees") == "false")
+    .map(verdict => (reply.text_at("{verdict}.viewer"), reply.json_at("{verdict}.hidden_by")))
+}
+
+test "a tag that's muted twice is one reason" {
+  with_server(() => {
+    (admin, ann) = try_it()
+    define(admin, "/viewers/twice", `{"up_to":"r18g","muted":["blood","blood"]}`)
+    expect hidden(ask(ann, ["流血"]))
+      == [("all_ages", `[{"label":"r15"}]`), ("twice", `[{"muted_tag":"blood"}]`)]
+  })
+}
+
 // The next three tests find each route by themselves. A customer is one artist here.
 fn set_up_artist(name: Str) -> Customer {
   (artist, spare, admin) = (sign_up(name), log_in(name), log_in("admin"))
