@@ -153,15 +153,17 @@ spec fn is_audience(
 }
 
 // The reasons given are just the work's tags that the viewer muted, and a label above their limit.
+// Each is given once.
 spec fn has_right_obstacles(
   verdict: Verdict,
   viewer: Viewer,
   label: Label,
   tags: [ExplainedTag],
 ) -> Bool {
-  (every tag: TagId {
-    verdict.hidden_by.has(:muted_tag(tag)) == (viewer.filter.muted.has(tag) and lists(tags, tag))
-  })
+  verdict.hidden_by.all_distinct(reason => reason)
+    and (every tag: TagId {
+      verdict.hidden_by.has(:muted_tag(tag)) == (viewer.filter.muted.has(tag) and lists(tags, tag))
+    })
     and every shown: Label {
       verdict.hidden_by.has(:label(shown))
         == (shown == label and label.rank > viewer.filter.up_to.rank)

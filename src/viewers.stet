@@ -21,6 +21,7 @@ pub data Verdict is Json { viewer: ViewerId, sees: Bool, hidden_by: List<Obstacl
 
 pub fn Viewer.judge(self, label: Label, tags: Set<TagId>) -> Verdict {
   claim result.viewer == @id and result.sees == result.hidden_by.is_empty()
+  claim result.hidden_by.all_distinct(reason => reason)
   claim result.sees
     == (label.rank <= @filter.up_to.rank and every tag in @filter.muted { not tags.has(tag) })
 
