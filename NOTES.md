@@ -33,6 +33,7 @@ SPEC.md is a brief, so these were decided without the owner.
 - If several rules support a tag, the reason names one of them. A tag that could be a clue gets a reason that needs no shared name. If that's a rule, any shared names that also mean the tag are listed in the reason's `names`.
 - A saved work keeps only what its artist sent, and is explained by the catalog as it is at each read. So a curator's edit applies to old works at once. An artist may change the label that they chose, in either direction.
 - `PUT` replaces a whole definition, and the last one wins. A tag can't be deleted while a rule, a viewer or another tag names it.
+- `hidden_by` gives each reason once, even if a viewer mutes a tag twice.
 - Each label has a built-in viewer of the same name, who mutes nothing and can't be changed.
 - A preview stands in for the saved rule with the same id, and is refused just as saving would be. It leaves out works whose audience wouldn't change. Each page sees the data as it is then.
 - A `?from=` that isn't a page's `next` gets the first page of a list or a preview, and not an error.

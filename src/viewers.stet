@@ -33,9 +33,9 @@ pub fn Viewer.judge(self, label: Label, tags: Set<TagId>) -> Verdict {
     result.hidden_by.has(:label(shown)) == (shown == label and label.rank > @filter.up_to.rank)
   }
 
-  var hidden_by = @filter.muted.filter(tag => tags.has(tag)).map(tag => Obstacle.muted_tag(tag))
-  if label.rank > @filter.up_to.rank { hidden_by.push(:label(label)) }
-  Verdict { viewer: @id, sees: hidden_by.is_empty(), hidden_by }
+  var obstacles = @filter.muted.filter(tag => tags.has(tag)).map(tag => Obstacle.muted_tag(tag))
+  if label.rank > @filter.up_to.rank { obstacles.push(:label(label)) }
+  Verdict { viewer: @id, sees: obstacles.is_empty(), hidden_by: Set.of(obstacles).keys() }
 }
 
 test "a viewer is given every reason that a work is hidden" {
