@@ -406,6 +406,20 @@ test "a tag that's muted twice is one reason" {
   })
 }
 
+test "a braille blank is a space, and an annotation mark is invisible" {
+  with_server(() => {
+    (_, ann) = try_it()
+    for name in ["流血\u{2800}", "\u{fff9}流血"] {
+      reply = ask(ann, [name])
+      expect reply.text_at("tags.0.tag") == "blood" and reply.text_at("label.value") == "r15"
+    }
+
+    for name in ["流\u{2800}血", "流 血"] {
+      expect ask(ann, [name]).text_at("unresolved.0.reason") == "unknown"
+    }
+  })
+}
+
 // The next three tests find each route by themselves. A customer is one artist here.
 fn set_up_artist(name: Str) -> Customer {
   (artist, spare, admin) = (sign_up(name), log_in(name), log_in("admin"))
