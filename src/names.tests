@@ -20,12 +20,25 @@ fn every_char() -> List<Char> {
   List.filled_by(0x110000, code => Char.of(u32(code))).filter_map(char => char)
 }
 
-test "no character that draws nothing changes a name, wherever it falls" {
+// The only format characters that show: signs that span a number or an abbreviation, and those
+// that lay out hieroglyphs.
+fn is_visible_format(char: Char) -> Bool {
+  Int(char) is 0x600..=0x605 | 0x6dd | 0x70f | 0x890 | 0x891 | 0x8e2 | 0x110bd | 0x110cd
+    or Int(char) is 0x13430..=0x1343f
+}
+
+test "no character that draws nothing changes a name, wherever it falls, and every other does" {
+  set_time_limit(120s)
   for char in every_char() {
-    if char.is_space() {
+    category = unicode.category(char)
+    if char.is_space() or char == '\u{2800}' {
       expect key("{char}a{char}{char}b{char}") == "a b"
-    } else if unicode.category(char) is :control or unicode.is_default_ignorable(char) {
+    } else if category is :control
+        or (category is :format and not is_visible_format(char))
+        or unicode.is_default_ignorable(char) {
       expect key("{char}ハ{char}ﾞ {char} a{char}") == "バ a"
+    } else if category is not :unassigned | :private_use {
+      expect key("a{char}") != "a"
     }
   }
 }
