@@ -12,7 +12,9 @@ fn is_name(text: Str) -> Bool {
 }
 
 fn is_invisible(char: Char) -> Bool {
-  unicode.is_default_ignorable(char) or (unicode.category(char) is :control and not char.is_space())
+  unicode.is_default_ignorable(char)
+    or (unicode.category(char) is :control and not char.is_space())
+    or char is '\u{fff9}'..='\u{fffb}'  // These mark where ruby text begins and ends.
 }
 
 // Two spellings are the same name if they have the same key. It ignores width, case, extra spaces
@@ -24,6 +26,9 @@ pub fn key(name: Str) -> Text {
     match char {
       // For one key press, some systems type a wave dash and others a full-width tilde.
       '〜' => visible.push('~')
+
+      // People paste the blank braille pattern as padding.
+      '\u{2800}' => visible.push(' ')
 
       // NFKC would put a space before these, though it joins their half-width forms to the kana.
       '゛' => visible.push_char('\u{3099}')
