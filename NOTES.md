@@ -23,7 +23,7 @@ SPEC.md is a brief, so these were decided without the owner.
 
 ## Other rules
 - Spellings are the same name if they differ only in width, case, extra spaces, invisible characters, or 〜 for ～. Control characters and U+FFF9 to U+FFFB count as invisible, U+2800 (blank braille) is a space, and ゛ and ゜ are the wide forms of ﾞ and ﾟ. A space between words still counts, so 初音 ミク and 初音ミク need an alias each.
-- A tag's id is also one of its names, and can't be another tag's alias, so typing the id always settles a doubt.
+- A tag's id is also one of its names, and can't be another tag's alias, so typing the id always settles a doubt. An alias that an older build saved is ignored if it's now the same name as another tag's id.
 - A name with one meaning always resolves. A shared name resolves if just one of its meanings has a clue: the work has that tag already, or one of its `series`. Otherwise it's unresolved, as `no_clue` or `conflicting_clues`.
 - Clues come from names with one meaning, and from rules that have no `unless`. One shared name never settles another.
 - Naming a `series` doesn't add it to a work. That takes a rule.

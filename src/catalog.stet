@@ -75,8 +75,13 @@ pub fn Catalog.tag(self, id: TagId) -> Tag {
   @tags.get(id) else panic("a tag that's in use can't be removed")
 }
 
-// The tags that a name may mean, in the order of their ids.
-pub fn Catalog.meanings(self, name: Str) -> List<TagId> { @tags_with_key(names.key(name)) }
+// The tags that a name may mean, in the order of their ids. An id means only its own tag, even if
+// `names.key` has come to match it with an alias that was saved before.
+pub fn Catalog.meanings(self, name: Str) -> List<TagId> {
+  key = names.key(name)
+  tags = @tags_with_key(key)
+  if tags.first_where(id => id == key) is some(id) { [id] } else { tags }
+}
 
 fn Catalog.tags_with_key(self, key: Str) -> List<TagId> {
   @tags.all_with_key(it => it.name, key).keys()

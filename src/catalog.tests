@@ -25,6 +25,13 @@ test "an id means only its own tag, whichever came first" {
   expect catalog.tags.size() == 1
 }
 
+test "an id means only its own tag, even if an older build saved an alias that now matches it" {
+  var catalog = Catalog()
+  catalog.put_tag("blood", Tag {})
+  catalog.tags.put("ketchup", Tag { aliases: ["blood\u{2800}"] })
+  expect catalog.meanings(each("blood", "Blood\u{2800}")) == ["blood"]
+}
+
 test "a name has at most 50 meanings" {
   var catalog = Catalog()
   sakura = Tag { aliases: ["さくら"] }
