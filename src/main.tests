@@ -60,6 +60,35 @@ test "only an admin appoints and dismisses curators" {
   })
 }
 
+fn restart_with_admin(name: Str) {
+  start(["ADMIN_NAME={name}", "ADMIN_PASSWORD={name} password"])
+}
+
+fn is_refused_as_admin(reply: scenarios.Reply) -> Bool {
+  reply.status() == 409 and reply.text_at("error") == "is_admin"
+}
+
+test "a later admin dismisses an earlier one, at once and for good" {
+  with_server(() => {
+    (admin, _) = try_it()
+    work = admin.post("/works", sketch).text_at("id")
+    restart_with_admin("admin2")
+    admin2 = log_in("admin2")
+    expect is_refused_as_admin(admin.delete("/curators/admin2"))
+    expect is_refused_as_admin(admin2.delete("/curators/admin2"))
+    expect is_refused_as_admin(admin2.put("/curators/admin", ""))
+
+    expect admin2.delete("/curators/admin").status() == 204
+    expect admin.put("/tags/x", `{}`).status() == 403
+    expect ask(admin, ["流血"]).text_at("label.value") == "r15"
+    expect admin.get("/works/{work}").status() == 200
+
+    restart_with_admin("admin")
+    expect admin.put("/tags/x", `{}`).status() == 403
+    expect log_in("admin").put("/tags/x", `{}`).status() == 403
+  })
+}
+
 test "a member whose name has an @ can be appointed and dismissed like any other" {
   with_server(() => {
     name = each("絵師@c104", "hana@example.jp")
