@@ -89,6 +89,74 @@ test "a later admin dismisses an earlier one, at once and for good" {
   })
 }
 
+type Person = cy | ada | dan | bea
+type StaffStep = restart_with(Person) | dismiss(Person, Person) | appoint(Person, Person)
+
+// `added` has everyone who was ever made an admin, in that order.
+data StaffModel {
+  added: List<Person> = [],
+  admins: Set<Person> = Set(),
+  curators: Set<Person> = Set(),
+}
+
+// Returns the status that `by` gets for appointing or dismissing someone.
+fn StaffModel.choose(edit self, by: Person, whom: Person, appoints: Bool) -> Int {
+  if not @admins.has(by) { return 403 }
+  if not @added.has(whom) { return 404 }
+  added_before = @added[..@added.find(by) else panic("an admin was added")]
+  if @admins.has(whom) and (appoints or not added_before.has(whom)) { return 409 }
+
+  _ = @admins.swap_remove(whom)
+  if appoints { @curators.add(whom) } else { _ = @curators.swap_remove(whom) }
+  204
+}
+
+test "after any restarts and dismissals, just those who should can edit and dismiss" (
+  steps: [StaffStep; 20],
+) {
+  set_time_limit(120s)
+  with_server(() => {
+    var model = StaffModel {}, clients = Map<Person, TestClient>()
+    for step in Person.all[..3].map(person => StaffStep.restart_with(person)) + steps {
+      match step {
+        :restart_with(person) => {
+          restart_with_admin(person.name)
+          if not model.added.has(person) {
+            model.added.push(person)
+            model.admins.add(person)
+            clients[person] = log_in(person.name)
+          }
+        }
+        :dismiss(by, whom) | :appoint(by, whom) => {
+          (client, appoints) = (clients.get(by) else continue, step is :appoint(_, _))
+          reply = client.call(if appoints { "PUT" } else { "DELETE" }, "/curators/{whom.name}", "")
+          expect reply.status() == model.choose(by, whom, appoints)
+        }
+      }
+
+      for person, client in clients {
+        may_edit = model.admins.has(person) or model.curators.has(person)
+        expect client.put("/tags/x", `{}`).status() == if may_edit { 200 } else { 403 }
+      }
+    }
+  })
+}
+
+test "when three admins each dismiss the other two at once, only the latest is left" {
+  with_server(() => {
+    admins = Person.all[..3].map(person => {
+      restart_with_admin(person.name)
+      log_in(person.name)
+    })
+
+    _ = simulate(only: [], () => tasks.map_index(6, i => {
+      admins[i % 3].delete("/curators/{Person.all[(i + 1 + i / 3) % 3].name}").status()
+    }))
+
+    expect admins.map(admin => admin.put("/tags/x", `{}`).status()) == [403, 403, 200]
+  })
+}
+
 test "a member whose name has an @ can be appointed and dismissed like any other" {
   with_server(() => {
     name = each("絵師@c104", "hana@example.jp")
