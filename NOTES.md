@@ -9,7 +9,6 @@ SPEC.md is a brief, so these were decided without the owner.
 - **Should a rule be able to show a work to more people?** It can, by supplying a tag whose absence another rule needed. The label still never falls below the artist's, and a preview lists such works too.
 - **Are hiragana and katakana the same spelling?** No, since they can name different characters. A curator adds both as aliases.
 - **Who may see a saved work?** Its artist, and any curator whose preview lists it. Viewers are only sample filters, and the service shows them nothing.
-- **Should one admin be able to dismiss another?** None can. Starting the server with a new `ADMIN_NAME` adds an admin, but the old one keeps every right, even if their password was stolen. The alternative is to let the newest admin dismiss the others.
 - **Should joining or storage be limited further?** Anyone may join, and the largest works that one artist may save come to about 400 MB of memory. A few dozen accounts could fill a server, which then refuses new works. The alternative is invitations, or a quota in bytes.
 
 ## Rules that must always hold
@@ -38,6 +37,9 @@ SPEC.md is a brief, so these were decided without the owner.
 - A preview stands in for the saved rule with the same id, and is refused just as saving would be. It leaves out works whose audience wouldn't change. Each page sees the data as it is then.
 - A `?from=` that isn't a page's `next` gets the first page of a list or a preview, and not an error.
 - A write that's repeated with the same `idempotency-key` is done once. The repeat gets the first reply, or 409 `already_done` if that was too large to keep.
-- Anyone may join as an artist, under any name that's free. One that looks like an e-mail address isn't checked, so it says nothing of who they are. Leaving deletes a member's works, and keeps what they curated. To replace a lost admin, start the server with a new `ADMIN_NAME`.
+- Anyone may join as an artist, under any name that's free. One that looks like an e-mail address isn't checked, so it says nothing of who they are. Leaving deletes a member's works, and keeps what they curated.
+- An admin may dismiss any admin who was added before them. That makes them an artist at once, on the tokens that they hold too, and their old `ADMIN_NAME` doesn't bring them back. Their works, their edits and the curators that they appointed stay.
+- Dismissing oneself or a later admin, or `PUT /curators` on any admin, gets 409 `is_admin`. Admins that were added before admins could be dismissed count as added together, so none of them can dismiss another.
+- The `role` in a login's reply is 0 for an artist, 1 for a curator, and 2 or more for an admin. A later admin's is higher.
 - A work has at most 100 names of 100 characters, and a title of 200. An artist has at most 10,000 works.
 - An id is 1 to 64 of a-z, 0-9, _ and -. There are at most 200,000 tags, each with 50 aliases and 10 series, and 50 meanings for a name. There are at most 20,000 rules, each with 10 tags in `when` and 10 in `unless`, and 50 viewers besides the built-in ones, each muting 100 tags.

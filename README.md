@@ -9,6 +9,8 @@ An HTTP service that expands an illustration's tags through aliases and conditio
 
 It listens on 127.0.0.1:8080 and keeps its data in data/. `HOST`, `PORT` and `DATA` change those. The admin is the first curator, and appoints the others.
 
+If an admin's password is lost or stolen, restart with an `ADMIN_NAME` that no member has. That adds an admin, who can dismiss the earlier ones by `DELETE /curators/:name`.
+
 ## Try it
 
 In another shell, log in as the admin, and sign up as an artist:
@@ -78,7 +80,7 @@ api $ADMIN PUT /rules/circular '{"when":["original"],"then":"fanart"}'
 | `PUT` or `DELETE /rules/:id` | a curator | `when` (all present), `unless` (all absent), `then` |
 | `PUT` or `DELETE /viewers/:id` | a curator | `up_to` (a label), `muted` |
 | `POST /rules/:id/preview` | a curator | the rule, as for `PUT` |
-| `PUT` or `DELETE /curators/:name` | the admin | |
+| `PUT` or `DELETE /curators/:name` | an admin | |
 | `GET /healthz` | anyone | |
 
 Labels rise from `all_ages` through `r15` and `r18` to `r18g`. A refused edit gets 409, with an `error` code and a `message`.
@@ -118,5 +120,5 @@ Only tested:
 - Settling shared names from start to finish, the order of the labels, and the built-in viewers. Whole explanations and a rule's impact are compared with a slow model, src/model.tests, on generated catalogs.
 - That the preview route lists just the works whose audience changes when the rule is then saved, and that its pages cover each work once, whether they end by size or by time, and fit in memory.
 - That no reply tells another artist of a work, as by a count or a refusal.
-- Matching spellings, keeping a tag that's in use, paging, the replies that routes send, the roles that they ask for, simultaneous edits, and keeping data through crashes and disk faults.
+- Matching spellings, keeping a tag that's in use, paging, the replies that routes send, the roles that they ask for, which admin may dismiss which, simultaneous edits, and keeping data through crashes and disk faults.
 - The limits. test/run.stet runs the built server with 20,000 of the largest rules, all applying to one work. Other tests bound the work of inference, in any order of the rules and with tags that imply each other.

@@ -1,4 +1,4 @@
-// Signing up, logging in, leaving, and appointing curators.
+// Signing up, logging in, leaving, and choosing admins and curators.
 import error
 import server/account
 import server/http { Anyone, NoLimit, Request, Response, SignedIn, Staff }
@@ -20,6 +20,14 @@ pub fn add_routes(edit router: http.Router<Text>) {
   })
 
   members.on_removed(edit router, database, State.remove_member)
+}
+
+// Adds the admin that the settings name, unless that name was used before. They outrank everyone,
+// so they may dismiss the earlier admins.
+pub fn add_admin() {
+  highest = database.members().list().items.map(member => member.role).max() else roles.artist
+  role = max(highest + 1, roles.admin)
+  members.add_admin_from_env("ADMIN_NAME", "ADMIN_PASSWORD", database, role: role)
 }
 
 // server/members limits the rate of these two itself.
@@ -55,7 +63,13 @@ fn set_role(caller: Staff<Text>, request: Request, name: Str, role: Int) -> Resp
 
     // `by_name` takes a name with an @ for an unconfirmed address. Here it's a name like any other.
     member = error.found(tx.members.any_by_name(name))
-    if member.role >= roles.admin { fail error.conflict("An admin stays one.", code: "is_admin") }
+    if member.role >= roles.admin and (role != roles.artist or member.role >= tx.role) {
+      fail error.conflict(
+        "An admin stays one until a later admin dismisses them.",
+        code: "is_admin",
+      )
+    }
+
     members.set_role(edit tx, member.id, role, members.as_staff(caller), database)
     http.empty(204)
   })

@@ -89,6 +89,32 @@ test "a later admin dismisses an earlier one, at once and for good" {
   })
 }
 
+// Every admin got the same role.
+fn add_admin_as_older_builds_did() {
+  with saved_state.Store = database.open() {
+    members.add_admin_from_env("OLD_NAME", "OLD_PASSWORD", database, role: 2)
+  }
+}
+
+fn main_after_older_builds() -> u8 {
+  add_admin_as_older_builds_did() catch _ { return 1 }
+  main()
+}
+
+test "admins that older builds added can't dismiss each other, and a new one can dismiss them" {
+  scenarios.run(main_after_older_builds, autostart: false, () => {
+    for name in ["ann", "bo"] { start(["OLD_NAME={name}", "OLD_PASSWORD={name} password"]) }
+    restart_with_admin("bo")
+    expect is_refused_as_admin(log_in("ann").delete("/curators/bo"))
+    expect is_refused_as_admin(log_in("bo").delete("/curators/ann"))
+
+    restart_with_admin("cy")
+    for name in ["ann", "bo"] {
+      expect log_in("cy").delete("/curators/{name}").status() == 204
+    }
+  })
+}
+
 type Person = cy | ada | dan | bea
 type StaffStep = restart_with(Person) | dismiss(Person, Person) | appoint(Person, Person)
 
