@@ -85,6 +85,25 @@ test "an unresolved name gets the lowest label that it could mean" {
   expect label.raised_by == [Minimum { label: :r15, source: :unresolved_name("血") }]
 }
 
+test "100 names of 50 meanings each are all tried within the routes' CPU limit" {
+  set_time_limit(120s)
+  var catalog = catalog_of([])
+  catalog.put_tag("gore", Tag { label: :r18g })
+  names = List.filled_by(100, i => Name("名{i.zero_pad(2)}"))
+  for i in 0..5_000 {
+    catalog.put_tag("t{i}", Tag { aliases: [names[i / 50]] })
+    catalog.put_rule("r{i}", rule("t{i} > gore"))
+  }
+
+  work = Submission { tags: names, label: :all_ages }
+  limits = tasks.Limits { cpu: :total(5s) }
+  expect tasks.isolated(limits: limits, () => explain(catalog, work).label) == Decision {
+    value: :r18g,
+    chosen: :all_ages,
+    raised_by: names.map(name => Minimum { label: :r18g, source: :unresolved_name(name) }),
+  }
+}
+
 // レム may mean a, whose series is b, or else f.
 fn explain_rem(rules: [Str], other: Name) -> List<ExplainedTag> {
   var catalog = catalog_of(rules.map(text => rule(text)))

@@ -543,6 +543,88 @@ test "a braille blank is a space, and an annotation mark is invisible" {
   })
 }
 
+test "an unresolved name gets the label that rules give to each of its meanings" {
+  with_server(() => {
+    (admin, ann) = try_it()
+    define(admin, "/tags/gore", `{"label":"r18g"}`)
+    define(admin, "/tags/censored", `{}`)
+    for id in ["kaitai_a", "kaitai_b"] { define(admin, "/tags/{id}", `{"aliases":["解体"]}`) }
+    define(admin, "/rules/a", `{"when":["kaitai_a"],"then":"gore"}`)
+    define(admin, "/rules/b", `{"when":["kaitai_b"],"unless":["censored"],"then":"gore"}`)
+
+    reply = ask(ann, ["解体"])
+    expect reply.int_at("tags.size") == 1 and reply.text_at("tags.0.tag") == "original"
+    expect reply.text_at("unresolved.0.reason") == "no_clue"
+    expect reply.text_at("label.value") == "r18g"
+    expect reply.json_at("label.raised_by")
+      == `[{"label":"r18g","source":{"unresolved_name":"解体"}}]`
+    expect hidden(reply).map(one => one.0) == ["all_ages", "r15", "r18", "no_spoilers"]
+    expect hidden(reply).all(one => one.1 == `[{"unresolved_name":"解体"},{"label":"r18g"}]`)
+
+    censored = ask(ann, ["解体", "censored"])
+    expect censored.text_at("label.value") == "all_ages" and hidden(censored).is_empty()
+  })
+}
+
+const no_rem = `{"up_to":"r18g","muted":["rem_rezero","rem_deathnote"]}`
+const oni_rule = `{"when":["rem_rezero"],"then":"blood"}`
+const by_rem = `[{"unresolved_name":"レム"}]`
+
+test "a viewer who muted every meaning of a name doesn't see the work" {
+  with_server(() => {
+    (admin, ann) = try_it()
+    define(admin, "/viewers/no_rem", no_rem)
+    reply = ask(ann, ["レム"])
+    expect reply.text_at("label.value") == "all_ages" and hidden(reply) == [("no_rem", by_rem)]
+    expect ask(ann, ["レム", "流血"]).json_at("label")
+      == `{"value":"r15","chosen":"all_ages","raised_by":[{"label":"r15","source":{"tag":"blood"}}]}`
+  })
+}
+
+fn save(artist: TestClient, title: Str, names: List<Text>) -> scenarios.Reply {
+  work = json.object().put("title", title).put("tags", names).put("label", "all_ages")
+  artist.post("/works", work.finish())
+}
+
+test "a saved crossover is judged by each meaning that has a clue, and so is its preview" {
+  with_server(() => {
+    (admin, ann) = try_it()
+    define(admin, "/viewers/no_rem", no_rem)
+    _ = save(ann, "鬼化", ["レム", "リゼロ"])
+    _ = save(ann, "誰", ["レム"])
+    crossover = save(ann, "共演", ["レム", "リゼロ", "デスノート"])
+    expect crossover.text_at("explanation.label.value") == "all_ages"
+    expect hidden(crossover, "explanation.audience")
+      == [("no_rem", by_rem), ("no_spoilers", by_rem)]
+
+    preview = admin.post("/rules/oni/preview", oni_rule)
+    expect preview.int_at("items.size") == 2 and preview.text_at("items.0.title") == "鬼化"
+    expect preview.text_at("items.1.work") == crossover.text_at("id")
+    expect preview.text_at("items.1.label_before") == "all_ages"
+    expect preview.text_at("items.1.label_after") == "r15"
+    expect hidden(preview, "items.1.hidden_from")
+      == [("all_ages", `[{"unresolved_name":"レム"},{"label":"r15"}]`)]
+    for list in ["revealed_to", "gained_tags", "lost_tags"] {
+      expect preview.json_at("items.1.{list}") == "[]"
+    }
+
+    define(admin, "/rules/oni", oni_rule)
+    expect ann.get("/works/{crossover.text_at("id")}").text_at("explanation.label.value") == "r15"
+  })
+}
+
+test "one meaning may bar a viewer by its label, and another by a muted tag" {
+  with_server(() => {
+    (admin, ann) = try_it()
+    define(admin, "/viewers/no_rem", no_rem)
+    define(admin, "/rules/oni", oni_rule)
+    define(admin, "/viewers/kids", `{"up_to":"all_ages","muted":["rem_deathnote"]}`)
+    reply = ask(ann, ["レム"])
+    expect reply.text_at("label.value") == "all_ages"
+    expect hidden(reply) == [("kids", by_rem), ("no_rem", by_rem)]
+  })
+}
+
 // The next three tests find each route by themselves. A customer is one artist here.
 fn set_up_artist(name: Str) -> Customer {
   (artist, spare, admin) = (sign_up(name), log_in(name), log_in("admin"))
