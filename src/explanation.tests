@@ -189,8 +189,7 @@ test "names, tags, blocked rules, the label and the audience are the model's" (
     expect explained.blocked == expected.blocked
     expect explained.label
       == Decision { value: expected.label, chosen: work.label, raised_by: expected.raised_by }
-    expect explained.audience.filter(one => one.sees).map(one => "{one.viewer}")
-      == expected.audience
+    expect explained.audience == expected.verdicts
 
     for one in explained.tags {
       typed = expected.resolved.filter(name => name.tag == one.tag)
@@ -200,6 +199,31 @@ test "names, tags, blocked rules, the label and the audience are the model's" (
       // A shared name is the reason only for a tag that wasn't certain without it.
       expect (one.reason is :named(_))
         == typed.any(name => name.clues.is_empty() or not name.clues.has(one.tag))
+    }
+  }
+}
+
+// This asks only what the service would say if the artist typed a meaning's id in the name's place.
+test "leaving a name in doubt never shows a work to a viewer who'd be spared it once it's settled" (
+  sketch: CatalogSketch,
+  ids: [Letter?; 2],
+) {
+  catalog = sketch.to_model().to_catalog()
+  plain = submit(ids.filter_map(id => id))
+  for alias in ["sakura", "rem", "ram"] {
+    doubtful = explain(catalog, Submission { ..plain, tags: plain.tags + [Name(alias)] })
+    [name] = doubtful.unresolved else continue
+    if name.reason is :unknown { continue }
+
+    settled = name.candidates.map(one => {
+      (one, explain(catalog, Submission { ..plain, tags: plain.tags + [Name(one.tag)] }))
+    })
+
+    expect settled.any(((_, work)) => work.label.value.rank <= doubtful.label.value.rank)
+    for at, verdict in doubtful.audience {
+      if not verdict.sees { continue }
+      expect settled.any(((_, work)) => work.audience[at].sees)
+      expect settled.all(((meaning, work)) => meaning.clues.is_empty() or work.audience[at].sees)
     }
   }
 }

@@ -8,7 +8,7 @@ import ./resolution { Candidate, Resolved, Unresolved }
 import ./samples { Letter, Sketch, allowed_rules, catalog_of, model_tags }
 import ./tag_rules { Rule }
 import ./tags { Tag, TagId }
-import ./viewers { Filter }
+import ./viewers { Filter, Obstacle, Verdict }
 
 // There are few aliases, so that tags often share one.
 pub type Alias = sakura | rem | ram
@@ -16,7 +16,12 @@ pub type Alias = sakura | rem | ram
 pub data TagSketch { alias: Alias, other_alias: Alias?, series: [Letter?; 2], label: Label }
 
 // There's a tag for each letter, and one viewer besides the built-in ones.
-pub data CatalogSketch { tags: [TagSketch; 6], rules: [Sketch; 8], up_to: Label, muted: Letter }
+pub data CatalogSketch {
+  tags: [TagSketch; 6],
+  rules: [Sketch; 8],
+  up_to: Label,
+  muted: [Letter; 2],
+}
 
 pub data WorkSketch { ids: [Letter?; 2], aliases: [Alias; 2], label: Label }
 
@@ -38,7 +43,7 @@ pub fn CatalogSketch.to_model(self) -> Model {
   Model {
     tags,
     rules: allowed_rules(@rules),
-    filter: Filter { up_to: @up_to, muted: [@muted.name] },
+    filter: Filter { up_to: @up_to, muted: @muted.map(tag => TagId(tag.name)) },
   }
 }
 
@@ -67,7 +72,8 @@ pub data Expected {
   blocked: List<Blocked> = [],
   label: Label,
   raised_by: List<Minimum> = [],
-  audience: List<Text> = [],
+  verdicts: List<Verdict> = [],
+  audience: List<Text> = [],  // The viewers who see it.
 }
 
 pub fn Model.explain(self, work: Submission) -> Expected {
@@ -84,12 +90,12 @@ pub fn Model.explain(self, work: Submission) -> Expected {
   }
 
   @raise_label(work.label, edit expected)
-  expected.audience =
-    Label.all.filter(limit => Int(limit) >= Int(expected.label)).map(limit => "{limit.name}")
-  if Int(@filter.up_to) >= Int(expected.label) and not @filter.muted.any(tag => tags.has(tag)) {
-    expected.audience.push("picky")
+  for limit in Label.all {
+    expected.verdicts.push(@judge(limit.name, Filter { up_to: limit }, expected))
   }
 
+  expected.verdicts.push(@judge("picky", @filter, expected))
+  expected.audience = expected.verdicts.filter(one => one.sees).map(one => "{one.viewer}")
   expected
 }
 
@@ -123,12 +129,56 @@ fn Model.settle_names(self, names: [Name], edit expected: Expected) {
 fn Model.raise_label(self, chosen: Label, edit expected: Expected) {
   var minimums = expected.tags.map(tag => Minimum { label: @tag(tag).label, source: :tag(tag) })
   for one in expected.unresolved {
-    lowest = Label.all.first_where(label => one.candidates.any(may => @tag(may.tag).label == label))
-    minimums.push(Minimum { label: lowest else continue, source: :unresolved_name(one.name) })
+    labels = @brought_by(one, expected).map(tags => @highest_label(tags))
+    label = match one.reason {
+      :unknown => none
+      :no_clue => Label.all.first_where(label => labels.has(label))
+      :conflicting_clues => Label.all.last_where(label => labels.has(label))
+    }
+
+    minimums.push(Minimum { label: label else continue, source: :unresolved_name(one.name) })
   }
 
   expected.raised_by = minimums.filter(minimum => Int(minimum.label) > Int(chosen))
   for minimum in expected.raised_by {
     if Int(minimum.label) > Int(expected.label) { expected.label = minimum.label }
   }
+}
+
+// The tags that each meaning brings, for those meanings that count.
+fn Model.brought_by(self, name: Unresolved, expected: Expected) -> List<List<Text>> {
+  named = expected.resolved.map(one => letter_of(one.tag))
+  name.candidates.filter(one => name.reason is :no_clue or one.clues.size > 0).map(meaning => {
+    model_tags(@rules, named + [letter_of(meaning.tag)])
+      .filter(tag => tag == meaning.tag or not expected.tags.has(tag))
+  })
+}
+
+fn Model.highest_label(self, tags: [Text]) -> Label {
+  Label.all.last_where(label => tags.any(tag => @tag(tag).label == label))
+    else panic("a meaning brings its own tag")
+}
+
+fn Model.judge(self, viewer: Str, filter: Filter, expected: Expected) -> Verdict {
+  var hidden_by = List<Obstacle>()
+  for tag in filter.muted {
+    if expected.tags.has(tag) { hidden_by.push_unique(:muted_tag(tag)) }
+  }
+
+  for name in expected.unresolved {
+    bars = @brought_by(name, expected).map(tags => {
+      Int(@highest_label(tags)) > Int(filter.up_to) or filter.muted.any(tag => tags.has(tag))
+    })
+
+    hides = match name.reason {
+      :unknown => false
+      :no_clue => not bars.has(false)
+      :conflicting_clues => bars.has(true)
+    }
+
+    if hides { hidden_by.push(:unresolved_name(name.name)) }
+  }
+
+  if Int(expected.label) > Int(filter.up_to) { hidden_by.push(:label(expected.label)) }
+  Verdict { viewer, sees: hidden_by.is_empty(), hidden_by }
 }

@@ -1,6 +1,7 @@
 // Sample viewers, who stand for the filters that the community's members set.
 import json { Json }
 import ./labels { Label }
+import ./names { Name }
 import ./tags { Id, TagId }
 
 pub type ViewerId = Id
@@ -15,7 +16,7 @@ pub fn built_in() -> List<Viewer> {
   Label.all.map(label => Viewer { id: label.name, filter: Filter { up_to: label } })
 }
 
-pub type Obstacle = label(Label) | muted_tag(TagId)
+pub type Obstacle = label(Label) | muted_tag(TagId) | unresolved_name(Name)
 
 pub data Verdict is Json { viewer: ViewerId, sees: Bool, hidden_by: List<Obstacle> }
 
