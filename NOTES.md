@@ -5,18 +5,17 @@ SPEC.md is a brief, so these were decided without the owner.
 
 - **Which content labels are there?** Four, in rising order: `all_ages`, `r15`, `r18` and `r18g`. A viewer who accepts one accepts those below it, so nobody can ask for `r18g` without `r18`.
 - **What does a shared name mean when a work has both series?** It stays unresolved. The service doesn't guess, and doesn't take both.
-- **Should an unresolved name be judged more strictly?** It counts only for the lowest of its meanings' own labels. So a work is said to suit all ages even if a rule would make every meaning adult, or if both meanings that have clues are adult and a third isn't. A viewer who muted every meaning is said to see it, too. The alternative is to judge the work under each meaning, or to take the highest label, which would hide some harmless works.
 - **Should a rule be able to show a work to more people?** It can, by supplying a tag whose absence another rule needed. The label still never falls below the artist's, and a preview lists such works too.
 - **Are hiragana and katakana the same spelling?** No, since they can name different characters. A curator adds both as aliases.
 - **Who may see a saved work?** Its artist, and any curator whose preview lists it. Viewers are only sample filters, and the service shows them nothing.
 - **Should joining or storage be limited further?** Anyone may join, and the largest works that one artist may save come to about 400 MB of memory. A few dozen accounts could fill a server, which then refuses new works. The alternative is invitations, or a quota in bytes.
 
 ## Rules that must always hold
-1. I get the same tags whatever order I type mine in, and whatever order the curators wrote their rules in.
+1. I get the same tags, label and verdicts whatever order I type mine in, and whatever order the curators wrote their rules in.
 2. I get every tag that the rules call for, and no tag without a reason that leads back to what I typed or left out.
 3. A rule that would make a tag depend on its own absence is refused, and changes nothing.
-4. My work's label is never lower than the one I chose.
-5. A viewer is never said to see a work that's above their limit, or has a tag that they muted.
+4. My work's label is never lower than the one I chose, or than the lowest of an unresolved name's meanings' own labels.
+5. A viewer is never said to see a work that's above their limit, or has a tag that they muted. Nor are they if every meaning of one of its unresolved names would bar them.
 6. A preview saves nothing, and lists just the works that saving the rule would hide or reveal.
 7. Only curators change tags, rules and viewers. Only I change my works, and no other artist can read them.
 
@@ -26,13 +25,14 @@ SPEC.md is a brief, so these were decided without the owner.
 - A name with one meaning always resolves. A shared name resolves if just one of its meanings has a clue: the work has that tag already, or one of its `series`. Otherwise it's unresolved, as `no_clue` or `conflicting_clues`.
 - Clues come from names with one meaning, and from rules that have no `unless`. One shared name never settles another.
 - Naming a `series` doesn't add it to a work. That takes a rule.
-- An unresolved name adds no tag, so rules and muted tags don't see it. A shared one still raises the label to the lowest of its meanings' own labels.
+- An unresolved name adds no tag and blocks no rule. A shared one is judged by its meanings. A meaning *brings* its own tag, and each tag that the work would gain, by any rule, if that name had resolved to it while the others stayed as they are. Its label is the highest among those tags. It *bars* a viewer if that label is above their limit, or they muted a tag that it brings.
+- With `no_clue`, a name calls for the lowest of its meanings' labels, and hides the work from a viewer if every meaning bars them. With `conflicting_clues`, only the meanings that have clues count. The name calls for the highest of their labels, and hides the work from a viewer if any of them bars that viewer.
 - Rules only add tags, and never remove one that the artist named. Tags may imply each other. A rule needs at least one condition.
 - A cycle through an absence is refused even if no work could set it off.
 - If several rules support a tag, the reason names one of them. A tag that could be a clue gets a reason that needs no shared name. If that's a rule, any shared names that also mean the tag are listed in the reason's `names`.
 - A saved work keeps only what its artist sent, and is explained by the catalog as it is at each read. So a curator's edit applies to old works at once. An artist may change the label that they chose, in either direction.
 - `PUT` replaces a whole definition, and the last one wins. A tag can't be deleted while a rule, a viewer or another tag names it.
-- `hidden_by` gives each reason once, even if a viewer mutes a tag twice.
+- `hidden_by` gives each reason once: muted tags, then unresolved names, then the label. A name that's typed in two spellings is listed in both, as it is in `unresolved` and `raised_by`.
 - Each label has a built-in viewer of the same name, who mutes nothing and can't be changed.
 - A preview stands in for the saved rule with the same id, and is refused just as saving would be. It leaves out works whose audience wouldn't change. Each page sees the data as it is then.
 - A `?from=` that isn't a page's `next` gets the first page of a list or a preview, and not an error.

@@ -1,12 +1,16 @@
 // All that the curators maintain. Only this module can edit the tables, so every edit is checked
 // here.
-part proofs/picking, proofs/saving
+part proofs/outcomes, proofs/picking, proofs/saving
 
 import server/store
-import ./inference { Finding, could_supply, infer, is_earlier, order_never_matters }
+import ./inference {
+  Finding, could_supply, infer, is_earlier, is_obeyed, is_right, order_never_matters,
+}
 import ./names
 import ./refusals
-import ./rulebook { Rulebook, is_chain, is_link_of, no_tag_depends_on_its_own_absence }
+import ./rulebook {
+  Rulebook, is_chain, is_link_of, no_tag_depends_on_its_own_absence, stage_number,
+}
 import ./tag_rules { Dependency, Kind, Rule, RuleId }
 import ./tags { Tag, TagId }
 import ./viewers { Filter, Viewer, ViewerId }

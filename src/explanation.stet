@@ -2,9 +2,10 @@
 part explanation_terms, proofs/explaining
 
 import json { Json }
-import ./catalog { Catalog, reordering_gives_same_tags }
+import ./catalog { Catalog, inference_is_exact, reordering_gives_same_tags }
 import ./inference { Finding, could_supply, infer, is_earlier, is_obeyed }
 import ./labels { Decision, Label, Minimum }
+import ./meanings { Effect, Work, bars, calls_for, calls_for_just, effects_of, hides, label_of }
 import ./names { Name, Names }
 import ./resolution { Resolution, Resolved, Unresolved, reordering_settles_names_alike, resolve }
 import ./rulebook { Rulebook }
@@ -45,9 +46,11 @@ pub Inferred is Json { omits_defaults = true }
 pub data Blocked { tag: TagId, rule: RuleId, by: List<TagId> }
 
 pub fn explain(catalog: Catalog, submission: Submission) -> Explanation {
+  spec resolved = named_tags(resolve(catalog, in_order(submission.tags)))
+
   // Inference never lowers the artist's label. It raises it just as far as the work calls for.
   claim result.label.chosen == submission.label and result.label.value.rank >= submission.label.rank
-  claim has_right_label(result.label, result.tags, result.unresolved, catalog)
+  claim has_right_label(result.label, result.tags, result.unresolved, resolved, catalog)
 
   // Each of the artist's names gives the work a tag that it means, or is listed as unresolved. That
   // never happens to a name with a single meaning.
@@ -79,14 +82,21 @@ pub fn explain(catalog: Catalog, submission: Submission) -> Explanation {
   claim any found: Map<TagId, Finding> { is_in_steps(result.tags, found) }
 
   claim are_blocked_rules(result.blocked, result.tags, catalog)
-  claim is_audience(result.audience, catalog.viewers(), result.label.value, result.tags)
+  claim is_audience(
+    result.audience,
+    catalog.viewers(),
+    result.label.value,
+    result.tags,
+    result.unresolved,
+    resolved,
+    catalog,
+  )
 
   resolution = resolve(catalog, in_order(submission.tags))
   prove every name in submission.tags { in_order(submission.tags).has(name) }
 
   (tags, blocked) = expand(catalog, resolution)
-  label = label_for(submission.label, tags, resolution.unresolved, catalog)
-  audience = audience_for(catalog.viewers(), label.value, tags)
+  (label, audience) = judge(submission.label, tags, resolution, catalog)
   Explanation { tags, unresolved: resolution.unresolved, blocked, label, audience }
 }
 
@@ -112,6 +122,9 @@ fn expand(catalog: Catalog, resolution: Resolution) -> (List<ExplainedTag>, List
 
   claim every one in result.0 { credits_names(one, resolution.resolved) }
   claim are_blocked_rules(result.1, result.0, catalog)
+  claim every tag: TagId {
+    lists(result.0, tag) == catalog.leads_to(named_tags(resolution), tag)
+  }
 
   // These are for `order_of_rules_never_matters`.
   spec named = resolution.resolved.map(one => one.tag)
@@ -124,6 +137,7 @@ fn expand(catalog: Catalog, resolution: Resolution) -> (List<ExplainedTag>, List
   given = resolution.resolved.map(one => one.tag)
   book = catalog.rulebook_for(given, :any_rule)
   found = infer(book, given)
+  proof inference_is_exact(catalog, book, given, given, found)
   prove every tag, _ in found { could_supply(book.rules, given, tag) }
 
   // A rule that isn't in the book needs a tag that nothing could supply, so it's obeyed too.
@@ -192,51 +206,44 @@ fn reason_for(tag: TagId, finding: Finding, catalog: Catalog, resolved: [Resolve
   :inferred(Inferred { rule: id, present: rule.when, absent: rule.unless, names })
 }
 
-fn label_for(
+fn judge(
   chosen: Label,
   tags: [ExplainedTag],
-  unresolved: [Unresolved],
+  resolution: Resolution,
   catalog: Catalog,
-) -> Decision {
-  claim result.chosen == chosen and has_right_label(result, tags, unresolved, catalog)
+) -> (Decision, List<Verdict>) {
+  spec unresolved = resolution.unresolved
+  spec named = named_tags(resolution)
+  proved require every tag: TagId { lists(tags, tag) == catalog.leads_to(named, tag) }
+  claim result.0.chosen == chosen and has_right_label(result.0, tags, unresolved, named, catalog)
+  claim is_audience(result.1, catalog.viewers(), result.0.value, tags, unresolved, named, catalog)
 
-  labels.decide(chosen, minimums_for(tags, unresolved, catalog))
+  work = Work {
+    named: resolution.resolved.map(one => one.tag),
+    tags: Set.of(tags.map(one => one.tag)),
+  }
+
+  viewers = catalog.viewers()
+  effects = effects_of(resolution.unresolved, work, catalog, viewers)
+  label = labels.decide(chosen, minimums_for(tags, effects, catalog))
+  audience = List.filled_by(viewers.size, at => {
+    viewers[at].judge(label.value, work.tags, names_that_hide(effects, at))
+  })
+
+  (label, audience)
 }
 
-fn minimums_for(tags: [ExplainedTag], unresolved: [Unresolved], catalog: Catalog) -> List<Minimum> {
-  claim every minimum in result { is_called_for(minimum, tags, unresolved, catalog) }
-  claim every one in tags {
-    any minimum in result { minimum.label == label_of(catalog, one.tag) }
-  }
-
-  claim every name in unresolved {
-    name.candidates.is_empty()
-      or any minimum in result { is_lowest_label(minimum.label, name, catalog) }
-  }
-
+fn minimums_for(tags: [ExplainedTag], effects: [Effect], catalog: Catalog) -> List<Minimum> {
   tags.map(one => Minimum { label: catalog.tag(one.tag).label, source: :tag(one.tag) })
-    + unresolved.filter_map(name => minimum_for(name, catalog))
+    + effects.map(one => Minimum { label: one.label, source: :unresolved_name(one.name) })
 }
 
-// A shared name means one of its candidates, so it calls for the lowest of their labels. Otherwise
-// a name whose every meaning is adult would pass as suiting all ages.
-fn minimum_for(name: Unresolved, catalog: Catalog) -> Minimum? {
-  claim (result is none) == name.candidates.is_empty()
-  claim if result is some(minimum) {
-    minimum.source is :unresolved_name(text)
-      and text == name.name
-      and is_lowest_label(minimum.label, name, catalog)
+fn names_that_hide(effects: [Effect], viewer_at: Size) -> List<Name> {
+  claim every name: Name {
+    result.has(name) == any one in effects { one.name == name and one.hides[viewer_at] }
   }
 
-  possible = name.candidates.map(candidate => catalog.tag(candidate.tag).label)
-  Minimum { label: try possible.min_by(label => label.rank), source: :unresolved_name(name.name) }
-}
-
-fn audience_for(viewers: [Viewer], label: Label, tags: [ExplainedTag]) -> List<Verdict> {
-  claim is_audience(result, viewers, label, tags)
-
-  tag_set = Set.of(tags.map(one => one.tag))
-  viewers.map(viewer => viewer.judge(label, tag_set))
+  effects.filter(one => one.hides[viewer_at]).map(one => one.name)
 }
 
 fn blocked_rules(book: Rulebook, found: Map<TagId, Finding>) -> List<Blocked> {

@@ -91,19 +91,14 @@ spec fn are_blocked_rules(blocked: [Blocked], tags: [ExplainedTag], catalog: Cat
     }
 }
 
-spec fn label_of(catalog: Catalog, tag: TagId) -> Label {
-  catalog.tags.row(tag)?.label else :all_ages
-}
-
-spec fn is_lowest_label(label: Label, name: Unresolved, catalog: Catalog) -> Bool {
-  (any one in name.candidates { label_of(catalog, one.tag) == label })
-    and every one in name.candidates { label.rank <= label_of(catalog, one.tag).rank }
-}
+// The tags that the artist's names resolve to.
+spec fn named_tags(resolution: Resolution) -> [TagId] { resolution.resolved.map(one => one.tag) }
 
 spec fn is_called_for(
   minimum: Minimum,
   tags: [ExplainedTag],
   unresolved: [Unresolved],
+  named: [TagId],
   catalog: Catalog,
 ) -> Bool {
   match minimum.source {
@@ -111,58 +106,71 @@ spec fn is_called_for(
       one.tag == id and label_of(catalog, one.tag) == minimum.label
     }
     :unresolved_name(name) => any one in unresolved {
-      one.name == name and is_lowest_label(minimum.label, one, catalog)
+      one.name == name and calls_for_just(one, minimum.label, named, catalog)
     }
   }
 }
 
-// The label is the highest of the artist's, those of the work's tags, and the lowest that each
-// unresolved name could mean. If it's above the artist's, they're shown a true reason.
+// The label is the highest of the artist's, those of the work's tags, and those that its unresolved
+// names call for. If it's above the artist's, they're shown a true reason.
 spec fn has_right_label(
   label: Decision,
   tags: [ExplainedTag],
   unresolved: [Unresolved],
+  named: [TagId],
   catalog: Catalog,
 ) -> Bool {
   label.value.rank >= label.chosen.rank
     and (every one in tags { label.value.rank >= label_of(catalog, one.tag).rank })
     and (every name in unresolved {
-      name.candidates.is_empty()
-        or any one in name.candidates { label.value.rank >= label_of(catalog, one.tag).rank }
+      every least: Label {
+        if calls_for(name, least, named, catalog) { label.value.rank >= least.rank }
+      }
     })
     and (label.value == label.chosen
       or any reason in label.raised_by { reason.label == label.value })
-    and every reason in label.raised_by { is_called_for(reason, tags, unresolved, catalog) }
+    and every reason in label.raised_by { is_called_for(reason, tags, unresolved, named, catalog) }
 }
 
-// There's a verdict for each viewer. They're said to see the work just when it's within their
-// limit, and they muted none of its tags.
+// There's a verdict for each viewer.
 spec fn is_audience(
   audience: [Verdict],
   viewers: [Viewer],
   label: Label,
   tags: [ExplainedTag],
+  unresolved: [Unresolved],
+  named: [TagId],
+  catalog: Catalog,
 ) -> Bool {
   audience.size == viewers.size and every at, viewer in viewers {
-    audience[at].viewer == viewer.id
-      and audience[at].sees
-        == (label.rank <= viewer.filter.up_to.rank
-          and every one in tags { not viewer.filter.muted.has(one.tag) })
-      and has_right_obstacles(audience[at], viewer, label, tags)
+    is_verdict(audience[at], viewer, label, tags, unresolved, named, catalog)
   }
 }
 
-// The reasons given are just the work's tags that the viewer muted, and a label above their limit.
-// Each is given once.
-spec fn has_right_obstacles(
+// The viewer is said to see the work just when it's within their limit, they muted none of its
+// tags, and none of its names hides it. The reasons given are just those, each once.
+spec fn is_verdict(
   verdict: Verdict,
   viewer: Viewer,
   label: Label,
   tags: [ExplainedTag],
+  unresolved: [Unresolved],
+  named: [TagId],
+  catalog: Catalog,
 ) -> Bool {
-  verdict.hidden_by.all_distinct(reason => reason)
+  verdict.viewer == viewer.id
+    and verdict.sees
+      == (label.rank <= viewer.filter.up_to.rank
+        and (every one in tags { not viewer.filter.muted.has(one.tag) })
+        and every one in unresolved { not hides(one, viewer.filter, named, catalog) })
+    and verdict.hidden_by.all_distinct(reason => reason)
     and (every tag: TagId {
       verdict.hidden_by.has(:muted_tag(tag)) == (viewer.filter.muted.has(tag) and lists(tags, tag))
+    })
+    and (every name: Name {
+      verdict.hidden_by.has(:unresolved_name(name)) == any one in unresolved {
+        one.name == name and hides(one, viewer.filter, named, catalog)
+      }
     })
     and every shown: Label {
       verdict.hidden_by.has(:label(shown))

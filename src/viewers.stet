@@ -20,14 +20,21 @@ pub type Obstacle = label(Label) | muted_tag(TagId) | unresolved_name(Name)
 
 pub data Verdict is Json { viewer: ViewerId, sees: Bool, hidden_by: List<Obstacle> }
 
-pub fn Viewer.judge(self, label: Label, tags: Set<TagId>) -> Verdict {
+// `names` has the work's unresolved names that hide it from this viewer.
+pub fn Viewer.judge(self, label: Label, tags: Set<TagId>, names: [Name]) -> Verdict {
   claim result.viewer == @id and result.sees == result.hidden_by.is_empty()
   claim result.hidden_by.all_distinct(reason => reason)
   claim result.sees
-    == (label.rank <= @filter.up_to.rank and every tag in @filter.muted { not tags.has(tag) })
+    == (label.rank <= @filter.up_to.rank
+      and names.is_empty()
+      and every tag in @filter.muted { not tags.has(tag) })
 
   claim every tag: TagId {
     result.hidden_by.has(:muted_tag(tag)) == (@filter.muted.has(tag) and tags.has(tag))
+  }
+
+  claim every name: Name {
+    result.hidden_by.has(:unresolved_name(name)) == names.has(name)
   }
 
   claim every shown: Label {
@@ -35,13 +42,14 @@ pub fn Viewer.judge(self, label: Label, tags: Set<TagId>) -> Verdict {
   }
 
   var obstacles = @filter.muted.filter(tag => tags.has(tag)).map(tag => Obstacle.muted_tag(tag))
+    + names.map(name => Obstacle.unresolved_name(name))
   if label.rank > @filter.up_to.rank { obstacles.push(:label(label)) }
   Verdict { viewer: @id, sees: obstacles.is_empty(), hidden_by: Set.of(obstacles).keys() }
 }
 
 test "a viewer is given every reason that a work is hidden" {
   viewer = Viewer { id: "teen", filter: Filter { up_to: :r15, muted: ["spider", "blood"] } }
-  expect viewer.judge(:r15, Set.of<TagId>(["cat"])).sees
-  expect viewer.judge(:r18, Set.of<TagId>(["cat", "blood"])).hidden_by
-    == [:muted_tag("blood"), :label(:r18)]
+  expect viewer.judge(:r15, Set.of<TagId>(["cat"]), []).sees
+  expect viewer.judge(:r18, Set.of<TagId>(["cat", "blood"]), ["レム"]).hidden_by
+    == [:muted_tag("blood"), :unresolved_name("レム"), :label(:r18)]
 }
