@@ -16,12 +16,14 @@ pub data Impact is Json {
   label_after: Label,
 }
 
-// How many tags, viewers and labels its lists cite.
+// A name can take eight times as many bytes as an id.
+const name_weight = 8
+
+// How many tags, viewers and labels its lists cite, with each name counted as several.
 pub fn Impact.weight(self) -> Int {
-  @gained_tags.size
-    + @lost_tags.size
-    + @revealed_to.size
-    + @hidden_from.sum(verdict => 1 + verdict.hidden_by.size)
+  @gained_tags.size + @lost_tags.size + @revealed_to.size + @hidden_from.sum(verdict => {
+    1 + verdict.hidden_by.sum(reason => if reason is :unresolved_name(_) { name_weight } else { 1 })
+  })
 }
 
 spec fn has_same_audience(before: Explanation, after: Explanation) -> Bool {

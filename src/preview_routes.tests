@@ -1,6 +1,7 @@
 // A scene's clock stands still while the server computes, so these tests use batches that sleep.
 import json
 import tasks
+import ./names { Name }
 import ./tags { TagId }
 import ./viewers { Obstacle, Verdict }
 
@@ -70,10 +71,15 @@ test "however slow the works are, the pages list each affected one once" (works:
 
 const longest_id: TagId = "t".repeat(64)
 
-// A work that gains and loses this many tags, and is hidden from viewers who each mute 100 of them.
-fn heavy(number: Int, gained: Size, lost: Size, viewers: Size) -> AffectedWork {
+// JSON takes six bytes for a control character.
+const longest_name: Name = "猫" + "\u{1}".repeat(99)
+
+// A work that gains and loses this many tags, and is hidden from each viewer by 100 muted tags and
+// this many names.
+fn heavy(number: Int, gained: Size, lost: Size, viewers: Size, names: Size = 0) -> AffectedWork {
   var work = affected(number)
   hidden_by = List.filled(100, Obstacle.muted_tag(longest_id))
+    + List.filled(names, Obstacle.unresolved_name(longest_name))
   work.impact.value.gained_tags = List.filled(gained, longest_id)
   work.impact.value.lost_tags = List.filled(lost, longest_id)
   work.impact.value.hidden_from =
@@ -106,15 +112,17 @@ test "a page of works that each gain 3,000 tags fits in a request's memory" {
 // Each tag that's gained or lost takes a rule of its own.
 type TagCount = Int where 0 <= it <= 20_000
 type ViewerCount = Int where 0 <= it <= 50
+type NameCount = Int where 0 <= it <= 100
 
 test "however much a rule does to each work, a page is under 32 MB and the next goes on from it" (
   changed: TagCount,
   viewers: ViewerCount,
+  names: NameCount,
   are_gained: Bool,
 ) {
   set_time_limit(120s)
   (gained, lost) = if are_gained { (changed, 0) } else { (0, changed) }
-  page = heavy_page("0", at => heavy(at, gained, lost, viewers))
+  page = heavy_page("0", at => heavy(at, gained, lost, viewers, names))
   expect json.encode(page).size < 32_000_000
   expect page.checked > 0 and page.items.size == page.checked
   expect (page.next else "200") == "{page.checked}"
