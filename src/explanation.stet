@@ -5,7 +5,10 @@ import json { Json }
 import ./catalog { Catalog, inference_is_exact, reordering_gives_same_tags }
 import ./inference { Finding, could_supply, infer, is_earlier, is_obeyed }
 import ./labels { Decision, Label, Minimum }
-import ./meanings { Effect, Work, bars, calls_for, calls_for_just, effects_of, hides, label_of }
+import ./meanings {
+  Effect, Work, bars, calls_for, calls_for_just, calls_for_an_own_label, effects_of, hides,
+  judges_names_alike, label_of, reordering_judges_names_alike,
+}
 import ./names { Name, Names }
 import ./resolution { Resolution, Resolved, Unresolved, reordering_settles_names_alike, resolve }
 import ./rulebook { Rulebook }
@@ -61,6 +64,7 @@ pub fn explain(catalog: Catalog, submission: Submission) -> Explanation {
 
   claim every one in result.unresolved {
     submission.tags.has(one.name)
+      and one.has_true_doubt()
       and one.candidates.map(candidate => candidate.tag) == catalog.meanings(one.name)
   }
 

@@ -1,7 +1,7 @@
 // Works out what an unresolved shared name does to a work, by trying each of its meanings.
-part meaning_terms
+part meaning_terms, proofs/judging
 
-import ./catalog { Catalog, inference_is_exact }
+import ./catalog { Catalog, inference_is_exact, reordering_leads_alike }
 import ./inference { infer }
 import ./labels { Label }
 import ./names { Name }

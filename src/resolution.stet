@@ -18,6 +18,11 @@ pub type Doubt = unknown | no_clue | conflicting_clues
 
 pub data Unresolved is Json { name: Name, reason: Doubt, candidates: List<Candidate> = [] }
 
+// The name's clues are said to conflict just when its meanings have any.
+pub spec fn Unresolved.has_true_doubt(self) -> Bool {
+  (@reason is :conflicting_clues) == any one in @candidates { not one.clues.is_empty() }
+}
+
 // `certain` has the tags that could serve as clues, and how each was found without a shared name.
 pub data Resolution {
   resolved: List<Resolved> = [],
@@ -62,6 +67,7 @@ pub fn resolve(catalog: Catalog, names: [Name]) -> Resolution {
       and one.candidates.map(candidate => candidate.tag) == catalog.meanings(one.name)
   }
 
+  claim every one in result.unresolved { one.has_true_doubt() }
   claim result.has_founded_clues(catalog)
 
   lookups = look_up(catalog, names)
@@ -77,6 +83,11 @@ pub fn resolve(catalog: Catalog, names: [Name]) -> Resolution {
     if lookup.meanings.size == 1 {
       any one in settled.resolved { one.tag == lookup.meanings[0] and one.clues.is_empty() }
     }
+  }
+
+  prove every lookup in lookups {
+    (any one in settled.resolved { one.name == lookup.name })
+      or (lookup.meanings.size != 1 and any one in settled.unresolved { one.name == lookup.name })
   }
 
   Resolution { ..settled, certain }
@@ -108,6 +119,7 @@ fn settle(catalog: Catalog, lookup: Lookup, certain: Map<TagId, Finding>) -> Out
     :resolved(one) => one.name == lookup.name and lookup.meanings.has(one.tag)
     :unresolved(one) => one.name == lookup.name
       and lookup.meanings.size != 1
+      and one.has_true_doubt()
       and one.candidates.map(candidate => candidate.tag) == lookup.meanings
   }
 
@@ -146,7 +158,7 @@ fn settle_shared(name: Name, candidates: [Candidate]) -> Outcome {
     :resolved(one) => one.name == name
       and not one.clues.is_empty()
       and any candidate in candidates { candidate.tag == one.tag and candidate.clues == one.clues }
-    :unresolved(one) => one.name == name and one.candidates == candidates
+    :unresolved(one) => one.name == name and one.candidates == candidates and one.has_true_doubt()
   }
 
   match candidates.filter(candidate => not candidate.clues.is_empty()) {

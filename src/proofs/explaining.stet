@@ -27,6 +27,86 @@ pub proof fn order_of_rules_never_matters(a: Catalog, b: Catalog, work: Submissi
   }
 }
 
+// It gets the same label and verdicts too.
+pub proof fn order_of_rules_never_changes_verdicts(a: Catalog, b: Catalog, work: Submission) {
+  require a.is_reordering_of(b), identical(a.viewers(), b.viewers())
+  claim if explain(a, work) returns first and explain(b, work) returns second {
+    first.label.value == second.label.value
+      and first.audience.size == second.audience.size
+      and every at, verdict in first.audience { verdict.sees == second.audience[at].sees }
+  }
+
+  if explain(a, work) returns first and explain(b, work) returns second {
+    order_of_rules_never_matters(a, b, work)
+    reordering_settles_names_alike(a, b, in_order(work.tags))
+    named = named_tags(resolve(a, in_order(work.tags)))
+    prove identical(named, named_tags(resolve(b, in_order(work.tags))))
+    reordering_judges_names_alike(a, b, named)
+    label_is_no_higher(a, b, first, second, named)
+    label_is_no_higher(b, a, second, first, named)
+    audience_is_no_wider(a, b, first, second, named, a.viewers())
+    audience_is_no_wider(b, a, second, first, named, a.viewers())
+  }
+}
+
+proof fn label_is_no_higher(
+  a: Catalog,
+  b: Catalog,
+  first: Explanation,
+  second: Explanation,
+  named: [TagId],
+) {
+  require identical(a.tags, b.tags), judges_names_alike(a, b, named)
+  require has_right_label(first.label, first.tags, first.unresolved, named, a)
+  require has_right_label(second.label, second.tags, second.unresolved, named, b)
+  require first.label.chosen == second.label.chosen, first.unresolved == second.unresolved
+  require every tag: TagId { lists(first.tags, tag) == lists(second.tags, tag) }
+  claim first.label.value.rank <= second.label.value.rank
+}
+
+proof fn audience_is_no_wider(
+  a: Catalog,
+  b: Catalog,
+  first: Explanation,
+  second: Explanation,
+  named: [TagId],
+  viewers: [Viewer],
+) {
+  spec label = first.label.value
+
+  require judges_names_alike(a, b, named)
+  require is_audience(first.audience, viewers, label, first.tags, first.unresolved, named, a)
+  require is_audience(second.audience, viewers, label, second.tags, first.unresolved, named, b)
+  require every tag: TagId { lists(first.tags, tag) == lists(second.tags, tag) }
+
+  claim every at, verdict in first.audience {
+    if verdict.sees { second.audience[at].sees }
+  }
+
+  prove every one in second.tags { lists(first.tags, one.tag) }
+}
+
+// Whatever its clues, a name in doubt is never milder than all that it could mean.
+pub proof fn doubt_is_never_harmless(catalog: Catalog, work: Submission, name: Unresolved) {
+  require not name.candidates.is_empty()
+
+  spec named = named_tags(resolve(catalog, in_order(work.tags)))
+  claim if explain(catalog, work) returns explained and explained.unresolved.has(name) {
+    (any one in name.candidates {
+      explained.label.value.rank >= label_of(catalog, one.tag).rank
+    })
+      and every at, viewer in catalog.viewers() {
+        if every one in name.candidates { bars(one.tag, viewer.filter, named, catalog) } {
+          not explained.audience[at].sees
+        }
+      }
+  }
+
+  if explain(catalog, work) returns explained and explained.unresolved.has(name) {
+    calls_for_an_own_label(name, named, catalog)
+  }
+}
+
 // A tag's reason has just the names that were resolved to it, and is a rule if there are none.
 spec fn credits_names(one: ExplainedTag, resolved: [Resolved]) -> Bool {
   (every name in resolved {

@@ -117,3 +117,12 @@ proof fn book_supplies(
     }
   }
 }
+
+pub proof fn reordering_leads_alike(a: Catalog, b: Catalog, given: [TagId]) {
+  require a.is_reordering_of(b)
+  claim every tag: TagId { a.leads_to(given, tag) == b.leads_to(given, tag) }
+
+  prove every found: Map<TagId, Finding> {
+    a.is_outcome(given, found) == b.is_outcome(given, found)
+  }
+}

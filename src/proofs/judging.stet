@@ -1,0 +1,54 @@
+// What follows from the way that an unresolved name is judged.
+part of meanings
+
+// Each meaning brings its own tag, so the name calls for at least the lowest of their own labels.
+pub proof fn calls_for_an_own_label(name: Unresolved, named: [TagId], catalog: Catalog) {
+  require not name.candidates.is_empty(), name.has_true_doubt()
+  claim any one in name.candidates { calls_for(name, label_of(catalog, one.tag), named, catalog) }
+
+  if name.candidates.min_by(one => label_of(catalog, one.tag).rank) is some(lowest) {
+    prove every one in name.candidates { brings(one.tag, one.tag, named, catalog) }
+    prove every one in name.candidates {
+      reaches(one.tag, label_of(catalog, lowest.tag), named, catalog)
+    }
+
+    prove calls_for(name, label_of(catalog, lowest.tag), named, catalog)
+  }
+}
+
+pub spec fn judges_names_alike(a: Catalog, b: Catalog, named: [TagId]) -> Bool {
+  every name: Unresolved {
+    (every label: Label {
+      calls_for(name, label, named, a) == calls_for(name, label, named, b)
+    })
+      and every filter: Filter {
+        hides(name, filter, named, a) == hides(name, filter, named, b)
+      }
+  }
+}
+
+pub proof fn reordering_judges_names_alike(a: Catalog, b: Catalog, named: [TagId]) {
+  require a.is_reordering_of(b)
+  claim judges_names_alike(a, b, named)
+
+  reordering_leads_alike(a, b, named)
+  prove every meaning: TagId {
+    every tag: TagId {
+      brings(meaning, tag, named, a) == brings(meaning, tag, named, b)
+    }
+  } by {
+    reordering_leads_alike(a, b, named + [meaning])
+  }
+
+  prove every meaning: TagId {
+    every label: Label {
+      reaches(meaning, label, named, a) == reaches(meaning, label, named, b)
+    }
+  }
+
+  prove every meaning: TagId {
+    every filter: Filter {
+      bars(meaning, filter, named, a) == bars(meaning, filter, named, b)
+    }
+  }
+}
