@@ -1,59 +1,13 @@
 // Runs the built server with the most rules that it allows, all as large as can be and all applying
 // to one work. That shows what a simulation can't: real sockets and files, time and memory.
 import exec
-import json { Json }
-import settings
+import json
 import tasks
 import web
+import ./helpers { Filter, Rule, Work, call, check, id, ids, log_in, start }
 
 const rule_count = 20_000
 const slow_work_count = 199
-const max_reply = 64 << 20
-
-data Login is Json { name: Text, password: Text }
-data Session is Json { token: Text }
-data Rule is Json { when: List<Text> = [], unless: List<Text> = [], then: Text }
-data Filter is Json { up_to: Text, muted: List<Text> }
-data Work is Json { title: Text, tags: List<Text>, label: Text }
-
-const admin = Login { name: "admin", password: "a long password" }
-
-fn start() -> exec.Child {
-  program = settings.program("PROGRAM") else panic("PROGRAM isn't set")
-  options = exec.Start {
-    output: :pipe,
-    env: [
-      exec.Variable { name: "ADMIN_NAME", value: admin.name },
-      exec.Variable { name: "ADMIN_PASSWORD", value: admin.password },
-    ],
-    overrides: exec.any_environment(),
-  }
-
-  :started(server) = exec.start(program, options) else panic("the server didn't start")
-  if Exec.stream(server, :output)?.next() is none { panic("the server didn't start") }
-  server
-}
-
-fn id(number: Int) -> Text { "t{number}".pad_end(64, '_') }
-
-fn ids(from: Int, count: Size) -> List<Text> { List.filled_by(count, i => id(max(from + i, 0))) }
-
-fn call(api: web.Client, method: Str, path: Url, body: Text, status: Int) -> json.Doc {
-  request = web.Request {
-    method,
-    body: :bytes("application/json", body.bytes),
-    max_body: max_reply,
-    timeout: 60s,
-  }
-
-  :response(response) = api.send(path, request) else panic("{method} got no response")
-  if response.status != status { panic("{method} got {response.status}, and not {status}") }
-  json.parse(response.body)
-}
-
-fn check(holds: Bool, what: Str) {
-  if not holds { panic("it's not true that {what}") }
-}
 
 // Each tag follows from the ten before it, unless a work has one of ten others.
 fn define_chain(api: web.Client) {
@@ -79,9 +33,8 @@ fn define_chain(api: web.Client) {
 }
 
 fn main() {
-  url = settings.url("URL") else panic("URL isn't set")
-  var api = web.Client { site: web.site(url) }, server = start()
-  api.auth = web.bearer_from_secret(api.post_json<Session>("/login", json.encode(admin)).token, url)
+  var server = start()
+  api = log_in()
 
   // These are saved first, while that's quick. Later each takes most of a second to preview.
   slow_work = json.encode(Work { title: "絵", tags: [id(0)], label: "r15" })
