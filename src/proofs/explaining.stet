@@ -40,7 +40,6 @@ pub proof fn order_of_rules_never_changes_verdicts(a: Catalog, b: Catalog, work:
     order_of_rules_never_matters(a, b, work)
     reordering_settles_names_alike(a, b, in_order(work.tags))
     named = named_tags(resolve(a, in_order(work.tags)))
-    prove identical(named, named_tags(resolve(b, in_order(work.tags))))
     reordering_judges_names_alike(a, b, named)
     label_is_no_higher(a, b, first, second, named)
     label_is_no_higher(b, a, second, first, named)
@@ -82,8 +81,6 @@ proof fn audience_is_no_wider(
   claim every at, verdict in first.audience {
     if verdict.sees { second.audience[at].sees }
   }
-
-  prove every one in second.tags { lists(first.tags, one.tag) }
 }
 
 // Whatever its clues, a name in doubt is never milder than all that it could mean.

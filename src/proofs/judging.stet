@@ -5,15 +5,6 @@ part of meanings
 pub proof fn calls_for_an_own_label(name: Unresolved, named: [TagId], catalog: Catalog) {
   require not name.candidates.is_empty(), name.has_true_doubt()
   claim any one in name.candidates { calls_for(name, label_of(catalog, one.tag), named, catalog) }
-
-  if name.candidates.min_by(one => label_of(catalog, one.tag).rank) is some(lowest) {
-    prove every one in name.candidates { brings(one.tag, one.tag, named, catalog) }
-    prove every one in name.candidates {
-      reaches(one.tag, label_of(catalog, lowest.tag), named, catalog)
-    }
-
-    prove calls_for(name, label_of(catalog, lowest.tag), named, catalog)
-  }
 }
 
 pub spec fn judges_names_alike(a: Catalog, b: Catalog, named: [TagId]) -> Bool {

@@ -37,12 +37,10 @@ pub proof fn inference_is_exact(
   require every tag in given { picked_for.has(tag) }, is_right(book.rules, given, found)
   claim every tag: TagId { found.has(tag) == catalog.leads_to(given, tag) }
 
-  prove every tag, _ in found { could_supply(book.rules, picked_for, tag) }
   prove every tag, finding in found {
     if finding.rule is some(id) { catalog.gives(id, tag, found) }
   }
 
-  prove catalog.is_outcome(given, found)
   prove every other: Map<TagId, Finding> {
     every tag: TagId {
       if catalog.is_outcome(given, other) and other.has(tag) { found.has(tag) }
@@ -78,7 +76,6 @@ proof fn outcomes_agree(
         book_supplies(catalog, book, picked_for, given, a, needed)
       }
 
-      prove book.rules.get(id) == rule
       prove every needed in rule.when { b.has(needed) } by {
         outcomes_agree(catalog, book, picked_for, given, a, b, needed)
       }
@@ -121,8 +118,4 @@ proof fn book_supplies(
 pub proof fn reordering_leads_alike(a: Catalog, b: Catalog, given: [TagId]) {
   require a.is_reordering_of(b)
   claim every tag: TagId { a.leads_to(given, tag) == b.leads_to(given, tag) }
-
-  prove every found: Map<TagId, Finding> {
-    a.is_outcome(given, found) == b.is_outcome(given, found)
-  }
 }
