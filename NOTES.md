@@ -1,14 +1,8 @@
 # Notes
 
 ## Open questions
-SPEC.md is a brief, so these were decided without the owner.
-
-- **Which content labels are there?** Four, in rising order: `all_ages`, `r15`, `r18` and `r18g`. A viewer who accepts one accepts those below it, so nobody can ask for `r18g` without `r18`.
-- **What does a shared name mean when a work has both series?** It stays unresolved. The service doesn't guess, and doesn't take both.
-- **Should a rule be able to show a work to more people?** It can, by supplying a tag whose absence another rule needed. The label still never falls below the artist's, and a preview lists such works too.
-- **Are hiragana and katakana the same spelling?** No, since they can name different characters. A curator adds both as aliases.
-- **Who may see a saved work?** Its artist, and any curator whose preview lists it. Viewers are only sample filters, and the service shows them nothing.
-- **Should joining or storage be limited further?** Anyone may join, and the largest works that one artist may save come to about 400 MB of memory. A few dozen accounts could fill a server, which then refuses new works. The alternative is invitations, or a quota in bytes.
+- **Should a preview be able to pass a work that takes too long?** Today that page fails, rather than leave the work out. `?limit=1` helps if several works are slow together, but one that takes over 15 seconds alone stops every preview there, until its artist changes it or curators trim the rules. Any member could save one, but only if the catalog lets hundreds of meanings each set off thousands of rules. The alternative is to list such a work as not checked.
+- **Should a repeat be dropped from `blocked` and from clues too?** A tag that's twice in a rule's `unless`, or twice in a tag's `series`, is listed twice there. It's left, since those parts of the reply weren't to change.
 
 ## Rules that must always hold
 1. I get the same tags, label and verdicts whatever order I type mine in, and whatever order the curators wrote their rules in.
@@ -18,19 +12,25 @@ SPEC.md is a brief, so these were decided without the owner.
 5. A viewer is never said to see a work that's above their limit, or has a tag that they muted. Nor are they if every meaning of one of its unresolved names would bar them.
 6. A preview saves nothing, and lists just the works that saving the rule would hide or reveal.
 7. Only curators change tags, rules and viewers. Only I change my works, and no other artist can read them.
+8. A request that runs out of time fails, and never gives a milder answer.
 
 ## Other rules
+- There are four labels, in rising order: `all_ages`, `r15`, `r18` and `r18g`. A viewer who accepts one accepts those below it, so nobody can ask for `r18g` without `r18`.
 - Spellings are the same name if they differ only in width, case, extra spaces, invisible characters, or 〜 for ～. Control characters and U+FFF9 to U+FFFB count as invisible, U+2800 (blank braille) is a space, and ゛ and ゜ are the wide forms of ﾞ and ﾟ. A space between words still counts, so 初音 ミク and 初音ミク need an alias each.
+- Hiragana and katakana aren't the same spelling, since they can name different characters. A curator adds both as aliases.
+- A name of nothing but control characters, U+2800 or U+FFF9 to U+FFFB isn't refused as blank, since saved data may have one.
 - A tag's id is also one of its names, and can't be another tag's alias, so typing the id always settles a doubt. An alias that an older build saved is ignored if it's now the same name as another tag's id.
-- A name with one meaning always resolves. A shared name resolves if just one of its meanings has a clue: the work has that tag already, or one of its `series`. Otherwise it's unresolved, as `no_clue` or `conflicting_clues`.
+- A name with one meaning always resolves. A shared name resolves if just one of its meanings has a clue: the work has that tag already, or one of its `series`. Otherwise it's unresolved, as `no_clue` or `conflicting_clues`. So it stays unresolved when a work has both series: the service doesn't guess, and doesn't take both.
 - Clues come from names with one meaning, and from rules that have no `unless`. One shared name never settles another.
 - Naming a `series` doesn't add it to a work. That takes a rule.
 - An unresolved name adds no tag and blocks no rule. A shared one is judged by its meanings. A meaning *brings* its own tag, and each tag that the work would gain, by any rule, if that name had resolved to it while the others stayed as they are. Its label is the highest among those tags. It *bars* a viewer if that label is above their limit, or they muted a tag that it brings.
 - With `no_clue`, a name calls for the lowest of its meanings' labels, and hides the work from a viewer if every meaning bars them. With `conflicting_clues`, only the meanings that have clues count. The name calls for the highest of their labels, and hides the work from a viewer if any of them bars that viewer.
 - Rules only add tags, and never remove one that the artist named. Tags may imply each other. A rule needs at least one condition.
+- A rule can show a work to more people, by supplying a tag whose absence another rule needed. A preview lists such works too.
 - A cycle through an absence is refused even if no work could set it off.
 - If several rules support a tag, the reason names one of them. A tag that could be a clue gets a reason that needs no shared name. If that's a rule, any shared names that also mean the tag are listed in the reason's `names`.
 - A saved work keeps only what its artist sent, and is explained by the catalog as it is at each read. So a curator's edit applies to old works at once. An artist may change the label that they chose, in either direction.
+- A saved work may be seen by its artist, and by any curator whose preview lists it. Viewers are only sample filters, and the service shows them nothing.
 - `PUT` replaces a whole definition, and the last one wins. A tag can't be deleted while a rule, a viewer or another tag names it.
 - `hidden_by` gives each reason once: muted tags, then unresolved names, then the label. A name that's typed in two spellings is listed in both, as it is in `unresolved` and `raised_by`.
 - Each label has a built-in viewer of the same name, who mutes nothing and can't be changed.
@@ -41,5 +41,5 @@ SPEC.md is a brief, so these were decided without the owner.
 - An admin may dismiss any admin who was added before them. That makes them an artist at once, on the tokens that they hold too, and their old `ADMIN_NAME` doesn't bring them back. Their works, their edits and the curators that they appointed stay.
 - Dismissing oneself or a later admin, or `PUT /curators` on any admin, gets 409 `is_admin`. Admins that were added before admins could be dismissed count as added together, so none of them can dismiss another.
 - The `role` in a login's reply is 0 for an artist, 1 for a curator, and 2 or more for an admin. A later admin's is higher.
-- A work has at most 100 names of 100 characters, and a title of 200. An artist has at most 10,000 works.
+- A work has at most 100 names of 100 characters, and a title of 200. An artist has at most 10,000 works. There's no quota in bytes, so one artist's works may take about 400 MB of memory. A few dozen accounts could fill a server, which then refuses new works.
 - An id is 1 to 64 of a-z, 0-9, _ and -. There are at most 200,000 tags, each with 50 aliases and 10 series, and 50 meanings for a name. There are at most 20,000 rules, each with 10 tags in `when` and 10 in `unless`, and 50 viewers besides the built-in ones, each muting 100 tags.

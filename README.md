@@ -66,6 +66,20 @@ api $ADMIN POST /rules/oni/preview '{"when":["rem_rezero"],"then":"blood"}'
 api $ADMIN PUT /rules/circular '{"when":["original"],"then":"fanart"}'
 ```
 
+## Unresolved names
+
+A shared name that stays unresolved adds no tag, but each of its meanings is tried with all the rules. With no clue, the name raises the label or hides the work as far as every meaning would. With conflicting clues, it does so as far as any meaning with a clue would. `raised_by` and `hidden_by` then give it as `{"unresolved_name":"レム"}`. NOTES.md has the exact rule.
+
+**Names are tried one at a time,** so what only two unresolved names would bring together is missed.
+
+Each meaning takes a pass over the rules that could apply to the work. A request that runs out of time fails with a 5xx and saves nothing, and never gives a milder answer. These were measured on the built server:
+
+| The work's unresolved names | The rules | Time |
+|-|-|-|
+| 100, with 50 meanings each | One for each meaning | 0.04 s |
+| 1, with 50 meanings | Each meaning sets off nearly 20,000 of the largest | 2 to 3 s |
+| 100, with 50 meanings each | The same, which is the largest case allowed | It would take about 5 minutes, so it fails after 30 s |
+
 ## Routes
 
 | Route | Who | Body |
@@ -85,7 +99,7 @@ api $ADMIN PUT /rules/circular '{"when":["original"],"then":"fanart"}'
 
 Labels rise from `all_ages` through `r15` and `r18` to `r18g`. A refused edit gets 409, with an `error` code and a `message`.
 
-Lists and previews come in pages, of `?limit=` items. Pass a page's `next` as `?from=` until it's null. A preview's page also ends once it cites about 100,000 tags and viewers, or after about five seconds, which was some 17,000 ordinary works when measured. So **an empty page isn't the last unless `next` is null.**
+Lists and previews come in pages, of `?limit=` items. Pass a page's `next` as `?from=` until it's null. A preview's page also ends once it cites about 100,000 tags and viewers, where a name counts as eight, or after about five seconds, which was some 17,000 ordinary works when measured. So **an empty page isn't the last unless `next` is null.**
 
 ## What's proved, and what isn't
 
@@ -93,12 +107,13 @@ The proofs are about calls that return, and trust sign-in and the store.
 
 Proved of the explanation that the routes work out, for any catalog:
 - It's the same whatever order the artist's names are in.
-- Its tags and unresolved names are the same whatever order the rules were saved in, and whatever their ids, even with shared names. The rule that's given as a reason may differ.
+- Its tags, its unresolved names, its label and who sees it are the same whatever order the rules were saved in, and whatever their ids, even with shared names. The rule that's given as a reason may differ.
 - The work gets every tag that any saved rule calls for. Each of its tags is a meaning of a name that the artist typed, or comes from a saved rule whose conditions are met. Those reasons never go in a circle, even through the clues that settled a shared name.
 - No name is lost. One with a single meaning always gives its tag, and an unresolved one lists all its meanings. Finding a name's meanings from its spelling is only tested.
 - The blocked rules are just those whose `when` is met and whose tag the work lacks, each with the tags that stopped it.
-- The label is exactly the highest of the artist's, those of the work's tags, and the lowest that each unresolved name could mean. If it's raised, a true reason is given.
-- Each viewer, including all that curators saved, is said to see the work just when its label is within their limit and they muted none of its tags. If it's hidden, the reasons given are just that label or those tags.
+- The label is exactly the highest of the artist's, those of the work's tags, and those that its unresolved names call for, by all that their meanings would bring. If it's raised, a true reason is given.
+- Each viewer, including all that curators saved, is said to see the work just when its label is within their limit, they muted none of its tags, and no unresolved name hides it from them. The reasons given are just that label, those tags and those names, each once. Their order is only tested.
+- A viewer is never said to see a work if every meaning of one of its unresolved names would bar them. The label is never below the lowest of those meanings' own labels.
 
 Proved of one step:
 - Given a shared name's meanings and their clues, it resolves just when one alone has a clue, and to that one. Which of a work's tags count as clues is only tested.
@@ -119,6 +134,7 @@ Only tested:
 - That an explanation never panics, that no harmless rule is refused, and that a refusal's cycle is a real one.
 - Settling shared names from start to finish, the order of the labels, and the built-in viewers. Whole explanations and a rule's impact are compared with a slow model, src/model.tests, on generated catalogs.
 - That the preview route lists just the works whose audience changes when the rule is then saved, and that its pages cover each work once, whether they end by size or by time, and fit in memory.
+- That a request that runs out of time fails. test/shared_names.stet tries a save and a preview on the built server, with 100 names of 50 meanings each.
 - That no reply tells another artist of a work, as by a count or a refusal.
 - Matching spellings, keeping a tag that's in use, paging, the replies that routes send, the roles that they ask for, which admin may dismiss which, simultaneous edits, and keeping data through crashes and disk faults.
 - The limits. test/run.stet runs the built server with 20,000 of the largest rules, all applying to one work. Other tests bound the work of inference, in any order of the rules and with tags that imply each other.
