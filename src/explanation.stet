@@ -6,7 +6,7 @@ import ./catalog { Catalog, inference_is_exact, reordering_gives_same_tags }
 import ./inference { Finding, could_supply, infer, is_earlier, is_obeyed }
 import ./labels { Decision, Label, Minimum }
 import ./meanings {
-  Effect, Work, bars, calls_for, calls_for_just, calls_for_an_own_label, effects_of, hides,
+  Effect, WorkTags, bars, calls_for, calls_for_just, calls_for_an_own_label, effects_of, hides,
   judges_names_alike, label_of, reordering_judges_names_alike,
 }
 import ./names { Name, Names }
@@ -222,7 +222,7 @@ fn judge(
   claim result.0.chosen == chosen and has_right_label(result.0, tags, unresolved, named, catalog)
   claim is_audience(result.1, catalog.viewers(), result.0.value, tags, unresolved, named, catalog)
 
-  work = Work {
+  work = WorkTags {
     named: resolution.resolved.map(one => one.tag),
     tags: Set.of(tags.map(one => one.tag)),
   }

@@ -59,7 +59,7 @@ pub spec fn hides(name: Unresolved, filter: Filter, named: [TagId], catalog: Cat
   }
 }
 
-pub spec fn Work.is_right(self, catalog: Catalog) -> Bool {
+pub spec fn WorkTags.is_right(self, catalog: Catalog) -> Bool {
   every tag: TagId { @tags.has(tag) == catalog.leads_to(@named, tag) }
 }
 

@@ -6,12 +6,11 @@ import ./inference { infer }
 import ./labels { Label }
 import ./names { Name }
 import ./resolution { Unresolved }
-import ./rulebook { Rulebook }
 import ./tags { TagId }
 import ./viewers { Filter, Viewer }
 
 // `named` has the tags that the work's other names resolved to, and `tags` all that it has.
-pub data Work { named: List<TagId>, tags: Set<TagId> }
+pub data WorkTags { named: List<TagId>, tags: Set<TagId> }
 
 // The label that a name calls for, and whether it hides the work from each viewer.
 pub data Effect { name: Name, label: Label, hides: List<Bool> }
@@ -22,7 +21,7 @@ data Trial { label: Label, bars: List<Bool> }
 // Each shared name is tried on its own, while the others stay as they are.
 pub fn effects_of(
   names: [Unresolved],
-  work: Work,
+  work: WorkTags,
   catalog: Catalog,
   viewers: [Viewer],
 ) -> List<Effect> {
@@ -40,7 +39,7 @@ pub fn effects_of(
 }
 
 // Returns none for an unknown name.
-fn effect_of(name: Unresolved, work: Work, catalog: Catalog, viewers: [Viewer]) -> Effect? {
+fn effect_of(name: Unresolved, work: WorkTags, catalog: Catalog, viewers: [Viewer]) -> Effect? {
   proved require work.is_right(catalog)
   claim (result is none) == name.candidates.is_empty()
   claim if result is some(effect) { effect.is_of(name, work.named, catalog, viewers) }
@@ -63,7 +62,7 @@ fn effect_of(name: Unresolved, work: Work, catalog: Catalog, viewers: [Viewer]) 
 }
 
 // Picking and staging the rules takes much longer than applying them, so the meanings share a book.
-fn try_each(meanings: [TagId], work: Work, catalog: Catalog, viewers: [Viewer]) -> List<Trial> {
+fn try_each(meanings: [TagId], work: WorkTags, catalog: Catalog, viewers: [Viewer]) -> List<Trial> {
   proved require work.is_right(catalog)
   claim result.size == meanings.size
   claim every at, meaning in meanings { result[at].is_of(meaning, work.named, catalog, viewers) }
