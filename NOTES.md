@@ -1,8 +1,7 @@
 # Notes
 
 ## Open questions
-- **Should a preview be able to pass a work that takes too long?** Today that page fails, rather than leave the work out. `?limit=1` helps if several works are slow together, but one that takes over 15 seconds alone stops every preview there, until its artist changes it or curators trim the rules. Any member could save one, but only if the catalog lets hundreds of meanings each set off thousands of rules. The alternative is to list such a work as not checked.
-- **Should a repeat be dropped from `blocked` and from clues too?** A tag that's twice in a rule's `unless`, or twice in a tag's `series`, is listed twice there. It's left, since those parts of the reply weren't to change.
+None.
 
 ## Rules that must always hold
 1. I get the same tags, label and verdicts whatever order I type mine in, and whatever order the curators wrote their rules in.
@@ -10,9 +9,12 @@
 3. A rule that would make a tag depend on its own absence is refused, and changes nothing.
 4. My work's label is never lower than the one I chose, or than the lowest of an unresolved name's meanings' own labels.
 5. A viewer is never said to see a work that's above their limit, or has a tag that they muted. Nor are they if every meaning of one of its unresolved names would bar them.
-6. A preview saves nothing, and lists just the works that saving the rule would hide or reveal.
+6. A preview saves nothing, and lists just the works that saving the rule or the change would hide or reveal, unless I ask it to show all.
 7. Only curators change tags, rules and viewers. Only I change my works, and no other artist can read them.
 8. A request that runs out of time fails, and never gives a milder answer.
+9. A change is saved whole or not at all. Nobody ever sees part of one, even after a crash, and a refused one changes nothing.
+10. No change leaves a tag depending on its own absence, or a definition that names a missing tag.
+11. If I preview and save a change with the same `version`, it's either refused as stale, or does to each work that's unedited since just what the preview said.
 
 ## Other rules
 - There are four labels, in rising order: `all_ages`, `r15`, `r18` and `r18g`. A viewer who accepts one accepts those below it, so nobody can ask for `r18g` without `r18`.
@@ -33,10 +35,15 @@
 - A saved work may be seen by its artist, and by any curator whose preview lists it. Viewers are only sample filters, and the service shows them nothing.
 - `PUT` replaces a whole definition, and the last one wins. A tag can't be deleted while a rule, a viewer or another tag names it.
 - `hidden_by` gives each reason once: muted tags, then unresolved names, then the label. A name that's typed in two spellings is listed in both, as it is in `unresolved` and `raised_by`.
+- A tag that's twice in a rule's `unless`, or twice in a tag's `series`, is listed twice in `blocked` or in the clues.
 - Each label has a built-in viewer of the same name, who mutes nothing and can't be changed.
 - A preview stands in for the saved rule with the same id, and is refused just as saving would be. It leaves out works whose audience wouldn't change. Each page sees the data as it is then.
+- A preview's page that runs out of time fails, rather than leave a work out. So a work that takes over 15 seconds alone stops every preview there, until its artist changes it or curators trim the rules.
+- A change's `version` may be left out, but null gets 400, so that a client's slip can't turn the check off.
+- If a change leaves too many tags, rules or viewers, `at` is one that it adds. For a cycle, it's one of the change's rules that's in the `cycle`.
+- A change's names are checked only for the tags that it defines, as for `PUT`. So a clash that an older build saved doesn't stop other changes.
 - A `?from=` that isn't a page's `next` gets the first page of a list or a preview, and not an error.
-- A write that's repeated with the same `idempotency-key` is done once. The repeat gets the first reply, or 409 `already_done` if that was too large to keep.
+- A write that's repeated with the same `idempotency-key` is done once, and so moves the version once. The repeat gets the first reply, or 409 `already_done` if that was too large to keep.
 - Anyone may join as an artist, under any name that's free. One that looks like an e-mail address isn't checked, so it says nothing of who they are. Leaving deletes a member's works, and keeps what they curated.
 - An admin may dismiss any admin who was added before them. That makes them an artist at once, on the tokens that they hold too, and their old `ADMIN_NAME` doesn't bring them back. Their works, their edits and the curators that they appointed stay.
 - Dismissing oneself or a later admin, or `PUT /curators` on any admin, gets 409 `is_admin`. Admins that were added before admins could be dismissed count as added together, so none of them can dismiss another.
