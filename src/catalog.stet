@@ -61,6 +61,7 @@ pub type Catalog {
   pub readonly tags: store.Table<TagId, Tag, store.InMemory, TagIndexes> = store.Table(),
   pub readonly rules: store.Table<RuleId, Rule, store.InMemory, RuleIndexes> = store.Table(),
   filters: store.Table<ViewerId, Filter> = store.Table(),
+  pub readonly version: Int = 0,  // Each accepted edit adds one, even if it alters nothing.
 }
 
 pub Catalog is store.Tables
@@ -68,8 +69,9 @@ pub Catalog is store.Tables
 pub fn Catalog.new() -> Catalog { Catalog {} }
 
 pub fn Catalog.is_unchanged_since(self, before: Catalog) -> Bool {
-  Catalog { tags, rules, filters } = self  // A new table won't compile until it's listed here.
-  tags.all_changes(before.tags, (_, _, _) => false)
+  Catalog { tags, rules, filters, version } = self  // A new field won't compile until it's here.
+  version == before.version
+    and tags.all_changes(before.tags, (_, _, _) => false)
     and rules.all_changes(before.rules, (_, _, _) => false)
     and filters.all_changes(before.filters, (_, _, _) => false)
 }
@@ -108,6 +110,7 @@ pub fn Catalog.put_tag(edit self, id: TagId, take tag: Tag) {
   }
 
   @tags.put(id, tag)
+  @version += 1
 }
 
 pub fn Catalog.remove_tag(edit self, id: TagId) {
@@ -122,6 +125,7 @@ pub fn Catalog.remove_tag(edit self, id: TagId) {
   }
 
   @tags.remove(id)
+  @version += 1
 }
 
 fn Catalog.check_defined(self, tags: [TagId]) {
@@ -153,7 +157,7 @@ pub fn Catalog.put_rule(edit self, id: RuleId, take rule: Rule) {
     @rules.row(id) == old rule and @rules.differs_only_at(old @rules, id)
   }
 
-  claim identical(self, Catalog { ..old self, rules: @rules })
+  claim identical(self, Catalog { ..old self, rules: @rules, version: @version })
 
   if not @rules.has(id) and @rules.size() >= max_rules {
     fail refusals.limit_reached(max_rules, "rules")
@@ -168,6 +172,7 @@ pub fn Catalog.put_rule(edit self, id: RuleId, take rule: Rule) {
   _book = Rulebook.of(affected) catch cycle { fail refusals.depends_on_own_absence(cycle) }
 
   @rules.put(id, rule)
+  @version += 1
   prove if before.has_no_cycle() { @has_no_cycle() } by {
     prove every chain: List<Dependency> { not @has_cycle(chain) } by {
       checking_affected_rules_is_enough(before, self, id, new, reached, _book, chain)
@@ -179,6 +184,7 @@ pub fn Catalog.remove_rule(edit self, id: RuleId) {
   claim if (old self).has_no_cycle() { @has_no_cycle() }
 
   @rules.remove(id)
+  @version += 1
 }
 
 fn Catalog.rules_that_test(self, tag: TagId) -> List<RuleId> {
@@ -330,11 +336,13 @@ pub fn Catalog.put_viewer(edit self, id: ViewerId, take filter: Filter) {
 
   @check_defined(filter.muted)
   @filters.put(id, filter)
+  @version += 1
 }
 
 pub fn Catalog.remove_viewer(edit self, id: ViewerId) {
   check_not_built_in(id)
   @filters.remove(id)
+  @version += 1
 }
 
 fn check_not_built_in(id: ViewerId) {

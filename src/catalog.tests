@@ -105,3 +105,23 @@ test "a full catalog takes no more tags, though its own can be replaced" {
   catalog.put_tag("t0", Tag { label: :r15 })
   expect catalog.put_tag("more", Tag {}) fails Refusal { error: :limit_reached, .. }
 }
+
+test "the version counts each accepted edit, even one that alters nothing" {
+  var catalog = Catalog()
+  expect catalog.version == 0
+  for _ in 0..2 {
+    catalog.put_tag("a", Tag {})
+    catalog.put_rule("same", rule("a > a"))
+    catalog.put_viewer("teen", Filter { up_to: :r15 })
+  }
+
+  expect catalog.remove_tag("a") fails Refusal { .. }
+  expect catalog.put_rule("loop", rule("!a > a")) fails Refusal { .. }
+  expect catalog.remove_viewer("r15") fails Refusal { .. }
+  expect catalog.version == 6
+
+  catalog.remove_viewer("teen")
+  catalog.remove_rule("same")
+  catalog.remove_tag("a")
+  expect catalog.version == 9
+}

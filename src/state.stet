@@ -43,6 +43,12 @@ pub State is saved_state.Stored {
     kept_by_curator = tx.keeps_rule("only curators change the catalog", by_curator)
     proved require kept_by_curator
 
+    // So two requests that see the same version see the same catalog.
+    counted =
+      catalog.version == before.catalog.version + 1 or catalog.is_unchanged_since(before.catalog)
+    kept_counted = tx.keeps_rule("the version rises by one whenever the catalog changes", counted)
+    proved require kept_counted
+
     only_own = works.all_changes(before.works, ((artist, _), _, _) => artist == tx.user_id)
     kept_only_own = tx.keeps_rule("an artist changes only their own works", only_own)
     proved require kept_only_own

@@ -30,6 +30,16 @@ test "only curators change the catalog" {
     == is_curator
 }
 
+test "the catalog can't change without its version rising by just one" {
+  edits = each(0..4)
+  is_kept = is_allowed("ann", roles.curator, state => {
+    state.catalog = Catalog()  // The one that this replaces is at version 1.
+    for _ in 0..edits { state.catalog.put_tag("dog", Tag {}) }
+  })
+
+  expect is_kept == (edits == 2)
+}
+
 test "an artist changes only their own works, and a curator is no exception" {
   role = each(roles.artist, roles.admin)
   expect is_allowed("ann", role, state => state.works.remove(("ann", "0")))
