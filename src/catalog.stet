@@ -1,8 +1,9 @@
 // All that the curators maintain. Only this module can edit the tables, so every edit is checked
 // here.
-part proofs/outcomes, proofs/picking, proofs/saving
+part catalog_changes, proofs/outcomes, proofs/picking, proofs/saving
 
 import server/store
+import ./changes { Change }
 import ./inference {
   Finding, could_supply, infer, is_earlier, is_obeyed, is_right, order_never_matters,
 }
@@ -93,13 +94,19 @@ fn Catalog.tags_with_key(self, key: Str) -> List<TagId> {
   @tags.all_with_key(it => it.name, key).keys()
 }
 
-// Tags may share an alias. They never share an id, so an artist can always say just which they
-// mean.
 pub fn Catalog.put_tag(edit self, id: TagId, take tag: Tag) {
   if not @tags.has(id) and @tags.size() >= max_tags {
     fail refusals.limit_reached(max_tags, "tags")
   }
 
+  @check_tag(id, tag)
+  @tags.put(id, tag)
+  @version += 1
+}
+
+// Tags may share an alias. They never share an id, so an artist can always say just which they
+// mean.
+fn Catalog.check_tag(self, id: TagId, tag: Tag) {
   @check_defined(tag.series.filter(series => series != id))
   for key in tag.name_keys(id) {
     others = @tags_with_key(key).filter(other => other != id)
@@ -108,12 +115,15 @@ pub fn Catalog.put_tag(edit self, id: TagId, take tag: Tag) {
       fail refusals.limit_reached(max_meanings, "tags named {key}")
     }
   }
-
-  @tags.put(id, tag)
-  @version += 1
 }
 
 pub fn Catalog.remove_tag(edit self, id: TagId) {
+  @check_unused(id)
+  @tags.remove(id)
+  @version += 1
+}
+
+fn Catalog.check_unused(self, id: TagId) {
   rules = @rules_that_test(id) + @rules.all_with_key(it => it.then, id).keys()
   if rules.first() is some(rule) { fail refusals.tag_in_use(id, "the rule {rule}") }
 
@@ -123,9 +133,6 @@ pub fn Catalog.remove_tag(edit self, id: TagId) {
   if @viewers().first_where(one => one.filter.muted.has(id)) is some(viewer) {
     fail refusals.tag_in_use(id, "the viewer {viewer.id}")
   }
-
-  @tags.remove(id)
-  @version += 1
 }
 
 fn Catalog.check_defined(self, tags: [TagId]) {
@@ -163,7 +170,7 @@ pub fn Catalog.put_rule(edit self, id: RuleId, take rule: Rule) {
     fail refusals.limit_reached(max_rules, "rules")
   }
 
-  @check_defined(rule.when + rule.unless + [rule.then])
+  @check_defined(rule.tags())
 
   // The saved rules have no cycle, so a new one has to lead from this rule's tag back to this rule.
   var affected = @rules_affected_by(rule.then)

@@ -1,6 +1,7 @@
-// Why an edit to the catalog was refused.
+// Why an edit or a change to the catalog was refused.
 import json { Json }
 import server/http
+import ./changes { EditId }
 import ./rulebook { Cycle }
 import ./tag_rules { Dependency }
 
@@ -11,8 +12,17 @@ pub type Code =
   | tag_in_use
   | depends_on_own_absence
   | built_in
+  | not_found
+  | stale
 
-pub data Refusal is Json { error: Code, message: Text, cycle: List<Dependency>? = none }
+pub data Refusal is Json {
+  error: Code,
+  message: Text,
+  cycle: List<Dependency>? = none,
+  at: EditId? = none,  // For a change, one of its edits that takes part in the fault.
+}
+
+pub fn Refusal.blaming(take self, take at: EditId) -> Refusal { Refusal { ..self, at } }
 
 pub fn Refusal.to_response(self) -> http.Response { http.json(409, json.encode(self)) }
 
@@ -42,4 +52,18 @@ pub fn depends_on_own_absence(cycle: Cycle) -> Refusal {
 
 pub fn built_in(id: Str) -> Refusal {
   Refusal { error: :built_in, message: "The viewer {id} is built in, and can't be changed." }
+}
+
+pub fn not_found(take at: EditId) -> Refusal {
+  missing = match at {
+    :tag(id) => "tag {id}"
+    :rule(id) => "rule {id}"
+    :viewer(id) => "viewer {id}"
+  }
+
+  Refusal { error: :not_found, message: "There's no {missing} to delete.", at }
+}
+
+pub fn stale(current: Int) -> Refusal {
+  Refusal { error: :stale, message: "The catalog is now at version {current}." }
 }

@@ -8,6 +8,8 @@ pub type RuleId = Id
 pub data Rule is Json { when: TagIds = [], unless: TagIds = [], then: TagId }
   where not when.is_empty() or not unless.is_empty(), "needs a tag in `when` or `unless`"
 
+pub fn Rule.tags(self) -> List<TagId> { @when + @unless + [@then] }
+
 // Which rules to apply: all of them, or only those that have no `unless`.
 pub type Kind = any_rule | presence_only
 
