@@ -5,6 +5,7 @@ import json { Json }
 import server/http { Request, Response, SignedIn, Staff }
 import server/verbs { Verbs }
 import ./catalog { Catalog }
+import ./changes { Change }
 import ./paging { Page, Wanted }
 import ./refusals { Refusal }
 import ./state { database }
@@ -32,6 +33,9 @@ pub fn add_routes(edit router: http.Router<Text>) {
   // allow(mass-assignment): a curator sets every field of a filter.
   router.write("PUT /viewers/:id", put_viewer)
   router.write("DELETE /viewers/:id", delete_viewer)
+
+  // allow(mass-assignment): a curator sets every field of each definition.
+  router.write("POST /changes", save_change)
 }
 
 // A definition, with its id beside its own fields.
@@ -40,7 +44,7 @@ Entry<T: Json> is Json
 
 fn entry<T>(id: Str, take definition: T) -> Entry<T> { Entry { id, definition: Flat(definition) } }
 
-// Makes one edit. If the catalog refuses it, nothing is saved and the curator is told why.
+// Makes one edit or change. If it's refused, nothing is saved and the curator is told why.
 fn edit_catalog(
   curator: Staff<Text>,
   request: Request,
@@ -123,5 +127,14 @@ fn delete_viewer(curator: Staff<Text>, request: Request, id: ViewerId) -> Respon
     if not catalog.viewers().any(viewer => viewer.id == id) { fail error.not_found() }
     catalog.remove_viewer(id)
     http.empty(204)
+  })
+}
+
+data Saved is Json { version: Int }
+
+fn save_change(curator: Staff<Text>, request: Request, change: Change) -> Response {
+  edit_catalog(curator, request, catalog => {
+    catalog = catalog.after(change)
+    http.json_of(200, Saved { version: catalog.version })
   })
 }
