@@ -1,10 +1,15 @@
-// What a change to the catalog would do to one work's audience.
+// What a change to the catalog would do to one work.
 import json { Json }
 import ./catalog { Catalog }
 import ./explanation { Explanation, Submission, explain, lists }
 import ./labels { Label }
+import ./names { Name }
 import ./tags { TagId }
 import ./viewers { Verdict, ViewerId }
+
+// Which works to list: those whose audience would change, or also those whose tags or unresolved
+// names would.
+pub type Show = audience | all
 
 pub data Impact is Json {
   hidden_from: List<Verdict>,
@@ -14,6 +19,9 @@ pub data Impact is Json {
   lost_tags: List<TagId>,
   label_before: Label,
   label_after: Label,
+  // A rule's preview leaves these two out.
+  newly_unresolved: List<Name>? = none,
+  newly_resolved: List<Name>? = none,
 }
 
 // A name can take eight times as many bytes as an id.
@@ -21,33 +29,42 @@ const name_weight = 8
 
 // How many tags, viewers and labels its lists cite, with each name counted as several.
 pub fn Impact.weight(self) -> Int {
-  @gained_tags.size + @lost_tags.size + @revealed_to.size + @hidden_from.sum(verdict => {
+  names = (@newly_unresolved?.size else 0) + (@newly_resolved?.size else 0)
+  hidden = @hidden_from.sum(verdict => {
     1 + verdict.hidden_by.sum(reason => if reason is :unresolved_name(_) { name_weight } else { 1 })
   })
+
+  @gained_tags.size + @lost_tags.size + @revealed_to.size + hidden + names * name_weight
+}
+
+// Viewers are matched by id. One who's new counts as having seen the work.
+spec fn saw(before: [Verdict], viewer: ViewerId) -> Bool {
+  not any verdict in before { verdict.viewer == viewer and not verdict.sees }
 }
 
 spec fn has_same_audience(before: Explanation, after: Explanation) -> Bool {
-  before.audience.size == after.audience.size
-    and every at, verdict in after.audience { verdict.sees == before.audience[at].sees }
+  every verdict in after.audience { verdict.sees == saw(before.audience, verdict.viewer) }
+}
+
+spec fn is_unresolved(name: Name, work: Explanation) -> Bool {
+  any one in work.unresolved { one.name == name }
+}
+
+spec fn has_same_tags_and_names(before: Explanation, after: Explanation) -> Bool {
+  (every tag: TagId { lists(before.tags, tag) == lists(after.tags, tag) })
+    and every name: Name { is_unresolved(name, before) == is_unresolved(name, after) }
 }
 
 // The work is hidden from just those who saw it and no longer would, and revealed to just those who
 // didn't see it and now would.
 spec fn has_right_viewers(impact: Impact, before: [Verdict], after: [Verdict]) -> Bool {
-  before.size == after.size
-    and (every at, verdict in after {
-      if before[at].sees and not verdict.sees { impact.hidden_from.has(verdict) }
-    })
-    and (every hidden in impact.hidden_from {
-      not hidden.sees and any at, verdict in after { verdict == hidden and before[at].sees }
-    })
-    and (every at, verdict in after {
-      if verdict.sees and not before[at].sees { impact.revealed_to.has(verdict.viewer) }
-    })
-    and every viewer in impact.revealed_to {
-      any at, verdict in after {
-        verdict.viewer == viewer and verdict.sees and not before[at].sees
-      }
+  (every verdict: Verdict {
+    impact.hidden_from.has(verdict)
+      == (after.has(verdict) and not verdict.sees and saw(before, verdict.viewer))
+  })
+    and every viewer: ViewerId {
+      impact.revealed_to.has(viewer)
+        == (not saw(before, viewer) and any one in after { one.viewer == viewer and one.sees })
     }
 }
 
@@ -57,34 +74,70 @@ spec fn has_just_tags_only_in(tags: [TagId], one: Explanation, other: Explanatio
   }
 }
 
-spec fn is_impact(found: Impact?, before: Explanation, after: Explanation) -> Bool {
-  impact = found else return has_same_audience(before, after)
-  not has_same_audience(before, after)
-    and has_right_viewers(impact, before.audience, after.audience)
+spec fn has_just_names_only_in(names: [Name], one: Explanation, other: Explanation) -> Bool {
+  every name: Name {
+    names.has(name) == (is_unresolved(name, one) and not is_unresolved(name, other))
+  }
+}
+
+spec fn is_impact(impact: Impact, before: Explanation, after: Explanation) -> Bool {
+  has_right_viewers(impact, before.audience, after.audience)
     and has_just_tags_only_in(impact.gained_tags, after, before)
     and has_just_tags_only_in(impact.lost_tags, before, after)
     and impact.label_before == before.label.value
     and impact.label_after == after.label.value
 }
 
-// Returns none if the same viewers would see the work. Both catalogs have the same viewers.
-pub fn of_change(current: Catalog, proposed: Catalog, work: Submission) -> Impact? {
-  claim is_impact(result, explain(current, work), explain(proposed, work))
+// Returns none if the same viewers would see the work.
+pub fn of_rule(current: Catalog, proposed: Catalog, work: Submission) -> Impact? {
+  spec was = explain(current, work)
+  spec will_be = explain(proposed, work)
+  claim (result is none) == has_same_audience(was, will_be)
+  claim if result is some(impact) { is_impact(impact, was, will_be) }
 
-  compare(explain(current, work), explain(proposed, work))
+  compare(explain(current, work), explain(proposed, work), :audience)
 }
 
-fn compare(before: Explanation, after: Explanation) -> Impact? {
-  require before.audience.size == after.audience.size
-  claim is_impact(result, before, after)
+// Returns none if the work isn't to be listed.
+pub fn of_change(current: Catalog, proposed: Catalog, work: Submission, show: Show) -> Impact? {
+  spec was = explain(current, work)
+  spec will_be = explain(proposed, work)
+  claim (result is none)
+    == (has_same_audience(was, will_be)
+      and (show is :audience or has_same_tags_and_names(was, will_be)))
 
+  claim if result is some(found) {
+    is_impact(found, was, will_be)
+      and found.newly_unresolved is some(entering)
+      and has_just_names_only_in(entering, will_be, was)
+      and found.newly_resolved is some(leaving)
+      and has_just_names_only_in(leaving, was, will_be)
+  }
+
+  (before, after) = (explain(current, work), explain(proposed, work))
+  impact = Impact {
+    ..try compare(before, after, show),
+    newly_unresolved: unresolved_only_in(after, before),
+    newly_resolved: unresolved_only_in(before, after),
+  }
+
+  if impact.weight() == 0 { none } else { impact }  // That is, if all its lists are empty.
+}
+
+// Gives up early on a work whose audience stays the same, unless all are to be shown.
+fn compare(before: Explanation, after: Explanation, show: Show) -> Impact? {
+  claim (result is none) == (show is :audience and has_same_audience(before, after))
+  claim if result is some(impact) { is_impact(impact, before, after) }
+
+  // An added viewer isn't among these, and so counts as having seen the work.
+  barred = Set.of(before.audience.filter_map(one => if one.sees { none } else { one.viewer }))
   var hidden_from = List<Verdict>(), revealed_to = List<ViewerId>()
-  for at, verdict in after.audience {
-    if verdict.sees == before.audience[at].sees { continue }
+  for verdict in after.audience {
+    if verdict.sees != barred.has(verdict.viewer) { continue }
     if verdict.sees { revealed_to.push(verdict.viewer) } else { hidden_from.push(verdict) }
   }
 
-  if hidden_from.is_empty() and revealed_to.is_empty() { return none }
+  if show is :audience and hidden_from.is_empty() and revealed_to.is_empty() { return none }
   Impact {
     hidden_from,
     revealed_to,
@@ -100,4 +153,11 @@ fn tags_only_in(one: Explanation, other: Explanation) -> List<TagId> {
 
   others = Set.of(other.tags.map(explained => explained.tag))
   one.tags.map(explained => explained.tag).filter(tag => not others.has(tag))
+}
+
+fn unresolved_only_in(one: Explanation, other: Explanation) -> List<Name> {
+  claim has_just_names_only_in(result, one, other)
+
+  others = Set.of(other.unresolved.map(unresolved => unresolved.name))
+  one.unresolved.map(unresolved => unresolved.name).filter(name => not others.has(name))
 }

@@ -1,3 +1,5 @@
+import json
+import ./changes { Change }
 import ./model { CatalogSketch, Model, WorkSketch }
 import ./names { Name }
 import ./samples {
@@ -18,7 +20,7 @@ fn moderated(rules: [tag_rules.Rule]) -> Catalog {
 test "one rule can hide a work from some viewers and reveal it to others" {
   rules = [rule("a !f > e"), rule("a > f")]
   work = Submission { tags: ["a"], label: :r15 }
-  expect of_change(moderated(rules[..1]), moderated(rules), work) == Impact {
+  expect of_rule(moderated(rules[..1]), moderated(rules), work) == Impact {
     hidden_from: [Verdict { viewer: "no_f", sees: false, hidden_by: [:muted_tag("f")] }],
     revealed_to: ["r15"],
     gained_tags: ["f"],
@@ -30,7 +32,7 @@ test "one rule can hide a work from some viewers and reveal it to others" {
 
 test "a work that's already hidden isn't listed" {
   work = Submission { tags: ["a"], label: :r18 }
-  expect of_change(moderated([]), moderated([rule("a > e")]), work) is none
+  expect of_rule(moderated([]), moderated([rule("a > e")]), work) is none
 }
 
 fn model_audience(tags: [Text]) -> List<Text> {
@@ -50,7 +52,7 @@ test "a rule's impact is the model's" (sketches: List<Sketch>, letters: [Letter;
   for count in 0..rules.size {
     before = model_audience(model_tags(rules[..count], letters))
     after = model_audience(model_tags(rules[..count + 1], letters))
-    if of_change(moderated(rules[..count]), moderated(rules[..count + 1]), work) is some(impact) {
+    if of_rule(moderated(rules[..count]), moderated(rules[..count + 1]), work) is some(impact) {
       expect impact.hidden_from.map(one => "{one.viewer}") == before.filter(id => not after.has(id))
       expect impact.revealed_to.map(id => "{id}") == after.filter(id => not before.has(id))
     } else {
@@ -74,7 +76,7 @@ test "adding or replacing a rule has the model's impact, with shared names and a
     proposed.put_rule("r{at}", proposal.to_rule())
     for work in works.map(one => one.to_submission()) {
       (before, after) = (model.explain(work), Model { ..model, rules }.explain(work))
-      found = of_change(current, proposed, work)
+      found = of_rule(current, proposed, work)
       expect (found is none) == (before.audience == after.audience)
 
       impact = found else continue
@@ -86,6 +88,70 @@ test "adding or replacing a rule has the model's impact, with shared names and a
       expect (impact.label_before, impact.label_after) == (before.label, after.label)
     }
   }
+}
+
+// Replaces every tag and rule of one model's catalog with the other's, and its viewer.
+fn change_between(current: Model, next: Model) -> Change {
+  var rules = Map<tag_rules.RuleId, tag_rules.Rule?>(), tags = Map<TagId, Tag?>()
+  for at in 0..max(current.rules.size, next.rules.size) { rules["r{at}"] = next.rules.get(at) }
+  for at, tag in next.tags { tags[Letter.all[at].name] = tag }
+  Change { tags, rules, viewers: Map.of_pairs([(ViewerId("picky"), some(next.filter))]) }
+}
+
+test "any change has the model's impact, whether it adds, edits or deletes a viewer" (
+  sketches: [CatalogSketch; 2],
+  works: [WorkSketch; 4],
+) {
+  (was, will_be) = (sketches[0].to_model(), sketches[1].to_model())
+  (is_added, is_deleted) = each((false, false), (true, false), (false, true))
+  var current = was.to_catalog()
+  if is_added { current.remove_viewer("picky") }
+  var proposed = current.after(change_between(was, will_be))
+  if is_deleted { proposed.remove_viewer("picky") }
+
+  for work in works.map(one => one.to_submission()) {
+    var before = was.explain(work), after = will_be.explain(work)
+    if is_added { before.audience.push_unique("picky") }
+    if is_deleted {
+      before.audience.retain(id => id != "picky")
+      after.audience.retain(id => id != "picky")
+    }
+
+    names_before = before.unresolved.map(one => "{one.name}")
+    names_after = after.unresolved.map(one => "{one.name}")
+    same_audience = before.audience == after.audience
+    found = of_change(current, proposed, work, :all)
+    expect of_change(current, proposed, work, :audience) == if same_audience { none } else { found }
+    expect (found is none)
+      == (same_audience
+        and before.tags == after.tags
+        and Set.of(names_before) == Set.of(names_after))
+
+    impact = found else continue
+    expect impact.hidden_from
+      == after.verdicts.filter(one => only_in(before.audience, after.audience).has(one.viewer))
+    expect impact.revealed_to.map(id => "{id}") == only_in(after.audience, before.audience)
+    expect impact.gained_tags.map(id => "{id}") == only_in(after.tags, before.tags)
+    expect impact.lost_tags.map(id => "{id}") == only_in(before.tags, after.tags)
+    expect (impact.label_before, impact.label_after) == (before.label, after.label)
+    expect impact.newly_unresolved?.map(name => "{name}") == only_in(names_after, names_before)
+    expect impact.newly_resolved?.map(name => "{name}") == only_in(names_before, names_after)
+  }
+}
+
+test "a name that stays unresolved for another reason is in neither list" {
+  current = moderated([])
+  shared = json.decode<Change>(`{"tags":{"a":{"aliases":["レム"]},"b":{"aliases":["レム"]}}}`)
+  work = Submission { tags: ["レム"], label: :all_ages }
+  expect of_change(current, current.after(shared), work, :all) is none
+}
+
+test "each spelling of a name that resolves is listed as typed, even if no tag is gained" {
+  current = moderated([])
+  proposed = current.after(json.decode<Change>(`{"tags":{"a":{"aliases":["レム"]}}}`))
+  work = Submission { tags: ["ﾚﾑ", "a", "レム", "ﾚﾑ"], label: :all_ages }
+  expect of_change(current, proposed, work, :all)?.newly_resolved == ["レム", "ﾚﾑ"]
+  expect of_change(proposed, current, work, :all)?.newly_unresolved == ["レム", "ﾚﾑ"]
 }
 
 fn only_in(ids: [Text], others: [Text]) -> List<Text> { ids.filter(id => not others.has(id)) }

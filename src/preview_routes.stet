@@ -90,7 +90,7 @@ fn check_batch(
     .page(cursor, count, (key, stored) => (key, access.read_as_curator(curator, stored)))
   items = page.items.filter_map((((artist, id), work)) => {
     submitted = work.submission()
-    found = try impact.of_change(state.catalog, proposed, submitted)
+    found = try impact.of_rule(state.catalog, proposed, submitted)
     AffectedWork { artist, work: id, title: work.title, submitted, impact: Flat(found) }
   })
 

@@ -75,13 +75,14 @@ const longest_id: TagId = "t".repeat(64)
 const longest_name: Name = "猫" + "\u{1}".repeat(99)
 
 // A work that gains and loses this many tags, and is hidden from each viewer by 100 muted tags and
-// this many names.
+// this many names, all newly unresolved.
 fn heavy(number: Int, gained: Size, lost: Size, viewers: Size, names: Size = 0) -> AffectedWork {
   var work = affected(number)
   hidden_by = List.filled(100, Obstacle.muted_tag(longest_id))
     + List.filled(names, Obstacle.unresolved_name(longest_name))
   work.impact.value.gained_tags = List.filled(gained, longest_id)
   work.impact.value.lost_tags = List.filled(lost, longest_id)
+  work.impact.value.newly_unresolved = List.filled(names, longest_name)
   work.impact.value.hidden_from =
     List.filled(viewers, Verdict { viewer: longest_id, sees: false, hidden_by })
   work
@@ -107,6 +108,16 @@ test "a page of works that each gain 3,000 tags fits in a request's memory" {
   })
 
   expect size > 0
+}
+
+test "newly resolved and unresolved names count toward a page's size" {
+  page = heavy_page("0", at => {
+    var work = heavy(at, 0, 0, 0, 50)
+    work.impact.value.newly_resolved = List.filled(50, longest_name)
+    work
+  })
+
+  expect page.items.size == 125 and page.next == "125"
 }
 
 // Each tag that's gained or lost takes a rule of its own.
