@@ -90,14 +90,6 @@ test "adding or replacing a rule has the model's impact, with shared names and a
   }
 }
 
-// Replaces every tag and rule of one model's catalog with the other's, and its viewer.
-fn change_between(current: Model, next: Model) -> Change {
-  var rules = Map<tag_rules.RuleId, tag_rules.Rule?>(), tags = Map<TagId, Tag?>()
-  for at in 0..max(current.rules.size, next.rules.size) { rules["r{at}"] = next.rules.get(at) }
-  for at, tag in next.tags { tags[Letter.all[at].name] = tag }
-  Change { tags, rules, viewers: Map.of_pairs([(ViewerId("picky"), some(next.filter))]) }
-}
-
 test "any change has the model's impact, whether it adds, edits or deletes a viewer" (
   sketches: [CatalogSketch; 2],
   works: [WorkSketch; 4],
@@ -106,7 +98,7 @@ test "any change has the model's impact, whether it adds, edits or deletes a vie
   (is_added, is_deleted) = each((false, false), (true, false), (false, true))
   var current = was.to_catalog()
   if is_added { current.remove_viewer("picky") }
-  var proposed = current.after(change_between(was, will_be))
+  var proposed = current.after(will_be.to_change(was.rules.size))
   if is_deleted { proposed.remove_viewer("picky") }
 
   for work in works.map(one => one.to_submission()) {

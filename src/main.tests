@@ -369,9 +369,10 @@ fn save_once(artist: TestClient, key: Int) -> scenarios.Reply {
 
 const claws_rule = `{"when":["cat"],"then":"claws"}`
 
-const cats_change = `{"tags":{"cat":{"aliases":["猫"]}},`
-  + `"rules":{"claws":{"when":["cat"],"then":"claws"}},`
-  + `"viewers":{"no_cats":{"up_to":"r18g","muted":["cat"]}}}`
+const cats_change = `{"tags":{"cat":{"aliases":["猫"]},"claws":{"series":["cat"],"label":"r15"}},`
+  + `"rules":{"claws":{"when":["cat"],"then":"claws"},"same":{"when":["cat"],"then":"cat"}},`
+  + `"viewers":{"no_cats":{"up_to":"r18g","muted":["cat"]},`
+  + `"teen":{"up_to":"r15"},"adult":{"up_to":"r18"}}}`
 
 fn define_cats(curator: TestClient) {
   define(curator, "/tags/cat", `{"aliases":["猫"]}`)
@@ -647,11 +648,16 @@ fn saved_version(curator: TestClient, change: Str) -> Int {
   reply.int_at("version")
 }
 
+fn current_version(curator: TestClient) -> Int {
+  curator.post("/changes/preview", `{"tags":{"any":{}}}`).int_at("version")
+}
+
 fn at_version(version: Int, change: Str) -> Text { "\{\"version\":{version},{change[1..]}" }
 
-// Returns the refusal's `error`, and then any `at`.
+// Both routes have to refuse the change alike. Returns the `error`, and then any `at`.
 fn refusal_of(curator: TestClient, change: Str) -> Text {
-  reply = curator.post("/changes", change)
+  (preview, reply) = (curator.post("/changes/preview", change), curator.post("/changes", change))
+  expect preview.status() == 409 and preview.body == reply.body
   expect reply.status() == 409 and not reply.text_at("message").is_empty()
   reply.text_at("error") + if reply.contains(`"at"`) { " {reply.json_at("at")}" } else { "" }
 }
@@ -679,6 +685,7 @@ test "a change is judged by the catalog that it leaves, and each that's saved ha
     start([])
     renamed = ask(ann, ["blood"])
     expect tags_in(renamed) == ["bleeding", "original"] and renamed.text_at("label.value") == "r15"
+    expect current_version(admin) == 12
 
     assume = `{"tags":{"x":{}},"rules":{"assume":{"unless":["original"],"then":"fanart"}}}`
     expect refusal_of(admin, assume) == `depends_on_own_absence {"rule":"assume"}`
@@ -691,6 +698,7 @@ test "a change is judged by the catalog that it leaves, and each that's saved ha
     expect saved_version(admin, replacing) == 13 and tags_in(ask(ann, [])) == ["fanart"]
 
     check_refused_changes(admin)
+    expect current_version(admin) == 13
     expect saved_version(admin, `{"tags":{"a":{"series":["b"]},"b":{"series":["a"]}}}`) == 14
     expect saved_version(admin, `{"tags":{"a":null,"b":null}}`) == 15
 
@@ -714,7 +722,7 @@ fn check_refused_changes(admin: TestClient) {
 test "a change has 1 to 1,000 edits that are well formed, and comes from a curator" {
   with_server(() => {
     (admin, ann) = try_it()
-    path = "/changes"
+    path = each("/changes", "/changes/preview")
     malformed: List<Text> = [
       `{}`,
       `{"version":9,"tags":{}}`,
@@ -806,6 +814,158 @@ test "whatever fails, nobody sees part of a change, and one that's acknowledged 
   })
 }
 
+fn titles(preview: scenarios.Reply) -> List<Text> {
+  json.parse(preview.body).at("items").items().map(item => item.at("title").text())
+}
+
+test "a preview shows that sharing an alias would reveal an old work" {
+  with_server(() => {
+    (admin, _) = four_works()
+    preview = admin.post("/changes/preview", `{"tags":{"band":{"aliases":["流血"]}}}`)
+    expect preview.int_at("version") == 10 and preview.int_at("checked") == 4
+    expect titles(preview) == ["傷"] and preview.json_at("next") == "null"
+    expect preview.json_at("items.0").ends_with(
+      `"hidden_from":[],"revealed_to":["all_ages"],"gained_tags":[],"lost_tags":["blood"],`
+        + `"label_before":"r15","label_after":"all_ages",`
+        + `"newly_unresolved":["流血"],"newly_resolved":[]}`
+    )
+    expect admin.get("/tags/band").status() == 404
+  })
+}
+
+test "a work whose audience stays the same is listed only with show=all" {
+  with_server(() => {
+    (admin, _) = four_works()
+    change = `{"tags":{"blue_hair":{"aliases":["青髪"]}}}`
+    for query in ["", "?show=audience"] {
+      expect titles(admin.post("/changes/preview{query}", change)).is_empty()
+    }
+
+    for value in ["", "ALL", "tags"] {
+      expect admin.post("/changes/preview?show={value}", change).status() == 400
+    }
+
+    preview = admin.post("/changes/preview?show=all", change)
+    expect titles(preview) == ["青"] and preview.json_at("items.0.gained_tags") == `["blue_hair"]`
+    expect preview.json_at("items.0.newly_resolved") == `["青髪"]`
+    for list in ["hidden_from", "revealed_to"] { expect preview.json_at("items.0.{list}") == "[]" }
+  })
+}
+
+test "an added viewer counts as having seen every work, and a deleted one is left out" {
+  with_server(() => {
+    (admin, _) = four_works()
+    change = `{"viewers":{"no_spoilers":{"up_to":"r18","muted":["blood"]},`
+      + `"no_fanart":{"up_to":"r18g","muted":["fanart"]}}}`
+    preview = admin.post("/changes/preview", change)
+    expect titles(preview) == ["鬼化", "傷", "死神"]
+    expect listed_changes(preview).all(((_, viewers)) => viewers.size == 1)
+    expect preview.text_at("items.0.hidden_from.0.viewer") == "no_fanart"
+    expect preview.text_at("items.1.hidden_from.0.viewer") == "no_spoilers"
+    expect preview.text_at("items.2.revealed_to.0") == "no_spoilers"
+
+    deleting = admin.post("/changes/preview?show=all", `{"viewers":{"no_spoilers":null}}`)
+    expect titles(deleting).is_empty()
+  })
+}
+
+test "a rename changes no audience, and its later pages are stale once the catalog moves" {
+  with_server(() => {
+    (admin, _) = four_works()
+    define(admin, "/rules/oni", oni_rule)
+    change = at_version(11, rename)
+    expect titles(admin.post("/changes/preview", change)).is_empty()
+
+    preview = admin.post("/changes/preview?show=all", change)
+    expect titles(preview) == ["鬼化", "傷"]
+    for at in 0..2 {
+      expect preview.json_at("items.{at}").contains(
+        `"gained_tags":["bleeding"],"lost_tags":["blood"],"label_before":"r15","label_after":"r15"`
+      )
+    }
+
+    first = admin.post("/changes/preview?show=all&limit=1", change)
+    rest = "/changes/preview?show=all&from={first.text_at("next")}"
+    expect titles(first) == ["鬼化"] and titles(admin.post(rest, change)) == ["傷"]
+    define(admin, "/rules/oni", oni_rule)
+    expect admin.post(rest, change).text_at("error") == "stale"
+    expect admin.post(rest, rename).int_at("version") == 12
+  })
+}
+
+test "a rule's preview and its refusal have none of a change's fields" {
+  with_server(() => {
+    (admin, _) = four_works()
+    preview = admin.post("/rules/oni/preview?show=other", oni_rule)
+    expect preview.body.starts_with(`{"items":[{"artist":`)
+    expect preview.body.ends_with(`"label_after":"r15"}],"checked":4,"next":null}`)
+    expect admin.put("/rules/x", `{"when":["x"],"then":"x"}`).body
+      == `{"error":"unknown_tag","message":"There's no tag x."}`
+  })
+}
+
+// What its artist is told of a work.
+data Seen { audience: Set<Text>, tags: Set<Text>, unresolved: Set<Text>, label: Text }
+
+fn look_at(artist: TestClient, work: Text) -> Seen {
+  told = json.parse(artist.get("/works/{work}").json_at("explanation"))
+  Seen {
+    audience: Set.of(audiences(artist, [work])[0]),
+    tags: Set.of(told.at("tags").items().map(one => one.at("tag").text())),
+    unresolved: Set.of(told.at("unresolved").items().map(one => one.at("name").text())),
+    label: told.at("label").at("value").text(),
+  }
+}
+
+fn texts_at(item: json.Node, field: Str) -> Set<Text> {
+  Set.of(item.at(field).items().map(one => one.text()))
+}
+
+fn Seen.as_foretold_by(self, item: json.Node) -> Seen {
+  hidden_from = Set.of(item.at("hidden_from").items().map(one => one.at("viewer").text()))
+  Seen {
+    audience: @audience.union(texts_at(item, "revealed_to")).difference(hidden_from),
+    tags: @tags.union(texts_at(item, "gained_tags")).difference(texts_at(item, "lost_tags")),
+    unresolved: @unresolved.union(texts_at(item, "newly_unresolved"))
+      .difference(texts_at(item, "newly_resolved")),
+    label: item.at("label_after").text(),
+  }
+}
+
+test "a change that's saved at its preview's version does just what the preview said" (
+  sketches: [CatalogSketch; 3],
+  sent: [WorkSketch; 4],
+) {
+  set_time_limit(120s)
+  with_server(() => {
+    (admin, ann) = (log_in("admin"), sign_up("ann"))
+    works = sent.map(one => save(ann, "無題", one.to_submission().tags).text_at("id"))
+    var rule_count: Size = 0
+    for at, model in sketches.map(one => one.to_model()) {
+      change = json.encode(model.to_change(rule_count))
+      rule_count = model.rules.size
+      var foretold = Map.of(works, work => (work, look_at(ann, work)))
+
+      // The first change adds this viewer, who counts as having seen every work.
+      if at == 0 {
+        for work in works { foretold[work].audience.add("picky") }
+      }
+
+      preview = admin.post("/changes/preview?show=all", change)
+      page = json.parse(preview.body)
+      for item in page.at("items").items() {
+        edit work = foretold[item.at("work").text()]
+        expect work.as_foretold_by(item) != work
+        work = work.as_foretold_by(item)
+      }
+
+      version = preview.int_at("version")
+      expect saved_version(admin, at_version(version, change)) == version + 1
+      for work in works { expect look_at(ann, work) == foretold[work] }
+    }
+  })
+}
+
 // The next three tests find each route by themselves. A customer is one artist here.
 fn set_up_artist(name: Str) -> Customer {
   (artist, spare, admin) = (sign_up(name), log_in(name), log_in("admin"))
@@ -814,8 +974,9 @@ fn set_up_artist(name: Str) -> Customer {
   define(admin, "/viewers/no_cats", `{"up_to":"r18g","muted":["cat"]}`)
   expect artist.post("/works", sketch.replace("落書き", name)).status() == 201
   define(admin, "/tags/unused", `{}`)
-  expect admin.post("/changes", cats_change).status() == 200
   expect admin.delete("/tags/unused").status() == 204
+  change = at_version(current_version(admin), cats_change)
+  for path in ["/changes/preview", "/changes"] { expect admin.post(path, change).status() == 200 }
 
   Customer {
     people: [artist],
@@ -823,6 +984,7 @@ fn set_up_artist(name: Str) -> Customer {
     staff: [admin],
     staff_only: [
       "/changes",
+      "/changes/preview",
       "/curators/*",
       "/rules/:id/preview",
       "PUT DELETE /tags/:id",

@@ -1,14 +1,15 @@
 // A slow model of a whole explanation, written from NOTES.md. It has no indexes, stages or
 // rulebooks, and calls none of the code that it checks.
 import ./catalog { Catalog }
+import ./changes { Change }
 import ./explanation { Blocked, Submission }
 import ./labels { Label, Minimum }
 import ./names { Name }
 import ./resolution { Candidate, Resolved, Unresolved }
 import ./samples { Letter, Sketch, allowed_rules, catalog_of, model_tags }
-import ./tag_rules { Rule }
+import ./tag_rules { Rule, RuleId }
 import ./tags { Tag, TagId }
-import ./viewers { Filter, Obstacle, Verdict }
+import ./viewers { Filter, Obstacle, Verdict, ViewerId }
 
 // There are few aliases, so that tags often share one.
 pub type Alias = sakura | rem | ram
@@ -52,6 +53,14 @@ pub fn Model.to_catalog(self) -> Catalog {
   for letter in Letter.all { catalog.put_tag(letter.name, @tags[Int(letter)]) }
   catalog.put_viewer("picky", @filter)
   catalog
+}
+
+// Turns an empty catalog, or that of a model with this many rules, into this model's.
+pub fn Model.to_change(self, rule_count: Size) -> Change {
+  var tags = Map<TagId, Tag?>(), rules = Map<RuleId, Rule?>()
+  for at, tag in @tags { tags[Letter.all[at].name] = tag }
+  for at in 0..max(rule_count, @rules.size) { rules["r{at}"] = @rules.get(at) }
+  Change { tags, rules, viewers: Map.of_pairs([(ViewerId("picky"), some(@filter))]) }
 }
 
 fn letter_of(id: Str) -> Letter { Letter.from_name(id) else panic("each tag is a letter") }

@@ -1,13 +1,16 @@
-// The route by which a curator sees what a rule would do to the saved works, before saving it.
+// The routes by which a curator sees what a rule or a change would do to the saved works, before
+// saving it.
 import format { Flat }
 import json { Json }
 import server/http { Request, Response, Staff }
 import server/verbs { Verbs }
 import ./access
 import ./catalog { Catalog }
+import ./changes { Change }
 import ./explanation { Submission }
-import ./impact { Impact }
+import ./impact { Impact, Show }
 import ./paging { Wanted }
+import ./refusals { Refusal }
 import ./state { State, database }
 import ./tag_rules { Rule, RuleId }
 
@@ -24,6 +27,9 @@ pub fn add_routes(edit router: http.Router<Text>) {
   router.with(http.Options { cpu: 30s }, group => {
     // allow(mass-assignment): the rule isn't saved.
     group.read("POST /rules/:id/preview", preview_rule)
+
+    // allow(mass-assignment): nor is the change.
+    group.read("POST /changes/preview", preview_change)
   })
 }
 
@@ -55,10 +61,52 @@ fn preview_rule(
   proposed.put_rule(id, rule) catch refusal { return refusal.to_response() }
 
   preview = fill_page(wanted, (cursor, count) => {
-    request.compute(() => check_batch(curator, state, proposed, cursor, count))
+    request.compute(() => {
+      check_batch(curator, state, cursor, count, work => {
+        impact.of_rule(state.catalog, proposed, work)
+      })
+    })
   })
 
   http.json_of(200, preview)
+}
+
+data Showing is http.Query { show: Show = :audience }
+
+// `version` is that of the catalog before the change.
+data ChangePreview { version: Int, page: Flat<Preview> }
+ChangePreview is Json
+
+type Proposal = accepted(Catalog) | refused(Refusal)
+
+fn preview_change(
+  curator: Staff<Text>,
+  request: Request,
+  wanted: Wanted,
+  showing: Showing,
+  change: Change,
+) -> Response {
+  state = database.state()
+
+  // Saving makes this same call, so it's refused for the same reasons or leaves the same catalog.
+  proposal = request.compute(() => {
+    Proposal.accepted(state.catalog.after(change)) catch refusal { Proposal.refused(refusal) }
+  })
+
+  proposed = match proposal {
+    :accepted(catalog) => catalog
+    :refused(refusal) => return refusal.to_response()
+  }
+
+  preview = fill_page(wanted, (cursor, count) => {
+    request.compute(() => {
+      check_batch(curator, state, cursor, count, work => {
+        impact.of_change(state.catalog, proposed, work, showing.show)
+      })
+    })
+  })
+
+  http.json_of(200, ChangePreview { version: state.catalog.version, page: Flat(preview) })
 }
 
 // Joins batches until the page is full or too heavy, its time is up or no works are left.
@@ -82,15 +130,15 @@ fn fill_page<E>(wanted: Wanted, next_batch: fn(Str, Int) -> Preview fails E) -> 
 fn check_batch(
   curator: Staff<Text>,
   state: State,
-  proposed: Catalog,
   cursor: Str,
   count: Int,
+  impact_on: fn(Submission) -> Impact?,
 ) -> Preview {
   page = state.works.all()
     .page(cursor, count, (key, stored) => (key, access.read_as_curator(curator, stored)))
   items = page.items.filter_map((((artist, id), work)) => {
     submitted = work.submission()
-    found = try impact.of_rule(state.catalog, proposed, submitted)
+    found = try impact_on(submitted)
     AffectedWork { artist, work: id, title: work.title, submitted, impact: Flat(found) }
   })
 
