@@ -972,11 +972,13 @@ fn set_up_artist(name: Str) -> Customer {
   define_cats(admin)
   define(admin, "/rules/claws", claws_rule)
   define(admin, "/viewers/no_cats", `{"up_to":"r18g","muted":["cat"]}`)
+  for path in ["/changes/preview", "/changes"] {
+    expect admin.post(path, cats_change).status() == 200
+  }
+
   expect artist.post("/works", sketch.replace("落書き", name)).status() == 201
   define(admin, "/tags/unused", `{}`)
   expect admin.delete("/tags/unused").status() == 204
-  change = at_version(current_version(admin), cats_change)
-  for path in ["/changes/preview", "/changes"] { expect admin.post(path, change).status() == 200 }
 
   Customer {
     people: [artist],
