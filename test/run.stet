@@ -10,6 +10,10 @@ const rule_count = 20_000
 const slow_work_count = 199
 
 // Each tag follows from the ten before it, unless a work has one of ten others.
+fn link(number: Int) -> Rule {
+  Rule { when: ids(number - 9, 10), unless: ids(rule_count + 1, 10), then: id(number + 1) }
+}
+
 fn define_chain(api: web.Client) {
   _ = tasks.map_index(rule_count + 11, max_tasks: 8, i => {
     _ = call(
@@ -22,14 +26,40 @@ fn define_chain(api: web.Client) {
   })
 
   _ = tasks.map_index(rule_count, max_tasks: 8, i => {
-    rule = Rule { when: ids(i - 9, 10), unless: ids(rule_count + 1, 10), then: id(i + 1) }
-    _ = call(api, "PUT", "/rules/{id(i)}", json.encode(rule), 200)
+    _ = call(api, "PUT", "/rules/{id(i)}", json.encode(link(i)), 200)
   })
 
   filter = json.encode(Filter { up_to: "r18g", muted: ids(1, 100) })
   for i in 0..=50 {
     _ = call(api, "PUT", "/viewers/{id(i)}", filter, if i < 50 { 200 } else { 409 })
   }
+}
+
+// It nearly fills a request's body. Its rules are the first of the chain, so they affect the rest.
+fn largest_change(version: Int) -> Text {
+  var rules = json.object(), tags = json.object()
+  for i in 0..100 { rules = rules.put(id(i), link(i)) }
+  for i in 0..900 {
+    tags = tags.object(id(i), json.object().put("label", "r18g"))
+  }
+
+  json.object().put("version", version).object("rules", rules).object("tags", tags).finish()
+}
+
+fn check_largest_change(api: web.Client, work: Text) {
+  version = (rule_count + 11) + rule_count + 50  // One for each tag, rule and viewer.
+  change = largest_change(version)
+  preview = call(api, "POST", "/changes/preview?show=all&limit=200", change, 200)
+  check(preview.at("version").int() == version, "the version outlasts a kill")
+  check(preview.at("checked").int() < slow_work_count, "a change's page ends by its time")
+  check(preview.at("items").item(0).at("label_after").text() == "r18g", "the label would rise")
+
+  started = Clock.monotonic()
+  saved = call(api, "POST", "/changes", change, 200)
+  check(Clock.monotonic() - started < 5s, "1,000 edits are saved in a few seconds")
+  check(saved.at("version").int() == version + 1, "they make one version")
+  shown = call(api, "GET", "/works/{work}", "", 200)
+  check(shown.at("explanation").at("label").at("value").text() == "r18g", "the label has risen")
 }
 
 fn main() {
@@ -89,5 +119,6 @@ fn main() {
     "the next page goes on from there",
   )
 
+  check_largest_change(api, saved)
   check(exec.stop(server, :term, 10s) is :exited(0), "the server stops cleanly")
 }

@@ -53,6 +53,7 @@ fn main() {
   requests: List<(Url, Text)> = [
     ("/works", work_with(names)),
     ("/rules/m0/preview", json.encode(Rule { when: ["m0"], then: "m1" })),
+    ("/changes/preview", `{"rules":{"m0":null}}`),
   ]
 
   statuses = tasks.map(requests, ((path, body)) => send(api, "POST", path, body).status)
