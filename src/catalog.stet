@@ -8,12 +8,12 @@ import ./inference {
   Finding, could_supply, infer, is_earlier, is_obeyed, is_right, order_never_matters,
 }
 import ./names
-import ./refusals
+import ./refusals { Refusal }
 import ./rulebook {
   Rulebook, is_chain, is_link_of, no_tag_depends_on_its_own_absence, stage_number,
 }
 import ./tag_rules { Dependency, Kind, Rule, RuleId }
-import ./tags { Tag, TagId }
+import ./tags { Id, Tag, TagId }
 import ./viewers { Filter, Viewer, ViewerId }
 
 const max_tags = 200_000

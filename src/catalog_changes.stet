@@ -3,6 +3,13 @@ part of catalog
 
 // Returns the catalog that the change would leave, or fails with the reason to refuse it.
 pub fn Catalog.after(self, change: Change) -> Catalog {
+  claim if change.version is some(version) and version != @version {
+    fails Refusal { error: :stale, at: none, .. }
+  }
+
+  claim if succeeds { result.has_just_edits(change, self) }
+  claim if succeeds and @has_no_cycle() { result.has_no_cycle() }
+
   if change.version is some(version) and version != @version { fail refusals.stale(@version) }
   @check_ids(change)
 
@@ -14,7 +21,28 @@ pub fn Catalog.after(self, change: Change) -> Catalog {
   // alone.
   next.check_deletions(change)
   next.check_no_cycle(change)
+  prove if @has_no_cycle() { next.has_no_cycle() } by {
+    prove every chain: List<Dependency> { not next.has_cycle(chain) } by {
+      prove not @has_cycle(chain)
+    }
+  }
+
   next
+}
+
+// It's `before` with all of the change's edits and no others, at the next version.
+spec fn Catalog.has_just_edits(self, change: Change, before: Catalog) -> Bool {
+  @version == before.version + 1
+    and (every id: TagId {
+      @tags.row(id) == if change.tags.has(id) { change.tags[id] } else { before.tags.row(id) }
+    })
+    and (every id: RuleId {
+      @rules.row(id) == if change.rules.has(id) { change.rules[id] } else { before.rules.row(id) }
+    })
+    and every id: ViewerId {
+      @filters.row(id)
+        == if change.viewers.has(id) { change.viewers[id] } else { before.filters.row(id) }
+    }
 }
 
 // Each edit is to something that may be changed, and deletes only what's there.
@@ -34,21 +62,27 @@ fn Catalog.check_ids(self, change: Change) {
 }
 
 fn Catalog.with_edits(self, change: Change) -> Catalog {
+  claim result.has_just_edits(change, self)
+
   var next = copy self
-  for id, definition in change.tags {
-    if definition is some(tag) { next.tags.put(id, tag) } else { next.tags.remove(id) }
-  }
-
-  for id, definition in change.rules {
-    if definition is some(rule) { next.rules.put(id, rule) } else { next.rules.remove(id) }
-  }
-
-  for id, definition in change.viewers {
-    if definition is some(filter) { next.filters.put(id, filter) } else { next.filters.remove(id) }
-  }
-
+  apply(edit next.tags, change.tags)
+  apply(edit next.rules, change.rules)
+  apply(edit next.filters, change.viewers)
   next.version += 1
   next
+}
+
+fn apply<V: Copy + Owned + Equal, By: store.Indexes<Id, V>>(
+  edit table: store.Table<Id, V, store.InMemory, By>,
+  edits: Map<Id, V?>,
+) {
+  claim every id: Id {
+    table.row(id) == if edits.has(id) { edits[id] } else { (old table).row(id) }
+  }
+
+  for id, definition in edits {
+    if definition is some(row) { table.put(id, row) } else { table.remove(id) }
+  }
 }
 
 // Only an edit that adds something can be to blame for there being too many.
@@ -99,11 +133,17 @@ fn Catalog.check_deletions(self, change: Change) {
 
 // One pass over all the rules serves for any number of new ones.
 fn Catalog.check_no_cycle(self, change: Change) {
+  claim if succeeds and (any _, rule in change.rules { rule is not none }) { @has_no_cycle() }
+
   if change.rules.all((_, rule) => rule is none) { return }
 
-  _ = Rulebook.of(@rules.all().to_map()) catch cycle {
+  _book = Rulebook.of(@rules.all().to_map()) catch cycle {
     link = cycle.chain.first_where(one => change.rules.has(one.rule))
       else panic("the saved rules have no cycle")
     fail refusals.depends_on_own_absence(cycle).blaming(:rule(link.rule))
+  }
+
+  prove every chain: List<Dependency> { not @has_cycle(chain) } by {
+    if @has_cycle(chain) { no_tag_depends_on_its_own_absence(_book, chain) }
   }
 }

@@ -24,17 +24,20 @@ pub data Impact is Json {
   newly_resolved: List<Name>? = none,
 }
 
+fn Impact.name_count(self) -> Int {
+  (@newly_unresolved?.size else 0) + (@newly_resolved?.size else 0)
+}
+
 // A name can take eight times as many bytes as an id.
 const name_weight = 8
 
 // How many tags, viewers and labels its lists cite, with each name counted as several.
 pub fn Impact.weight(self) -> Int {
-  names = (@newly_unresolved?.size else 0) + (@newly_resolved?.size else 0)
   hidden = @hidden_from.sum(verdict => {
     1 + verdict.hidden_by.sum(reason => if reason is :unresolved_name(_) { name_weight } else { 1 })
   })
 
-  @gained_tags.size + @lost_tags.size + @revealed_to.size + hidden + names * name_weight
+  @gained_tags.size + @lost_tags.size + @revealed_to.size + hidden + @name_count() * name_weight
 }
 
 // Viewers are matched by id. One who's new counts as having seen the work.
@@ -80,6 +83,13 @@ spec fn has_just_names_only_in(names: [Name], one: Explanation, other: Explanati
   }
 }
 
+spec fn has_right_names(impact: Impact, before: Explanation, after: Explanation) -> Bool {
+  impact.newly_unresolved is some(entering)
+    and has_just_names_only_in(entering, after, before)
+    and impact.newly_resolved is some(leaving)
+    and has_just_names_only_in(leaving, before, after)
+}
+
 spec fn is_impact(impact: Impact, before: Explanation, after: Explanation) -> Bool {
   has_right_viewers(impact, before.audience, after.audience)
     and has_just_tags_only_in(impact.gained_tags, after, before)
@@ -107,11 +117,7 @@ pub fn of_change(current: Catalog, proposed: Catalog, work: Submission, show: Sh
       and (show is :audience or has_same_tags_and_names(was, will_be)))
 
   claim if result is some(found) {
-    is_impact(found, was, will_be)
-      and found.newly_unresolved is some(entering)
-      and has_just_names_only_in(entering, will_be, was)
-      and found.newly_resolved is some(leaving)
-      and has_just_names_only_in(leaving, was, will_be)
+    is_impact(found, was, will_be) and has_right_names(found, was, will_be)
   }
 
   (before, after) = (explain(current, work), explain(proposed, work))
@@ -121,7 +127,41 @@ pub fn of_change(current: Catalog, proposed: Catalog, work: Submission, show: Sh
     newly_resolved: unresolved_only_in(before, after),
   }
 
-  if impact.weight() == 0 { none } else { impact }  // That is, if all its lists are empty.
+  proof is_empty_just_if_same(impact, before, after)
+  if impact.is_empty() { none } else { impact }
+}
+
+fn Impact.is_empty(self) -> Bool {
+  @hidden_from.is_empty()
+    and @revealed_to.is_empty()
+    and @gained_tags.is_empty()
+    and @lost_tags.is_empty()
+    and @name_count() == 0
+}
+
+proof fn is_empty_just_if_same(impact: Impact, before: Explanation, after: Explanation) {
+  require is_impact(impact, before, after), has_right_names(impact, before, after)
+  claim impact.is_empty()
+    == (has_same_audience(before, after) and has_same_tags_and_names(before, after))
+
+  // The first item of any list shows that the two differ.
+  if impact.hidden_from.first() is some(verdict) { prove impact.hidden_from.has(verdict) }
+  if impact.revealed_to.first() is some(viewer) { prove impact.revealed_to.has(viewer) }
+  if impact.gained_tags.first() is some(tag) {
+    prove lists(after.tags, tag) != lists(before.tags, tag)
+  }
+
+  if impact.lost_tags.first() is some(tag) {
+    prove lists(after.tags, tag) != lists(before.tags, tag)
+  }
+
+  if impact.newly_unresolved?.first() is some(name) {
+    prove is_unresolved(name, after) != is_unresolved(name, before)
+  }
+
+  if impact.newly_resolved?.first() is some(name) {
+    prove is_unresolved(name, after) != is_unresolved(name, before)
+  }
 }
 
 // Gives up early on a work whose audience stays the same, unless all are to be shown.
@@ -131,11 +171,10 @@ fn compare(before: Explanation, after: Explanation, show: Show) -> Impact? {
 
   // An added viewer isn't among these, and so counts as having seen the work.
   barred = Set.of(before.audience.filter_map(one => if one.sees { none } else { one.viewer }))
-  var hidden_from = List<Verdict>(), revealed_to = List<ViewerId>()
-  for verdict in after.audience {
-    if verdict.sees != barred.has(verdict.viewer) { continue }
-    if verdict.sees { revealed_to.push(verdict.viewer) } else { hidden_from.push(verdict) }
-  }
+  prove every viewer: ViewerId { barred.has(viewer) == not saw(before.audience, viewer) }
+  hidden_from = after.audience.filter(one => not one.sees and not barred.has(one.viewer))
+  revealed_to =
+    after.audience.filter(one => one.sees and barred.has(one.viewer)).map(one => one.viewer)
 
   if show is :audience and hidden_from.is_empty() and revealed_to.is_empty() { return none }
   Impact {
