@@ -25,6 +25,10 @@ data TagIndexes { name: store.Index<Text>, series: store.Index<Text> }
 
 TagIndexes is store.Indexes<TagId, Tag> {
   fn add_keys(edit self, id: TagId, tag: Tag) {
+    claim every key: Text {
+      @series.has(key) == ((old @series).has(key) or any series in tag.series { series == key })
+    }
+
     for key in tag.name_keys(id) { @name.add(key) }
     for series in tag.series { @series.add(series) }
   }
@@ -94,7 +98,34 @@ fn Catalog.tags_with_key(self, key: Str) -> List<TagId> {
   @tags.all_with_key(it => it.name, key).keys()
 }
 
+// Each tag that a tag, a rule or a viewer names is in the catalog.
+pub spec fn Catalog.has_no_missing_tag(self) -> Bool {
+  (every id: TagId {
+    if @tags.row(id) is some(tag) { @defines(tag.series) }
+  })
+    and (every id: RuleId {
+      if @rules.row(id) is some(rule) { @defines_tags_of(rule) }
+    })
+    and every id: ViewerId {
+      if @filters.row(id) is some(filter) { @defines(filter.muted) }
+    }
+}
+
+spec fn Catalog.defines_tags_of(self, rule: Rule) -> Bool {
+  @defines(rule.when) and @defines(rule.unless) and @tags.row(rule.then) is not none
+}
+
+spec fn Catalog.defines_other_series(self, id: TagId, tag: Tag) -> Bool {
+  every series in tag.series { series == id or @tags.row(series) is not none }
+}
+
+spec fn Catalog.defines(self, tags: [TagId]) -> Bool {
+  every tag in tags { @tags.row(tag) is not none }
+}
+
 pub fn Catalog.put_tag(edit self, id: TagId, take tag: Tag) {
+  claim if (old self).has_no_missing_tag() { @has_no_missing_tag() }
+
   if not @tags.has(id) and @tags.size() >= max_tags {
     fail refusals.limit_reached(max_tags, "tags")
   }
@@ -107,6 +138,8 @@ pub fn Catalog.put_tag(edit self, id: TagId, take tag: Tag) {
 // Tags may share an alias. They never share an id, so an artist can always say just which they
 // mean.
 fn Catalog.check_tag(self, id: TagId, tag: Tag) {
+  claim if succeeds { @defines_other_series(id, tag) }
+
   @check_defined(tag.series.filter(series => series != id))
   for key in tag.name_keys(id) {
     others = @tags_with_key(key).filter(other => other != id)
@@ -118,12 +151,30 @@ fn Catalog.check_tag(self, id: TagId, tag: Tag) {
 }
 
 pub fn Catalog.remove_tag(edit self, id: TagId) {
+  claim if (old self).has_no_missing_tag() { @has_no_missing_tag() }
+
   @check_unused(id)
   @tags.remove(id)
   @version += 1
 }
 
+spec fn Catalog.is_unused(self, tag: TagId) -> Bool {
+  (every id: TagId {
+    if @tags.row(id) is some(other) { id == tag or not other.series.has(tag) }
+  })
+    and (every id: RuleId {
+      if @rules.row(id) is some(rule) {
+        not rule.when.has(tag) and not rule.unless.has(tag) and rule.then != tag
+      }
+    })
+    and every id: ViewerId {
+      if @filters.row(id) is some(filter) { not filter.muted.has(tag) }
+    }
+}
+
 fn Catalog.check_unused(self, id: TagId) {
+  claim if succeeds { @is_unused(id) }
+
   rules = @rules_that_test(id) + @rules.all_with_key(it => it.then, id).keys()
   if rules.first() is some(rule) { fail refusals.tag_in_use(id, "the rule {rule}") }
 
@@ -136,6 +187,8 @@ fn Catalog.check_unused(self, id: TagId) {
 }
 
 fn Catalog.check_defined(self, tags: [TagId]) {
+  claim succeeds == @defines(tags)
+
   for tag in tags {
     if not @tags.has(tag) { fail refusals.unknown_tag(tag) }
   }
@@ -158,6 +211,7 @@ pub spec fn Catalog.has_no_cycle(self) -> Bool {
 
 // Adds a rule, or replaces the one with this id.
 pub fn Catalog.put_rule(edit self, id: RuleId, take rule: Rule) {
+  claim if (old self).has_no_missing_tag() { @has_no_missing_tag() }
   claim if (old self).has_no_cycle() { @has_no_cycle() }
   claim if fails { identical(self, old self) }
   claim if succeeds {
@@ -188,6 +242,7 @@ pub fn Catalog.put_rule(edit self, id: RuleId, take rule: Rule) {
 }
 
 pub fn Catalog.remove_rule(edit self, id: RuleId) {
+  claim if (old self).has_no_missing_tag() { @has_no_missing_tag() }
   claim if (old self).has_no_cycle() { @has_no_cycle() }
 
   @rules.remove(id)
@@ -336,6 +391,8 @@ pub fn Catalog.viewers(self) -> List<Viewer> {
 }
 
 pub fn Catalog.put_viewer(edit self, id: ViewerId, take filter: Filter) {
+  claim if (old self).has_no_missing_tag() { @has_no_missing_tag() }
+
   check_not_built_in(id)
   if not @filters.has(id) and @filters.size() >= max_viewers {
     fail refusals.limit_reached(max_viewers, "viewers")
@@ -347,6 +404,8 @@ pub fn Catalog.put_viewer(edit self, id: ViewerId, take filter: Filter) {
 }
 
 pub fn Catalog.remove_viewer(edit self, id: ViewerId) {
+  claim if (old self).has_no_missing_tag() { @has_no_missing_tag() }
+
   check_not_built_in(id)
   @filters.remove(id)
   @version += 1

@@ -9,6 +9,7 @@ pub fn Catalog.after(self, change: Change) -> Catalog {
 
   claim if succeeds { result.has_just_edits(change, self) }
   claim if succeeds and @has_no_cycle() { result.has_no_cycle() }
+  claim if succeeds and @has_no_missing_tag() { result.has_no_missing_tag() }
 
   if change.version is some(version) and version != @version { fail refusals.stale(@version) }
   @check_ids(change)
@@ -106,7 +107,21 @@ fn Catalog.check_counts(self, change: Change, before: Catalog) {
   }
 }
 
+spec fn Catalog.defines_tags_in(self, change: Change) -> Bool {
+  (every id, one in change.tags {
+    if one is some(tag) { @defines_other_series(id, tag) }
+  })
+    and (every _, one in change.rules {
+      if one is some(rule) { @defines_tags_of(rule) }
+    })
+    and every _, one in change.viewers {
+      if one is some(filter) { @defines(filter.muted) }
+    }
+}
+
 fn Catalog.check_definitions(self, change: Change) {
+  claim if succeeds { @defines_tags_in(change) }
+
   for id, definition in change.tags {
     tag = definition else continue
     @check_tag(id, tag) catch refusal { fail refusal.blaming(:tag(id)) }
@@ -124,6 +139,10 @@ fn Catalog.check_definitions(self, change: Change) {
 }
 
 fn Catalog.check_deletions(self, change: Change) {
+  claim if succeeds {
+    every id, tag in change.tags { tag is not none or @is_unused(id) }
+  }
+
   for id, tag in change.tags {
     if tag is none {
       @check_unused(id) catch refusal { fail refusal.blaming(:tag(id)) }

@@ -63,12 +63,14 @@ pub State is saved_state.Stored {
       message: "You have too many works.",
     )
 
-    // No change saves rules that make a tag depend on its own absence. This is proved and never
-    // run, since a test would have to read every rule.
+    // No change makes a tag depend on its own absence, or leaves a definition that names a missing
+    // tag. These are proved and never run, since a test would have to read every rule.
     if not tx.skips_proof {
       proved require if before.catalog.has_no_cycle() { catalog.has_no_cycle() }
+      proved require if before.catalog.has_no_missing_tag() { catalog.has_no_missing_tag() }
     }
   }
 }
 
 pub proof fn new_state_has_no_cycle() { claim State {}.catalog.has_no_cycle() }
+pub proof fn new_state_has_no_missing_tag() { claim State {}.catalog.has_no_missing_tag() }
