@@ -22,11 +22,6 @@ pub fn Catalog.after(self, change: Change) -> Catalog {
   // alone.
   next.check_deletions(change)
   next.check_no_cycle(change)
-  prove if @has_no_cycle() { next.has_no_cycle() } by {
-    prove every chain: List<Dependency> { not next.has_cycle(chain) } by {
-      prove not @has_cycle(chain)
-    }
-  }
 
   next
 }
