@@ -1,6 +1,6 @@
 # Artwork Tag Inference
 
-An HTTP service that expands an illustration's tags through aliases and conditional rules, then explains its content label and who would see it. Curators maintain the tags, rules and sample viewers, and can preview which saved works a rule would hide.
+An HTTP service that expands an illustration's tags through aliases and conditional rules, then explains its content label and who would see it. Curators maintain the tags, rules and sample viewers, and can preview which saved works a rule, or any set of edits, would hide.
 
 ## Run it
 
@@ -66,6 +66,44 @@ api $ADMIN POST /rules/oni/preview '{"when":["rem_rezero"],"then":"blood"}'
 api $ADMIN PUT /rules/circular '{"when":["original"],"then":"fanart"}'
 ```
 
+## Several edits as one change
+
+A change has `tags`, `rules` and `viewers`, each optional. Each maps ids to a definition, as for `PUT`, or to `null`, which deletes it. It holds 1 to 1,000 edits, within a body of 256 KiB. It's judged only by the catalog that it would leave, and is saved whole or not at all.
+
+Going on from above, save the rule `oni`. Then rename `blood` to `bleeding`, along with the rule that names it:
+
+```sh
+api $ADMIN PUT /rules/oni '{"when":["rem_rezero"],"then":"blood"}'
+RENAME='"tags":{"blood":null,"bleeding":{"aliases":["流血","blood"],"label":"r15"}},
+  "rules":{"oni":{"when":["rem_rezero"],"then":"bleeding"}}'
+api $ADMIN POST '/changes/preview?show=all' "{$RENAME}"
+```
+```json
+{
+  "version": 11,
+  "items": [{
+    "artist":"…","work":"…","title":"鬼化","submitted":{"tags":["レム","リゼロ"],"label":"all_ages"},
+    "hidden_from":[],"revealed_to":[],"gained_tags":["bleeding"],"lost_tags":["blood"],
+    "label_before":"r15","label_after":"r15","newly_unresolved":[],"newly_resolved":[]
+  }],
+  "checked": 1,
+  "next": null
+}
+```
+
+The work keeps its label and its audience. Save the change with the `version` that the preview saw:
+
+```sh
+api $ADMIN POST /changes "{\"version\":11,$RENAME}"
+```
+```json
+{"version":12}
+```
+
+- **The version** rises by one with each accepted change, and each accepted `PUT` or `DELETE` of a tag, rule or viewer. A change that carries any other version gets 409 `stale`. So send the first page's `version` with the later pages too, and then with the save.
+- **A preview** lists the works whose audience would change. An added viewer counts as having seen every work, and a deleted one is left out. `?show=all` also lists works that gain or lose a tag, or have a name that's `newly_unresolved` or `newly_resolved`.
+- **A refusal** other than `stale` has `at`, one edit that takes part in the fault, such as `{"rule":"oni"}`.
+
 ## Unresolved names
 
 A shared name that stays unresolved adds no tag, but each of its meanings is tried with all the rules. With no clue, the name raises the label or hides the work as far as every meaning would. With conflicting clues, it does so as far as any meaning with a clue would. `raised_by` and `hidden_by` then give it as `{"unresolved_name":"レム"}`. NOTES.md has the exact rule.
@@ -94,6 +132,8 @@ Each meaning takes a pass over the rules that could apply to the work. A request
 | `PUT` or `DELETE /rules/:id` | a curator | `when` (all present), `unless` (all absent), `then` |
 | `PUT` or `DELETE /viewers/:id` | a curator | `up_to` (a label), `muted` |
 | `POST /rules/:id/preview` | a curator | the rule, as for `PUT` |
+| `POST /changes` | a curator | `tags`, `rules`, `viewers`, `version` |
+| `POST /changes/preview` | a curator | the same. `?show=` is `audience`, the default, or `all` |
 | `PUT` or `DELETE /curators/:name` | an admin | |
 | `GET /healthz` | anyone | |
 
@@ -118,9 +158,13 @@ Proved of the explanation that the routes work out, for any catalog:
 Proved of one step:
 - Given a shared name's meanings and their clues, it resolves just when one alone has a clue, and to that one. Which of a work's tags count as clues is only tested.
 - Given a work and the catalog with and without a rule, a preview has an entry for it just when someone's verdict changes. The entry has just the viewers that it's hidden from and revealed to, the tags gained and lost, and both labels. Going through the saved works is only tested.
+- The same holds for the catalog before and after a change, with viewers matched by id. With `?show=all`, there's also an entry just when the work's tags or unresolved names differ. It has just the names that enter and leave `unresolved`. Their order is only tested.
+- A change that's accepted gives a catalog with all of its edits and no others, at the next version. One that carries another version is refused as `stale`, whatever else is wrong with it.
 
 Proved for every route:
 - The saved rules never come to make a tag depend on its own absence, and a refused rule changes nothing. This starts from an empty store, so data that's been edited by other means isn't covered. It rests on the check below. That no harmless rule is refused is only tested.
+- No tag, rule or viewer comes to name a missing tag. This too starts from an empty store.
+- Whenever a tag, rule or viewer changes, the version rises by just one, and it never falls.
 - Only curators change tags, rules and viewers, and nobody changes another artist's works.
 - Apart from the function that reads for curators, a work can only be read for its artist.
 
@@ -132,9 +176,12 @@ Checked at run time:
 
 Only tested:
 - That an explanation never panics, that no harmless rule is refused, and that a refusal's cycle is a real one.
-- Settling shared names from start to finish, the order of the labels, and the built-in viewers. Whole explanations and a rule's impact are compared with a slow model, src/model.tests, on generated catalogs.
+- Settling shared names from start to finish, the order of the labels, and the built-in viewers. Whole explanations and the impact of a rule or a change are compared with a slow model, src/model.tests, on generated catalogs.
 - That the preview route lists just the works whose audience changes when the rule is then saved, and that its pages cover each work once, whether they end by size or by time, and fit in memory.
-- That a request that runs out of time fails. test/shared_names.stet tries a save and a preview on the built server, with 100 names of 50 meanings each.
+- That no harmless change is refused, and that a refusal's `error` and `at` are true. Generated changes are compared with a slow model, in src/changes.tests.
+- That saving a change does just what its preview said, and that nobody sees part of one, through crashes and disk faults.
+- That an edit that alters nothing still moves the version, and that nothing but an accepted edit does.
+- That a request that runs out of time fails. test/shared_names.stet tries a save and both previews on the built server, with 100 names of 50 meanings each.
 - That no reply tells another artist of a work, as by a count or a refusal.
 - Matching spellings, keeping a tag that's in use, paging, the replies that routes send, the roles that they ask for, which admin may dismiss which, simultaneous edits, and keeping data through crashes and disk faults.
-- The limits. test/run.stet runs the built server with 20,000 of the largest rules, all applying to one work. Other tests bound the work of inference, in any order of the rules and with tags that imply each other.
+- The limits. test/run.stet runs the built server with 20,000 of the largest rules, all applying to one work, and saves a change of 1,000 edits there within five seconds. Other tests bound the work of inference, in any order of the rules and with tags that imply each other.
