@@ -1,11 +1,11 @@
 # Notes
 
 ## Open questions
-None.
+- Should a paused rule count toward a cycle? The ticket doesn't say. It does for now, so that resuming is never refused. The cost is that a curator can't keep a draft that clashes with another rule, or two clashing rules that take turns.
 
 ## Rules that must always hold
 1. I get the same tags, label and verdicts whatever order I type mine in, and whatever order the curators wrote their rules in.
-2. I get every tag that the rules call for, and no tag without a reason that leads back to what I typed or left out.
+2. I get every tag that the running rules call for, and no tag without a reason that leads back to what I typed or left out.
 3. A rule that would make a tag depend on its own absence is refused, and changes nothing.
 4. My work's label is never lower than the one I chose, or than the lowest of an unresolved name's meanings' own labels.
 5. A viewer is never said to see a work that's above their limit, or has a tag that they muted. Nor are they if every meaning of one of its unresolved names would bar them.
@@ -15,6 +15,8 @@ None.
 9. A change is saved whole or not at all. Nobody ever sees part of one, even after a crash, and a refused one changes nothing.
 10. No change leaves a tag depending on its own absence, or a definition that names a missing tag.
 11. If I preview and save a change with the same `version`, it's either refused as stale, or does to each work that's unedited since just what the preview said.
+12. While a rule is paused, my work has just the tags, label and audience that it would have if the rule were deleted.
+13. Pausing or resuming a rule never alters its `when`, `unless` or `then`, or any other rule.
 
 ## Other rules
 - There are four labels, in rising order: `all_ages`, `r15`, `r18` and `r18g`. A viewer who accepts one accepts those below it, so nobody can ask for `r18g` without `r18`.
@@ -23,13 +25,15 @@ None.
 - A name of nothing but control characters, U+2800 or U+FFF9 to U+FFFB isn't refused as blank, since saved data may have one.
 - A tag's id is also one of its names, and can't be another tag's alias, so typing the id always settles a doubt. An alias that an older build saved is ignored if it's now the same name as another tag's id.
 - A name with one meaning always resolves. A shared name resolves if just one of its meanings has a clue: the work has that tag already, or one of its `series`. Otherwise it's unresolved, as `no_clue` or `conflicting_clues`. So it stays unresolved when a work has both series: the service doesn't guess, and doesn't take both.
-- Clues come from names with one meaning, and from rules that have no `unless`. One shared name never settles another.
+- Clues come from names with one meaning, and from running rules that have no `unless`. One shared name never settles another.
 - Naming a `series` doesn't add it to a work. That takes a rule.
-- An unresolved name adds no tag and blocks no rule. A shared one is judged by its meanings. A meaning *brings* its own tag, and each tag that the work would gain, by any rule, if that name had resolved to it while the others stayed as they are. Its label is the highest among those tags. It *bars* a viewer if that label is above their limit, or they muted a tag that it brings.
+- An unresolved name adds no tag and blocks no rule. A shared one is judged by its meanings. A meaning *brings* its own tag, and each tag that the work would gain, by any running rule, if that name had resolved to it while the others stayed as they are. Its label is the highest among those tags. It *bars* a viewer if that label is above their limit, or they muted a tag that it brings.
 - With `no_clue`, a name calls for the lowest of its meanings' labels, and hides the work from a viewer if every meaning bars them. With `conflicting_clues`, only the meanings that have clues count. The name calls for the highest of their labels, and hides the work from a viewer if any of them bars that viewer.
 - Rules only add tags, and never remove one that the artist named. Tags may imply each other. A rule needs at least one condition.
 - A rule can show a work to more people, by supplying a tag whose absence another rule needed. A preview lists such works too.
 - A cycle through an absence is refused even if no work could set it off.
+- A paused rule is never a reason, and is never in `blocked`. But edits are checked as if it were running: it counts toward a cycle and toward the 20,000, its tags have to exist, and they can't be deleted. So resuming is never refused.
+- Each accepted pause or resumption moves the version by one, even if it alters nothing, as a `PUT` does. So a change that carries the `version` of an earlier preview is stale.
 - If several rules support a tag, the reason names one of them. A tag that could be a clue gets a reason that needs no shared name. If that's a rule, any shared names that also mean the tag are listed in the reason's `names`.
 - A saved work keeps only what its artist sent, and is explained by the catalog as it is at each read. So a curator's edit applies to old works at once. An artist may change the label that they chose, in either direction.
 - A saved work may be seen by its artist, and by any curator whose preview lists it. Viewers are only sample filters, and the service shows them nothing.
