@@ -204,7 +204,8 @@ spec fn Catalog.has_cycle(self, chain: [Dependency]) -> Bool {
     and chain[chain.size - 1].of == chain[0].tag
 }
 
-// No tag depends on its own absence, through any number of saved rules.
+// No tag depends on its own absence, through any number of saved rules. Paused ones count too, so
+// that any of them can be resumed.
 pub spec fn Catalog.has_no_cycle(self) -> Bool {
   every chain: List<Dependency> { not @has_cycle(chain) }
 }
@@ -300,16 +301,21 @@ spec fn is_reached(affected: Map<RuleId, Rule>, start: TagId, tag: TagId) -> Boo
   tag == start or any _, rule in affected { rule.then == tag }
 }
 
-// `picked` has only saved rules of the wanted kind, and each of those whose `when` could be met.
+// The saved rule with this id, unless it's paused.
+pub spec fn Catalog.running_rule(self, id: RuleId) -> Rule? {
+  if @rules.row(id) is some(rule) and not rule.paused { rule } else { none }
+}
+
+// `picked` has only running rules of the wanted kind, and each of those whose `when` could be met.
 pub spec fn Catalog.is_covered_by(
   self,
   picked: Map<RuleId, Rule>,
   given: [TagId],
   wanted: Kind,
 ) -> Bool {
-  (every id, rule in picked { @rules.row(id) == rule and rule.is_of(wanted) })
+  (every id, rule in picked { @running_rule(id) == rule and rule.is_of(wanted) })
     and every id: RuleId {
-      if @rules.row(id) is some(rule)
+      if @running_rule(id) is some(rule)
           and rule.is_of(wanted)
           and every needed in rule.when { could_supply(picked, given, needed) } {
         picked.has(id)
@@ -340,7 +346,11 @@ pub fn Catalog.rulebook_for(self, given: [TagId], wanted: Kind) -> Rulebook {
       invariant is_all_noted(given, rules, possible, waiting.items())
       invariant @has_picked(rules, wanted, possible, _rest.rows_left())
 
-      if row.read(rule => rule.is_of(wanted) and rule.when.all(needed => possible.has(needed))) {
+      could_apply = row.read(rule => {
+        not rule.paused and rule.is_of(wanted) and rule.when.all(needed => possible.has(needed))
+      })
+
+      if could_apply {
         rule = row.value()
         waiting.push_back(rule.then)
         rules[row.key()] = rule
@@ -351,12 +361,12 @@ pub fn Catalog.rulebook_for(self, given: [TagId], wanted: Kind) -> Rulebook {
   Rulebook.of(rules) catch _ { panic("put_rule refuses every cycle") }
 }
 
-// Each finding's rule is a saved one of this kind, which gives that tag. What it needs was found
+// Each finding's rule is a running one of this kind, which gives that tag. What it needs was found
 // at an earlier step, and what it excludes wasn't found.
 pub spec fn Catalog.supports(self, found: Map<TagId, Finding>, kind: Kind) -> Bool {
   every tag, finding in found {
     if finding.rule is some(id) {
-      @rules.row(id) is some(rule)
+      @running_rule(id) is some(rule)
         and rule.is_of(kind)
         and rule.then == tag
         and (every needed in rule.when { is_earlier(needed, tag, found) })
@@ -365,16 +375,16 @@ pub spec fn Catalog.supports(self, found: Map<TagId, Finding>, kind: Kind) -> Bo
   }
 }
 
-// The two catalogs have the same tags and the same rules, though the rules' ids may differ, and so
-// may the order that they were saved in.
+// The two catalogs have the same tags and the same running rules, though the rules' ids may differ,
+// and so may the order that they were saved in.
 pub spec fn Catalog.is_reordering_of(self, other: Catalog) -> Bool {
   identical(@tags, other.tags) and @has_rules_of(other) and other.has_rules_of(self)
 }
 
 spec fn Catalog.has_rules_of(self, other: Catalog) -> Bool {
   every id: RuleId {
-    if other.rules.row(id) is some(rule) {
-      any same: RuleId { @rules.row(same) == rule }
+    if other.running_rule(id) is some(rule) {
+      any same: RuleId { @running_rule(same) == rule }
     }
   }
 }

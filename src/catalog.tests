@@ -125,3 +125,22 @@ test "the version counts each accepted edit, even one that alters nothing" {
   catalog.remove_tag("a")
   expect catalog.version == 9
 }
+
+test "a paused rule needs its tags, keeps them from being removed, and counts toward a cycle" {
+  var catalog = catalog_of([Rule { ..rule("a !b > c"), paused: true }])
+  expect catalog.remove_tag(each("a", "b", "c")) fails Refusal { error: :tag_in_use, .. }
+
+  draft = Rule { ..rule("x > a"), paused: true }
+  expect catalog.put_rule("new", draft) fails Refusal { error: :unknown_tag, .. }
+
+  back = Rule { ..rule("c > b"), paused: each(false, true) }
+  expect catalog.put_rule("new", back) fails Refusal { error: :depends_on_own_absence, .. }
+}
+
+test "paused rules count toward the 20,000" {
+  set_time_limit(120s)
+  var catalog = catalog_of(List.filled(20_000, Rule { ..rule("a > b"), paused: true }))
+  expect catalog.put_rule("more", rule("a > b")) fails Refusal { error: :limit_reached, .. }
+  catalog.remove_rule("r0")
+  catalog.put_rule("more", rule("a > b"))
+}

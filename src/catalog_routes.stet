@@ -10,7 +10,7 @@ import ./paging { Page, Wanted }
 import ./refusals { Refusal }
 import ./state { database }
 import ./tag_rules { Rule, RuleId }
-import ./tags { Tag, TagId }
+import ./tags { Tag, TagId, TagIds }
 import ./viewers { Filter, ViewerId }
 
 pub fn add_routes(edit router: http.Router<Text>) {
@@ -80,22 +80,30 @@ fn delete_tag(curator: Staff<Text>, request: Request, id: TagId) -> Response {
   })
 }
 
-fn list_rules(_: SignedIn<Text>, request: Request, wanted: Wanted) -> Page<Entry<Rule>> {
+// A running rule is shown without `paused`. `omits_defaults` would leave out an empty list too.
+data ShownRule is Json { when: TagIds, unless: TagIds, then: TagId, paused: Bool? }
+
+fn rule_entry(id: Str, take rule: Rule) -> Entry<ShownRule> {
+  Rule { when, unless, then, paused } = take rule  // A new field won't compile until it's here.
+  entry(id, ShownRule { when, unless, then, paused: if paused { true } else { none } })
+}
+
+fn list_rules(_: SignedIn<Text>, request: Request, wanted: Wanted) -> Page<Entry<ShownRule>> {
   database.read(request, state => {
     Page.of(
-      state.catalog.rules.all().page(wanted.from, wanted.limit, (id, rule) => entry(id, rule))
+      state.catalog.rules.all().page(wanted.from, wanted.limit, (id, rule) => rule_entry(id, rule))
     )
   })
 }
 
-fn show_rule(_: SignedIn<Text>, id: RuleId) -> Entry<Rule> {
-  entry(id, error.found(database.state().catalog.rules.get(id)))
+fn show_rule(_: SignedIn<Text>, id: RuleId) -> Entry<ShownRule> {
+  rule_entry(id, error.found(database.state().catalog.rules.get(id)))
 }
 
 fn put_rule(curator: Staff<Text>, request: Request, id: RuleId, rule: Rule) -> Response {
   edit_catalog(curator, request, catalog => {
     catalog.put_rule(id, rule)
-    http.json_of(200, entry(id, rule))
+    http.json_of(200, rule_entry(id, rule))
   })
 }
 

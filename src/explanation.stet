@@ -75,11 +75,11 @@ pub fn explain(catalog: Catalog, submission: Submission) -> Explanation {
       }
   }
 
-  // The work gets every tag that the saved rules call for.
-  claim obeys_saved_rules(result.tags, catalog)
+  // The work gets every tag that the running rules call for.
+  claim obeys_running_rules(result.tags, catalog)
 
-  // An inferred tag's reason is a saved rule whose conditions are met.
-  claim quotes_saved_rules(result.tags, catalog)
+  // An inferred tag's reason is a running rule whose conditions are met.
+  claim quotes_running_rules(result.tags, catalog)
   claim has_true_reasons(result.tags)
 
   // No reason is circular, whether it leads through rules or through a shared name's clues.
@@ -114,10 +114,10 @@ fn in_order(names: [Name]) -> List<Name> {
   sorted
 }
 
-// Applies the saved rules to the tags that the artist named.
+// Applies the running rules to the tags that the artist named.
 fn expand(catalog: Catalog, resolution: Resolution) -> (List<ExplainedTag>, List<Blocked>) {
   proved require resolution.has_founded_clues(catalog)
-  claim obeys_saved_rules(result.0, catalog) and quotes_saved_rules(result.0, catalog)
+  claim obeys_running_rules(result.0, catalog) and quotes_running_rules(result.0, catalog)
   claim has_true_reasons(result.0)
   claim any found: Map<TagId, Finding> { is_in_steps(result.0, found) }
   claim every name in resolution.resolved {
@@ -182,7 +182,7 @@ fn with_reasons(
 ) -> List<ExplainedTag> {
   proved require catalog.supports(found, :any_rule) and names_support(resolved, found)
   claim every tag: TagId { lists(result, tag) == found.has(tag) }
-  claim has_true_reasons(result) and quotes_saved_rules(result, catalog)
+  claim has_true_reasons(result) and quotes_running_rules(result, catalog)
   claim every one in result { credits_names(one, resolved) }
   claim is_in_steps(result, found)
 

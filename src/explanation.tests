@@ -273,3 +273,18 @@ test "the order of the rules doesn't change how shared names are settled, or wha
     expect first.label == second.label and first.audience == second.audience
   }
 }
+
+test "a whole explanation is the same whether a rule is paused or deleted" (
+  sketch: CatalogSketch,
+  works: [WorkSketch; 4],
+) {
+  catalog = sketch.to_model().to_catalog()
+  for (id, one) in catalog.rules.all().to_list() {
+    var paused = copy catalog, deleted = copy catalog
+    paused.put_rule(id, Rule { ..one, paused: true })
+    deleted.remove_rule(id)
+    for work in works.map(sent => sent.to_submission()) {
+      expect explain(paused, work) == explain(deleted, work)
+    }
+  }
+}

@@ -26,9 +26,9 @@ spec fn has_true_reasons(tags: [ExplainedTag]) -> Bool {
   }
 }
 
-spec fn obeys_saved_rules(tags: [ExplainedTag], catalog: Catalog) -> Bool {
+spec fn obeys_running_rules(tags: [ExplainedTag], catalog: Catalog) -> Bool {
   every id: RuleId {
-    if catalog.rules.row(id) is some(rule) { obeys(tags, rule) }
+    if catalog.running_rule(id) is some(rule) { obeys(tags, rule) }
   }
 }
 
@@ -44,10 +44,10 @@ spec fn quotes(one: ExplainedTag, why: Inferred, rule: Rule) -> Bool {
   rule.then == one.tag and rule.when == why.present and rule.unless == why.absent
 }
 
-spec fn quotes_saved_rules(tags: [ExplainedTag], catalog: Catalog) -> Bool {
+spec fn quotes_running_rules(tags: [ExplainedTag], catalog: Catalog) -> Bool {
   every one in tags {
     if one.reason is :inferred(why) {
-      catalog.rules.row(why.rule) is some(rule) and quotes(one, why, rule)
+      catalog.running_rule(why.rule) is some(rule) and quotes(one, why, rule)
     }
   }
 }
@@ -79,13 +79,13 @@ spec fn describes(one: Blocked, rule: Rule, tags: [ExplainedTag]) -> Bool {
   }
 }
 
-// The blocked rules are just the saved rules that were stopped, each with what stopped it.
+// The blocked rules are just the running rules that were stopped, each with what stopped it.
 spec fn are_blocked_rules(blocked: [Blocked], tags: [ExplainedTag], catalog: Catalog) -> Bool {
   (every one in blocked {
-    catalog.rules.row(one.rule) is some(rule) and describes(one, rule, tags)
+    catalog.running_rule(one.rule) is some(rule) and describes(one, rule, tags)
   })
     and every id: RuleId {
-      if catalog.rules.row(id) is some(rule) and is_stopped(rule, tags) {
+      if catalog.running_rule(id) is some(rule) and is_stopped(rule, tags) {
         any one in blocked { one.rule == id }
       }
     }

@@ -23,7 +23,8 @@ test "a rule never takes away a tag that was given" {
 }
 
 test "the tags are the model's, in either order" (sketches: List<Sketch>, letters: List<Letter>) {
-  rules = allowed_rules(sketches)
+  // The catalog picks only running rules for `infer`.
+  rules = allowed_rules(sketches).map(one => Rule { ..one, paused: false })
   given = letters.map(letter => TagId(letter.name))
   expected = model_tags(rules, letters).join(" ")
   expect tags_from(rules, given) == expected

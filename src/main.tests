@@ -370,7 +370,8 @@ fn save_once(artist: TestClient, key: Int) -> scenarios.Reply {
 const claws_rule = `{"when":["cat"],"then":"claws"}`
 
 const cats_change = `{"tags":{"cat":{"aliases":["猫"]},"claws":{"series":["cat"],"label":"r15"}},`
-  + `"rules":{"claws":{"when":["cat"],"then":"claws"},"same":{"when":["cat"],"then":"cat"}},`
+  + `"rules":{"claws":{"when":["cat"],"then":"claws"},`
+  + `"same":{"when":["cat"],"then":"cat","paused":true}},`
   + `"viewers":{"no_cats":{"up_to":"r18g","muted":["cat"]},`
   + `"teen":{"up_to":"r15"},"adult":{"up_to":"r18"}}}`
 
@@ -668,8 +669,8 @@ fn many(kind: Str, count: Size, definition: Str) -> Text {
   "\{\"{kind}\":\{{edits.join(",")}}}"
 }
 
-fn tags_in(reply: scenarios.Reply) -> List<Text> {
-  json.parse(reply.body).at("tags").items().map(one => one.at("tag").text())
+fn tags_in(reply: scenarios.Reply, path: Str = "tags") -> List<Text> {
+  json.parse(reply.json_at(path)).root().items().map(one => one.at("tag").text())
 }
 
 const rename = `{"tags":{"blood":null,"bleeding":{"aliases":["流血","blood"],"label":"r15"}},`
@@ -963,6 +964,56 @@ test "a change that's saved at its preview's version does just what the preview 
       expect saved_version(admin, at_version(version, change)) == version + 1
       for work in works { expect look_at(ann, work) == foretold[work] }
     }
+  })
+}
+
+fn oni_with(paused: Str) -> Text { oni_rule.replace("}", ",\"paused\":{paused}}") }
+
+fn changing_oni(definition: Str) -> Text { "\{\"rules\":\{\"oni\":{definition}}}" }
+
+fn label_at(artist: TestClient, work: Text) -> Text {
+  artist.get("/works/{work}").text_at("explanation.label.value")
+}
+
+test "`paused` is true or false, wherever a rule is defined" {
+  with_server(() => {
+    (admin, _) = try_it()
+    for value in [`"yes"`, `"true"`, "1", "0", "null", "[]"] {
+      expect admin.put("/rules/oni", oni_with(value)).status() == 400
+      expect admin.post("/rules/oni/preview", oni_with(value)).status() == 400
+      for path in ["/changes", "/changes/preview"] {
+        expect admin.post(path, changing_oni(oni_with(value))).status() == 400
+      }
+    }
+  })
+}
+
+test "a rule is shown with `paused` only while it's paused" {
+  with_server(() => {
+    (admin, ann) = try_it()
+    running = `{"id":"oni","when":["rem_rezero"],"unless":[],"then":"blood"}`
+    paused = `{"id":"oni","when":["rem_rezero"],"unless":[],"then":"blood","paused":true}`
+    expect admin.put("/rules/oni", oni_with("true")).body == paused
+    expect ann.get("/rules/oni").body == paused and ann.get("/rules").json_at("items.0") == paused
+    expect admin.put("/rules/oni", oni_with("false")).body == running
+    expect ann.get("/rules/oni").body == running and ann.get("/rules").json_at("items.0") == running
+  })
+}
+
+test "a change can pause a rule, and a definition without `paused` sets it running again" {
+  with_server(() => {
+    (admin, ann) = try_it()
+    work = save(ann, "鬼化", ["レム", "リゼロ"]).text_at("id")
+    define(admin, "/rules/oni", oni_rule)
+
+    pausing = changing_oni(oni_with("true"))
+    preview = admin.post("/changes/preview", pausing)
+    expect titles(preview) == ["鬼化"] and preview.json_at("items.0.lost_tags") == `["blood"]`
+    expect preview.json_at("items.0.revealed_to") == `["all_ages"]`
+    expect saved_version(admin, pausing) == 12 and label_at(ann, work) == "all_ages"
+
+    define(admin, "/rules/oni", oni_rule)
+    expect label_at(ann, work) == "r15"
   })
 }
 

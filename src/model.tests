@@ -92,6 +92,7 @@ pub fn Model.explain(self, work: Submission) -> Expected {
   expected.tags = tags
 
   for at, rule in @rules {
+    if rule.paused { continue }
     by = rule.unless.filter(tag => tags.has(tag))
     if rule.when.all(tag => tags.has(tag)) and not by.is_empty() and not tags.has(rule.then) {
       expected.blocked.push(Blocked { tag: rule.then, rule: "r{at}", by })

@@ -24,17 +24,24 @@ pub fn numbered(rules: [Rule]) -> Map<RuleId, Rule> {
 // There are few tags, so that generated rules often meet.
 pub type Letter = a | b | c | d | e | f
 
-pub data Sketch { first: Letter, is_absent: Bool, second: Letter?, unless: Letter?, then: Letter }
+pub data Sketch {
+  first: Letter,
+  is_absent: Bool,
+  second: Letter?,
+  unless: Letter?,
+  then: Letter,
+  paused_if_all: [Bool; 3],  // So most rules are running.
+}
 
 pub fn Sketch.to_rule(self) -> Rule {
   var text = if @is_absent { "!{@first.name}" } else { "{@first.name}" }
   if @second is some(letter) { text.add(" {letter.name}") }
   if @unless is some(letter) { text.add(" !{letter.name}") }
-  rule("{text} > {@then.name}")
+  Rule { ..rule("{text} > {@then.name}"), paused: not @paused_if_all.has(false) }
 }
 
 // A slow model, from the spec's words. It follows every dependency, and remembers whether the way
-// there passed an absence.
+// there passed an absence. Paused rules count too.
 pub fn has_tag_that_needs_own_absence(rules: [Rule]) -> Bool {
   var depends = Set<(Text, Text, Bool)>()
   for one in rules {
@@ -72,13 +79,14 @@ pub fn allowed_rules(sketches: [Sketch]) -> List<Rule> {
 // A slow model that has no stages. It guesses every set of tags, judges absence by the guess, and
 // keeps the guesses that the rules then reproduce. There has to be just one.
 pub fn model_tags(rules: [Rule], given: [Letter]) -> List<Text> {
+  running = rules.filter(one => not one.paused)
   var answers = List<List<Text>>()
   for bits in 0..(1 << Letter.all.size) {
     guess =
       Letter.all.filter(letter => ((bits >> Int(letter)) & 1) == 1).map(letter => "{letter.name}")
     var derived = Set.of(given.map(letter => "{letter.name}"))
     for _ in Letter.all {
-      for one in rules {
+      for one in running {
         if one.when.all(tag => derived.has(tag)) and one.unless.all(tag => not guess.has(tag)) {
           derived.add(one.then)
         }

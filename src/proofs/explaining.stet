@@ -115,10 +115,10 @@ spec fn credits_names(one: ExplainedTag, resolved: [Resolved]) -> Bool {
     }
 }
 
-// `found` has every tag that the saved rules call for.
+// `found` has every tag that the running rules call for.
 spec fn is_closed(found: Map<TagId, Finding>, catalog: Catalog) -> Bool {
   every id: RuleId {
-    if catalog.rules.row(id) is some(rule) { is_obeyed(rule, found) }
+    if catalog.running_rule(id) is some(rule) { is_obeyed(rule, found) }
   }
 }
 
@@ -134,7 +134,7 @@ proof fn certain_tag_is_found(
   claim found.has(tag)
   decreases resolution.certain[tag].step
 
-  if resolution.certain[tag].rule is some(id) and catalog.rules.row(id) is some(rule) {
+  if resolution.certain[tag].rule is some(id) and catalog.running_rule(id) is some(rule) {
     prove every needed in rule.when { found.has(needed) } by {
       certain_tag_is_found(catalog, resolution, found, needed)
     }

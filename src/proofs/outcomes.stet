@@ -1,12 +1,12 @@
 // Which tags a work's named ones lead to, said without rulebooks, and why `infer` finds just those.
 part of catalog
 
-// `found` has the given tags, all that the saved rules call for, and none without a true reason.
+// `found` has the given tags, all that the running rules call for, and none without a true reason.
 // Only the findings' steps matter, and not which rules they cite.
 spec fn Catalog.is_outcome(self, given: [TagId], found: Map<TagId, Finding>) -> Bool {
   (every tag in given { found.has(tag) })
     and (every id: RuleId {
-      if @rules.row(id) is some(rule) { is_obeyed(rule, found) }
+      if @running_rule(id) is some(rule) { is_obeyed(rule, found) }
     })
     and every tag, _ in found {
       given.has(tag) or any id: RuleId { @gives(id, tag, found) }
@@ -14,7 +14,7 @@ spec fn Catalog.is_outcome(self, given: [TagId], found: Map<TagId, Finding>) -> 
 }
 
 spec fn Catalog.gives(self, id: RuleId, tag: TagId, found: Map<TagId, Finding>) -> Bool {
-  @rules.row(id) is some(rule)
+  @running_rule(id) is some(rule)
     and rule.then == tag
     and (every needed in rule.when { is_earlier(needed, tag, found) })
     and every excluded in rule.unless { not found.has(excluded) }
@@ -71,7 +71,7 @@ proof fn outcomes_agree(
   prove every id: RuleId {
     if catalog.gives(id, tag, a) { b.has(tag) }
   } by {
-    if catalog.gives(id, tag, a) and catalog.rules.row(id) is some(rule) {
+    if catalog.gives(id, tag, a) and catalog.running_rule(id) is some(rule) {
       prove every needed in rule.when { could_supply(book.rules, picked_for, needed) } by {
         book_supplies(catalog, book, picked_for, given, a, needed)
       }
@@ -107,7 +107,7 @@ proof fn book_supplies(
   prove every id: RuleId {
     if catalog.gives(id, tag, found) { could_supply(book.rules, picked_for, tag) }
   } by {
-    if catalog.gives(id, tag, found) and catalog.rules.row(id) is some(rule) {
+    if catalog.gives(id, tag, found) and catalog.running_rule(id) is some(rule) {
       prove every needed in rule.when { could_supply(book.rules, picked_for, needed) } by {
         book_supplies(catalog, book, picked_for, given, found, needed)
       }

@@ -1,4 +1,4 @@
-// Why `rulebook_for` picks all the saved rules that matter, whatever their order.
+// Why `rulebook_for` picks all the running rules that matter, whatever their order.
 part of catalog
 
 // Each tag that could be supplied has been looked up, or is waiting to be.
@@ -22,11 +22,12 @@ spec fn Catalog.has_picked(
   possible: Set<Text>,
   unread: SpecMap<RuleId, Rule>,
 ) -> Bool {
-  (every id, rule in rules { @rules.row(id) == rule and rule.is_of(wanted) }) and every id: RuleId {
-    if @rules.row(id) is some(rule) and rule.is_of(wanted) and is_met(rule, possible) {
-      rules.has(id) or unread.has(id)
+  (every id, rule in rules { @running_rule(id) == rule and rule.is_of(wanted) })
+    and every id: RuleId {
+      if @running_rule(id) is some(rule) and rule.is_of(wanted) and is_met(rule, possible) {
+        rules.has(id) or unread.has(id)
+      }
     }
-  }
 }
 
 spec fn is_met(rule: Rule, possible: Set<Text>) -> Bool {
