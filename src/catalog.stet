@@ -242,6 +242,15 @@ pub fn Catalog.put_rule(edit self, id: RuleId, take rule: Rule) {
   }
 }
 
+// Pauses or resumes a rule, and returns it, or none if there's no such rule. Edits are checked
+// against paused rules too, so there's nothing to check here.
+pub fn Catalog.set_paused(edit self, id: RuleId, paused: Bool) -> Rule? {
+  rule = Rule { ..try @rules.get(id), paused }
+  @rules.put(id, rule)
+  @version += 1
+  rule
+}
+
 pub fn Catalog.remove_rule(edit self, id: RuleId) {
   claim if (old self).has_no_missing_tag() { @has_no_missing_tag() }
   claim if (old self).has_no_cycle() { @has_no_cycle() }

@@ -60,7 +60,7 @@ test "a rule isn't refused because of the one that it replaces" {
   catalog.put_rule("r0", rule("!b > a"))
 }
 
-type RuleEdit = put(Letter, Sketch) | remove(Letter)
+type RuleEdit = put(Letter, Sketch) | remove(Letter) | set_paused(Letter, Bool)
 
 test "after any edits, a rule is refused just when the model says so" (edits: List<RuleEdit>) {
   var catalog = catalog_of([]), saved = Map<RuleId, Rule>()
@@ -69,6 +69,10 @@ test "after any edits, a rule is refused just when the model says so" (edits: Li
       :remove(id) => {
         catalog.remove_rule(id.name)
         saved.swap_remove(id.name)
+      }
+      :set_paused(id, paused) => {
+        if saved.get(id.name) is some(was) { saved[id.name] = Rule { ..was, paused } }
+        expect catalog.set_paused(id.name, paused) == saved.get(id.name)
       }
       :put(id, sketch) => {
         var wanted = copy saved

@@ -27,6 +27,8 @@ pub fn add_routes(edit router: http.Router<Text>) {
   // allow(mass-assignment): a curator sets every field of a rule.
   router.write("PUT /rules/:id", put_rule)
   router.write("DELETE /rules/:id", delete_rule)
+  router.write("POST /rules/:id/pause", pause_rule)
+  router.write("POST /rules/:id/resume", resume_rule)
 
   router.read("GET /viewers", list_viewers)
 
@@ -112,6 +114,21 @@ fn delete_rule(curator: Staff<Text>, request: Request, id: RuleId) -> Response {
     if not catalog.rules.has(id) { fail error.not_found() }
     catalog.remove_rule(id)
     http.empty(204)
+  })
+}
+
+fn pause_rule(curator: Staff<Text>, request: Request, id: RuleId) -> Response {
+  set_paused(curator, request, id, paused: true)
+}
+
+fn resume_rule(curator: Staff<Text>, request: Request, id: RuleId) -> Response {
+  set_paused(curator, request, id, paused: false)
+}
+
+fn set_paused(curator: Staff<Text>, request: Request, id: RuleId, paused: Bool) -> Response {
+  edit_catalog(curator, request, catalog => {
+    rule = error.found(catalog.set_paused(id, paused))
+    http.json_of(200, rule_entry(id, rule))
   })
 }
 

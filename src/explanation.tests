@@ -133,6 +133,7 @@ type Edit =
   | remove_tag(Letter)
   | put_rule(Letter, Sketch)
   | remove_rule(Letter)
+  | set_paused(Letter, Bool)
   | mute(Letter)
 
 fn Edit.apply(self, edit catalog: Catalog) {
@@ -142,6 +143,7 @@ fn Edit.apply(self, edit catalog: Catalog) {
     :remove_tag(id) => catalog.remove_tag(id.name)
     :put_rule(id, sketch) => catalog.put_rule(id.name, sketch.to_rule())
     :remove_rule(id) => catalog.remove_rule(id.name)
+    :set_paused(id, paused) => _ = catalog.set_paused(id.name, paused)
     :mute(tag) => catalog.put_viewer("picky", Filter { up_to: :r18, muted: [tag.name] })
   }
 }
