@@ -38,10 +38,16 @@ TagIndexes is store.Indexes<TagId, Tag> {
 const no_tag = ""
 
 spec fn is_waiting_for(rule: Rule, key: Text) -> Bool {
-  (rule.when.is_empty() and key == no_tag) or any tag in rule.when { tag == key }
+  not rule.paused
+    and ((rule.when.is_empty() and key == no_tag) or any tag in rule.when { tag == key })
 }
 
-data RuleIndexes { when: store.Index<Text>, unless: store.Index<Text>, then: store.Index<Text> }
+data RuleIndexes {
+  when: store.Index<Text>,  // Only running rules, so explaining a work never meets a paused one.
+  paused_when: store.Index<Text>,
+  unless: store.Index<Text>,
+  then: store.Index<Text>,
+}
 
 RuleIndexes is store.Indexes<RuleId, Rule> {
   fn add_keys(edit self, _id: RuleId, rule: Rule) {
@@ -50,13 +56,23 @@ RuleIndexes is store.Indexes<RuleId, Rule> {
     }
 
     claim every key: Text {
+      @paused_when.has(key)
+        == ((old @paused_when).has(key) or (rule.paused and any tag in rule.when { tag == key }))
+    }
+
+    claim every key: Text {
       @unless.has(key) == ((old @unless).has(key) or any tag in rule.unless { tag == key })
     }
 
     claim every key: Text { @then.has(key) == ((old @then).has(key) or rule.then == key) }
 
-    if rule.when.is_empty() { @when.add(no_tag) }
-    for tag in rule.when { @when.add(tag) }
+    if rule.paused {
+      for tag in rule.when { @paused_when.add(tag) }
+    } else {
+      if rule.when.is_empty() { @when.add(no_tag) }
+      for tag in rule.when { @when.add(tag) }
+    }
+
     for tag in rule.unless { @unless.add(tag) }
     @then.add(rule.then)
   }
@@ -266,7 +282,9 @@ fn Catalog.rules_that_test(self, tag: TagId) -> List<RuleId> {
     }
   }
 
-  @rules.all_with_key(it => it.when, tag).keys() + @rules.all_with_key(it => it.unless, tag).keys()
+  @rules.all_with_key(it => it.when, tag).keys()
+    + @rules.all_with_key(it => it.paused_when, tag).keys()
+    + @rules.all_with_key(it => it.unless, tag).keys()
 }
 
 // The rules that depend on whether a work has this tag, directly or through others.
@@ -355,11 +373,7 @@ pub fn Catalog.rulebook_for(self, given: [TagId], wanted: Kind) -> Rulebook {
       invariant is_all_noted(given, rules, possible, waiting.items())
       invariant @has_picked(rules, wanted, possible, _rest.rows_left())
 
-      could_apply = row.read(rule => {
-        not rule.paused and rule.is_of(wanted) and rule.when.all(needed => possible.has(needed))
-      })
-
-      if could_apply {
+      if row.read(rule => rule.is_of(wanted) and rule.when.all(needed => possible.has(needed))) {
         rule = row.value()
         waiting.push_back(rule.then)
         rules[row.key()] = rule

@@ -104,6 +104,19 @@ test "100 names of 50 meanings each are all tried within the routes' CPU limit" 
   }
 }
 
+test "paused rules don't slow an explanation, however many names it has to try" {
+  set_time_limit(120s)
+  var catalog = catalog_of(List.filled(20_000, Rule { ..rule("a b c > d"), paused: true }))
+  names = List.filled_by(97, i => Name("名{i}"))
+  for id in ["e", "f"] {
+    for at, name in names { catalog.put_tag("{id}{at}", Tag { aliases: [name] }) }
+  }
+
+  work = Submission { tags: names + ["a", "b", "c"], label: :all_ages }
+  limits = tasks.Limits { cpu: :total(50ms) }
+  expect tasks.isolated(limits: limits, () => explain(catalog, work).tags.size) == 3
+}
+
 // レム may mean a, whose series is b, or else f.
 fn explain_rem(rules: [Str], other: Name) -> List<ExplainedTag> {
   var catalog = catalog_of(rules.map(text => rule(text)))
