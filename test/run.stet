@@ -62,6 +62,10 @@ fn check_largest_change(api: web.Client, work: Text) {
   check(shown.at("explanation").at("label").at("value").text() == "r18g", "the label has risen")
 }
 
+fn tag_count(api: web.Client, work: Text) -> Int {
+  call(api, "GET", "/works/{work}", "", 200).at("explanation").at("tags").items().count()
+}
+
 fn main() {
   var server = start()
   api = log_in()
@@ -120,5 +124,14 @@ fn main() {
   )
 
   check_largest_change(api, saved)
+
+  // All the other rules hang on the first.
+  _ = call(api, "POST", "/rules/{id(0)}/pause", "", 200)
+  _ = exec.stop(server, :kill, 0s)
+  server = start()
+  check(tag_count(api, saved) == 1, "a pause outlasts a kill")
+  _ = call(api, "POST", "/rules/{id(0)}/resume", "", 200)
+  check(tag_count(api, saved) == rule_count + 1, "resuming brings back every tag")
+
   check(exec.stop(server, :term, 10s) is :exited(0), "the server stops cleanly")
 }
