@@ -261,6 +261,16 @@ pub fn Catalog.put_rule(edit self, id: RuleId, take rule: Rule) {
 // Pauses or resumes a rule, and returns it, or none if there's no such rule. Edits are checked
 // against paused rules too, so there's nothing to check here.
 pub fn Catalog.set_paused(edit self, id: RuleId, paused: Bool) -> Rule? {
+  claim if (old self).has_no_missing_tag() { @has_no_missing_tag() }
+  claim if (old self).has_no_cycle() { @has_no_cycle() }
+  claim match (old @rules).row(id) {
+    some(was) => result == Rule { ..was, paused } and @version == old @version + 1
+    none => result is none and identical(self, old self)
+  }
+
+  claim @rules.row(id) == result and @rules.differs_only_at(old @rules, id)
+  claim identical(self, Catalog { ..old self, rules: @rules, version: @version })
+
   rule = Rule { ..try @rules.get(id), paused }
   @rules.put(id, rule)
   @version += 1
@@ -270,6 +280,7 @@ pub fn Catalog.set_paused(edit self, id: RuleId, paused: Bool) -> Rule? {
 pub fn Catalog.remove_rule(edit self, id: RuleId) {
   claim if (old self).has_no_missing_tag() { @has_no_missing_tag() }
   claim if (old self).has_no_cycle() { @has_no_cycle() }
+  claim @lacks_just_rule(id, old self)
 
   @rules.remove(id)
   @version += 1
@@ -410,6 +421,14 @@ spec fn Catalog.has_rules_of(self, other: Catalog) -> Bool {
       any same: RuleId { @running_rule(same) == rule }
     }
   }
+}
+
+// It's `other` without the rule that has this id.
+pub spec fn Catalog.lacks_just_rule(self, id: RuleId, other: Catalog) -> Bool {
+  identical(@tags, other.tags)
+    and identical(@filters, other.filters)
+    and @rules.row(id) is none
+    and @rules.differs_only_at(other.rules, id)
 }
 
 // The built-in viewers, and then the curators' own.

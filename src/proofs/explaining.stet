@@ -48,6 +48,33 @@ pub proof fn order_of_rules_never_changes_verdicts(a: Catalog, b: Catalog, work:
   }
 }
 
+// While a rule is paused, a work has the tags, unresolved names, label and audience that it would
+// have if the rule were deleted.
+pub proof fn paused_is_as_if_deleted(
+  paused: Catalog,
+  deleted: Catalog,
+  id: RuleId,
+  work: Submission,
+) {
+  require paused.rules.row(id) is some(rule) and rule.paused
+  require deleted.lacks_just_rule(id, paused)
+  claim if explain(paused, work) returns first and explain(deleted, work) returns second {
+    (every tag: TagId { lists(first.tags, tag) == lists(second.tags, tag) })
+      and first.unresolved == second.unresolved
+      and first.label.value == second.label.value
+      and first.audience.size == second.audience.size
+      and every at, verdict in first.audience {
+        verdict.viewer == second.audience[at].viewer and verdict.sees == second.audience[at].sees
+      }
+  }
+
+  if explain(paused, work) returns _ and explain(deleted, work) returns _ {
+    prove every other: RuleId { paused.running_rule(other) == deleted.running_rule(other) }
+    order_of_rules_never_matters(paused, deleted, work)
+    order_of_rules_never_changes_verdicts(paused, deleted, work)
+  }
+}
+
 proof fn label_is_no_higher(
   a: Catalog,
   b: Catalog,
