@@ -69,6 +69,7 @@ pub proof fn paused_is_as_if_deleted(
   }
 
   if explain(paused, work) returns _ and explain(deleted, work) returns _ {
+    // They have the same running rules, so each is a reordering of the other.
     prove every other: RuleId { paused.running_rule(other) == deleted.running_rule(other) }
     order_of_rules_never_matters(paused, deleted, work)
     order_of_rules_never_changes_verdicts(paused, deleted, work)
