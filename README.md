@@ -100,13 +100,36 @@ api $ADMIN POST /changes "{\"version\":11,$RENAME}"
 {"version":12}
 ```
 
-- **The version** rises by one with each accepted change, and each accepted `PUT` or `DELETE` of a tag, rule or viewer. A change that carries any other version gets 409 `stale`. So send the first page's `version` with the later pages too, and then with the save.
+- **The version** rises by one with each accepted change, each accepted `PUT` or `DELETE` of a tag, rule or viewer, and each pause or resumption. A change that carries any other version gets 409 `stale`. So send the first page's `version` with the later pages too, and then with the save.
 - **A preview** lists the works whose audience would change. An added viewer counts as having seen every work, and a deleted one is left out. `?show=all` also lists works that gain or lose a tag, or have a name that's `newly_unresolved` or `newly_resolved`.
 - **A refusal** other than `stale` has `at`, one edit that takes part in the fault, such as `{"rule":"oni"}`.
 
+## Pausing a rule
+
+A paused rule is kept and listed, but works are explained as if it weren't there. Going on from above, pause `rezero`:
+
+```sh
+api $ADMIN POST /rules/rezero/pause
+```
+```json
+{"id":"rezero","when":["rezero"],"unless":[],"then":"fanart","paused":true}
+```
+
+鬼化 at once has `original` in place of `fanart`. Resume the rule, and it's fan art again:
+
+```sh
+api $ADMIN POST /rules/rezero/resume
+```
+```json
+{"id":"rezero","when":["rezero"],"unless":[],"then":"fanart"}
+```
+
+- **A definition may have `"paused":true`,** in `PUT`, in a change or in a preview. That saves a draft, or shows what a pause would do. Left out, it's false, so a `PUT` without it resumes the rule.
+- **A paused rule still counts** toward a cycle and toward the 20,000, and its tags can't be deleted. So it can always be resumed.
+
 ## Unresolved names
 
-A shared name that stays unresolved adds no tag, but each of its meanings is tried with all the rules. With no clue, the name raises the label or hides the work as far as every meaning would. With conflicting clues, it does so as far as any meaning with a clue would. `raised_by` and `hidden_by` then give it as `{"unresolved_name":"レム"}`. NOTES.md has the exact rule.
+A shared name that stays unresolved adds no tag, but each of its meanings is tried with all the running rules. With no clue, the name raises the label or hides the work as far as every meaning would. With conflicting clues, it does so as far as any meaning with a clue would. `raised_by` and `hidden_by` then give it as `{"unresolved_name":"レム"}`. NOTES.md has the exact rule.
 
 **Names are tried one at a time,** so what only two unresolved names would bring together is missed.
 
@@ -129,7 +152,8 @@ Each meaning takes a pass over the rules that could apply to the work. A request
 | `GET /works`, `GET` or `DELETE /works/:id` | the artist | |
 | `GET /tags`, `/tags/:id`, `/rules`, `/rules/:id`, `/viewers` | a member | |
 | `PUT` or `DELETE /tags/:id` | a curator | `aliases`, `series`, and the least `label` of a work that has it |
-| `PUT` or `DELETE /rules/:id` | a curator | `when` (all present), `unless` (all absent), `then` |
+| `PUT` or `DELETE /rules/:id` | a curator | `when` (all present), `unless` (all absent), `then`, `paused` |
+| `POST /rules/:id/pause`, `POST /rules/:id/resume` | a curator | |
 | `PUT` or `DELETE /viewers/:id` | a curator | `up_to` (a label), `muted` |
 | `POST /rules/:id/preview` | a curator | the rule, as for `PUT` |
 | `POST /changes` | a curator | `tags`, `rules`, `viewers`, `version` |
@@ -148,9 +172,10 @@ The proofs are about calls that return, and trust sign-in and the store.
 Proved of the explanation that the routes work out, for any catalog:
 - It's the same whatever order the artist's names are in.
 - Its tags, its unresolved names, its label and who sees it are the same whatever order the rules were saved in, and whatever their ids, even with shared names. The rule that's given as a reason may differ.
-- The work gets every tag that any saved rule calls for. Each of its tags is a meaning of a name that the artist typed, or comes from a saved rule whose conditions are met. Those reasons never go in a circle, even through the clues that settled a shared name.
+- Its tags, its unresolved names, its label and who sees it are the same whether a rule is paused or deleted.
+- The work gets every tag that any running rule calls for. Each of its tags is a meaning of a name that the artist typed, or comes from a running rule whose conditions are met. Those reasons never go in a circle, even through the clues that settled a shared name.
 - No name is lost. One with a single meaning always gives its tag, and an unresolved one lists all its meanings. Finding a name's meanings from its spelling is only tested.
-- The blocked rules are just those whose `when` is met and whose tag the work lacks, each with the tags that stopped it.
+- The blocked rules are just the running ones whose `when` is met and whose tag the work lacks, each with the tags that stopped it.
 - The label is exactly the highest of the artist's, those of the work's tags, and those that its unresolved names call for, by all that their meanings would bring. If it's raised, a true reason is given.
 - Each viewer, including all that curators saved, is said to see the work just when its label is within their limit, they muted none of its tags, and no unresolved name hides it from them. The reasons given are just that label, those tags and those names, each once. Their order is only tested.
 - A viewer is never said to see a work if every meaning of one of its unresolved names would bar them. The label is never below the lowest of those meanings' own labels.
@@ -160,9 +185,10 @@ Proved of one step:
 - Given a work and the catalog with and without a rule, a preview has an entry for it just when someone's verdict changes. The entry has just the viewers that it's hidden from and revealed to, the tags gained and lost, and both labels. Going through the saved works is only tested.
 - The same holds for the catalog before and after a change, with viewers matched by id. With `?show=all`, there's also an entry just when the work's tags or unresolved names differ. It has just the names that enter and leave `unresolved`. Their order is only tested.
 - A change that's accepted gives a catalog with all of its edits and no others, at the next version. One that carries another version is refused as `stale`, whatever else is wrong with it.
+- Pausing or resuming a saved rule is never refused by the catalog. It sets that rule's `paused` and raises the version by one, and alters nothing else there. Which of the two each route asks for is only tested.
 
 Proved for every route:
-- The saved rules never come to make a tag depend on its own absence, and a refused rule changes nothing. This starts from an empty store, so data that's been edited by other means isn't covered. It rests on the check below. That no harmless rule is refused is only tested.
+- The saved rules, including paused ones, never come to make a tag depend on its own absence, and a refused rule changes nothing. This starts from an empty store, so data that's been edited by other means isn't covered. It rests on the check below. That no harmless rule is refused is only tested.
 - No tag, rule or viewer comes to name a missing tag. This too starts from an empty store.
 - Whenever a tag, rule or viewer changes, the version rises by just one, and it never falls.
 - Only curators change tags, rules and viewers, and nobody changes another artist's works.
@@ -184,4 +210,4 @@ Only tested:
 - That a request that runs out of time fails. test/shared_names.stet tries a save and both previews on the built server, with 100 names of 50 meanings each.
 - That no reply tells another artist of a work, as by a count or a refusal.
 - Matching spellings, keeping a tag that's in use, paging, the replies that routes send, the roles that they ask for, which admin may dismiss which, simultaneous edits, and keeping data through crashes and disk faults.
-- The limits. test/run.stet runs the built server with 20,000 of the largest rules, all applying to one work, and saves a change of 1,000 edits there within five seconds. Other tests bound the work of inference, in any order of the rules and with tags that imply each other.
+- The limits. test/run.stet runs the built server with 20,000 of the largest rules, all applying to one work, and saves a change of 1,000 edits there within five seconds. Other tests bound the work of inference, in any order of the rules, with tags that imply each other, and with 20,000 paused rules.
