@@ -167,47 +167,54 @@ Lists and previews come in pages, of `?limit=` items. Pass a page's `next` as `?
 
 ## What's proved, and what isn't
 
-The proofs are about calls that return, and trust sign-in and the store.
+The proofs cover requests that finish, and trust sign-in and the store. The *catalog* is the saved tags, rules and viewers, and a *running* rule is one that isn't paused.
 
-Proved of the explanation that the routes work out, for any catalog:
+Proved of a work's explanation, for any catalog:
 - It's the same whatever order the artist's names are in.
-- Its tags, its unresolved names, its label and who sees it are the same whatever order the rules were saved in, and whatever their ids, even with shared names. The rule that's given as a reason may differ.
-- Its tags, its unresolved names, its label and who sees it are the same whether a rule is paused or deleted.
-- The work gets every tag that any running rule calls for. Each of its tags is a meaning of a name that the artist typed, or comes from a running rule whose conditions are met. Those reasons never go in a circle, even through the clues that settled a shared name.
-- No name is lost. One with a single meaning always gives its tag, and an unresolved one lists all its meanings. Finding a name's meanings from its spelling is only tested.
-- The blocked rules are just the running ones whose `when` is met and whose tag the work lacks, each with the tags that stopped it.
-- The label is exactly the highest of the artist's, those of the work's tags, and those that its unresolved names call for, by all that their meanings would bring. If it's raised, a true reason is given.
-- Each viewer, including all that curators saved, is said to see the work just when its label is within their limit, they muted none of its tags, and no unresolved name hides it from them. The reasons given are just that label, those tags and those names, each once. Their order is only tested.
-- A viewer is never said to see a work if every meaning of one of its unresolved names would bar them. The label is never below the lowest of those meanings' own labels.
+- Its tags, its unresolved names, its label and who sees it don't depend on the rules' order or ids, or on whether a rule is paused or deleted. The rule that's given as a reason may differ.
+- The work gets every tag that a running rule calls for. Each of its tags is a meaning of a name that the artist typed, or comes from a running rule whose conditions are met. Those reasons never go in a circle.
+- No name is lost. One with a single meaning always gives its tag, and an unresolved one lists all its meanings.
+- `blocked` has just the running rules whose `when` is met and whose tag the work lacks, each with the tags that stopped it.
+- The label is the highest of the artist's, those of the work's tags, and those that its unresolved names call for. If it's raised, a true reason is given.
+- Each viewer is said to see the work just when its label is within their limit, they muted none of its tags, and no unresolved name hides it from them. `hidden_by` gives just those reasons, each once.
+- An unresolved name raises the label and hides the work just as "Unresolved names" says. That's one name at a time, so two together may call for more than the work gets.
 
-Proved of one step:
-- Given a shared name's meanings and their clues, it resolves just when one alone has a clue, and to that one. Which of a work's tags count as clues is only tested.
-- Given a work and the catalog with and without a rule, a preview has an entry for it just when someone's verdict changes. The entry has just the viewers that it's hidden from and revealed to, the tags gained and lost, and both labels. Going through the saved works is only tested.
-- The same holds for the catalog before and after a change, with viewers matched by id. With `?show=all`, there's also an entry just when the work's tags or unresolved names differ. It has just the names that enter and leave `unresolved`. Their order is only tested.
-- A change that's accepted gives a catalog with all of its edits and no others, at the next version. One that carries another version is refused as `stale`, whatever else is wrong with it.
-- Pausing or resuming a saved rule is never refused by the catalog. It sets that rule's `paused` and raises the version by one, and alters nothing else there. Which of the two each route asks for is only tested.
+**Those proofs take three things as given, which are only tested:** which tags a spelling means, which clues a shared name has, and the order of the labels with their built-in viewers. A slip in one of them could give a work too mild a label, or too wide an audience. Given the clues, it's proved that a shared name resolves just when one meaning alone has a clue, and to that meaning.
 
-Proved for every route:
-- The saved rules, including paused ones, never come to make a tag depend on its own absence, and a refused rule changes nothing. This starts from an empty store, so data that's been edited by other means isn't covered. It rests on the check below. That no harmless rule is refused is only tested.
-- No tag, rule or viewer comes to name a missing tag. This too starts from an empty store.
-- Whenever a tag, rule or viewer changes, the version rises by just one, and it never falls.
-- Only curators change tags, rules and viewers, and nobody changes another artist's works.
-- Apart from the function that reads for curators, a work can only be read for its artist.
+Proved of previews, for each work that they check:
+- A work is listed just when the rule or the change would alter who sees it. Its entry has just the viewers that it's hidden from and revealed to, the tags gained and lost, and both labels.
+- With `?show=all`, it's also listed if its tags or its unresolved names would differ. A change's entry has just the names that enter and leave `unresolved`.
 
-Checked by the compiler: a preview saves nothing.
+That a preview checks every saved work is only tested. The compiler checks that it saves nothing.
 
-Checked at run time:
-- Whenever a rule is saved or rules are applied, those involved are checked to be in an order that settles each tag before its absence is tested. The request fails if they aren't.
+Proved of edits:
+- An accepted change makes all of its edits and no others. One that carries the wrong version is refused as `stale`, whatever else is wrong with it.
+- A refused rule changes nothing.
+- Pausing or resuming a saved rule never clashes with the rest of the catalog, and alters only that rule's `paused` and the version. That the pause route pauses, and the resume route resumes, is only tested.
+- Whenever a tag, rule or viewer changes, the version rises by just one. It never falls.
+- No tag, rule or viewer comes to name a missing tag.
+- No tag comes to depend on its own absence, even through paused rules. This is checked on every call that saves a rule, and what's proved is that the check misses no cycle.
+
+The last two assume that the data was never edited by other means.
+
+Proved of who may do what:
+- Only curators change tags, rules and viewers.
+- An artist's works can be changed only by that artist, and read only by that artist and by curators. That a curator reads them only through a preview is only tested.
+
+Who becomes a curator is only tested: that only an admin appoints one, and which admin may dismiss which.
+
+Checked on every call, which fails otherwise:
+- Rules are applied in an order that settles each tag before its absence is tested.
 - An artist has at most 10,000 works.
 
-Only tested:
+Also only tested:
 - That an explanation never panics, that no harmless rule is refused, and that a refusal's cycle is a real one.
-- Settling shared names from start to finish, the order of the labels, and the built-in viewers. Whole explanations and the impact of a rule or a change are compared with a slow model, src/model.tests, on generated catalogs.
-- That the preview route lists just the works whose audience changes when the rule is then saved, and that its pages cover each work once, whether they end by size or by time, and fit in memory.
+- The clues that a reply shows, and the order of its lists. Whole explanations and the impact of a rule or a change are compared with a slow model, src/model.tests, on generated catalogs.
+- That the preview route lists just the works whose audience changes when the rule is then saved, and that its pages cover each work once, whether they end by size or by time, and fit in memory. Several slow works in a row can still make a page fail: see REVIEWS.md.
 - That no harmless change is refused, and that a refusal's `error` and `at` are true. Generated changes are compared with a slow model, in src/changes.tests.
 - That saving a change does just what its preview said, and that nobody sees part of one, through crashes and disk faults.
 - That an edit that alters nothing still moves the version, and that nothing but an accepted edit does.
 - That a request that runs out of time fails. test/shared_names.stet tries a save and both previews on the built server, with 100 names of 50 meanings each.
 - That no reply tells another artist of a work, as by a count or a refusal.
-- Matching spellings, keeping a tag that's in use, paging, the replies that routes send, the roles that they ask for, which admin may dismiss which, simultaneous edits, and keeping data through crashes and disk faults.
+- Paging, the replies that routes send, the roles that they ask for, simultaneous edits, and keeping data through crashes and disk faults.
 - The limits. test/run.stet runs the built server with 20,000 of the largest rules, all applying to one work, and saves a change of 1,000 edits there within five seconds. Other tests bound the work of inference, in any order of the rules, with tags that imply each other, and with 20,000 paused rules.
