@@ -631,6 +631,101 @@ test "one meaning may bar a viewer by its label, and another by a muted tag" {
   })
 }
 
+// Re:Zero's レム is r18, and ラム gives her series by a rule that supplies no clue.
+fn adult_rem() -> (TestClient, TestClient) {
+  (admin, ann) = try_it()
+  _ = save(ann, "鬼化", ["レム", "リゼロ"])
+  change = `{"tags":{"ram":{"aliases":["ラム"]},"cosplay":{},`
+    + `"rem_rezero":{"aliases":["レム","Rem"],"series":["rezero"],"label":"r18"}},`
+    + `"rules":{"ram":{"when":["ram"],"unless":["cosplay"],"then":"rezero"}}}`
+  _ = saved_version(admin, change)
+  (admin, ann)
+}
+
+fn is_r18_only_by(reply: scenarios.Reply, sources: [Str]) -> Bool {
+  raised_by = sources.map(source => "\{\"label\":\"r18\",\"source\":{source}}")
+  reply.text_at("label.value") == "r18"
+    and reply.json_at("label.raised_by") == "[{raised_by.join(",")}]"
+}
+
+test "a series that's no clue still gives an unresolved name its character's label" {
+  with_server(() => {
+    (_, ann) = adult_rem()
+    reply = ask(ann, ["レム", "ラム"])
+    expect tags_in(reply) == ["fanart", "ram", "rezero"]
+    expect reply.text_at("unresolved.0.name") == "レム"
+    expect reply.text_at("unresolved.0.reason") == "no_clue"
+    expect is_r18_only_by(reply, [`{"unresolved_name":"レム"}`])
+  })
+}
+
+test "a series gives its character's label even if her name resolves to someone else" {
+  with_server(() => {
+    (_, ann) = adult_rem()
+    reply = ask(ann, ["レム", "ラム", "デスノート"])
+    expect tags_in(reply) == ["deathnote", "fanart", "ram", "rem_deathnote", "rezero"]
+    expect reply.json_at("unresolved") == "[]"
+    expect is_r18_only_by(reply, [`{"shared_name":"レム"}`])
+    expect hidden(reply) == [
+      ("all_ages", `[{"shared_name":"レム"},{"label":"r18"}]`),
+      ("r15", `[{"shared_name":"レム"},{"label":"r18"}]`),
+      ("no_spoilers", `[{"muted_tag":"rem_deathnote"}]`),
+    ]
+  })
+}
+
+test "a work without the series doesn't get its character's label" {
+  with_server(() => {
+    (_, ann) = adult_rem()
+    works: List<List<Text>> = [
+      ["レム"],
+      ["レム", "デスノート"],
+      ["レム", "ラム", "デスノート", "cosplay"],
+    ]
+    for names in works {
+      reply = ask(ann, names)
+      expect not tags_in(reply).has("rezero") and reply.text_at("label.value") == "all_ages"
+    }
+  })
+}
+
+test "a preview lists a work whose series suggests a character that the rule is about" {
+  with_server(() => {
+    (admin, ann) = adult_rem()
+    define(admin, "/viewers/no_blood", `{"up_to":"r18g","muted":["blood"]}`)
+    _ = save(ann, "二人", ["レム", "ラム", "デスノート"])
+
+    preview = admin.post("/rules/oni/preview", oni_rule)
+    expect titles(preview) == ["鬼化", "二人"]
+    expect hidden(preview, "items.0.hidden_from") == [("no_blood", `[{"muted_tag":"blood"}]`)]
+    expect hidden(preview, "items.1.hidden_from") == [("no_blood", `[{"shared_name":"レム"}]`)]
+    for at, gained in [`["blood"]`, `[]`] {
+      expect preview.json_at("items.{at}.gained_tags") == gained
+      expect preview.json_at("items.{at}").ends_with(`"label_before":"r18","label_after":"r18"}`)
+    }
+  })
+}
+
+test "a series that comes from another shared name gives its character's label, in any order" {
+  with_server(() => {
+    (admin, ann) = adult_rem()
+    change = `{"tags":{"maid":{},"lum":{"aliases":["ラム"]},`
+      + `"ram":{"aliases":["ラム"],"series":["maid"]}},`
+      + `"rules":{"ram":{"when":["ram"],"then":"rezero"}}}`
+    _ = saved_version(admin, change)
+
+    for order in 0..24 {
+      var names: List<Text> = ["レム"]
+      names.insert(order % 2, "ラム")
+      names.insert(order / 2 % 3, "maid")
+      names.insert(order / 6, "デスノート")
+      reply = ask(ann, names)
+      expect tags_in(reply) == ["deathnote", "fanart", "maid", "ram", "rem_deathnote", "rezero"]
+      expect is_r18_only_by(reply, [`{"shared_name":"レム"}`])
+    }
+  })
+}
+
 // The state that README.md's "Try it" leaves, which is version 10, with three more of Ann's works.
 fn four_works() -> (TestClient, TestClient) {
   (admin, ann) = try_it()
