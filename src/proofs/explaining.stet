@@ -132,6 +132,26 @@ pub proof fn doubt_is_never_harmless(catalog: Catalog, work: Submission, name: U
   }
 }
 
+// If a work has the series of a character whom one of its names could mean, its label is at least
+// that character's, and nobody who muted them sees it. It doesn't matter how the series came, or
+// what became of the name.
+pub proof fn series_is_never_ignored(
+  catalog: Catalog,
+  work: Submission,
+  name: Name,
+  character: TagId,
+  series: TagId,
+) {
+  require work.tags.has(name), catalog.meanings(name).has(character)
+  require catalog.tags.row(character) is some(tag) and tag.series.has(series)
+  claim if explain(catalog, work) returns explained and lists(explained.tags, series) {
+    explained.label.value.rank >= label_of(catalog, character).rank
+      and every at, viewer in catalog.viewers() {
+        if viewer.filter.muted.has(character) { not explained.audience[at].sees }
+      }
+  }
+}
+
 // A tag's reason has just the names that were resolved to it, and is a rule if there are none.
 spec fn credits_names(one: ExplainedTag, resolved: [Resolved]) -> Bool {
   (every name in resolved {
