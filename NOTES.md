@@ -17,6 +17,7 @@
 11. If I preview and save a change with the same `version`, it's either refused as stale, or does to each work that's unedited since just what the preview said.
 12. While a rule is paused, my work has just the tags, label and audience that it would have if the rule were deleted.
 13. Pausing or resuming a rule never alters its `when`, `unless` or `then`, or any other rule.
+14. If my work has the series of a character whose shared name I typed, its label is at least that character's, and no viewer who muted that character sees it.
 
 ## Other rules
 - There are four labels, in rising order: `all_ages`, `r15`, `r18` and `r18g`. A viewer who accepts one accepts those below it, so nobody can ask for `r18g` without `r18`.
@@ -29,6 +30,8 @@
 - Naming a `series` doesn't add it to a work. That takes a rule.
 - An unresolved name adds no tag and blocks no rule. A shared one is judged by its meanings. A meaning *brings* its own tag, and each tag that the work would gain, by any running rule, if that name had resolved to it while the others stayed as they are. Its label is the highest among those tags. It *bars* a viewer if that label is above their limit, or they muted a tag that it brings.
 - With `no_clue`, a name calls for the lowest of its meanings' labels, and hides the work from a viewer if every meaning bars them. With `conflicting_clues`, only the meanings that have clues count. The name calls for the highest of their labels, and hides the work from a viewer if any of them bars that viewer.
+- On top of that, a meaning of a shared name, resolved or not, is *suggested* if the work ends up without that tag but with one of its series, however the series came. It brings its own tag, and each that the work would gain if it were added to those that the names resolved to. The name calls for at least the highest label among those, and hides the work from each viewer whom that meaning bars. It adds no tag and is no clue.
+- A series that only a suggested meaning would bring suggests nothing more, since the work doesn't have it.
 - Rules only add tags, and never remove one that the artist named. Tags may imply each other. A rule needs at least one condition.
 - A rule can show a work to more people, by supplying a tag whose absence another rule needed. A preview lists such works too.
 - A cycle through an absence is refused even if no work could set it off.
@@ -38,7 +41,7 @@
 - A saved work keeps only what its artist sent, and is explained by the catalog as it is at each read. So a curator's edit applies to old works at once. An artist may change the label that they chose, in either direction.
 - A saved work may be seen by its artist, and by any curator whose preview lists it. Viewers are only sample filters, and the service shows them nothing.
 - `PUT` replaces a whole definition, and the last one wins. A tag can't be deleted while a rule, a viewer or another tag names it.
-- `hidden_by` gives each reason once: muted tags, then unresolved names, then the label. A name that's typed in two spellings is listed in both, as it is in `unresolved` and `raised_by`.
+- `hidden_by` gives each reason once: muted tags, then unresolved names, then resolved ones, then the label. `raised_by` has tags and names in that order too, each name with the highest label that it calls for. A name that's typed in two spellings is listed in both, as it is in `unresolved`.
 - A tag that's twice in a rule's `unless`, or twice in a tag's `series`, is listed twice in `blocked` or in the clues.
 - Each label has a built-in viewer of the same name, who mutes nothing and can't be changed.
 - A preview stands in for the saved rule with the same id, and is refused just as saving would be. It leaves out works whose audience wouldn't change. Each page sees the data as it is then.

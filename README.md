@@ -127,13 +127,15 @@ api $ADMIN POST /rules/rezero/resume
 - **A definition may have `"paused":true`,** in `PUT`, in a change or in a preview. That saves a draft, or shows what a pause would do. Left out, it's false, so a `PUT` without it resumes the rule.
 - **A paused rule still counts** toward a cycle and toward the 20,000, and its tags can't be deleted. So it can always be resumed.
 
-## Unresolved names
+## Shared names
 
 A shared name that stays unresolved adds no tag, but each of its meanings is tried with all the running rules. With no clue, the name raises the label or hides the work as far as every meaning would. With conflicting clues, it does so as far as any meaning with a clue would. `raised_by` and `hidden_by` then give it as `{"unresolved_name":"レム"}`. NOTES.md has the exact rule.
 
-**Names are tried one at a time,** so what only two unresolved names would bring together is missed.
+**A shared name may still resolve to the wrong character,** or stay unresolved though the work has the right series. A series is no clue if it comes from a rule with an `unless`, or from another shared name. But a meaning that the work lacks is *suggested* if the work ends up with one of its series, however that came. The name then raises the label and hides the work at least as far as that meaning would, though the tags stay as they are. If the name resolved, `raised_by` and `hidden_by` give it as `{"shared_name":"レム"}`.
 
-Each meaning takes a pass over the rules that could apply to the work. A request that runs out of time fails with a 5xx and saves nothing, and never gives a milder answer. These were measured on the built server:
+**Meanings are tried one at a time,** so what only two of them would bring together is missed.
+
+Each meaning that's tried takes a pass over the rules that could apply to the work. A request that runs out of time fails with a 5xx and saves nothing, and never gives a milder answer. These were measured on the built server:
 
 | The work's unresolved names | The rules | Time |
 |-|-|-|
@@ -175,9 +177,10 @@ Proved of a work's explanation, for any catalog:
 - The work gets every tag that a running rule calls for. Each of its tags is a meaning of a name that the artist typed, or comes from a running rule whose conditions are met. Those reasons never go in a circle.
 - No name is lost. One with a single meaning always gives its tag, and an unresolved one lists all its meanings.
 - `blocked` has just the running rules whose `when` is met and whose tag the work lacks, each with the tags that stopped it.
-- The label is the highest of the artist's, those of the work's tags, and those that its unresolved names call for. If it's raised, a true reason is given.
-- Each viewer is said to see the work just when its label is within their limit, they muted none of its tags, and no unresolved name hides it from them. `hidden_by` gives just those reasons, each once.
-- An unresolved name raises the label and hides the work just as "Unresolved names" says. That's one name at a time, so two together may call for more than the work gets.
+- The label is the highest of the artist's, those of the work's tags, and those that its shared names call for. If it's raised, a true reason is given.
+- Each viewer is said to see the work just when its label is within their limit, they muted none of its tags, and no shared name hides it from them. `hidden_by` gives just those reasons, each once.
+- A shared name raises the label and hides the work just as "Shared names" says. That's one name at a time, so two together may call for more than the work gets.
+- If the work has the series of a character whom one of its names could mean, its label is at least that character's, and no viewer who muted that character sees it.
 
 **Those proofs take three things as given, which are only tested:** which tags a spelling means, which clues a shared name has, and the order of the labels with their built-in viewers. A slip in one of them could give a work too mild a label, or too wide an audience. Given the clues, it's proved that a shared name resolves just when one meaning alone has a clue, and to that meaning.
 

@@ -6,11 +6,15 @@ import ./catalog { Catalog, inference_is_exact, reordering_gives_same_tags }
 import ./inference { Finding, could_supply, infer, is_earlier, is_obeyed }
 import ./labels { Decision, Label, Minimum }
 import ./meanings {
-  Effect, WorkTags, bars, calls_for, calls_for_just, calls_for_an_own_label, effects_of, hides,
-  judges_names_alike, label_of, reordering_judges_names_alike,
+  Effect, WorkTags, bars, calls_for, calls_for_just, calls_for_an_own_label, effects_of_resolved,
+  effects_of_unresolved, hides, is_suggested, judges_names_alike, label_of,
+  reordering_judges_names_alike, suggestion_bars, suggestion_counts, suggestion_reaches,
+  suggestion_reaches_just,
 }
 import ./names { Name, Names }
-import ./resolution { Resolution, Resolved, Unresolved, reordering_settles_names_alike, resolve }
+import ./resolution {
+  Resolution, Resolved, Unresolved, no_meaning_is_lost, reordering_settles_names_alike, resolve,
+}
 import ./rulebook { Rulebook }
 import ./tag_rules { Rule, RuleId }
 import ./tags { TagId }
@@ -49,7 +53,7 @@ pub Inferred is Json { omits_defaults = true }
 pub data Blocked { tag: TagId, rule: RuleId, by: List<TagId> }
 
 pub fn explain(catalog: Catalog, submission: Submission) -> Explanation {
-  spec resolved = named_tags(resolve(catalog, in_order(submission.tags)))
+  spec resolved = resolve(catalog, in_order(submission.tags)).resolved
 
   // Inference never lowers the artist's label. It raises it just as far as the work calls for.
   claim result.label.chosen == submission.label and result.label.value.rank >= submission.label.rank
@@ -127,7 +131,7 @@ fn expand(catalog: Catalog, resolution: Resolution) -> (List<ExplainedTag>, List
   claim every one in result.0 { credits_names(one, resolution.resolved) }
   claim are_blocked_rules(result.1, result.0, catalog)
   claim every tag: TagId {
-    lists(result.0, tag) == catalog.leads_to(named_tags(resolution), tag)
+    lists(result.0, tag) == catalog.leads_to(named_tags(resolution.resolved), tag)
   }
 
   // These are for `order_of_rules_never_matters`.
@@ -217,10 +221,22 @@ fn judge(
   catalog: Catalog,
 ) -> (Decision, List<Verdict>) {
   spec unresolved = resolution.unresolved
-  spec named = named_tags(resolution)
-  proved require every tag: TagId { lists(tags, tag) == catalog.leads_to(named, tag) }
-  claim result.0.chosen == chosen and has_right_label(result.0, tags, unresolved, named, catalog)
-  claim is_audience(result.1, catalog.viewers(), result.0.value, tags, unresolved, named, catalog)
+  spec resolved = resolution.resolved
+  proved require every tag: TagId {
+    lists(tags, tag) == catalog.leads_to(named_tags(resolved), tag)
+  }
+
+  proved require every name in unresolved { name.has_true_doubt() }
+  claim result.0.chosen == chosen and has_right_label(result.0, tags, unresolved, resolved, catalog)
+  claim is_audience(
+    result.1,
+    catalog.viewers(),
+    result.0.value,
+    tags,
+    unresolved,
+    resolved,
+    catalog,
+  )
 
   work = WorkTags {
     named: resolution.resolved.map(one => one.tag),
@@ -228,18 +244,30 @@ fn judge(
   }
 
   viewers = catalog.viewers()
-  effects = effects_of(resolution.unresolved, work, catalog, viewers)
-  label = labels.decide(chosen, minimums_for(tags, effects, catalog))
+  of_unresolved = effects_of_unresolved(resolution.unresolved, work, catalog, viewers)
+  of_resolved = effects_of_resolved(resolution.resolved, work, catalog, viewers)
+  label = labels.decide(chosen, minimums_for(tags, of_unresolved, of_resolved, catalog))
   audience = List.filled_by(viewers.size, at => {
-    viewers[at].judge(label.value, work.tags, names_that_hide(effects, at))
+    viewers[at].judge(
+      label.value,
+      work.tags,
+      names_that_hide(of_unresolved, at),
+      names_that_hide(of_resolved, at),
+    )
   })
 
   (label, audience)
 }
 
-fn minimums_for(tags: [ExplainedTag], effects: [Effect], catalog: Catalog) -> List<Minimum> {
+fn minimums_for(
+  tags: [ExplainedTag],
+  of_unresolved: [Effect],
+  of_resolved: [Effect],
+  catalog: Catalog,
+) -> List<Minimum> {
   tags.map(one => Minimum { label: catalog.tag(one.tag).label, source: :tag(one.tag) })
-    + effects.map(one => Minimum { label: one.label, source: :unresolved_name(one.name) })
+    + of_unresolved.map(one => Minimum { label: one.label, source: :unresolved_name(one.name) })
+    + of_resolved.map(one => Minimum { label: one.label, source: :shared_name(one.name) })
 }
 
 fn names_that_hide(effects: [Effect], viewer_at: Size) -> List<Name> {

@@ -92,15 +92,16 @@ spec fn are_blocked_rules(blocked: [Blocked], tags: [ExplainedTag], catalog: Cat
 }
 
 // The tags that the artist's names resolve to.
-spec fn named_tags(resolution: Resolution) -> [TagId] { resolution.resolved.map(one => one.tag) }
+spec fn named_tags(resolved: [Resolved]) -> [TagId] { resolved.map(one => one.tag) }
 
 spec fn is_called_for(
   minimum: Minimum,
   tags: [ExplainedTag],
   unresolved: [Unresolved],
-  named: [TagId],
+  resolved: [Resolved],
   catalog: Catalog,
 ) -> Bool {
+  named = named_tags(resolved)
   match minimum.source {
     :tag(id) => any one in tags {
       one.tag == id and label_of(catalog, one.tag) == minimum.label
@@ -108,18 +109,22 @@ spec fn is_called_for(
     :unresolved_name(name) => any one in unresolved {
       one.name == name and calls_for_just(one, minimum.label, named, catalog)
     }
+    :shared_name(name) => any one in resolved {
+      one.name == name and suggestion_reaches_just(one, minimum.label, named, catalog)
+    }
   }
 }
 
-// The label is the highest of the artist's, those of the work's tags, and those that its unresolved
+// The label is the highest of the artist's, those of the work's tags, and those that its shared
 // names call for. If it's above the artist's, they're shown a true reason.
 spec fn has_right_label(
   label: Decision,
   tags: [ExplainedTag],
   unresolved: [Unresolved],
-  named: [TagId],
+  resolved: [Resolved],
   catalog: Catalog,
 ) -> Bool {
+  named = named_tags(resolved)
   label.value.rank >= label.chosen.rank
     and (every one in tags { label.value.rank >= label_of(catalog, one.tag).rank })
     and (every name in unresolved {
@@ -127,9 +132,16 @@ spec fn has_right_label(
         if calls_for(name, least, named, catalog) { label.value.rank >= least.rank }
       }
     })
+    and (every name in resolved {
+      every least: Label {
+        if suggestion_reaches(name, least, named, catalog) { label.value.rank >= least.rank }
+      }
+    })
     and (label.value == label.chosen
       or any reason in label.raised_by { reason.label == label.value })
-    and every reason in label.raised_by { is_called_for(reason, tags, unresolved, named, catalog) }
+    and every reason in label.raised_by {
+      is_called_for(reason, tags, unresolved, resolved, catalog)
+    }
 }
 
 // There's a verdict for each viewer.
@@ -139,11 +151,11 @@ spec fn is_audience(
   label: Label,
   tags: [ExplainedTag],
   unresolved: [Unresolved],
-  named: [TagId],
+  resolved: [Resolved],
   catalog: Catalog,
 ) -> Bool {
   audience.size == viewers.size and every at, viewer in viewers {
-    is_verdict(audience[at], viewer, label, tags, unresolved, named, catalog)
+    is_verdict(audience[at], viewer, label, tags, unresolved, resolved, catalog)
   }
 }
 
@@ -155,14 +167,16 @@ spec fn is_verdict(
   label: Label,
   tags: [ExplainedTag],
   unresolved: [Unresolved],
-  named: [TagId],
+  resolved: [Resolved],
   catalog: Catalog,
 ) -> Bool {
+  named = named_tags(resolved)
   verdict.viewer == viewer.id
     and verdict.sees
       == (label.rank <= viewer.filter.up_to.rank
         and (every one in tags { not viewer.filter.muted.has(one.tag) })
-        and every one in unresolved { not hides(one, viewer.filter, named, catalog) })
+        and (every one in unresolved { not hides(one, viewer.filter, named, catalog) })
+        and every one in resolved { not suggestion_bars(one, viewer.filter, named, catalog) })
     and verdict.hidden_by.all_distinct(reason => reason)
     and (every tag: TagId {
       verdict.hidden_by.has(:muted_tag(tag)) == (viewer.filter.muted.has(tag) and lists(tags, tag))
@@ -170,6 +184,11 @@ spec fn is_verdict(
     and (every name: Name {
       verdict.hidden_by.has(:unresolved_name(name)) == any one in unresolved {
         one.name == name and hides(one, viewer.filter, named, catalog)
+      }
+    })
+    and (every name: Name {
+      verdict.hidden_by.has(:shared_name(name)) == any one in resolved {
+        one.name == name and suggestion_bars(one, viewer.filter, named, catalog)
       }
     })
     and every shown: Label {

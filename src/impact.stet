@@ -34,7 +34,10 @@ const name_weight = 8
 // How many tags, viewers and labels its lists cite, with each name counted as several.
 pub fn Impact.weight(self) -> Int {
   hidden = @hidden_from.sum(verdict => {
-    1 + verdict.hidden_by.sum(reason => if reason is :unresolved_name(_) { name_weight } else { 1 })
+    1 + verdict.hidden_by.sum(reason => match reason {
+      :label(_) | :muted_tag(_) => 1
+      :unresolved_name(_) | :shared_name(_) => name_weight
+    })
   })
 
   @gained_tags.size + @lost_tags.size + @revealed_to.size + hidden + @name_count() * name_weight

@@ -13,7 +13,7 @@ pub Label is Json
 
 // Something about a work that calls for at least this label.
 pub data Minimum { label: Label, source: Source }
-pub type Source = tag(Text) | unresolved_name(Text)
+pub type Source = tag(Text) | unresolved_name(Text) | shared_name(Text)
 
 // `raised_by` has all that calls for a higher label than the artist chose.
 pub data Decision is Json { value: Label, chosen: Label, raised_by: List<Minimum> }

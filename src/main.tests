@@ -674,6 +674,20 @@ test "a series gives its character's label even if her name resolves to someone 
   })
 }
 
+test "each spelling is a reason once, and the unresolved names come first" {
+  with_server(() => {
+    (admin, ann) = adult_rem()
+    define(admin, "/tags/demon", `{"aliases":["鬼"],"label":"r15"}`)
+    define(admin, "/tags/oni", `{"aliases":["鬼"],"series":["rezero"],"label":"r18"}`)
+    define(admin, "/tags/twin", `{"aliases":["鬼","レム"],"series":["rezero"],"label":"r15"}`)
+
+    reply = ask(ann, ["ﾚﾑ", "レム", "ラム", "鬼", "デスノート", "レム"])
+    sources = [`{"unresolved_name":"鬼"}`, `{"shared_name":"レム"}`, `{"shared_name":"ﾚﾑ"}`]
+    expect is_r18_only_by(reply, sources)
+    expect reply.json_at("audience.0.hidden_by") == "[{sources.join(",")},\{\"label\":\"r18\"}]"
+  })
+}
+
 test "a work without the series doesn't get its character's label" {
   with_server(() => {
     (_, ann) = adult_rem()

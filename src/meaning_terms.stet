@@ -1,4 +1,4 @@
-// The terms in which `effect_of` makes its claims. `named` has the tags that the work's other names
+// The terms of the claims about a name's effect. `named` has the tags that the work's names
 // resolved to.
 part of meanings
 
@@ -25,15 +25,64 @@ pub spec fn bars(meaning: TagId, filter: Filter, named: [TagId], catalog: Catalo
   }
 }
 
+// The work ends up without the meaning's tag, but with one of its series.
+pub spec fn is_suggested(meaning: TagId, named: [TagId], catalog: Catalog) -> Bool {
+  not catalog.leads_to(named, meaning)
+    and catalog.tags.row(meaning) is some(tag)
+    and any series in tag.series { catalog.leads_to(named, series) }
+}
+
+pub spec fn has_suggestion(name: Resolved, named: [TagId], catalog: Catalog) -> Bool {
+  any one in name.meanings { is_suggested(one, named, catalog) }
+}
+
+// One of the name's suggested meanings has this label or a higher one.
+pub spec fn suggestion_reaches(
+  name: Resolved,
+  label: Label,
+  named: [TagId],
+  catalog: Catalog,
+) -> Bool {
+  any one in name.meanings {
+    is_suggested(one, named, catalog) and reaches(one, label, named, catalog)
+  }
+}
+
+pub spec fn suggestion_reaches_just(
+  name: Resolved,
+  label: Label,
+  named: [TagId],
+  catalog: Catalog,
+) -> Bool {
+  every other: Label {
+    suggestion_reaches(name, other, named, catalog) == (other.rank <= label.rank)
+  }
+}
+
+pub spec fn suggestion_bars(
+  name: Resolved,
+  filter: Filter,
+  named: [TagId],
+  catalog: Catalog,
+) -> Bool {
+  any one in name.meanings {
+    is_suggested(one, named, catalog) and bars(one, filter, named, catalog)
+  }
+}
+
 // The name calls for this label or a higher one.
 pub spec fn calls_for(name: Unresolved, label: Label, named: [TagId], catalog: Catalog) -> Bool {
-  if name.reason is :conflicting_clues {
+  by_doubt = if name.reason is :conflicting_clues {
     any one in name.candidates {
       not one.clues.is_empty() and reaches(one.tag, label, named, catalog)
     }
   } else {
     not name.candidates.is_empty()
       and every one in name.candidates { reaches(one.tag, label, named, catalog) }
+  }
+
+  by_doubt or any one in name.candidates {
+    is_suggested(one.tag, named, catalog) and reaches(one.tag, label, named, catalog)
   }
 }
 
@@ -49,13 +98,17 @@ pub spec fn calls_for_just(
 }
 
 pub spec fn hides(name: Unresolved, filter: Filter, named: [TagId], catalog: Catalog) -> Bool {
-  if name.reason is :conflicting_clues {
+  by_doubt = if name.reason is :conflicting_clues {
     any one in name.candidates {
       not one.clues.is_empty() and bars(one.tag, filter, named, catalog)
     }
   } else {
     not name.candidates.is_empty()
       and every one in name.candidates { bars(one.tag, filter, named, catalog) }
+  }
+
+  by_doubt or any one in name.candidates {
+    is_suggested(one.tag, named, catalog) and bars(one.tag, filter, named, catalog)
   }
 }
 
@@ -74,6 +127,21 @@ pub spec fn Effect.is_of(
     and calls_for_just(name, @label, named, catalog)
     and @hides.size == viewers.size
     and every at, viewer in viewers { @hides[at] == hides(name, viewer.filter, named, catalog) }
+}
+
+pub spec fn Effect.is_of_resolved(
+  self,
+  name: Resolved,
+  named: [TagId],
+  catalog: Catalog,
+  viewers: [Viewer],
+) -> Bool {
+  @name == name.name
+    and suggestion_reaches_just(name, @label, named, catalog)
+    and @hides.size == viewers.size
+    and every at, viewer in viewers {
+      @hides[at] == suggestion_bars(name, viewer.filter, named, catalog)
+    }
 }
 
 spec fn Trial.is_of(

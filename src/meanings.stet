@@ -1,16 +1,22 @@
-// Works out what an unresolved shared name does to a work, by trying each of its meanings.
+// Works out what a shared name does to a work, by trying meanings that it didn't resolve to.
 part meaning_terms, proofs/judging
 
 import ./catalog { Catalog, inference_is_exact, reordering_leads_alike }
 import ./inference { infer }
 import ./labels { Label }
 import ./names { Name }
-import ./resolution { Unresolved }
+import ./resolution { Resolved, Unresolved }
 import ./tags { TagId }
 import ./viewers { Filter, Viewer }
 
-// `named` has the tags that the work's other names resolved to, and `tags` all that it has.
+// `named` has the tags that the work's names resolved to, and `tags` all that it has.
 pub data WorkTags { named: List<TagId>, tags: Set<TagId> }
+
+fn WorkTags.suggests(self, meaning: TagId, catalog: Catalog) -> Bool {
+  claim if @is_right(catalog) { result == is_suggested(meaning, @named, catalog) }
+
+  not @tags.has(meaning) and catalog.tag(meaning).series.any(series => @tags.has(series))
+}
 
 // The label that a name calls for, and whether it hides the work from each viewer.
 pub data Effect { name: Name, label: Label, hides: List<Bool> }
@@ -19,13 +25,13 @@ pub data Effect { name: Name, label: Label, hides: List<Bool> }
 data Trial { label: Label, bars: List<Bool> }
 
 // Each shared name is tried on its own, while the others stay as they are.
-pub fn effects_of(
+pub fn effects_of_unresolved(
   names: [Unresolved],
   work: WorkTags,
   catalog: Catalog,
   viewers: [Viewer],
 ) -> List<Effect> {
-  proved require work.is_right(catalog)
+  proved require work.is_right(catalog) and every name in names { name.has_true_doubt() }
   claim every effect in result {
     any name in names { effect.is_of(name, work.named, catalog, viewers) }
   }
@@ -35,30 +41,95 @@ pub fn effects_of(
       or any effect in result { effect.is_of(name, work.named, catalog, viewers) }
   }
 
-  names.filter_map(name => effect_of(name, work, catalog, viewers))
+  names.filter_map(name => effect_of_unresolved(name, work, catalog, viewers))
 }
 
 // Returns none for an unknown name.
-fn effect_of(name: Unresolved, work: WorkTags, catalog: Catalog, viewers: [Viewer]) -> Effect? {
-  proved require work.is_right(catalog)
+fn effect_of_unresolved(
+  name: Unresolved,
+  work: WorkTags,
+  catalog: Catalog,
+  viewers: [Viewer],
+) -> Effect? {
+  proved require work.is_right(catalog) and name.has_true_doubt()
   claim (result is none) == name.candidates.is_empty()
   claim if result is some(effect) { effect.is_of(name, work.named, catalog, viewers) }
 
   if name.candidates.is_empty() { return none }
 
-  // A crossover may show any meaning that has a clue. Otherwise only what all would do is sure.
-  if name.reason is :conflicting_clues {
-    meanings = name.candidates.filter(one => not one.clues.is_empty()).map(one => one.tag)
-    trials = try_each(meanings, work, catalog, viewers)
-    highest = trials.max_by(one => one.label.rank) else panic("clues conflict, so there are some")
-    hides = List.filled_by(viewers.size, at => trials.any(one => one.bars[at]))
-    Effect { name: name.name, label: highest.label, hides }
-  } else {
-    trials = try_each(name.candidates.map(one => one.tag), work, catalog, viewers)
-    lowest = trials.min_by(one => one.label.rank) else panic("the name has meanings")
-    hides = List.filled_by(viewers.size, at => trials.all(one => one.bars[at]))
-    Effect { name: name.name, label: lowest.label, hides }
+  // The work may show any meaning that has a clue or is suggested.
+  likely = name.candidates
+    .filter(one => not one.clues.is_empty() or work.suggests(one.tag, catalog))
+    .map(one => one.tag)
+  if not likely.is_empty() {
+    return effect_of_any(name.name, likely, work, catalog, viewers)
   }
+
+  // Otherwise only what all would do is sure.
+  trials = try_each(name.candidates.map(one => one.tag), work, catalog, viewers)
+  lowest = trials.min_by(one => one.label.rank) else panic("the name has meanings")
+  hides = List.filled_by(viewers.size, at => trials.all(one => one.bars[at]))
+  Effect { name: name.name, label: lowest.label, hides }
+}
+
+// Not every series that a work ends up with was a clue, so a name may have resolved wrongly.
+pub fn effects_of_resolved(
+  names: [Resolved],
+  work: WorkTags,
+  catalog: Catalog,
+  viewers: [Viewer],
+) -> List<Effect> {
+  proved require work.is_right(catalog)
+  claim every effect in result {
+    any name in names { effect.is_of_resolved(name, work.named, catalog, viewers) }
+  }
+
+  claim every name in names {
+    not has_suggestion(name, work.named, catalog)
+      or any effect in result { effect.is_of_resolved(name, work.named, catalog, viewers) }
+  }
+
+  names.filter_map(name => effect_of_resolved(name, work, catalog, viewers))
+}
+
+fn effect_of_resolved(
+  name: Resolved,
+  work: WorkTags,
+  catalog: Catalog,
+  viewers: [Viewer],
+) -> Effect? {
+  proved require work.is_right(catalog)
+  claim (result is not none) == has_suggestion(name, work.named, catalog)
+  claim if result is some(effect) { effect.is_of_resolved(name, work.named, catalog, viewers) }
+
+  suggested = name.meanings.filter(meaning => work.suggests(meaning, catalog))
+  if suggested.is_empty() { return none }
+  effect_of_any(name.name, suggested, work, catalog, viewers)
+}
+
+// The name does all that any of these meanings would.
+fn effect_of_any(
+  name: Name,
+  meanings: [TagId],
+  work: WorkTags,
+  catalog: Catalog,
+  viewers: [Viewer],
+) -> Effect {
+  proved require work.is_right(catalog) and not meanings.is_empty()
+  claim result.name == name
+  claim every label: Label {
+    (label.rank <= result.label.rank)
+      == any one in meanings { reaches(one, label, work.named, catalog) }
+  }
+
+  claim result.hides.size == viewers.size and every at, viewer in viewers {
+    result.hides[at] == any one in meanings { bars(one, viewer.filter, work.named, catalog) }
+  }
+
+  trials = try_each(meanings, work, catalog, viewers)
+  highest = trials.max_by(one => one.label.rank) else panic("there are meanings")
+  hides = List.filled_by(viewers.size, at => trials.any(one => one.bars[at]))
+  Effect { name, label: highest.label, hides }
 }
 
 // Picking and staging the rules takes much longer than applying them, so the meanings share a book.
@@ -94,5 +165,5 @@ fn trial_of(brought: Set<TagId>, catalog: Catalog, viewers: [Viewer]) -> Trial {
 
   label = brought.keys().map(tag => catalog.tag(tag).label).max_by(one => one.rank)
     else panic("a meaning brings its own tag")
-  Trial { label, bars: viewers.map(viewer => not viewer.judge(label, brought, []).sees) }
+  Trial { label, bars: viewers.map(viewer => not viewer.judge(label, brought, [], []).sees) }
 }

@@ -115,17 +115,22 @@ fn Model.settle_names(self, names: [Name], edit expected: Expected) {
   clues = model_tags(@rules.filter(rule => rule.unless.is_empty()), plain)
 
   for name in names {
-    candidates = @meanings(name).map(tag => {
+    meanings = @meanings(name)
+    candidates = meanings.map(tag => {
       Candidate { tag, clues: ([tag] + @tag(tag).series).filter(clue => clues.has(clue)) }
     })
 
     backed = candidates.filter(candidate => candidate.clues.size > 0)
     match (candidates.size, backed.size) {
       (0, _) => expected.unresolved.push(Unresolved { name, reason: :unknown })
-      (1, _) => expected.resolved.push(Resolved { name, tag: candidates[0].tag })
+      (1, _) => expected.resolved.push(Resolved { name, meanings, tag: candidates[0].tag })
       (_, 0) => expected.unresolved.push(Unresolved { name, reason: :no_clue, candidates })
-      (_, 1) =>
-        expected.resolved.push(Resolved { name, tag: backed[0].tag, clues: backed[0].clues })
+      (_, 1) => expected.resolved.push(Resolved {
+        name,
+        meanings,
+        tag: backed[0].tag,
+        clues: backed[0].clues,
+      })
       else => expected.unresolved.push(Unresolved { name, reason: :conflicting_clues, candidates })
     }
   }
@@ -146,7 +151,16 @@ fn Model.raise_label(self, chosen: Label, edit expected: Expected) {
       :conflicting_clues => Label.all.last_where(label => labels.has(label))
     }
 
-    minimums.push(Minimum { label: label else continue, source: :unresolved_name(one.name) })
+    least = label else continue
+    suggested = @brought_by_suggested(one.name, expected).map(tags => @highest_label(tags))
+    highest = Label.all.last_where(other => other == least or suggested.has(other)) else continue
+    minimums.push(Minimum { label: highest, source: :unresolved_name(one.name) })
+  }
+
+  for one in expected.resolved {
+    brought = @brought_by_suggested(one.name, expected).flat_map(tags => tags)
+    if brought.is_empty() { continue }
+    minimums.push(Minimum { label: @highest_label(brought), source: :shared_name(one.name) })
   }
 
   expected.raised_by = minimums.filter(minimum => Int(minimum.label) > Int(chosen))
@@ -155,13 +169,28 @@ fn Model.raise_label(self, chosen: Label, edit expected: Expected) {
   }
 }
 
-// The tags that each meaning brings, for those meanings that count.
-fn Model.brought_by(self, name: Unresolved, expected: Expected) -> List<List<Text>> {
+fn Model.brings(self, meaning: TagId, expected: Expected) -> List<Text> {
   named = expected.resolved.map(one => letter_of(one.tag))
-  name.candidates.filter(one => name.reason is :no_clue or one.clues.size > 0).map(meaning => {
-    model_tags(@rules, named + [letter_of(meaning.tag)])
-      .filter(tag => tag == meaning.tag or not expected.tags.has(tag))
-  })
+  model_tags(@rules, named + [letter_of(meaning)])
+    .filter(tag => tag == meaning or not expected.tags.has(tag))
+}
+
+// The tags that each meaning brings, for those meanings that count by their clues.
+fn Model.brought_by(self, name: Unresolved, expected: Expected) -> List<List<Text>> {
+  name.candidates
+    .filter(one => name.reason is :no_clue or one.clues.size > 0)
+    .map(meaning => @brings(meaning.tag, expected))
+}
+
+fn Model.brought_by_suggested(self, name: Name, expected: Expected) -> List<List<Text>> {
+  @meanings(name)
+    .filter(meaning => not expected.tags.has(meaning))
+    .filter(meaning => @tag(meaning).series.any(series => expected.tags.has(series)))
+    .map(meaning => @brings(meaning, expected))
+}
+
+fn Model.bars(self, brought: [Text], filter: Filter) -> Bool {
+  Int(@highest_label(brought)) > Int(filter.up_to) or filter.muted.any(tag => brought.has(tag))
 }
 
 fn Model.highest_label(self, tags: [Text]) -> Label {
@@ -176,17 +205,22 @@ fn Model.judge(self, viewer: Str, filter: Filter, expected: Expected) -> Verdict
   }
 
   for name in expected.unresolved {
-    bars = @brought_by(name, expected).map(tags => {
-      Int(@highest_label(tags)) > Int(filter.up_to) or filter.muted.any(tag => tags.has(tag))
-    })
-
+    bars = @brought_by(name, expected).map(tags => @bars(tags, filter))
     hides = match name.reason {
       :unknown => false
       :no_clue => not bars.has(false)
       :conflicting_clues => bars.has(true)
     }
 
-    if hides { hidden_by.push(:unresolved_name(name.name)) }
+    if hides or @brought_by_suggested(name.name, expected).any(tags => @bars(tags, filter)) {
+      hidden_by.push(:unresolved_name(name.name))
+    }
+  }
+
+  for name in expected.resolved {
+    if @brought_by_suggested(name.name, expected).any(tags => @bars(tags, filter)) {
+      hidden_by.push(:shared_name(name.name))
+    }
   }
 
   if Int(expected.label) > Int(filter.up_to) { hidden_by.push(:label(expected.label)) }

@@ -120,6 +120,19 @@ test "newly resolved and unresolved names count toward a page's size" {
   expect page.items.size == 125 and page.next == "125"
 }
 
+test "a name that hides a work counts as much toward a page's size, resolved or not" {
+  name = each(Obstacle.unresolved_name(longest_name), Obstacle.shared_name(longest_name))
+  page = heavy_page("0", at => {
+    var work = affected(at)
+    work.impact.value.hidden_from = [
+      Verdict { viewer: "r15", sees: false, hidden_by: List.filled(100, name) },
+    ]
+    work
+  })
+
+  expect page.items.size == 125 and page.next == "125"
+}
+
 // Each tag that's gained or lost takes a rule of its own.
 type TagCount = Int where 0 <= it <= 20_000
 type ViewerCount = Int where 0 <= it <= 50

@@ -11,8 +11,8 @@ import ./tags { TagId }
 // itself, or one of its series.
 pub data Candidate { tag: TagId, clues: List<TagId> }
 
-// A name that has only one meaning needs no clues.
-pub data Resolved { name: Name, tag: TagId, clues: List<TagId> = [] }
+// `tag` is one of the name's `meanings`. If it's the only one, it needs no clues.
+pub data Resolved { name: Name, meanings: List<TagId>, tag: TagId, clues: List<TagId> = [] }
 
 pub type Doubt = unknown | no_clue | conflicting_clues
 
@@ -59,7 +59,7 @@ pub fn resolve(catalog: Catalog, names: [Name]) -> Resolution {
 
   // A name never stands for a tag that it doesn't mean.
   claim every one in result.resolved {
-    names.has(one.name) and catalog.meanings(one.name).has(one.tag)
+    names.has(one.name) and one.meanings == catalog.meanings(one.name) and one.meanings.has(one.tag)
   }
 
   claim every one in result.unresolved {
@@ -116,7 +116,8 @@ fn settle(catalog: Catalog, lookup: Lookup, certain: Map<TagId, Finding>) -> Out
   }
 
   claim match result {
-    :resolved(one) => one.name == lookup.name and lookup.meanings.has(one.tag)
+    :resolved(one) =>
+      one.name == lookup.name and one.meanings == lookup.meanings and lookup.meanings.has(one.tag)
     :unresolved(one) => one.name == lookup.name
       and lookup.meanings.size != 1
       and one.has_true_doubt()
@@ -126,7 +127,7 @@ fn settle(catalog: Catalog, lookup: Lookup, certain: Map<TagId, Finding>) -> Out
   name = lookup.name
   match lookup.meanings {
     [] => :unresolved(Unresolved { name, reason: :unknown })
-    [tag] => :resolved(Resolved { name, tag })
+    [tag] => :resolved(Resolved { name, meanings: lookup.meanings, tag })
     else => settle_shared(name, candidates_for(catalog, lookup.meanings, certain))
   }
 }
@@ -156,6 +157,7 @@ fn settle_shared(name: Name, candidates: [Candidate]) -> Outcome {
   claim (result is :resolved(_)) == (candidates.count(one => not one.clues.is_empty()) == 1)
   claim match result {
     :resolved(one) => one.name == name
+      and one.meanings == candidates.map(candidate => candidate.tag)
       and not one.clues.is_empty()
       and any candidate in candidates { candidate.tag == one.tag and candidate.clues == one.clues }
     :unresolved(one) => one.name == name and one.candidates == candidates and one.has_true_doubt()
@@ -163,7 +165,10 @@ fn settle_shared(name: Name, candidates: [Candidate]) -> Outcome {
 
   match candidates.filter(candidate => not candidate.clues.is_empty()) {
     [] => :unresolved(Unresolved { name, reason: :no_clue, candidates })
-    [only] => :resolved(Resolved { name, tag: only.tag, clues: only.clues })
+    [only] => {
+      meanings = candidates.map(candidate => candidate.tag)
+      :resolved(Resolved { name, meanings, tag: only.tag, clues: only.clues })
+    }
     else => :unresolved(Unresolved { name, reason: :conflicting_clues, candidates })
   }
 }

@@ -16,17 +16,24 @@ pub fn built_in() -> List<Viewer> {
   Label.all.map(label => Viewer { id: label.name, filter: Filter { up_to: label } })
 }
 
-pub type Obstacle = label(Label) | muted_tag(TagId) | unresolved_name(Name)
+pub type Obstacle = label(Label) | muted_tag(TagId) | unresolved_name(Name) | shared_name(Name)
 
 pub data Verdict is Json { viewer: ViewerId, sees: Bool, hidden_by: List<Obstacle> }
 
-// `names` has the work's unresolved names that hide it from this viewer.
-pub fn Viewer.judge(self, label: Label, tags: Set<TagId>, names: [Name]) -> Verdict {
+// `unresolved` and `resolved` have those of the work's shared names that hide it from this viewer.
+pub fn Viewer.judge(
+  self,
+  label: Label,
+  tags: Set<TagId>,
+  unresolved: [Name],
+  resolved: [Name],
+) -> Verdict {
   claim result.viewer == @id and result.sees == result.hidden_by.is_empty()
   claim result.hidden_by.all_distinct(reason => reason)
   claim result.sees
     == (label.rank <= @filter.up_to.rank
-      and names.is_empty()
+      and unresolved.is_empty()
+      and resolved.is_empty()
       and every tag in @filter.muted { not tags.has(tag) })
 
   claim every tag: TagId {
@@ -34,7 +41,8 @@ pub fn Viewer.judge(self, label: Label, tags: Set<TagId>, names: [Name]) -> Verd
   }
 
   claim every name: Name {
-    result.hidden_by.has(:unresolved_name(name)) == names.has(name)
+    result.hidden_by.has(:unresolved_name(name)) == unresolved.has(name)
+      and result.hidden_by.has(:shared_name(name)) == resolved.has(name)
   }
 
   claim every shown: Label {
@@ -42,14 +50,15 @@ pub fn Viewer.judge(self, label: Label, tags: Set<TagId>, names: [Name]) -> Verd
   }
 
   var obstacles = @filter.muted.filter(tag => tags.has(tag)).map(tag => Obstacle.muted_tag(tag))
-    + names.map(name => Obstacle.unresolved_name(name))
+    + unresolved.map(name => Obstacle.unresolved_name(name))
+    + resolved.map(name => Obstacle.shared_name(name))
   if label.rank > @filter.up_to.rank { obstacles.push(:label(label)) }
   Verdict { viewer: @id, sees: obstacles.is_empty(), hidden_by: Set.of(obstacles).keys() }
 }
 
 test "a viewer is given every reason that a work is hidden" {
   viewer = Viewer { id: "teen", filter: Filter { up_to: :r15, muted: ["spider", "blood"] } }
-  expect viewer.judge(:r15, Set.of<TagId>(["cat"]), []).sees
-  expect viewer.judge(:r18, Set.of<TagId>(["cat", "blood"]), ["レム"]).hidden_by
-    == [:muted_tag("blood"), :unresolved_name("レム"), :label(:r18)]
+  expect viewer.judge(:r15, Set.of<TagId>(["cat"]), [], []).sees
+  expect viewer.judge(:r18, Set.of<TagId>(["cat", "blood"]), ["レム"], ["ラム"]).hidden_by
+    == [:muted_tag("blood"), :unresolved_name("レム"), :shared_name("ラム"), :label(:r18)]
 }

@@ -39,12 +39,12 @@ pub proof fn order_of_rules_never_changes_verdicts(a: Catalog, b: Catalog, work:
   if explain(a, work) returns first and explain(b, work) returns second {
     order_of_rules_never_matters(a, b, work)
     reordering_settles_names_alike(a, b, in_order(work.tags))
-    named = named_tags(resolve(a, in_order(work.tags)))
-    reordering_judges_names_alike(a, b, named)
-    label_is_no_higher(a, b, first, second, named)
-    label_is_no_higher(b, a, second, first, named)
-    audience_is_no_wider(a, b, first, second, named, a.viewers())
-    audience_is_no_wider(b, a, second, first, named, a.viewers())
+    resolved = resolve(a, in_order(work.tags)).resolved
+    reordering_judges_names_alike(a, b, named_tags(resolved))
+    label_is_no_higher(a, b, first, second, resolved)
+    label_is_no_higher(b, a, second, first, resolved)
+    audience_is_no_wider(a, b, first, second, resolved, a.viewers())
+    audience_is_no_wider(b, a, second, first, resolved, a.viewers())
   }
 }
 
@@ -81,11 +81,11 @@ proof fn label_is_no_higher(
   b: Catalog,
   first: Explanation,
   second: Explanation,
-  named: [TagId],
+  resolved: [Resolved],
 ) {
-  require identical(a.tags, b.tags), judges_names_alike(a, b, named)
-  require has_right_label(first.label, first.tags, first.unresolved, named, a)
-  require has_right_label(second.label, second.tags, second.unresolved, named, b)
+  require identical(a.tags, b.tags), judges_names_alike(a, b, named_tags(resolved))
+  require has_right_label(first.label, first.tags, first.unresolved, resolved, a)
+  require has_right_label(second.label, second.tags, second.unresolved, resolved, b)
   require first.label.chosen == second.label.chosen, first.unresolved == second.unresolved
   require every tag: TagId { lists(first.tags, tag) == lists(second.tags, tag) }
   claim first.label.value.rank <= second.label.value.rank
@@ -96,14 +96,14 @@ proof fn audience_is_no_wider(
   b: Catalog,
   first: Explanation,
   second: Explanation,
-  named: [TagId],
+  resolved: [Resolved],
   viewers: [Viewer],
 ) {
   spec label = first.label.value
 
-  require judges_names_alike(a, b, named)
-  require is_audience(first.audience, viewers, label, first.tags, first.unresolved, named, a)
-  require is_audience(second.audience, viewers, label, second.tags, first.unresolved, named, b)
+  require judges_names_alike(a, b, named_tags(resolved))
+  require is_audience(first.audience, viewers, label, first.tags, first.unresolved, resolved, a)
+  require is_audience(second.audience, viewers, label, second.tags, first.unresolved, resolved, b)
   require every tag: TagId { lists(first.tags, tag) == lists(second.tags, tag) }
 
   claim every at, verdict in first.audience {
@@ -115,7 +115,7 @@ proof fn audience_is_no_wider(
 pub proof fn doubt_is_never_harmless(catalog: Catalog, work: Submission, name: Unresolved) {
   require not name.candidates.is_empty()
 
-  spec named = named_tags(resolve(catalog, in_order(work.tags)))
+  spec named = named_tags(resolve(catalog, in_order(work.tags)).resolved)
   claim if explain(catalog, work) returns explained and explained.unresolved.has(name) {
     (any one in name.candidates {
       explained.label.value.rank >= label_of(catalog, one.tag).rank
@@ -149,6 +149,17 @@ pub proof fn series_is_never_ignored(
       and every at, viewer in catalog.viewers() {
         if viewer.filter.muted.has(character) { not explained.audience[at].sees }
       }
+  }
+
+  // Either the work has the character, or they're a suggested meaning of the name.
+  if explain(catalog, work) returns explained
+      and lists(explained.tags, series)
+      and not lists(explained.tags, character) {
+    resolution = resolve(catalog, in_order(work.tags))
+    named = named_tags(resolution.resolved)
+    prove is_suggested(character, named, catalog)
+    no_meaning_is_lost(catalog, in_order(work.tags), name, character)
+    suggestion_counts(character, named, catalog)
   }
 }
 

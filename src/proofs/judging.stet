@@ -1,4 +1,4 @@
-// What follows from the way that an unresolved name is judged.
+// What follows from the way that a shared name is judged.
 part of meanings
 
 // Each meaning brings its own tag, so the name calls for at least the lowest of their own labels.
@@ -7,15 +7,46 @@ pub proof fn calls_for_an_own_label(name: Unresolved, named: [TagId], catalog: C
   claim any one in name.candidates { calls_for(name, label_of(catalog, one.tag), named, catalog) }
 }
 
+// A suggested meaning brings its own tag, so that counts for any name that has the meaning.
+pub proof fn suggestion_counts(meaning: TagId, named: [TagId], catalog: Catalog) {
+  spec label = label_of(catalog, meaning)
+
+  require is_suggested(meaning, named, catalog)
+
+  claim every name: Resolved {
+    if name.meanings.has(meaning) {
+      suggestion_reaches(name, label, named, catalog) and every filter: Filter {
+        if filter.muted.has(meaning) { suggestion_bars(name, filter, named, catalog) }
+      }
+    }
+  }
+
+  claim every name: Unresolved {
+    if any one in name.candidates { one.tag == meaning } {
+      calls_for(name, label, named, catalog) and every filter: Filter {
+        if filter.muted.has(meaning) { hides(name, filter, named, catalog) }
+      }
+    }
+  }
+}
+
 pub spec fn judges_names_alike(a: Catalog, b: Catalog, named: [TagId]) -> Bool {
-  every name: Unresolved {
+  (every name: Unresolved {
     (every label: Label {
       calls_for(name, label, named, a) == calls_for(name, label, named, b)
     })
       and every filter: Filter {
         hides(name, filter, named, a) == hides(name, filter, named, b)
       }
-  }
+  })
+    and every name: Resolved {
+      (every label: Label {
+        suggestion_reaches(name, label, named, a) == suggestion_reaches(name, label, named, b)
+      })
+        and every filter: Filter {
+          suggestion_bars(name, filter, named, a) == suggestion_bars(name, filter, named, b)
+        }
+    }
 }
 
 pub proof fn reordering_judges_names_alike(a: Catalog, b: Catalog, named: [TagId]) {
@@ -23,6 +54,10 @@ pub proof fn reordering_judges_names_alike(a: Catalog, b: Catalog, named: [TagId
   claim judges_names_alike(a, b, named)
 
   reordering_leads_alike(a, b, named)
+  prove every meaning: TagId {
+    is_suggested(meaning, named, a) == is_suggested(meaning, named, b)
+  }
+
   prove every meaning: TagId {
     every tag: TagId {
       brings(meaning, tag, named, a) == brings(meaning, tag, named, b)

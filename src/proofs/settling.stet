@@ -1,5 +1,25 @@
-// Why the order of the saved rules can't change how a name is settled.
+// Why settling a name loses none of its meanings, and doesn't depend on the saved rules' order.
 part of resolution
+
+pub proof fn no_meaning_is_lost(catalog: Catalog, names: [Name], name: Name, meaning: TagId) {
+  require names.has(name), catalog.meanings(name).has(meaning)
+  claim if resolve(catalog, names) returns settled {
+    (any one in settled.resolved { one.meanings.has(meaning) }) or any one in settled.unresolved {
+      any candidate in one.candidates { candidate.tag == meaning }
+    }
+  }
+
+  if resolve(catalog, names) returns settled {
+    prove every one in settled.resolved {
+      if one.name == name { one.meanings.has(meaning) }
+    }
+
+    if settled.unresolved.first_where(other => other.name == name) is some(one)
+        and catalog.meanings(name).find(meaning) is some(at) {
+      prove one.candidates[at].tag == meaning
+    }
+  }
+}
 
 pub proof fn reordering_settles_names_alike(a: Catalog, b: Catalog, names: [Name]) {
   require a.is_reordering_of(b)
