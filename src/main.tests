@@ -549,6 +549,25 @@ test "a braille blank is a space, and an annotation mark is invisible" {
   })
 }
 
+test "the keyboard's choice of dash or apostrophe doesn't matter, but a long vowel is no dash" {
+  with_server(() => {
+    (admin, ann) = try_it()
+    define(admin, "/tags/adult", `{"aliases":["R-18"],"label":"r18"}`)
+    define(admin, "/tags/jojo", `{"aliases":["JoJo's"]}`)
+    for name in ["R\u{2212}18", "R\u{2010}18", "Ｒ\u{2015}１８"] {
+      reply = ask(ann, [name])
+      expect tags_in(reply) == ["adult", "original"] and reply.text_at("label.value") == "r18"
+      expect reply.text_at("tags.0.reason.names.0.name") == name
+    }
+
+    expect tags_in(ask(ann, ["JoJo’s"])) == ["jojo", "original"]
+
+    long_vowel = ask(ann, ["R\u{30fc}18"])
+    expect long_vowel.text_at("unresolved.0.reason") == "unknown"
+    expect long_vowel.text_at("label.value") == "all_ages"
+  })
+}
+
 test "an unresolved name gets the label that rules give to each of its meanings" {
   with_server(() => {
     (admin, ann) = try_it()
