@@ -42,3 +42,18 @@ test "no character that draws nothing changes a name, wherever it falls, and eve
     }
   }
 }
+
+// Each ASCII mark, with those that a keyboard may type for it.
+const look_alikes = ["-\u{2010}\u{2011}\u{2012}\u{2013}\u{2014}\u{2015}\u{2212}", "'‘’", "\"“”"]
+
+// Unicode also has small, raised and vertical forms of these, which NFKC matches with them.
+test "a character spells a dash or a quote just when it's some form of one that's listed" {
+  set_time_limit(120s)
+  keys = look_alikes.map(marks => key("a{marks[..1]}1"))
+  for char in every_char() {
+    (usual_form, spelled) = (unicode.nfkc("{char}"), key("a{char}1"))
+    for at, marks in look_alikes {
+      expect (spelled == keys[at]) == marks.chars.any(mark => "{mark}" == usual_form)
+    }
+  }
+}
