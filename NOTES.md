@@ -22,6 +22,7 @@
 ## Other rules
 - There are four labels, in rising order: `all_ages`, `r15`, `r18` and `r18g`. A viewer who accepts one accepts those below it, so nobody can ask for `r18g` without `r18`.
 - Spellings are the same name if they differ only in width, case, extra spaces, invisible characters, or 〜 for ～. Control characters and U+FFF9 to U+FFFB count as invisible, U+2800 (blank braille) is a space, and ゛ and ゜ are the wide forms of ﾞ and ﾟ. A space between words still counts, so 初音 ミク and 初音ミク need an alias each.
+- U+2010 to U+2015 and U+2212 are the same spelling as `-`, ‘ and ’ as `'`, and “ and ” as `"`. So are their small, raised, lowered and vertical forms.
 - Hiragana and katakana aren't the same spelling, since they can name different characters. A curator adds both as aliases.
 - A name of nothing but control characters, U+2800 or U+FFF9 to U+FFFB isn't refused as blank, since saved data may have one.
 - A tag's id is also one of its names, and can't be another tag's alias, so typing the id always settles a doubt. An alias that an older build saved is ignored if it's now the same name as another tag's id.

@@ -127,6 +127,14 @@ api $ADMIN POST /rules/rezero/resume
 - **A definition may have `"paused":true`,** in `PUT`, in a change or in a preview. That saves a draft, or shows what a pause would do. Left out, it's false, so a `PUT` without it resumes the rule.
 - **A paused rule still counts** toward a cycle and toward the 20,000, and its tags can't be deleted. So it can always be resumed.
 
+## Spellings
+
+Width, case, extra spaces and invisible characters don't make another name, and nor does the keyboard's choice of dash or quote. So `Ｒ―１８` matches the alias `R-18`, and `JoJo’s` matches `JoJo's`. NOTES.md lists the marks.
+
+**The long vowel ー and the kanji 一 aren't dashes,** so `Rー18` needs an alias of its own.
+
+Aliases that an older build saved, and that now match, are one shared name. That can lower a work's label, as sharing any alias can. One that now matches another tag's id is ignored.
+
 ## Shared names
 
 A shared name that stays unresolved adds no tag, but each of its meanings is tried with all the running rules. With no clue, the name raises the label or hides the work as far as every meaning would. With conflicting clues, it does so as far as any meaning with a clue would. `raised_by` and `hidden_by` then give it as `{"unresolved_name":"レム"}`. NOTES.md has the exact rule.

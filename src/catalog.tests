@@ -32,6 +32,16 @@ test "an id means only its own tag, even if an older build saved an alias that n
   expect catalog.meanings(each("blood", "Blood\u{2800}")) == ["blood"]
 }
 
+test "aliases that differ only in their dashes are a shared name, or give way to an id" {
+  var catalog = Catalog()
+  catalog.put_tag("adult", Tag { aliases: ["R\u{2212}18"] })
+  catalog.put_tag("parody", Tag { aliases: ["R\u{2010}18"] })
+  expect catalog.meanings("R-18") == ["adult", "parody"]
+
+  catalog.tags.put("r-18", Tag {})  // An older build allowed this.
+  expect catalog.meanings(each("R-18", "R\u{2212}18")) == ["r-18"]
+}
+
 test "a name has at most 50 meanings" {
   var catalog = Catalog()
   sakura = Tag { aliases: ["さくら"] }

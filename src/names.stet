@@ -17,9 +17,17 @@ fn is_invisible(char: Char) -> Bool {
     or char is '\u{fff9}'..='\u{fffb}'  // These mark where ruby text begins and ends.
 }
 
-// Two spellings are the same name if they have the same key. It ignores width, case, extra spaces
-// and invisible characters, but keeps hiragana and katakana apart, since they can name different
-// characters.
+// The keyboard chooses among these. The long vowel ー and the kanji 一 aren't dashes.
+table plain_mark(char: Char) -> Char {
+  '\u{2010}'..='\u{2015}' or '\u{2212}' => '-'
+  '‘' or '’'                            => '\''
+  '“' or '”'                            => '"'
+  else                                  => char
+}
+
+// Two spellings are the same name if they have the same key. It ignores width, case, extra spaces,
+// invisible characters and the kind of dash or quote, but keeps hiragana and katakana apart, since
+// they can name different characters.
 pub fn key(name: Str) -> Text {
   var visible = ""
   for char in name.chars {
@@ -39,7 +47,11 @@ pub fn key(name: Str) -> Text {
 
   // Folding the case can undo the normal form, so that's restored afterward.
   folded = unicode.nfkc(unicode.fold_full(unicode.nfkc(visible)))
-  unicode.words(folded).join(" ")
+
+  // This comes last, since NFKC turns other forms, such as a small em dash, into these marks.
+  var plain = ""
+  for char in folded.chars { plain.push_char(plain_mark(char)) }
+  unicode.words(plain).join(" ")
 }
 
 test "width, case, spacing and invisible characters don't make another name" {
