@@ -1,3 +1,4 @@
+import json
 import ./refusals { Refusal }
 import ./samples { Letter, Sketch, catalog_of, has_tag_that_needs_own_absence, rule }
 
@@ -40,6 +41,19 @@ test "aliases that differ only in their dashes are a shared name, or give way to
 
   catalog.tags.put("r-18", Tag {})  // An older build allowed this.
   expect catalog.meanings(each("R-18", "R\u{2212}18")) == ["r-18"]
+}
+
+test "an alias that's ignored doesn't stop edits to the tag whose id it matches" {
+  var catalog = Catalog()
+  catalog.put_tag("r-18", Tag {})
+  catalog.tags.put("parody", Tag { aliases: ["R\u{2212}18"] })
+
+  catalog.put_tag("r-18", Tag { label: :r15 })
+  catalog = catalog.after(json.decode<Change>(`{"tags":{"r-18":{"label":"r18"}}}`))
+  expect catalog.tag("r-18").label == :r18
+
+  another = json.decode<Change>(`{"tags":{"r-18":{},"other":{"aliases":["R\u201018"]}}}`)
+  expect catalog.after(another) fails Refusal { error: :alias_is_an_id, .. }
 }
 
 test "a name has at most 50 meanings" {

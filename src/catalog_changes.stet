@@ -16,7 +16,7 @@ pub fn Catalog.after(self, change: Change) -> Catalog {
 
   next = @with_edits(change)
   next.check_counts(change, self)
-  next.check_definitions(change)
+  next.check_definitions(change, self)
 
   // The change's own definitions have passed, so a use that's found now is in one that it left
   // alone.
@@ -114,12 +114,13 @@ spec fn Catalog.defines_tags_in(self, change: Change) -> Bool {
     }
 }
 
-fn Catalog.check_definitions(self, change: Change) {
+fn Catalog.check_definitions(self, change: Change, before: Catalog) {
   claim if succeeds { @defines_tags_in(change) }
 
   for id, definition in change.tags {
     tag = definition else continue
-    @check_tag(id, tag) catch refusal { fail refusal.blaming(:tag(id)) }
+    is_new = not before.tags.has(id)
+    @check_tag(id, tag, is_new) catch refusal { fail refusal.blaming(:tag(id)) }
   }
 
   for id, definition in change.rules {
