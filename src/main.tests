@@ -89,6 +89,55 @@ test "a later admin dismisses an earlier one, at once and for good" {
   })
 }
 
+// The names on each page of the list of curators.
+fn curator_pages(admin: TestClient, limit: Int) -> List<List<Text>> {
+  var pages = List<List<Text>>(), from = ""
+  loop {
+    page = admin.get("/curators?limit={limit}&from={from}")
+    pages.push(json.parse(page.json_at("items")).root().items().map(one => one.at("name").text()))
+    if page.json_at("next") == "null" { return pages }
+    from = page.text_at("next")
+  }
+}
+
+test "only an admin lists the curators, and finds those that a dismissed admin appointed" {
+  with_server(() => {
+    ((admin, ann), eve) = (try_it(), sign_up("eve"))
+    expect admin.put("/curators/eve", "").status() == 204
+    expect admin.get("/curators").body
+      == `{"items":[{"name":"admin","role":2},{"name":"eve","role":1}],"next":null}`
+    expect [eve, ann, anonymous()].map(other => other.get("/curators").status()) == [403, 403, 401]
+
+    restart_with_admin("admin2")
+    admin2 = log_in("admin2")
+    expect admin2.delete("/curators/admin").status() == 204
+    expect admin.get("/curators").status() == 403
+    expect admin2.get("/curators").json_at("items")
+      == `[{"name":"eve","role":1},{"name":"admin2","role":3}]`
+    expect curator_pages(admin2, 1) == [["eve"], ["admin2"]]
+
+    expect admin2.delete("/curators/eve").status() == 204
+    expect curator_pages(admin2, 50) == [["admin2"]]
+  })
+}
+
+test "a curator who leaves isn't listed, and the page after theirs still follows" {
+  with_server(() => {
+    admin = log_in("admin")
+    members = ["eve", "ann", "Bo@c104", "cy"].map(name => sign_up(name))
+    for name in ["Bo@c104", "eve"] {
+      expect admin.put("/curators/{name.percent_encode()}", "").status() == 204
+    }
+
+    from = admin.get("/curators?limit=2").text_at("next")
+    for member in members[..2] { expect member.delete("/me").status() == 204 }
+    expect admin.get("/curators?from={from}").body
+      == `{"items":[{"name":"Bo@c104","role":1}],"next":null}`
+    expect curator_pages(admin, 2) == [["admin", "Bo@c104"]]
+    expect admin.get("/curators?from=garbled").body == admin.get("/curators").body
+  })
+}
+
 // Every admin got the same role.
 fn add_admin_as_older_builds_did() {
   with saved_state.Store = database.open() {
