@@ -186,7 +186,7 @@ fn StaffModel.choose(edit self, by: Person, whom: Person, appoints: Bool) -> Int
   204
 }
 
-test "after any restarts and dismissals, just those who should can edit and dismiss" (
+test "after any restarts and dismissals, just the right people edit, dismiss and are listed" (
   steps: [StaffStep; 20],
 ) {
   set_time_limit(120s)
@@ -212,6 +212,18 @@ test "after any restarts and dismissals, just those who should can edit and dism
       for person, client in clients {
         may_edit = model.admins.has(person) or model.curators.has(person)
         expect client.put("/tags/x", `{}`).status() == if may_edit { 200 } else { 403 }
+      }
+
+      // The first admin joined before them all, and is never dismissed.
+      editors = model.added.filter(person => model.admins.has(person) or model.curators.has(person))
+      names = [Text("admin")] + editors.map(person => Text(person.name))
+      for person, client in clients {
+        if model.admins.has(person) {
+          limit = Int(person) + 1
+          expect curator_pages(client, limit) == names.chunks(limit).map(page => copy page)
+        } else {
+          expect client.get("/curators").status() == 403
+        }
       }
     }
   })
