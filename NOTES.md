@@ -18,6 +18,7 @@
 12. While a rule is paused, my work has just the tags, label and audience that it would have if the rule were deleted.
 13. Pausing or resuming a rule never alters its `when`, `unless` or `then`, or any other rule.
 14. If my work has the series of a character whose shared name I typed, its label is at least that character's, and no viewer who muted that character sees it.
+15. The list of curators has everyone who can change tags, rules and viewers, and nobody else.
 
 ## Other rules
 - There are four labels, in rising order: `all_ages`, `r15`, `r18` and `r18g`. A viewer who accepts one accepts those below it, so nobody can ask for `r18g` without `r18`.

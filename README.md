@@ -9,7 +9,7 @@ An HTTP service that expands an illustration's tags through aliases and conditio
 
 It listens on 127.0.0.1:8080 and keeps its data in data/. `HOST`, `PORT` and `DATA` change those. The admin is the first curator, and appoints the others.
 
-If an admin's password is lost or stolen, restart with an `ADMIN_NAME` that no member has. That adds an admin, who can dismiss the earlier ones by `DELETE /curators/:name`.
+If an admin's password is lost or stolen, restart with an `ADMIN_NAME` that no member has. That adds an admin, who can dismiss the earlier ones by `DELETE /curators/:name`. The curators that those appointed stay, so look through `GET /curators` too. It lists each curator and admin as `{"name":"eve","role":1}`, in the order that they joined. An admin's role is 2 or more.
 
 ## Try it
 
@@ -168,7 +168,7 @@ Each meaning that's tried takes a pass over the rules that could apply to the wo
 | `POST /rules/:id/preview` | a curator | the rule, as for `PUT` |
 | `POST /changes` | a curator | `tags`, `rules`, `viewers`, `version` |
 | `POST /changes/preview` | a curator | the same. `?show=` is `audience`, the default, or `all` |
-| `PUT` or `DELETE /curators/:name` | an admin | |
+| `GET /curators`, `PUT` or `DELETE /curators/:name` | an admin | |
 | `GET /healthz` | anyone | |
 
 Labels rise from `all_ages` through `r15` and `r18` to `r18g`. A refused edit gets 409, with an `error` code and a `message`.
@@ -212,7 +212,7 @@ Proved of who may do what:
 - Only curators change tags, rules and viewers.
 - An artist's works can be changed only by that artist, and read only by that artist and by curators. That a curator reads them only through a preview is only tested.
 
-Who becomes a curator is only tested: that only an admin appoints one, and which admin may dismiss which.
+Who becomes a curator is only tested: that only an admin appoints one, and which admin may dismiss which. So is the list of curators: that it has just those who can edit, and that only an admin reads it.
 
 Checked on every call, which fails otherwise:
 - Rules are applied in an order that settles each tag before its absence is tested.

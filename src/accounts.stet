@@ -1,14 +1,17 @@
-// Signing up, logging in, leaving, and choosing admins and curators.
+// Signing up, logging in, leaving, and choosing and listing admins and curators.
 import error
+import json { Json }
 import server/account
 import server/http { Anyone, NoLimit, Request, Response, SignedIn, Staff }
-import server/members
-import server/verbs { Verbs }
+import server/members { Members }
+import server/verbs { HasRole, Verbs }
+import ./paging { Page, Wanted }
 import ./roles
 import ./state { State, database }
 
 pub fn add_routes(edit router: http.Router<Text>) {
   router.write("POST /logout", log_out)
+  router.read("GET /curators", list_curators)
   router.write("PUT /curators/:name", appoint_curator)
   router.write("DELETE /curators/:name", dismiss_curator)
 
@@ -47,6 +50,30 @@ fn log_out(caller: SignedIn<Text>, request: Request) -> Response {
 fn leave(caller: SignedIn<Text>, request: Request) -> Response {
   password = account.password_if_sent(request)
   members.delete_account(request, caller, password, database, password_grace: 600s)
+}
+
+data Curator is Json { name: Text, role: Int }
+
+fn list_curators(_: HasRole<Text, roles.admin>, request: Request, wanted: Wanted) -> Page<Curator> {
+  everyone = database.members()
+  request.compute(() => curators_among(everyone, wanted))
+}
+
+// Members have no index by role. They're read one at a time, so that a page can end just before the
+// next curator, and has no `next` if only artists are left.
+fn curators_among(everyone: Members, wanted: Wanted) -> Page<Curator> {
+  var page = Page<Curator> { items: [], next: wanted.from }
+  while page.next is some(cursor) {
+    step = everyone.list(cursor, limit: 1)
+    if step.items.first() is some(member) and member.role >= roles.curator {
+      if page.items.size == wanted.limit { break }
+      page.items.push(Curator { name: member.name, role: member.role })
+    }
+
+    page.next = step.next
+  }
+
+  page
 }
 
 fn appoint_curator(caller: Staff<Text>, request: Request, name: Str) -> Response {
