@@ -89,6 +89,36 @@ test "a later admin dismisses an earlier one, at once and for good" {
   })
 }
 
+fn warns_of_admin(restart: fn()) -> Bool {
+  since = scenarios.checkpoint()
+  restart()
+  since.log_lines().any(line => line.contains("WARNING") and line.contains("admin"))
+}
+
+test "a restart warns of a dismissed admin's name or a curator's, and not of a working admin's" {
+  with_server(() => {
+    for name in ["admin", "admin2", "admin2", "admin", "ADMIN"] {
+      expect not warns_of_admin(() => restart_with_admin(name))
+    }
+
+    expect not warns_of_admin(() => start(["ADMIN_NAME=admin", "ADMIN_PASSWORD="]))
+    admin2 = log_in("admin2")
+    expect admin2.get("/curators").json_at("items")
+      == `[{"name":"admin","role":2},{"name":"admin2","role":3}]`
+
+    _ = sign_up("eve")
+    expect admin2.put("/curators/eve", "").status() == 204
+    expect admin2.delete("/curators/admin").status() == 204
+    for name in ["admin", "eve"] { expect warns_of_admin(() => restart_with_admin(name)) }
+    expect admin2.get("/curators").json_at("items")
+      == `[{"name":"admin2","role":3},{"name":"eve","role":1}]`
+
+    for _ in 0..2 {
+      expect not warns_of_admin(() => restart_with_admin("hana@example.jp"))
+    }
+  })
+}
+
 // The names on each page of the list of curators.
 fn curator_pages(admin: TestClient, limit: Int) -> List<List<Text>> {
   var pages = List<List<Text>>(), from = ""
