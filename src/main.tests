@@ -225,12 +225,14 @@ test "after any restarts and dismissals, just the right people edit, dismiss and
     for step in Person.all[..3].map(person => StaffStep.restart_with(person)) + steps {
       match step {
         :restart_with(person) => {
-          restart_with_admin(person.name)
+          warned = warns_of_admin(() => restart_with_admin(person.name))
           if not model.added.has(person) {
             model.added.push(person)
             model.admins.add(person)
             clients[person] = log_in(person.name)
           }
+
+          expect warned == not model.admins.has(person)
         }
         :dismiss(by, whom) | :appoint(by, whom) => {
           (client, appoints) = (clients.get(by) else continue, step is :appoint(_, _))
