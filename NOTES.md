@@ -55,6 +55,7 @@
 - A write that's repeated with the same `idempotency-key` is done once, and so moves the version once. The repeat gets the first reply, or 409 `already_done` if that was too large to keep.
 - Anyone may join as an artist, under any name that's free. One that looks like an e-mail address isn't checked, so it says nothing of who they are. Leaving deletes a member's works, and keeps what they curated.
 - An admin may dismiss any admin who was added before them. That makes them an artist at once, on the tokens that they hold too, and their old `ADMIN_NAME` doesn't bring them back. Their works, their edits and the curators that they appointed stay.
+- A start warns about `ADMIN_NAME` only if that isn't a working admin's name, and can't be added. It never changes a member's role.
 - Dismissing oneself or a later admin, or `PUT /curators` on any admin, gets 409 `is_admin`. Admins that were added before admins could be dismissed count as added together, so none of them can dismiss another.
 - The `role` in a login's reply is 0 for an artist, 1 for a curator, and 2 or more for an admin. A later admin's is higher.
 - A work has at most 100 names of 100 characters, and a title of 200. An artist has at most 10,000 works. There's no quota in bytes, so one artist's works may take about 400 MB of memory. A few dozen accounts could fill a server, which then refuses new works.

@@ -1,6 +1,7 @@
 // Signing up, logging in, leaving, and choosing and listing admins and curators.
 import error
 import json { Json }
+import settings
 import server/account
 import server/http { Anyone, NoLimit, Request, Response, SignedIn, Staff }
 import server/members { Members }
@@ -25,12 +26,22 @@ pub fn add_routes(edit router: http.Router<Text>) {
   members.on_removed(edit router, database, State.remove_member)
 }
 
-// Adds the admin that the settings name, unless that name was used before. They outrank everyone,
-// so they may dismiss the earlier admins.
+// Adds the admin that the settings name, unless that name was used before. The library then warns
+// if its member lacks the role that's asked for, so a working admin is asked for at their own.
 pub fn add_admin() {
-  highest = database.members().list().items.map(member => member.role).max() else roles.artist
-  role = max(highest + 1, roles.admin)
+  role = named_admin()?.role else new_admin_role()
   members.add_admin_from_env("ADMIN_NAME", "ADMIN_PASSWORD", database, role: role)
+}
+
+fn named_admin() -> members.Member? {
+  member = try database.members().any_by_name(try settings.text("ADMIN_NAME"))
+  if member.role >= roles.admin { member } else { none }
+}
+
+// A new admin outranks everyone, so they may dismiss the earlier admins.
+fn new_admin_role() -> Int {
+  highest = database.members().list().items.map(member => member.role).max() else roles.artist
+  max(highest + 1, roles.admin)
 }
 
 // server/members limits the rate of these two itself.
