@@ -53,6 +53,11 @@ test "a page ends after five seconds, even if it's empty, and the next goes on f
   expect second.checked == 10 and second.next is none
 }
 
+test "a work that takes seven seconds has a page to itself" {
+  page = page_of([true; 5], 7s, Wanted {})
+  expect page.items.size == 1 and page.checked == 1 and page.next == "1"
+}
+
 test "however slow the works are, the pages list each affected one once" (works: List<Bool>) {
   time = each(0s, 300ms, 1m)
   var wanted = Wanted { limit: each(1, 7, 200) }, listed = List<Text>(), checked = 0
