@@ -22,8 +22,8 @@ fn affected(number: Int) -> AffectedWork {
   }
 }
 
-// A work's position is its id and its cursor. Checking each takes `time`.
-fn page_of(is_affected: [Bool], time: Duration, wanted: Wanted) -> Preview {
+// A work's position is its id and its cursor. `time_at` says how long it takes to check.
+fn page_of(is_affected: [Bool], wanted: Wanted, time_at: fn(Int) -> Duration) -> Preview {
   fill_page(wanted, (cursor, count) => {
     from = if cursor.is_empty() { 0 } else { cursor.to_int() else panic("a cursor is a position") }
     end = min(from + count, is_affected.size)
@@ -33,7 +33,7 @@ fn page_of(is_affected: [Bool], time: Duration, wanted: Wanted) -> Preview {
     }
 
     for at in from..end {
-      _ = tasks.sleep(time)
+      _ = tasks.sleep(time_at(at))
       if is_affected[at] { batch.items.push(affected(at)) }
     }
 
@@ -44,17 +44,17 @@ fn page_of(is_affected: [Bool], time: Duration, wanted: Wanted) -> Preview {
 test "a page ends after five seconds, even if it's empty, and the next goes on from there" {
   works = List.filled_by(60, at => at == 50)
   started = Clock.monotonic()
-  first = page_of(works, 100ms, Wanted {})
+  first = page_of(works, Wanted {}, _ => 100ms)
   expect Clock.monotonic() - started == 5s
   expect first.items.is_empty() and first.checked == 50
 
-  second = page_of(works, 100ms, Wanted { from: first.next else panic("ten works are left") })
+  second = page_of(works, Wanted { from: first.next else panic("ten works are left") }, _ => 100ms)
   expect second.items.map(one => one.work) == ["50"]
   expect second.checked == 10 and second.next is none
 }
 
 test "a work that takes seven seconds has a page to itself" {
-  page = page_of([true; 5], 7s, Wanted {})
+  page = page_of([true; 5], Wanted {}, _ => 7s)
   expect page.items.size == 1 and page.checked == 1 and page.next == "1"
 }
 
@@ -62,7 +62,7 @@ test "however slow the works are, the pages list each affected one once" (works:
   time = each(0s, 300ms, 1m)
   var wanted = Wanted { limit: each(1, 7, 200) }, listed = List<Text>(), checked = 0
   loop {
-    page = page_of(works, time, wanted)
+    page = page_of(works, wanted, _ => time)
     expect page.items.size <= wanted.limit
     listed.append(page.items.map(one => one.work))
     checked += page.checked
@@ -72,6 +72,30 @@ test "however slow the works are, the pages list each affected one once" (works:
 
   expect checked == works.size
   expect listed == List.filled_by(works.size, at => at).filter(at => works[at]).map(at => "{at}")
+}
+
+type Milliseconds = Int where 0 <= it <= 20_000
+data TimedWork { is_affected: Bool, slow_time: Milliseconds? }
+
+test "a page begins no work after five seconds, whatever mix of quick and slow works it meets" (
+  works: List<TimedWork>,
+) {
+  times = works.map(work => Duration.from_ms(work.slow_time else 1))
+  var wanted = Wanted { limit: each(1, 7, 200) }, checked = 0
+  loop {
+    started = Clock.monotonic()
+    page = page_of(works.map(work => work.is_affected), wanted, at => {
+      expect Clock.monotonic() - started < 5s
+      times[at]
+    })
+
+    expect Clock.monotonic() - started < 25s  // A request has 30.
+    checked += page.checked
+    wanted.from = page.next else break
+    expect page.checked > 0 and wanted.from == "{checked}"
+  }
+
+  expect checked == works.size
 }
 
 const longest_id: TagId = "t".repeat(64)
