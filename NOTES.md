@@ -19,6 +19,7 @@
 13. Pausing or resuming a rule never alters its `when`, `unless` or `then`, or any other rule.
 14. If my work has the series of a character whose shared name I typed, its label is at least that character's, and no viewer who muted that character sees it.
 15. The list of curators has everyone who can change tags, rules and viewers, and nobody else.
+16. A preview's pages cover each saved work once, however slow the works are.
 
 ## Other rules
 - There are four labels, in rising order: `all_ages`, `r15`, `r18` and `r18g`. A viewer who accepts one accepts those below it, so nobody can ask for `r18g` without `r18`.
@@ -47,7 +48,7 @@
 - A tag that's twice in a rule's `unless`, or twice in a tag's `series`, is listed twice in `blocked` or in the clues.
 - Each label has a built-in viewer of the same name, who mutes nothing and can't be changed.
 - A preview stands in for the saved rule with the same id, and is refused just as saving would be. It leaves out works whose audience wouldn't change. Each page sees the data as it is then.
-- A preview's page that runs out of time fails, rather than leave a work out. So a work that takes over 15 seconds alone stops every preview there, until its artist changes it or curators trim the rules.
+- A preview's page that runs out of its 30 seconds fails, rather than leave a work out. So a work that takes longer than that to preview alone stops every preview there, until its artist changes it or curators trim the rules.
 - A change's `version` may be left out, but null gets 400, so that a client's slip can't turn the check off.
 - If a change leaves too many tags, rules or viewers, `at` is one that it adds. For a cycle, it's one of the change's rules that's in the `cycle`.
 - A change's names are checked only for the tags that it defines, as for `PUT`. So a clash that an older build saved doesn't stop other changes.

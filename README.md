@@ -173,7 +173,7 @@ Each meaning that's tried takes a pass over the rules that could apply to the wo
 
 Labels rise from `all_ages` through `r15` and `r18` to `r18g`. A refused edit gets 409, with an `error` code and a `message`.
 
-Lists and previews come in pages, of `?limit=` items. Pass a page's `next` as `?from=` until it's null. A preview's page also ends once it cites about 100,000 tags and viewers, where a name counts as eight, or after about five seconds, which was some 17,000 ordinary works when measured. So **an empty page isn't the last unless `next` is null.**
+Lists and previews come in pages, of `?limit=` items. Pass a page's `next` as `?from=` until it's null. A preview's page also ends once it cites about 100,000 tags and viewers, where a name counts as eight, or with the work at hand once five seconds are up, which was some 40,000 works of ten names when measured. So **an empty page isn't the last unless `next` is null.** If each work can be previewed alone within 20 seconds, no page runs out of time, whatever the `limit`.
 
 ## What's proved, and what isn't
 
@@ -221,7 +221,8 @@ Checked on every call, which fails otherwise:
 Also only tested:
 - That an explanation never panics, that no harmless rule is refused, and that a refusal's cycle is a real one.
 - The clues that a reply shows, and the order of its lists. Whole explanations and the impact of a rule or a change are compared with a slow model, src/model.tests, on generated catalogs.
-- That the preview route lists just the works whose audience changes when the rule is then saved, and that its pages cover each work once, whether they end by size or by time, and fit in memory. Several slow works in a row can still make a page fail: see REVIEWS.md.
+- That the preview route lists just the works whose audience changes when the rule is then saved, and that its pages cover each work once, whether they end by size or by time, and fit in memory.
+- That a page begins no work after five seconds. slow/previews.stet, which the gate doesn't run, previews five slow works on the built server.
 - That no harmless change is refused, and that a refusal's `error` and `at` are true. Generated changes are compared with a slow model, in src/changes.tests.
 - That saving a change does just what its preview said, and that nobody sees part of one, through crashes and disk faults.
 - That an edit that alters nothing still moves the version, and that nothing but an accepted edit does.

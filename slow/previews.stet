@@ -1,4 +1,5 @@
-// Previews five works that take several seconds each, on the built server.
+// Previews five works that take several seconds each, on the built server. It takes over a minute.
+// Run it in an empty folder, with PROGRAM, PORT and URL set as for the scripts in test/.
 import exec
 import json
 import tasks

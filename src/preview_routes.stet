@@ -14,14 +14,11 @@ import ./refusals { Refusal }
 import ./state { State, database }
 import ./tag_rules { Rule, RuleId }
 
-// A page ends after about this long, even if it isn't full, so any number of works can be checked.
+// After this long, a page ends with the work at hand, so any number of works can be checked.
 const page_time = 5s
 
 // It also ends once its impacts cite this many tags and viewers, so that it fits in memory.
 const page_weight = 100_000
-
-// Both are checked between batches of this many works.
-const batch_size = 5
 
 pub fn add_routes(edit router: http.Router<Text>) {
   router.with(http.Options { cpu: 30s }, group => {
@@ -60,11 +57,9 @@ fn preview_rule(
   // allow(lost-edit): a preview saves nothing.
   proposed.put_rule(id, rule) catch refusal { return refusal.to_response() }
 
-  preview = fill_page(wanted, (cursor, count) => {
+  preview = fill_page(wanted, cursor => {
     request.compute(() => {
-      check_batch(curator, state, cursor, count, work => {
-        impact.of_rule(state.catalog, proposed, work)
-      })
+      check_next(curator, state, cursor, work => { impact.of_rule(state.catalog, proposed, work) })
     })
   })
 
@@ -98,9 +93,9 @@ fn preview_change(
     :refused(refusal) => return refusal.to_response()
   }
 
-  preview = fill_page(wanted, (cursor, count) => {
+  preview = fill_page(wanted, cursor => {
     request.compute(() => {
-      check_batch(curator, state, cursor, count, work => {
+      check_next(curator, state, cursor, work => {
         impact.of_change(state.catalog, proposed, work, showing.show)
       })
     })
@@ -109,33 +104,34 @@ fn preview_change(
   http.json_of(200, ChangePreview { version: state.catalog.version, page: Flat(preview) })
 }
 
-// Joins batches until the page is full or too heavy, its time is up or no works are left.
-fn fill_page<E>(wanted: Wanted, next_batch: fn(Str, Int) -> Preview fails E) -> Preview {
+// Checks one work at a time, since any of them may be slow, until the page is full or too heavy,
+// its time is up or no works are left.
+fn fill_page<E>(wanted: Wanted, check_from: fn(Str) -> Preview fails E) -> Preview {
   deadline = Clock.monotonic() + page_time
   var preview = Preview { next: wanted.from }, weight = 0
   while preview.next is some(cursor)
       and preview.items.size < wanted.limit
       and weight < page_weight
       and Clock.monotonic() < deadline {
-    batch = next_batch(cursor, min(batch_size, wanted.limit - preview.items.size))
-    weight += batch.items.sum(item => item.impact.value.weight())
-    preview.items.append(batch.items)
-    preview.checked += batch.checked
-    preview.next = batch.next
+    step = check_from(cursor)
+    weight += step.items.sum(item => item.impact.value.weight())
+    preview.items.append(step.items)
+    preview.checked += step.checked
+    preview.next = step.next
   }
 
   preview
 }
 
-fn check_batch(
+// Previews just the work that follows the cursor, if there is one.
+fn check_next(
   curator: Staff<Text>,
   state: State,
   cursor: Str,
-  count: Int,
   impact_on: fn(Submission) -> Impact?,
 ) -> Preview {
   page = state.works.all()
-    .page(cursor, count, (key, stored) => (key, access.read_as_curator(curator, stored)))
+    .page(cursor, 1, (key, stored) => (key, access.read_as_curator(curator, stored)))
   items = page.items.filter_map((((artist, id), work)) => {
     submitted = work.submission()
     found = try impact_on(submitted)

@@ -1,4 +1,4 @@
-// A scene's clock stands still while the server computes, so these tests use batches that sleep.
+// A scene's clock stands still while the server computes, so these tests use works that sleep.
 import json
 import tasks
 import ./names { Name }
@@ -22,22 +22,22 @@ fn affected(number: Int) -> AffectedWork {
   }
 }
 
-// A work's position is its id and its cursor. `time_at` says how long it takes to check.
+// A work's position is its id and its cursor. `check_at` returns none for one that isn't affected.
+fn page_among(count: Int, wanted: Wanted, check_at: fn(Int) -> AffectedWork?) -> Preview {
+  fill_page(wanted, cursor => {
+    at = if cursor.is_empty() { 0 } else { cursor.to_int() else panic("a cursor is a position") }
+    if at == count { return Preview { next: none } }
+
+    var step = Preview { checked: 1, next: if at + 1 < count { "{at + 1}" } else { none } }
+    if check_at(at) is some(work) { step.items.push(work) }
+    step
+  })
+}
+
 fn page_of(is_affected: [Bool], wanted: Wanted, time_at: fn(Int) -> Duration) -> Preview {
-  fill_page(wanted, (cursor, count) => {
-    from = if cursor.is_empty() { 0 } else { cursor.to_int() else panic("a cursor is a position") }
-    end = min(from + count, is_affected.size)
-    var batch = Preview {
-      checked: end - from,
-      next: if end < is_affected.size { "{end}" } else { none },
-    }
-
-    for at in from..end {
-      _ = tasks.sleep(time_at(at))
-      if is_affected[at] { batch.items.push(affected(at)) }
-    }
-
-    batch
+  page_among(is_affected.size, wanted, at => {
+    _ = tasks.sleep(time_at(at))
+    if is_affected[at] { affected(at) } else { none }
   })
 }
 
@@ -119,15 +119,7 @@ fn heavy(number: Int, gained: Size, lost: Size, viewers: Size, names: Size = 0) 
 
 // There are 200 works, and all are affected.
 fn heavy_page(from: Text, work_at: fn(Int) -> AffectedWork) -> Preview {
-  fill_page(Wanted { from, limit: 200 }, (cursor, count) => {
-    start = cursor.to_int() else panic("a cursor is a position")
-    end = min(start + count, 200)
-    Preview {
-      items: List.filled_by(end - start, at => work_at(start + at)),
-      checked: end - start,
-      next: if end < 200 { "{end}" } else { none },
-    }
-  })
+  page_among(200, Wanted { from, limit: 200 }, at => work_at(at))
 }
 
 test "a page of works that each gain 3,000 tags fits in a request's memory" {

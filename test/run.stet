@@ -105,9 +105,11 @@ fn main() {
   // This rule stops all the others, so each work loses 20,000 tags.
   previewed: Url = "/rules/{id(rule_count - 1)}/preview?limit=200"
   stop = json.encode(Rule { when: [id(0)], then: id(rule_count + 1) })
+  started = Clock.monotonic()
   large = call(api, "POST", previewed, stop, 200)
+  (size, took) = (large.at("checked").int(), Clock.monotonic() - started)
   check(large.at("items").item(0).at("revealed_to").items().count() == 51, "the work is revealed")
-  check(large.at("checked").int() == 5, "the page ends by its size")
+  check(size == 5 or (size < 5 and took >= 5s), "the page ends by its size, unless its time is up")
 
   // This one takes away only the last tag. All the works would fit in a page, so only its time can
   // have ended it.
