@@ -1,6 +1,6 @@
-// Runs the built server with the most unresolved names and meanings that a work may have.
+// Runs the built server with the most shared names and meanings that a work may have.
 import exec
-import json
+import json { Json }
 import tasks
 import web
 import ./helpers { Rule, Work, call, check, id, ids, log_in, send, start }
@@ -9,11 +9,16 @@ const name_count = 100
 const meaning_count = 50
 const chain_size = 15_000  // With a rule for each meaning, that's the most rules allowed.
 
-// Each meaning has a rule that gives gore.
+data Tag is Json { aliases: List<Text>, series: List<Text>, label: Text }
+
+// Each meaning has a rule that gives gore. A name's first meaning is in one series, and the rest
+// are in another, and r15.
 fn define_names(api: web.Client, names: [Text]) {
   _ = call(api, "PUT", "/tags/gore", `{"label":"r18g"}`, 200)
+  for series in ["first", "other"] { _ = call(api, "PUT", "/tags/{series}", `{}`, 200) }
   _ = tasks.map_index(name_count * meaning_count, max_tasks: 8, i => {
-    tag = json.object().put("aliases", [names[i / meaning_count]]).finish()
+    (series, label) = if i % meaning_count == 0 { ("first", "all_ages") } else { ("other", "r15") }
+    tag = json.encode(Tag { aliases: [names[i / meaning_count]], series: [series], label })
     _ = call(api, "PUT", "/tags/m{i}", tag, 200)
     _ = call(api, "PUT", "/rules/m{i}", json.encode(Rule { when: ["m{i}"], then: "gore" }), 200)
   })
@@ -39,12 +44,27 @@ fn check_raised_by_each(api: web.Client, names: [Text]) {
   check(label.at("value").text() == "r18g" and sources == names, "each name calls for r18g")
 }
 
+// Each name resolves to its first meaning, and all the others are suggested.
+fn check_suggested(api: web.Client, names: [Text]) {
+  late = Rule { when: ["gore"], then: "other" }
+  _ = call(api, "PUT", "/rules/late", json.encode(late), 200)
+  sent = json.object().put("tags", names + ["first"]).put("label", "all_ages").finish()
+  raised_by = call(api, "POST", "/inferences", sent, 200)
+    .at("label")
+    .at("raised_by")
+    .items()
+    .filter_map(one => one.at("source").at("shared_name").opt_text())
+  check(raised_by == names, "each resolved name raises the label")
+  check(send(api, "DELETE", "/rules/late", "").status == 204, "the rule is deleted")
+}
+
 fn main() {
   server = start()
   api = log_in()
   names = List.filled_by(name_count, i => "名{i.zero_pad(2)}")
   define_names(api, names)
   check_raised_by_each(api, names)
+  check_suggested(api, names[1..])
 
   // Now every meaning brings the whole chain. One name can still be tried in time, but all of them
   // would take minutes.
