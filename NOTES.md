@@ -28,6 +28,7 @@
 - Hiragana and katakana aren't the same spelling, since they can name different characters. A curator adds both as aliases.
 - A name of nothing but control characters, U+2800 or U+FFF9 to U+FFFB isn't refused as blank, since saved data may have one.
 - A tag's id is also one of its names, and can't be another tag's alias, so typing the id always settles a doubt. An alias that an older build saved is ignored if it's now the same name as another tag's id. That tag can still be edited, but the alias has to go when its own tag is next defined.
+- Aliases that an older build saved may add up to more than 50 meanings for a name. All of them count, but no tag can be defined with that alias while 50 others have it.
 - A name with one meaning always resolves. A shared name resolves if just one of its meanings has a clue: the work has that tag already, or one of its `series`. Otherwise it's unresolved, as `no_clue` or `conflicting_clues`. So it stays unresolved when a work has both series: the service doesn't guess, and doesn't take both.
 - Clues come from names with one meaning, and from running rules that have no `unless`. One shared name never settles another.
 - Naming a `series` doesn't add it to a work. That takes a rule.
