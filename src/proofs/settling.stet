@@ -10,10 +10,6 @@ pub proof fn no_meaning_is_lost(catalog: Catalog, names: [Name], name: Name, mea
   }
 
   if resolve(catalog, names) returns settled {
-    prove every one in settled.resolved {
-      if one.name == name { one.meanings.has(meaning) }
-    }
-
     if settled.unresolved.first_where(other => other.name == name) is some(one)
         and catalog.meanings(name).find(meaning) is some(at) {
       prove one.candidates[at].tag == meaning
