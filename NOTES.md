@@ -1,7 +1,7 @@
 # Notes
 
 ## Open questions
-- Should a paused rule count toward a cycle? The ticket doesn't say. It does for now, so that resuming is never refused. The cost is that a curator can't keep a draft that clashes with another rule, or two clashing rules that take turns.
+None.
 
 ## Rules that must always hold
 1. I get the same tags, label and verdicts whatever order I type mine in, and whatever order the curators wrote their rules in.
@@ -29,7 +29,7 @@
 - A name of nothing but control characters, U+2800 or U+FFF9 to U+FFFB isn't refused as blank, since saved data may have one.
 - A tag's id is also one of its names, and can't be another tag's alias, so typing the id always settles a doubt. An alias that an older build saved is ignored if it's now the same name as another tag's id. That tag can still be edited, but the alias has to go when its own tag is next defined.
 - Aliases that an older build saved may add up to more than 50 meanings for a name. All of them count, but no tag can be defined with that alias while 50 others have it.
-- A name with one meaning always resolves. A shared name resolves if just one of its meanings has a clue: the work has that tag already, or one of its `series`. Otherwise it's unresolved, as `no_clue` or `conflicting_clues`. So it stays unresolved when a work has both series: the service doesn't guess, and doesn't take both.
+- A name with one meaning always resolves. A shared name resolves if just one of its meanings has a clue: the work has that tag already, or one of its `series`. Otherwise it's unresolved, as `no_clue` or `conflicting_clues`. So it stays unresolved when both series are clues: the service doesn't guess, and doesn't take both.
 - Clues come from names with one meaning, and from running rules that have no `unless`. One shared name never settles another.
 - Naming a `series` doesn't add it to a work. That takes a rule.
 - An unresolved name adds no tag and blocks no rule. A shared one is judged by its meanings. A meaning *brings* its own tag, and each tag that the work would gain, by any running rule, if that name had resolved to it while the others stayed as they are. Its label is the highest among those tags. It *bars* a viewer if that label is above their limit, or they muted a tag that it brings.

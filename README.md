@@ -139,7 +139,7 @@ Aliases that an older build saved, and that now match, are one shared name. That
 
 A shared name that stays unresolved adds no tag, but each of its meanings is tried with all the running rules. With no clue, the name raises the label or hides the work as far as every meaning would. With conflicting clues, it does so as far as any meaning with a clue would. `raised_by` and `hidden_by` then give it as `{"unresolved_name":"レム"}`. NOTES.md has the exact rule.
 
-**A shared name may still resolve to the wrong character,** or stay unresolved though the work has the right series. A series is no clue if it comes from a rule with an `unless`, or from another shared name. But a meaning that the work lacks is *suggested* if the work ends up with one of its series, however that came. The name then raises the label and hides the work at least as far as that meaning would, though the tags stay as they are. If the name resolved, `raised_by` and `hidden_by` give it as `{"shared_name":"レム"}`.
+**A shared name may still resolve to the wrong character,** or stay unresolved though the work has the right series. A series is no clue if it only comes from a rule with an `unless`, or from another shared name. But a meaning that the work lacks is *suggested* if the work ends up with one of its series, however that came. The name then raises the label and hides the work at least as far as that meaning would, though the tags stay as they are. If the name resolved, `raised_by` and `hidden_by` give it as `{"shared_name":"レム"}`.
 
 **Meanings are tried one at a time,** so what only two of them would bring together is missed.
 
