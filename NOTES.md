@@ -49,7 +49,7 @@ None.
 - A tag that's twice in a rule's `unless`, or twice in a tag's `series`, is listed twice in `blocked` or in the clues.
 - Each label has a built-in viewer of the same name, who mutes nothing and can't be changed.
 - A preview stands in for the saved rule with the same id, and is refused just as saving would be. It leaves out works whose audience wouldn't change. Each page sees the data as it is then.
-- A preview's page that runs out of its 30 seconds fails, rather than leave a work out. So a work that takes longer than that to preview alone stops every preview there, until its artist changes it or curators trim the rules.
+- A preview's page that runs out of its 30 seconds fails, rather than leave a work out. So a work that takes over 25 seconds to preview alone can stop every preview there, until its artist changes it or curators trim the rules.
 - A change's `version` may be left out, but null gets 400, so that a client's slip can't turn the check off.
 - If a change leaves too many tags, rules or viewers, `at` is one that it adds. For a cycle, it's one of the change's rules that's in the `cycle`.
 - A change's names are checked only for the tags that it defines, as for `PUT`. So a clash that an older build saved doesn't stop other changes.
