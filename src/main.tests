@@ -3,25 +3,17 @@ import json
 import tasks
 import server/access_test { Customer }
 import server/request_search
-import server/scenarios { TestClient, anonymous, as_user, day, kill, start, wait }
+import server/scenarios { TestClient, anonymous, day, kill, start, wait }
 import server/two_worlds
 import ./model { CatalogSketch, WorkSketch }
 import ./samples { Letter }
+import ./scenes/helpers {
+  ask, at_version, audiences, claws_rule, current_version, define, define_cats, four_works, hidden,
+  listed_changes, log_in, oni_rule, refusal_of, rename, save, saved_version, sign_up, sketch,
+  tags_in, titles, try_it, with_server,
+}
 
 with scenarios
-
-fn with_server(scene: fn()) {
-  scenarios.run(main, settings: ["ADMIN_NAME=admin", "ADMIN_PASSWORD=admin password"], scene)
-}
-
-fn sign_up(name: Str) -> TestClient {
-  as_user(name).with_login(anonymous().post("/join", "name={name}&password={name}+password", :form))
-}
-
-fn log_in(name: Str) -> TestClient {
-  as_user(name)
-    .with_login(anonymous().post("/login", "name={name}&password={name}+password", :form))
-}
 
 test "a curator defines a tag, and nobody else can" {
   with_server(() => {
@@ -325,10 +317,6 @@ test "any member reads the tags, and a refused edit says why" {
   })
 }
 
-fn define(curator: TestClient, path: Str, body: Str) {
-  expect curator.put(path, body).status() == 200
-}
-
 test "a rule that makes a tag depend on its own absence is refused, with the cycle" {
   with_server(() => {
     admin = log_in("admin")
@@ -406,8 +394,6 @@ test "a sample viewer doesn't see a work with a muted tag, even one that's infer
   })
 }
 
-const sketch = `{"title":"落書き","tags":["猫"],"label":"all_ages"}`
-
 test "a saved work follows the catalog as it changes, and outlasts a crash" {
   with_server(() => {
     (admin, ann) = (log_in("admin"), sign_up("ann"))
@@ -460,18 +446,11 @@ fn save_once(artist: TestClient, key: Int) -> scenarios.Reply {
   artist.with_header("idempotency-key", "key-{key}").post("/works", sketch)
 }
 
-const claws_rule = `{"when":["cat"],"then":"claws"}`
-
 const cats_change = `{"tags":{"cat":{"aliases":["猫"]},"claws":{"series":["cat"],"label":"r15"}},`
   + `"rules":{"claws":{"when":["cat"],"then":"claws"},`
   + `"same":{"when":["cat"],"then":"cat","paused":true}},`
   + `"viewers":{"no_cats":{"up_to":"r18g","muted":["cat"]},`
   + `"teen":{"up_to":"r15"},"adult":{"up_to":"r18"}}}`
-
-fn define_cats(curator: TestClient) {
-  define(curator, "/tags/cat", `{"aliases":["猫"]}`)
-  define(curator, "/tags/claws", `{"label":"r15"}`)
-}
 
 test "a preview lists the works that a rule would hide, and saves nothing" {
   with_server(() => {
@@ -530,23 +509,6 @@ test "a preview's pages cover every artist's works once" {
   })
 }
 
-// Returns who sees each of these works.
-fn audiences(artist: TestClient, works: [Text]) -> List<List<Text>> {
-  works.map(id => {
-    verdicts = json.parse(artist.get("/works/{id}").json_at("explanation.audience"))
-    verdicts.root().items().filter(one => one.at("sees").bool()).map(one => one.at("viewer").text())
-  })
-}
-
-// Returns each listed work, with the viewers that it would be hidden from or revealed to.
-fn listed_changes(preview: scenarios.Reply) -> List<(Text, Set<Text>)> {
-  json.parse(preview.body).at("items").items().map(item => {
-    hidden_from = item.at("hidden_from").items().map(one => one.at("viewer").text())
-    revealed_to = item.at("revealed_to").items().map(one => one.text())
-    (item.at("work").text(), Set.of(hidden_from + revealed_to))
-  })
-}
-
 test "a preview changes nothing, and foretells just what saving the rule then does" (
   catalog: CatalogSketch,
   sent: [WorkSketch; 4],
@@ -590,33 +552,6 @@ test "a preview changes nothing, and foretells just what saving the rule then do
       expect listed_changes(preview) == changes and preview.json_at("next") == "null"
     }
   })
-}
-
-// Makes the catalog of README.md's "Try it", and returns the admin and Ann.
-fn try_it() -> (TestClient, TestClient) {
-  (admin, ann) = (log_in("admin"), sign_up("ann"))
-  define(admin, "/tags/rezero", `{"aliases":["リゼロ","Re:Zero"]}`)
-  define(admin, "/tags/deathnote", `{"aliases":["デスノート"]}`)
-  define(admin, "/tags/rem_rezero", `{"aliases":["レム","Rem"],"series":["rezero"]}`)
-  define(admin, "/tags/rem_deathnote", `{"aliases":["レム","Rem"],"series":["deathnote"]}`)
-  define(admin, "/tags/blood", `{"aliases":["流血"],"label":"r15"}`)
-  for id in ["fanart", "original"] { define(admin, "/tags/{id}", `{}`) }
-  define(admin, "/rules/rezero", `{"when":["rezero"],"then":"fanart"}`)
-  define(admin, "/rules/original", `{"unless":["fanart"],"then":"original"}`)
-  define(admin, "/viewers/no_spoilers", `{"up_to":"r18","muted":["rem_deathnote"]}`)
-  (admin, ann)
-}
-
-fn ask(artist: TestClient, names: List<Text>) -> scenarios.Reply {
-  artist.post("/inferences", json.object().put("tags", names).put("label", "all_ages").finish())
-}
-
-// Each viewer that the work is hidden from, with their `hidden_by`.
-fn hidden(reply: scenarios.Reply, audience: Str = "audience") -> List<(Text, Text)> {
-  List
-    .filled_by(Size(reply.int_at("{audience}.size")), at => "{audience}.{at}")
-    .filter(verdict => reply.json_at("{verdict}.sees") == "false")
-    .map(verdict => (reply.text_at("{verdict}.viewer"), reply.json_at("{verdict}.hidden_by")))
 }
 
 test "a tag that's muted twice is one reason" {
@@ -685,7 +620,6 @@ test "an unresolved name gets the label that rules give to each of its meanings"
 }
 
 const no_rem = `{"up_to":"r18g","muted":["rem_rezero","rem_deathnote"]}`
-const oni_rule = `{"when":["rem_rezero"],"then":"blood"}`
 const by_rem = `[{"unresolved_name":"レム"}]`
 
 test "a viewer who muted every meaning of a name doesn't see the work" {
@@ -697,11 +631,6 @@ test "a viewer who muted every meaning of a name doesn't see the work" {
     expect ask(ann, ["レム", "流血"]).json_at("label")
       == `{"value":"r15","chosen":"all_ages","raised_by":[{"label":"r15","source":{"tag":"blood"}}]}`
   })
-}
-
-fn save(artist: TestClient, title: Str, names: List<Text>) -> scenarios.Reply {
-  work = json.object().put("title", title).put("tags", names).put("label", "all_ages")
-  artist.post("/works", work.finish())
 }
 
 test "a saved crossover is judged by each meaning that has a clue, and so is its preview" {
@@ -852,50 +781,11 @@ test "a series that comes from another shared name gives its character's label, 
   })
 }
 
-// The state that README.md's "Try it" leaves, which is version 10, with three more of Ann's works.
-fn four_works() -> (TestClient, TestClient) {
-  (admin, ann) = try_it()
-  _ = save(ann, "鬼化", ["レム", "リゼロ"])
-  expect admin.post("/rules/oni/preview", oni_rule).status() == 200
-  expect admin.put("/rules/circular", `{"when":["original"],"then":"fanart"}`).status() == 409
-  _ = save(ann, "傷", ["流血"])
-  _ = save(ann, "死神", ["レム", "デスノート"])
-  _ = save(ann, "青", ["青髪"])
-  (admin, ann)
-}
-
-fn saved_version(curator: TestClient, change: Str) -> Int {
-  reply = curator.post("/changes", change)
-  expect reply.status() == 200 and reply.body == "\{\"version\":{reply.int_at("version")}}"
-  reply.int_at("version")
-}
-
-fn current_version(curator: TestClient) -> Int {
-  curator.post("/changes/preview", `{"tags":{"any":{}}}`).int_at("version")
-}
-
-fn at_version(version: Int, change: Str) -> Text { "\{\"version\":{version},{change[1..]}" }
-
-// Both routes have to refuse the change alike. Returns the `error`, and then any `at`.
-fn refusal_of(curator: TestClient, change: Str) -> Text {
-  (preview, reply) = (curator.post("/changes/preview", change), curator.post("/changes", change))
-  expect preview.status() == 409 and preview.body == reply.body
-  expect reply.status() == 409 and not reply.text_at("message").is_empty()
-  reply.text_at("error") + if reply.contains(`"at"`) { " {reply.json_at("at")}" } else { "" }
-}
-
 // A change that gives this definition to n0, n1 and so on.
 fn many(kind: Str, count: Size, definition: Str) -> Text {
   edits = List.filled_by(count, i => "\"n{i}\":{definition}")
   "\{\"{kind}\":\{{edits.join(",")}}}"
 }
-
-fn tags_in(reply: scenarios.Reply, path: Str = "tags") -> List<Text> {
-  json.parse(reply.json_at(path)).root().items().map(one => one.at("tag").text())
-}
-
-const rename = `{"tags":{"blood":null,"bleeding":{"aliases":["流血","blood"],"label":"r15"}},`
-  + `"rules":{"oni":{"when":["rem_rezero"],"then":"bleeding"}}}`
 
 test "a change is judged by the catalog that it leaves, and each that's saved has a new version" {
   with_server(() => {
@@ -1034,10 +924,6 @@ test "whatever fails, nobody sees part of a change, and one that's acknowledged 
     expect ann.get("/tags/blood").status() == 404
     expect tags_in(ask(ann, ["rem_rezero"])) == ["bleeding", "original", "rem_rezero"]
   })
-}
-
-fn titles(preview: scenarios.Reply) -> List<Text> {
-  json.parse(preview.body).at("items").items().map(item => item.at("title").text())
 }
 
 test "a preview shows that sharing an alias would reveal an old work" {
