@@ -8,9 +8,9 @@ import server/two_worlds
 import ./model { CatalogSketch, WorkSketch }
 import ./samples { Letter }
 import ./scenes/helpers {
-  ask, at_version, audiences, claws_rule, current_version, define, define_cats, four_works, hidden,
-  listed_changes, log_in, oni_rule, refusal_of, rename, save, saved_version, sign_up, sketch,
-  tags_in, titles, try_it, with_server,
+  ask, at_version, barred_viewers, cat_work, claws_rule, current_version, define, define_cats,
+  listed_changes, log_in, oni_rule, refusal_of, rename_change, save_work, saved_version,
+  set_up_four_works, set_up_try_it, sign_up, tags_in, titles, viewers_who_see, with_server,
 }
 
 with scenarios
@@ -62,8 +62,8 @@ fn is_refused_as_admin(reply: scenarios.Reply) -> Bool {
 
 test "a later admin dismisses an earlier one, at once and for good" {
   with_server(() => {
-    (admin, _) = try_it()
-    work = admin.post("/works", sketch).text_at("id")
+    (admin, _) = set_up_try_it()
+    work = admin.post("/works", cat_work).text_at("id")
     restart_with_admin("admin2")
     admin2 = log_in("admin2")
     expect is_refused_as_admin(admin.delete("/curators/admin2"))
@@ -124,7 +124,7 @@ fn curator_pages(admin: TestClient, limit: Int) -> List<List<Text>> {
 
 test "only an admin lists the curators, and finds those that a dismissed admin appointed" {
   with_server(() => {
-    ((admin, ann), eve) = (try_it(), sign_up("eve"))
+    ((admin, ann), eve) = (set_up_try_it(), sign_up("eve"))
     expect admin.put("/curators/eve", "").status() == 204
     expect admin.get("/curators").body
       == `{"items":[{"name":"admin","role":2},{"name":"eve","role":1}],"next":null}`
@@ -397,7 +397,7 @@ test "a sample viewer doesn't see a work with a muted tag, even one that's infer
 test "a saved work follows the catalog as it changes, and outlasts a crash" {
   with_server(() => {
     (admin, ann) = (log_in("admin"), sign_up("ann"))
-    saved = ann.post("/works", sketch)
+    saved = ann.post("/works", cat_work)
     expect saved.status() == 201 and saved.text_at("explanation.unresolved.0.name") == "猫"
 
     define_cats(admin)
@@ -416,7 +416,7 @@ test "a saved work follows the catalog as it changes, and outlasts a crash" {
 test "only its artist replaces or deletes a work" {
   with_server(() => {
     (ann, other) = (sign_up("ann"), if each(true, false) { sign_up("bo") } else { log_in("admin") })
-    path = "/works/{ann.post("/works", sketch).text_at("id")}"
+    path = "/works/{ann.post("/works", cat_work).text_at("id")}"
     finished = `{"title":"完成","tags":[],"label":"r18"}`
     expect other.get(path).status() == 404 and other.get("/works").int_at("items.size") == 0
     expect other.put(path, finished).status() == 404 and other.delete(path).status() == 404
@@ -443,7 +443,7 @@ test "whatever fails, an acknowledged work is kept and a retry doesn't save it t
 }
 
 fn save_once(artist: TestClient, key: Int) -> scenarios.Reply {
-  artist.with_header("idempotency-key", "key-{key}").post("/works", sketch)
+  artist.with_header("idempotency-key", "key-{key}").post("/works", cat_work)
 }
 
 const cats_change = `{"tags":{"cat":{"aliases":["猫"]},"claws":{"series":["cat"],"label":"r15"}},`
@@ -456,7 +456,7 @@ test "a preview lists the works that a rule would hide, and saves nothing" {
   with_server(() => {
     (admin, ann) = (log_in("admin"), sign_up("ann"))
     define_cats(admin)
-    id = ann.post("/works", sketch).text_at("id")
+    id = ann.post("/works", cat_work).text_at("id")
     _ = ann.post("/works", `{"title":"犬","tags":["犬"],"label":"all_ages"}`)
     expect ann.post("/rules/claws/preview", claws_rule).status() == 403
 
@@ -488,7 +488,7 @@ test "a preview's pages cover every artist's works once" {
     var cats = List<Text>()
     for i in 0..50 {
       if i % 5 < 3 {
-        cats.push(artists[i % 2].post("/works", sketch).text_at("id"))
+        cats.push(artists[i % 2].post("/works", cat_work).text_at("id"))
       } else {
         _ = artists[i % 2].post("/works", `{"title":"無題","tags":[],"label":"all_ages"}`)
       }
@@ -531,7 +531,8 @@ test "a preview changes nothing, and foretells just what saving the rule then do
     // Some of these rules make a cycle, and the last few replace earlier ones.
     for at, proposal in catalog.rules {
       (path, rule) = ("/rules/r{at % 5}", json.encode(proposal.to_rule()))
-      (rules, before) = (admin.get("/rules").body, audiences(ann, works))
+      rules = admin.get("/rules").body
+      before = works.map(id => viewers_who_see(ann.get("/works/{id}")))
       preview = admin.post("{path}/preview", rule)
       expect admin.get("/rules").body == rules
 
@@ -544,9 +545,10 @@ test "a preview changes nothing, and foretells just what saving the rule then do
       }
 
       var changes = List<(Text, Set<Text>)>()
-      for i, after in audiences(ann, works) {
+      for i, id in works {
+        after = viewers_who_see(ann.get("/works/{id}"))
         changed = (before[i] + after).filter(viewer => before[i].has(viewer) != after.has(viewer))
-        if not changed.is_empty() { changes.push((works[i], Set.of(changed))) }
+        if not changed.is_empty() { changes.push((id, Set.of(changed))) }
       }
 
       expect listed_changes(preview) == changes and preview.json_at("next") == "null"
@@ -556,16 +558,16 @@ test "a preview changes nothing, and foretells just what saving the rule then do
 
 test "a tag that's muted twice is one reason" {
   with_server(() => {
-    (admin, ann) = try_it()
+    (admin, ann) = set_up_try_it()
     define(admin, "/viewers/twice", `{"up_to":"r18g","muted":["blood","blood"]}`)
-    expect hidden(ask(ann, ["流血"]))
+    expect barred_viewers(ask(ann, ["流血"]))
       == [("all_ages", `[{"label":"r15"}]`), ("twice", `[{"muted_tag":"blood"}]`)]
   })
 }
 
 test "a braille blank is a space, and an annotation mark is invisible" {
   with_server(() => {
-    (_, ann) = try_it()
+    (_, ann) = set_up_try_it()
     for name in ["流血\u{2800}", "\u{fff9}流血"] {
       reply = ask(ann, [name])
       expect reply.text_at("tags.0.tag") == "blood" and reply.text_at("label.value") == "r15"
@@ -579,7 +581,7 @@ test "a braille blank is a space, and an annotation mark is invisible" {
 
 test "the keyboard's choice of dash or apostrophe doesn't matter, but a long vowel is no dash" {
   with_server(() => {
-    (admin, ann) = try_it()
+    (admin, ann) = set_up_try_it()
     define(admin, "/tags/adult", `{"aliases":["R-18"],"label":"r18"}`)
     define(admin, "/tags/jojo", `{"aliases":["JoJo's"]}`)
     for name in ["R\u{2212}18", "R\u{2010}18", "Ｒ\u{2015}１８"] {
@@ -598,7 +600,7 @@ test "the keyboard's choice of dash or apostrophe doesn't matter, but a long vow
 
 test "an unresolved name gets the label that rules give to each of its meanings" {
   with_server(() => {
-    (admin, ann) = try_it()
+    (admin, ann) = set_up_try_it()
     define(admin, "/tags/gore", `{"label":"r18g"}`)
     define(admin, "/tags/censored", `{}`)
     for id in ["kaitai_a", "kaitai_b"] { define(admin, "/tags/{id}", `{"aliases":["解体"]}`) }
@@ -611,11 +613,12 @@ test "an unresolved name gets the label that rules give to each of its meanings"
     expect reply.text_at("label.value") == "r18g"
     expect reply.json_at("label.raised_by")
       == `[{"label":"r18g","source":{"unresolved_name":"解体"}}]`
-    expect hidden(reply).map(one => one.0) == ["all_ages", "r15", "r18", "no_spoilers"]
-    expect hidden(reply).all(one => one.1 == `[{"unresolved_name":"解体"},{"label":"r18g"}]`)
+    expect barred_viewers(reply).map(one => one.0) == ["all_ages", "r15", "r18", "no_spoilers"]
+    expect barred_viewers(reply)
+      .all(one => one.1 == `[{"unresolved_name":"解体"},{"label":"r18g"}]`)
 
     censored = ask(ann, ["解体", "censored"])
-    expect censored.text_at("label.value") == "all_ages" and hidden(censored).is_empty()
+    expect censored.text_at("label.value") == "all_ages" and barred_viewers(censored).is_empty()
   })
 }
 
@@ -624,10 +627,11 @@ const by_rem = `[{"unresolved_name":"レム"}]`
 
 test "a viewer who muted every meaning of a name doesn't see the work" {
   with_server(() => {
-    (admin, ann) = try_it()
+    (admin, ann) = set_up_try_it()
     define(admin, "/viewers/no_rem", no_rem)
     reply = ask(ann, ["レム"])
-    expect reply.text_at("label.value") == "all_ages" and hidden(reply) == [("no_rem", by_rem)]
+    expect reply.text_at("label.value") == "all_ages"
+      and barred_viewers(reply) == [("no_rem", by_rem)]
     expect ask(ann, ["レム", "流血"]).json_at("label")
       == `{"value":"r15","chosen":"all_ages","raised_by":[{"label":"r15","source":{"tag":"blood"}}]}`
   })
@@ -635,13 +639,13 @@ test "a viewer who muted every meaning of a name doesn't see the work" {
 
 test "a saved crossover is judged by each meaning that has a clue, and so is its preview" {
   with_server(() => {
-    (admin, ann) = try_it()
+    (admin, ann) = set_up_try_it()
     define(admin, "/viewers/no_rem", no_rem)
-    _ = save(ann, "鬼化", ["レム", "リゼロ"])
-    _ = save(ann, "誰", ["レム"])
-    crossover = save(ann, "共演", ["レム", "リゼロ", "デスノート"])
+    _ = save_work(ann, "鬼化", ["レム", "リゼロ"])
+    _ = save_work(ann, "誰", ["レム"])
+    crossover = save_work(ann, "共演", ["レム", "リゼロ", "デスノート"])
     expect crossover.text_at("explanation.label.value") == "all_ages"
-    expect hidden(crossover, "explanation.audience")
+    expect barred_viewers(crossover, "explanation.audience")
       == [("no_rem", by_rem), ("no_spoilers", by_rem)]
 
     preview = admin.post("/rules/oni/preview", oni_rule)
@@ -649,7 +653,7 @@ test "a saved crossover is judged by each meaning that has a clue, and so is its
     expect preview.text_at("items.1.work") == crossover.text_at("id")
     expect preview.text_at("items.1.label_before") == "all_ages"
     expect preview.text_at("items.1.label_after") == "r15"
-    expect hidden(preview, "items.1.hidden_from")
+    expect barred_viewers(preview, "items.1.hidden_from")
       == [("all_ages", `[{"unresolved_name":"レム"},{"label":"r15"}]`)]
     for list in ["revealed_to", "gained_tags", "lost_tags"] {
       expect preview.json_at("items.1.{list}") == "[]"
@@ -662,20 +666,20 @@ test "a saved crossover is judged by each meaning that has a clue, and so is its
 
 test "one meaning may bar a viewer by its label, and another by a muted tag" {
   with_server(() => {
-    (admin, ann) = try_it()
+    (admin, ann) = set_up_try_it()
     define(admin, "/viewers/no_rem", no_rem)
     define(admin, "/rules/oni", oni_rule)
     define(admin, "/viewers/kids", `{"up_to":"all_ages","muted":["rem_deathnote"]}`)
     reply = ask(ann, ["レム"])
     expect reply.text_at("label.value") == "all_ages"
-    expect hidden(reply) == [("kids", by_rem), ("no_rem", by_rem)]
+    expect barred_viewers(reply) == [("kids", by_rem), ("no_rem", by_rem)]
   })
 }
 
 // Re:Zero's レム is r18, and ラム gives her series by a rule that supplies no clue.
-fn adult_rem() -> (TestClient, TestClient) {
-  (admin, ann) = try_it()
-  _ = save(ann, "鬼化", ["レム", "リゼロ"])
+fn set_up_adult_rem() -> (TestClient, TestClient) {
+  (admin, ann) = set_up_try_it()
+  _ = save_work(ann, "鬼化", ["レム", "リゼロ"])
   change = `{"tags":{"ram":{"aliases":["ラム"]},"cosplay":{},`
     + `"rem_rezero":{"aliases":["レム","Rem"],"series":["rezero"],"label":"r18"}},`
     + `"rules":{"ram":{"when":["ram"],"unless":["cosplay"],"then":"rezero"}}}`
@@ -691,7 +695,7 @@ fn is_r18_only_by(reply: scenarios.Reply, sources: [Str]) -> Bool {
 
 test "a series that's no clue still gives an unresolved name its character's label" {
   with_server(() => {
-    (_, ann) = adult_rem()
+    (_, ann) = set_up_adult_rem()
     reply = ask(ann, ["レム", "ラム"])
     expect tags_in(reply) == ["fanart", "ram", "rezero"]
     expect reply.text_at("unresolved.0.name") == "レム"
@@ -702,12 +706,12 @@ test "a series that's no clue still gives an unresolved name its character's lab
 
 test "a series gives its character's label even if her name resolves to someone else" {
   with_server(() => {
-    (_, ann) = adult_rem()
+    (_, ann) = set_up_adult_rem()
     reply = ask(ann, ["レム", "ラム", "デスノート"])
     expect tags_in(reply) == ["deathnote", "fanart", "ram", "rem_deathnote", "rezero"]
     expect reply.json_at("unresolved") == "[]"
     expect is_r18_only_by(reply, [`{"shared_name":"レム"}`])
-    expect hidden(reply) == [
+    expect barred_viewers(reply) == [
       ("all_ages", `[{"shared_name":"レム"},{"label":"r18"}]`),
       ("r15", `[{"shared_name":"レム"},{"label":"r18"}]`),
       ("no_spoilers", `[{"muted_tag":"rem_deathnote"}]`),
@@ -717,7 +721,7 @@ test "a series gives its character's label even if her name resolves to someone 
 
 test "each spelling is a reason once, and the unresolved names come first" {
   with_server(() => {
-    (admin, ann) = adult_rem()
+    (admin, ann) = set_up_adult_rem()
     define(admin, "/tags/demon", `{"aliases":["鬼"],"label":"r15"}`)
     define(admin, "/tags/oni", `{"aliases":["鬼"],"series":["rezero"],"label":"r18"}`)
     define(admin, "/tags/twin", `{"aliases":["鬼","レム"],"series":["rezero"],"label":"r15"}`)
@@ -731,7 +735,7 @@ test "each spelling is a reason once, and the unresolved names come first" {
 
 test "a work without the series doesn't get its character's label" {
   with_server(() => {
-    (_, ann) = adult_rem()
+    (_, ann) = set_up_adult_rem()
     works: List<List<Text>> = [
       ["レム"],
       ["レム", "デスノート"],
@@ -746,14 +750,16 @@ test "a work without the series doesn't get its character's label" {
 
 test "a preview lists a work whose series suggests a character that the rule is about" {
   with_server(() => {
-    (admin, ann) = adult_rem()
+    (admin, ann) = set_up_adult_rem()
     define(admin, "/viewers/no_blood", `{"up_to":"r18g","muted":["blood"]}`)
-    _ = save(ann, "二人", ["レム", "ラム", "デスノート"])
+    _ = save_work(ann, "二人", ["レム", "ラム", "デスノート"])
 
     preview = admin.post("/rules/oni/preview", oni_rule)
     expect titles(preview) == ["鬼化", "二人"]
-    expect hidden(preview, "items.0.hidden_from") == [("no_blood", `[{"muted_tag":"blood"}]`)]
-    expect hidden(preview, "items.1.hidden_from") == [("no_blood", `[{"shared_name":"レム"}]`)]
+    expect barred_viewers(preview, "items.0.hidden_from")
+      == [("no_blood", `[{"muted_tag":"blood"}]`)]
+    expect barred_viewers(preview, "items.1.hidden_from")
+      == [("no_blood", `[{"shared_name":"レム"}]`)]
     for at, gained in [`["blood"]`, `[]`] {
       expect preview.json_at("items.{at}.gained_tags") == gained
       expect preview.json_at("items.{at}").ends_with(`"label_before":"r18","label_after":"r18"}`)
@@ -763,7 +769,7 @@ test "a preview lists a work whose series suggests a character that the rule is 
 
 test "a series that comes from another shared name gives its character's label, in any order" {
   with_server(() => {
-    (admin, ann) = adult_rem()
+    (admin, ann) = set_up_adult_rem()
     change = `{"tags":{"maid":{},"lum":{"aliases":["ラム"]},`
       + `"ram":{"aliases":["ラム"],"series":["maid"]}},`
       + `"rules":{"ram":{"when":["ram"],"then":"rezero"}}}`
@@ -782,17 +788,17 @@ test "a series that comes from another shared name gives its character's label, 
 }
 
 // A change that gives this definition to n0, n1 and so on.
-fn many(kind: Str, count: Size, definition: Str) -> Text {
+fn change_defining(kind: Str, count: Size, definition: Str) -> Text {
   edits = List.filled_by(count, i => "\"n{i}\":{definition}")
   "\{\"{kind}\":\{{edits.join(",")}}}"
 }
 
 test "a change is judged by the catalog that it leaves, and each that's saved has a new version" {
   with_server(() => {
-    (admin, ann) = four_works()
+    (admin, ann) = set_up_four_works()
     define(admin, "/rules/oni", oni_rule)
-    expect refusal_of(admin, at_version(10, rename)) == "stale"
-    expect saved_version(admin, at_version(11, rename)) == 12
+    expect refusal_of(admin, at_version(10, rename_change)) == "stale"
+    expect saved_version(admin, at_version(11, rename_change)) == 12
     kill()
     start([])
     renamed = ask(ann, ["blood"])
@@ -814,7 +820,7 @@ test "a change is judged by the catalog that it leaves, and each that's saved ha
     expect saved_version(admin, `{"tags":{"a":{"series":["b"]},"b":{"series":["a"]}}}`) == 14
     expect saved_version(admin, `{"tags":{"a":null,"b":null}}`) == 15
 
-    expect saved_version(admin, many("viewers", 49, `{"up_to":"r15"}`)) == 16
+    expect saved_version(admin, change_defining("viewers", 49, `{"up_to":"r15"}`)) == 16
     expect refusal_of(admin, `{"viewers":{"more":{"up_to":"r15"}}}`)
       == `limit_reached {"viewer":"more"}`
     expect saved_version(admin, `{"viewers":{"more":{"up_to":"r15"},"no_spoilers":null}}`) == 17
@@ -833,7 +839,7 @@ fn check_refused_changes(admin: TestClient) {
 
 test "a change has 1 to 1,000 edits that are well formed, and comes from a curator" {
   with_server(() => {
-    (admin, ann) = try_it()
+    (admin, ann) = set_up_try_it()
     path = each("/changes", "/changes/preview")
     malformed: List<Text> = [
       `{}`,
@@ -847,13 +853,13 @@ test "a change has 1 to 1,000 edits that are well formed, and comes from a curat
       `{"viewers":{"y":{}}}`,
       `{"version":null,"tags":{"y":{}}}`,
       `{"verison":9,"tags":{"y":{}}}`,
-      many("tags", 1_001, `{}`),
-      many("tags", 1_000, `{}`).replace(`"n999"`, `"n0"`),
-      many("tags", 1_000, `{}`).replace(`{"tags"`, `{"rules":{"rezero":null},"tags"`),
+      change_defining("tags", 1_001, `{}`),
+      change_defining("tags", 1_000, `{}`).replace(`"n999"`, `"n0"`),
+      change_defining("tags", 1_000, `{}`).replace(`{"tags"`, `{"rules":{"rezero":null},"tags"`),
     ]
 
     for change in malformed { expect admin.post(path, change).status() == 400 }
-    largest = at_version(10, many("tags", 1_000, `{}`))
+    largest = at_version(10, change_defining("tags", 1_000, `{}`))
     expect ann.post(path, largest).status() == 403
     expect admin.post(path, largest).status() == 200
   })
@@ -861,7 +867,7 @@ test "a change has 1 to 1,000 edits that are well formed, and comes from a curat
 
 test "only an accepted edit moves the version, and its repeat doesn't" {
   with_server(() => {
-    (admin, ann) = four_works()
+    (admin, ann) = set_up_four_works()
     expect admin.delete("/rules/nope").status() == 404
     expect admin.delete("/tags/fanart").status() == 409
     expect admin.put("/curators/ann", "").status() == 204 and ann.delete("/me").status() == 204
@@ -881,7 +887,7 @@ test "only an accepted edit moves the version, and its repeat doesn't" {
 
 test "when two curators send changes for one version at once, just one is saved" {
   with_server(() => {
-    (admin, ann) = try_it()
+    (admin, ann) = set_up_try_it()
     expect admin.put("/curators/ann", "").status() == 204
     replies = simulate(only: [], () => tasks.map_index(2, i => {
       [admin, ann][i].post("/changes", at_version(10, "\{\"tags\":\{\"t{i}\":\{}}}"))
@@ -902,11 +908,11 @@ fn whole_catalog(member: TestClient) -> List<Text> {
 test "whatever fails, nobody sees part of a change, and one that's acknowledged is kept" {
   set_time_limit(120s)
   with_server(() => {
-    (admin, ann) = try_it()
+    (admin, ann) = set_up_try_it()
     define(admin, "/rules/oni", oni_rule)
     before = whole_catalog(ann)
     replies = simulate(() => tasks.map_index(3, i => {
-      if i == 1 { admin.post("/changes", rename) } else { ask(ann, ["rem_rezero", "流血"]) }
+      if i == 1 { admin.post("/changes", rename_change) } else { ask(ann, ["rem_rezero", "流血"]) }
     }))
 
     for seen in [replies[0], replies[2]].filter(reply => reply.end is :status(200)) {
@@ -916,9 +922,9 @@ test "whatever fails, nobody sees part of a change, and one that's acknowledged 
 
     // The version has moved just if the rest has.
     if replies[1].end is :status(200) or whole_catalog(ann) != before {
-      expect refusal_of(admin, at_version(11, rename)) == "stale"
+      expect refusal_of(admin, at_version(11, rename_change)) == "stale"
     } else {
-      expect saved_version(admin, at_version(11, rename)) == 12
+      expect saved_version(admin, at_version(11, rename_change)) == 12
     }
 
     expect ann.get("/tags/blood").status() == 404
@@ -928,7 +934,7 @@ test "whatever fails, nobody sees part of a change, and one that's acknowledged 
 
 test "a preview shows that sharing an alias would reveal an old work" {
   with_server(() => {
-    (admin, _) = four_works()
+    (admin, _) = set_up_four_works()
     preview = admin.post("/changes/preview", `{"tags":{"band":{"aliases":["流血"]}}}`)
     expect preview.int_at("version") == 10 and preview.int_at("checked") == 4
     expect titles(preview) == ["傷"] and preview.json_at("next") == "null"
@@ -943,7 +949,7 @@ test "a preview shows that sharing an alias would reveal an old work" {
 
 test "a work whose audience stays the same is listed only with show=all" {
   with_server(() => {
-    (admin, _) = four_works()
+    (admin, _) = set_up_four_works()
     change = `{"tags":{"blue_hair":{"aliases":["青髪"]}}}`
     for query in ["", "?show=audience"] {
       expect titles(admin.post("/changes/preview{query}", change)).is_empty()
@@ -962,7 +968,7 @@ test "a work whose audience stays the same is listed only with show=all" {
 
 test "an added viewer counts as having seen every work, and a deleted one is left out" {
   with_server(() => {
-    (admin, _) = four_works()
+    (admin, _) = set_up_four_works()
     change = `{"viewers":{"no_spoilers":{"up_to":"r18","muted":["blood"]},`
       + `"no_fanart":{"up_to":"r18g","muted":["fanart"]}}}`
     preview = admin.post("/changes/preview", change)
@@ -979,9 +985,9 @@ test "an added viewer counts as having seen every work, and a deleted one is lef
 
 test "a rename changes no audience, and its later pages are stale once the catalog moves" {
   with_server(() => {
-    (admin, _) = four_works()
+    (admin, _) = set_up_four_works()
     define(admin, "/rules/oni", oni_rule)
-    change = at_version(11, rename)
+    change = at_version(11, rename_change)
     expect titles(admin.post("/changes/preview", change)).is_empty()
 
     preview = admin.post("/changes/preview?show=all", change)
@@ -997,13 +1003,13 @@ test "a rename changes no audience, and its later pages are stale once the catal
     expect titles(first) == ["鬼化"] and titles(admin.post(rest, change)) == ["傷"]
     define(admin, "/rules/oni", oni_rule)
     expect admin.post(rest, change).text_at("error") == "stale"
-    expect admin.post(rest, rename).int_at("version") == 12
+    expect admin.post(rest, rename_change).int_at("version") == 12
   })
 }
 
 test "a rule's preview and its refusal have none of a change's fields" {
   with_server(() => {
-    (admin, _) = four_works()
+    (admin, _) = set_up_four_works()
     preview = admin.post("/rules/oni/preview?show=other", oni_rule)
     expect preview.body.starts_with(`{"items":[{"artist":`)
     expect preview.body.ends_with(`"label_after":"r15"}],"checked":4,"next":null}`)
@@ -1016,10 +1022,11 @@ test "a rule's preview and its refusal have none of a change's fields" {
 data Seen { audience: Set<Text>, tags: Set<Text>, unresolved: Set<Text>, label: Text }
 
 fn look_at(artist: TestClient, work: Text) -> Seen {
-  told = json.parse(artist.get("/works/{work}").json_at("explanation"))
+  reply = artist.get("/works/{work}")
+  told = json.parse(reply.json_at("explanation"))
   Seen {
-    audience: Set.of(audiences(artist, [work])[0]),
-    tags: Set.of(told.at("tags").items().map(one => one.at("tag").text())),
+    audience: Set.of(viewers_who_see(reply)),
+    tags: Set.of(tags_in(reply, "explanation.tags")),
     unresolved: Set.of(told.at("unresolved").items().map(one => one.at("name").text())),
     label: told.at("label").at("value").text(),
   }
@@ -1047,7 +1054,7 @@ test "a change that's saved at its preview's version does just what the preview 
   set_time_limit(120s)
   with_server(() => {
     (admin, ann) = (log_in("admin"), sign_up("ann"))
-    works = sent.map(one => save(ann, "無題", one.to_submission().tags).text_at("id"))
+    works = sent.map(one => save_work(ann, "無題", one.to_submission().tags).text_at("id"))
     var rule_count: Size = 0
     for at, model in sketches.map(one => one.to_model()) {
       change = json.encode(model.to_change(rule_count))
@@ -1084,7 +1091,7 @@ fn label_at(artist: TestClient, work: Text) -> Text {
 
 test "`paused` is true or false, wherever a rule is defined" {
   with_server(() => {
-    (admin, _) = try_it()
+    (admin, _) = set_up_try_it()
     for value in [`"yes"`, `"true"`, "1", "0", "null", "[]"] {
       expect admin.put("/rules/oni", oni_with(value)).status() == 400
       expect admin.post("/rules/oni/preview", oni_with(value)).status() == 400
@@ -1097,7 +1104,7 @@ test "`paused` is true or false, wherever a rule is defined" {
 
 test "a rule is shown with `paused` only while it's paused" {
   with_server(() => {
-    (admin, ann) = try_it()
+    (admin, ann) = set_up_try_it()
     running = `{"id":"oni","when":["rem_rezero"],"unless":[],"then":"blood"}`
     paused = `{"id":"oni","when":["rem_rezero"],"unless":[],"then":"blood","paused":true}`
     expect admin.put("/rules/oni", oni_with("true")).body == paused
@@ -1109,8 +1116,8 @@ test "a rule is shown with `paused` only while it's paused" {
 
 test "a change can pause a rule, and a definition without `paused` sets it running again" {
   with_server(() => {
-    (admin, ann) = try_it()
-    work = save(ann, "鬼化", ["レム", "リゼロ"]).text_at("id")
+    (admin, ann) = set_up_try_it()
+    work = save_work(ann, "鬼化", ["レム", "リゼロ"]).text_at("id")
     define(admin, "/rules/oni", oni_rule)
 
     pausing = changing_oni(oni_with("true"))
@@ -1125,7 +1132,7 @@ test "a change can pause a rule, and a definition without `paused` sets it runni
 }
 
 // Returns the reply, which has to be the rule as `GET` then shows it.
-fn switch(curator: TestClient, action: Str, rule: Str) -> Text {
+fn pause_or_resume(curator: TestClient, action: Str, rule: Str) -> Text {
   reply = curator.post("/rules/{rule}/{action}", "")
   expect reply.status() == 200 and reply.body == curator.get("/rules/{rule}").body
   reply.body
@@ -1133,13 +1140,13 @@ fn switch(curator: TestClient, action: Str, rule: Str) -> Text {
 
 test "a pause applies to saved works at once and outlasts a restart, and resuming undoes it" {
   with_server(() => {
-    (admin, ann) = try_it()
-    path = "/works/{save(ann, "鬼化", ["レム", "リゼロ"]).text_at("id")}"
+    (admin, ann) = set_up_try_it()
+    path = "/works/{save_work(ann, "鬼化", ["レム", "リゼロ"]).text_at("id")}"
     original = `{"id":"original","when":[],"unless":["fanart"],"then":"original"}`
     running = `{"id":"rezero","when":["rezero"],"unless":[],"then":"fanart"}`
     paused = `{"id":"rezero","when":["rezero"],"unless":[],"then":"fanart","paused":true}`
 
-    for _ in 0..2 { expect switch(admin, "pause", "rezero") == paused }
+    for _ in 0..2 { expect pause_or_resume(admin, "pause", "rezero") == paused }
     shown = ann.get(path)
     expect tags_in(shown, "explanation.tags") == ["original", "rem_rezero", "rezero"]
     expect shown.json_at("explanation.blocked") == "[]"
@@ -1149,7 +1156,7 @@ test "a pause applies to saved works at once and outlasts a restart, and resumin
     expect ann.get(path).body == shown.body
     expect ann.get("/rules").json_at("items") == "[{original},{paused}]"
 
-    for _ in 0..2 { expect switch(admin, "resume", "rezero") == running }
+    for _ in 0..2 { expect pause_or_resume(admin, "resume", "rezero") == running }
     expect tags_in(ann.get(path), "explanation.tags") == ["fanart", "rem_rezero", "rezero"]
     expect ann.get(path).json_at("explanation.blocked")
       == `[{"tag":"original","rule":"original","by":["fanart"]}]`
@@ -1158,7 +1165,7 @@ test "a pause applies to saved works at once and outlasts a restart, and resumin
 
 test "only a curator pauses or resumes a rule, and only one that exists" {
   with_server(() => {
-    (admin, ann) = try_it()
+    (admin, ann) = set_up_try_it()
     for action in ["pause", "resume"] {
       expect ann.post("/rules/rezero/{action}", "").status() == 403
       expect anonymous().post("/rules/rezero/{action}", "").status() == 401
@@ -1171,24 +1178,24 @@ test "only a curator pauses or resumes a rule, and only one that exists" {
 
 test "a draft does nothing until it's resumed, and can be previewed either way" {
   with_server(() => {
-    (admin, ann) = try_it()
-    work = save(ann, "鬼化", ["レム", "リゼロ"]).text_at("id")
+    (admin, ann) = set_up_try_it()
+    work = save_work(ann, "鬼化", ["レム", "リゼロ"]).text_at("id")
     define(admin, "/rules/oni", oni_with("true"))
     expect label_at(ann, work) == "all_ages"
     expect titles(admin.post("/rules/oni/preview", oni_with("true"))).is_empty()
 
     preview = admin.post("/rules/oni/preview", oni_with("false"))
     expect titles(preview) == ["鬼化"]
-    expect hidden(preview, "items.0.hidden_from") == [("all_ages", `[{"label":"r15"}]`)]
+    expect barred_viewers(preview, "items.0.hidden_from") == [("all_ages", `[{"label":"r15"}]`)]
 
-    _ = switch(admin, "resume", "oni")
+    _ = pause_or_resume(admin, "resume", "oni")
     expect label_at(ann, work) == "r15"
   })
 }
 
 test "a paused rule supplies no clue" {
   with_server(() => {
-    (admin, ann) = try_it()
+    (admin, ann) = set_up_try_it()
     define(admin, "/rules/oni", oni_rule)
     define(admin, "/tags/ram", `{"aliases":["ラム"]}`)
     define(admin, "/rules/ram", `{"when":["ram"],"then":"rezero"}`)
@@ -1196,7 +1203,7 @@ test "a paused rule supplies no clue" {
     expect tags_in(before) == ["blood", "fanart", "ram", "rem_rezero", "rezero"]
     expect before.text_at("label.value") == "r15"
 
-    _ = switch(admin, "pause", "ram")
+    _ = pause_or_resume(admin, "pause", "ram")
     after = ask(ann, ["レム", "ラム"])
     expect tags_in(after) == ["original", "ram"] and after.text_at("label.value") == "all_ages"
     expect after.text_at("unresolved.0.name") == "レム"
@@ -1206,14 +1213,14 @@ test "a paused rule supplies no clue" {
 
 test "a paused rule brings nothing to an unresolved name's meanings, and may be deleted" {
   with_server(() => {
-    (admin, ann) = try_it()
+    (admin, ann) = set_up_try_it()
     define(admin, "/rules/oni", oni_rule)
     define(admin, "/rules/note", `{"when":["rem_deathnote"],"then":"blood"}`)
     expect ask(ann, ["レム"]).text_at("label.value") == "r15"
     expect ask(ann, ["レム"]).json_at("label.raised_by")
       == `[{"label":"r15","source":{"unresolved_name":"レム"}}]`
 
-    _ = switch(admin, "pause", "note")
+    _ = pause_or_resume(admin, "pause", "note")
     expect ask(ann, ["レム"]).text_at("label.value") == "all_ages"
     expect admin.delete("/rules/note").status() == 204
     expect admin.post("/rules/note/resume", "").status() == 404
@@ -1222,8 +1229,8 @@ test "a paused rule brings nothing to an unresolved name's meanings, and may be 
 
 test "a paused rule that needs only an absence adds no tag, and isn't listed as blocked" {
   with_server(() => {
-    (admin, ann) = try_it()
-    _ = switch(admin, "pause", "original")
+    (admin, ann) = set_up_try_it()
+    _ = pause_or_resume(admin, "pause", "original")
     expect tags_in(ask(ann, [])).is_empty()
     reply = ask(ann, ["リゼロ"])
     expect tags_in(reply) == ["fanart", "rezero"] and reply.json_at("blocked") == "[]"
@@ -1232,11 +1239,11 @@ test "a paused rule that needs only an absence adds no tag, and isn't listed as 
 
 test "any pause or resumption makes an earlier preview stale, even one that alters nothing" {
   with_server(() => {
-    (admin, _) = try_it()
+    (admin, _) = set_up_try_it()
     for at, action in ["pause", "pause", "resume", "resume"] {
       previewed = at_version(10 + at, changing_oni(oni_rule))
       expect admin.post("/changes/preview", previewed).status() == 200
-      _ = switch(admin, action, "rezero")
+      _ = pause_or_resume(admin, action, "rezero")
       expect refusal_of(admin, previewed) == "stale" and current_version(admin) == 11 + at
     }
   })
@@ -1244,19 +1251,19 @@ test "any pause or resumption makes an earlier preview stale, even one that alte
 
 test "a change can't make room for a cycle, or free a tag, by pausing a rule" {
   with_server(() => {
-    (admin, _) = try_it()
+    (admin, _) = set_up_try_it()
     cycle = `{"rules":{"original":{"unless":["fanart"],"then":"original","paused":true},`
       + `"circular":{"when":["original"],"then":"fanart"}}}`
     expect refusal_of(admin, cycle) == `depends_on_own_absence {"rule":"original"}`
 
-    _ = switch(admin, "pause", "original")
+    _ = pause_or_resume(admin, "pause", "original")
     expect refusal_of(admin, `{"tags":{"original":null}}`) == `tag_in_use {"tag":"original"}`
   })
 }
 
 test "a pause at the same time as an edit or a deletion never brings back the old rule" {
   with_server(() => {
-    (admin, _) = try_it()
+    (admin, _) = set_up_try_it()
     edited = `{"when":["deathnote"],"unless":["blood"],"then":"rezero","paused":true}`
     statuses = simulate(only: [], () => tasks.map_index(4, i => {
       reply = match i {
@@ -1285,7 +1292,7 @@ fn set_up_artist(name: Str) -> Customer {
     expect admin.post(path, cats_change).status() == 200
   }
 
-  expect artist.post("/works", sketch.replace("落書き", name)).status() == 201
+  expect artist.post("/works", cat_work.replace("落書き", name)).status() == 201
   define(admin, "/tags/unused", `{}`)
   expect admin.delete("/tags/unused").status() == 204
 
@@ -1328,6 +1335,10 @@ test "no other artist can tell that Ann has saved a work" {
   set_time_limit(120s)
   two_worlds.run(with_server, worlds => {
     (ann, bo) = (set_up_artist("ann").people[0], set_up_artist("bo").people[0])
-    _ = worlds.secretly(owner: ann, outsiders: [bo, anonymous()], () => ann.post("/works", sketch))
+    _ = worlds.secretly(
+      owner: ann,
+      outsiders: [bo, anonymous()],
+      () => ann.post("/works", cat_work),
+    )
   })
 }

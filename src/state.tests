@@ -3,10 +3,10 @@ import ./tags { Tag }
 import ./viewers { Filter }
 import ./samples { rule }
 
-const sketch = Work { title: "落書き", tags: [], label: :all_ages }
+const doodle = Work { title: "落書き", tags: [], label: :all_ages }
 
 fn add_work(edit state: State, artist: Str, number: Int) {
-  state.works.put((artist, "{number}"), Private(artist, sketch))
+  state.works.put((artist, "{number}"), Private(artist, doodle))
 }
 
 // Returns whether the rules allow this edit, starting from one tag and one work of Ann's.
@@ -48,7 +48,7 @@ test "an artist changes only their own works, and a curator is no exception" {
   expect not is_allowed(
     "bo",
     role,
-    state => state.works.insert(("bo", "1"), Private("ann", sketch)),
+    state => state.works.insert(("bo", "1"), Private("ann", doodle)),
   )
 }
 

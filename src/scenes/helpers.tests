@@ -28,7 +28,7 @@ pub fn ask(artist: TestClient, names: List<Text>) -> scenarios.Reply {
   artist.post("/inferences", json.object().put("tags", names).put("label", "all_ages").finish())
 }
 
-pub fn save(artist: TestClient, title: Str, names: List<Text>) -> scenarios.Reply {
+pub fn save_work(artist: TestClient, title: Str, names: List<Text>) -> scenarios.Reply {
   work = json.object().put("title", title).put("tags", names).put("label", "all_ages")
   artist.post("/works", work.finish())
 }
@@ -63,20 +63,25 @@ pub fn titles(preview: scenarios.Reply) -> List<Text> {
   json.parse(preview.body).at("items").items().map(item => item.at("title").text())
 }
 
-// Each viewer that the work is hidden from, with their `hidden_by`.
-pub fn hidden(reply: scenarios.Reply, audience: Str = "audience") -> List<(Text, Text)> {
-  List
-    .filled_by(Size(reply.int_at("{audience}.size")), at => "{audience}.{at}")
-    .filter(verdict => reply.json_at("{verdict}.sees") == "false")
-    .map(verdict => (reply.text_at("{verdict}.viewer"), reply.json_at("{verdict}.hidden_by")))
+// A verdict as the server sent it, with `hidden_by` left as JSON.
+data SentVerdict { viewer: Text, sees: Bool, hidden_by: Text }
+
+fn verdicts_at(reply: scenarios.Reply, path: Str) -> List<SentVerdict> {
+  json.parse(reply.json_at(path)).root().items().map(one => SentVerdict {
+    viewer: one.at("viewer").text(),
+    sees: one.at("sees").bool(),
+    hidden_by: one.at("hidden_by").json(),
+  })
 }
 
-// Returns who sees each of these works.
-pub fn audiences(artist: TestClient, works: [Text]) -> List<List<Text>> {
-  works.map(id => {
-    verdicts = json.parse(artist.get("/works/{id}").json_at("explanation.audience"))
-    verdicts.root().items().filter(one => one.at("sees").bool()).map(one => one.at("viewer").text())
-  })
+// Each viewer who doesn't see the work, with their `hidden_by`.
+pub fn barred_viewers(reply: scenarios.Reply, path: Str = "audience") -> List<(Text, Text)> {
+  verdicts_at(reply, path).filter(one => not one.sees).map(one => (one.viewer, one.hidden_by))
+}
+
+// Reads the reply to `GET /works/:id`.
+pub fn viewers_who_see(work: scenarios.Reply) -> List<Text> {
+  verdicts_at(work, "explanation.audience").filter(one => one.sees).map(one => one.viewer)
 }
 
 // Returns each listed work, with the viewers that it would be hidden from or revealed to.
@@ -90,7 +95,7 @@ pub fn listed_changes(preview: scenarios.Reply) -> List<(Text, Set<Text>)> {
 
 // Sample works, rules and catalogs
 
-pub const sketch = `{"title":"落書き","tags":["猫"],"label":"all_ages"}`
+pub const cat_work = `{"title":"落書き","tags":["猫"],"label":"all_ages"}`
 
 pub const claws_rule = `{"when":["cat"],"then":"claws"}`
 
@@ -101,11 +106,12 @@ pub fn define_cats(curator: TestClient) {
 
 pub const oni_rule = `{"when":["rem_rezero"],"then":"blood"}`
 
-pub const rename = `{"tags":{"blood":null,"bleeding":{"aliases":["流血","blood"],"label":"r15"}},`
-  + `"rules":{"oni":{"when":["rem_rezero"],"then":"bleeding"}}}`
+pub const rename_change =
+  `{"tags":{"blood":null,"bleeding":{"aliases":["流血","blood"],"label":"r15"}},`
+    + `"rules":{"oni":{"when":["rem_rezero"],"then":"bleeding"}}}`
 
 // Makes the catalog of README.md's "Try it", and returns the admin and Ann.
-pub fn try_it() -> (TestClient, TestClient) {
+pub fn set_up_try_it() -> (TestClient, TestClient) {
   (admin, ann) = (log_in("admin"), sign_up("ann"))
   define(admin, "/tags/rezero", `{"aliases":["リゼロ","Re:Zero"]}`)
   define(admin, "/tags/deathnote", `{"aliases":["デスノート"]}`)
@@ -120,13 +126,13 @@ pub fn try_it() -> (TestClient, TestClient) {
 }
 
 // The state that README.md's "Try it" leaves, which is version 10, with three more of Ann's works.
-pub fn four_works() -> (TestClient, TestClient) {
-  (admin, ann) = try_it()
-  _ = save(ann, "鬼化", ["レム", "リゼロ"])
+pub fn set_up_four_works() -> (TestClient, TestClient) {
+  (admin, ann) = set_up_try_it()
+  _ = save_work(ann, "鬼化", ["レム", "リゼロ"])
   expect admin.post("/rules/oni/preview", oni_rule).status() == 200
   expect admin.put("/rules/circular", `{"when":["original"],"then":"fanart"}`).status() == 409
-  _ = save(ann, "傷", ["流血"])
-  _ = save(ann, "死神", ["レム", "デスノート"])
-  _ = save(ann, "青", ["青髪"])
+  _ = save_work(ann, "傷", ["流血"])
+  _ = save_work(ann, "死神", ["レム", "デスノート"])
+  _ = save_work(ann, "青", ["青髪"])
   (admin, ann)
 }
