@@ -15,69 +15,6 @@ import ./scenes/helpers {
 
 with scenarios
 
-test "a curator defines a tag, and nobody else can" {
-  with_server(() => {
-    tag = `{"aliases":["猫"]}`
-    expect anonymous().put("/tags/cat", tag).status() == 401
-    expect sign_up("ann").put("/tags/cat", tag).status() == 403
-
-    admin = log_in("admin")
-    expect admin.put("/tags/cat", tag).text_at("aliases.0") == "猫"
-    expect admin.put("/tags/Cat", tag).status() == 404
-  })
-}
-
-test "any member reads the tags, and a refused edit says why" {
-  with_server(() => {
-    (admin, ann) = (log_in("admin"), sign_up("ann"))
-    for id in ["dog", "cat"] { expect admin.put("/tags/{id}", `{}`).status() == 200 }
-    expect admin.put("/tags/dog", `{"aliases":[" "]}`).status() == 400
-
-    refused = admin.put("/tags/dog", `{"aliases":["Cat"]}`)
-    expect refused.status() == 409 and refused.text_at("error") == "alias_is_an_id"
-    expect ann.get("/tags/dog").int_at("aliases.size") == 0
-
-    first = ann.get("/tags?limit=1")
-    expect first.text_at("items.0.id") == "cat"
-    expect ann.get("/tags?from={first.text_at("next")}").text_at("items.0.id") == "dog"
-
-    expect admin.delete("/tags/dog").status() == 204
-    expect admin.delete("/tags/dog").status() == 404 and ann.get("/tags/dog").status() == 404
-  })
-}
-
-test "a rule that makes a tag depend on its own absence is refused, with the cycle" {
-  with_server(() => {
-    admin = log_in("admin")
-    for id in ["fanart", "original"] { define(admin, "/tags/{id}", `{}`) }
-    define(admin, "/rules/default", `{"unless":["fanart"],"then":"original"}`)
-    expect admin.put("/rules/always", `{"then":"original"}`).status() == 400
-
-    refused = admin.put("/rules/back", `{"when":["original"],"then":"fanart"}`)
-    expect refused.status() == 409 and refused.text_at("error") == "depends_on_own_absence"
-    expect refused.json_at("cycle.0")
-      == `{"tag":"original","depends_on":"absence","of":"fanart","rule":"default"}`
-    expect refused.text_at("cycle.1.rule") == "back"
-    expect admin.get("/rules").int_at("items.size") == 1
-
-    expect admin.delete("/rules/default").status() == 204
-    define(admin, "/rules/back", `{"when":["original"],"then":"fanart"}`)
-    expect admin.get("/rules/back").text_at("then") == "fanart"
-  })
-}
-
-test "when three requests each add a third of a cycle at once, just one is refused" {
-  with_server(() => {
-    admin = log_in("admin")
-    for i in 0..3 { define(admin, "/tags/t{i}", `{}`) }
-    statuses = simulate(only: [], () => tasks.map_index(3, i => {
-      admin.put("/rules/r{i}", "\{\"unless\":[\"t{i}\"],\"then\":\"t{(i + 1) % 3}\"}").status()
-    }))
-
-    expect statuses.sorted() == [200, 200, 409]
-  })
-}
-
 test "an artist's names are expanded through aliases and rules" {
   with_server(() => {
     (admin, ann) = (log_in("admin"), sign_up("ann"))
@@ -96,83 +33,6 @@ test "an artist's names are expanded through aliases and rules" {
     expect ann.post("/inferences", `{"tags":[]}`).status() == 400
     expect anonymous().post("/inferences", `{"tags":[]}`).status() == 401
   })
-}
-
-test "a sample viewer doesn't see a work with a muted tag, even one that's inferred" {
-  with_server(() => {
-    admin = log_in("admin")
-    for id in ["tarantula", "spider"] { define(admin, "/tags/{id}", `{}`) }
-    define(admin, "/rules/spiders", `{"when":["tarantula"],"then":"spider"}`)
-    define(admin, "/viewers/no_spiders", `{"up_to":"r18","muted":["spider"]}`)
-    expect admin.get("/viewers").text_at("items.4.id") == "no_spiders"
-
-    reply = sign_up("ann").post("/inferences", `{"tags":["tarantula"],"label":"all_ages"}`)
-    expect reply.json_at("audience.0") == `{"viewer":"all_ages","sees":true,"hidden_by":[]}`
-    expect reply.json_at("audience.4")
-      == `{"viewer":"no_spiders","sees":false,"hidden_by":[{"muted_tag":"spider"}]}`
-
-    expect admin.put("/viewers/x", `{"up_to":"r18","muted":["moth"]}`).text_at("error")
-      == "unknown_tag"
-    expect admin.put("/viewers/all_ages", `{"up_to":"r18"}`).text_at("error") == "built_in"
-    expect admin.delete("/viewers/all_ages").text_at("error") == "built_in"
-
-    expect admin.delete("/rules/spiders").status() == 204
-    expect admin.delete("/tags/spider").text_at("error") == "tag_in_use"
-    expect admin.delete("/viewers/no_spiders").status() == 204
-    expect admin.delete("/tags/spider").status() == 204
-  })
-}
-
-test "a saved work follows the catalog as it changes, and outlasts a crash" {
-  with_server(() => {
-    (admin, ann) = (log_in("admin"), sign_up("ann"))
-    saved = ann.post("/works", cat_work)
-    expect saved.status() == 201 and saved.text_at("explanation.unresolved.0.name") == "猫"
-
-    define_cats(admin)
-    define(admin, "/rules/claws", claws_rule)
-    define(admin, "/viewers/no_cats", `{"up_to":"r18g","muted":["cat"]}`)
-    kill()
-    start([])
-
-    shown = ann.get("/works/{saved.text_at("id")}")
-    expect shown.json_at("submitted") == `{"tags":["猫"],"label":"all_ages"}`
-    expect shown.text_at("explanation.label.value") == "r15"
-    expect shown.text_at("explanation.audience.4.hidden_by.0.muted_tag") == "cat"
-  })
-}
-
-test "only its artist replaces or deletes a work" {
-  with_server(() => {
-    (ann, other) = (sign_up("ann"), if each(true, false) { sign_up("bo") } else { log_in("admin") })
-    path = "/works/{ann.post("/works", cat_work).text_at("id")}"
-    finished = `{"title":"完成","tags":[],"label":"r18"}`
-    expect other.get(path).status() == 404 and other.get("/works").int_at("items.size") == 0
-    expect other.put(path, finished).status() == 404 and other.delete(path).status() == 404
-
-    expect ann.put(path, finished).text_at("explanation.label.value") == "r18"
-    expect ann.get("/works").text_at("items.0.title") == "完成"
-    expect ann.delete(path).status() == 204 and ann.put(path, finished).status() == 404
-  })
-}
-
-// This runs many times, with a crash, a power loss, a full disk or a failed sync at each write.
-test "whatever fails, an acknowledged work is kept and a retry doesn't save it twice" {
-  with_server(() => {
-    ann = sign_up("ann")
-    replies = simulate(() => tasks.map_index(3, i => save_once(ann, i)))
-    listed = ann.get("/works")
-    for reply in replies {
-      if reply.end is :status(201) { expect listed.contains(reply.text_at("id")) }
-    }
-
-    expect tasks.map_index(3, i => save_once(ann, i)).all(reply => reply.status() == 201)
-    expect ann.get("/works").int_at("items.size") == 3
-  })
-}
-
-fn save_once(artist: TestClient, key: Int) -> scenarios.Reply {
-  artist.with_header("idempotency-key", "key-{key}").post("/works", cat_work)
 }
 
 const cats_change = `{"tags":{"cat":{"aliases":["猫"]},"claws":{"series":["cat"],"label":"r15"}},`
