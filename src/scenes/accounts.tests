@@ -3,10 +3,12 @@ import json
 import tasks
 import server/members
 import server/saved_state
-import server/scenarios { TestClient, anonymous, day, start, wait }
+import server/scenarios { TestClient, anonymous, becomes_true, day, start, wait }
 import /src/main
 import /src/state { database }
-import ./helpers { ask, cat_work, log_in, set_up_try_it, sign_up, with_server }
+import ./helpers {
+  ask, cat_work, define, log_in, oni_rule, save_work, set_up_try_it, sign_up, with_server,
+}
 
 with scenarios
 
@@ -41,6 +43,36 @@ test "an old session needs the password to delete the account" {
     wait(day)
     expect ann.delete("/me").status() == 403
     expect ann.call("DELETE", "/me", `{"password":"ann password"}`).status() == 204
+  })
+}
+
+test "logging out ends just that token, and the health check needs none" {
+  with_server(() => {
+    (_, first) = set_up_try_it()
+    second = log_in("ann")
+    expect first.post("/logout", "").status() == 204
+    expect first.get("/works").status() == 401 and second.get("/works").status() == 200
+    expect anonymous().get("/healthz").status() == 200
+  })
+}
+
+test "leaving deletes a member's works and role, and keeps what they curated" {
+  with_server(() => {
+    (admin, ann) = set_up_try_it()
+    _ = save_work(ann, "鬼化", ["レム", "リゼロ"])
+    expect admin.put("/curators/ann", "").status() == 204
+    define(ann, "/tags/cat", `{}`)
+    expect admin.post("/rules/oni/preview", oni_rule).int_at("checked") == 1
+
+    expect ann.delete("/me").status() == 204
+    expect becomes_true(10s, () => {
+      admin.post("/rules/oni/preview", oni_rule).int_at("checked") == 0
+    })
+
+    expect admin.get("/tags/cat").status() == 200
+    newcomer = sign_up("ann")
+    expect newcomer.get("/works").int_at("items.size") == 0
+    expect newcomer.put("/tags/cat", `{}`).status() == 403
   })
 }
 

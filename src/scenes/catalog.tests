@@ -1,7 +1,7 @@
 // Reading the catalog, and editing one tag, rule or viewer at a time.
 import tasks
 import server/scenarios { anonymous }
-import ./helpers { define, log_in, sign_up, with_server }
+import ./helpers { define, log_in, set_up_try_it, sign_up, with_server }
 
 with scenarios
 
@@ -90,5 +90,14 @@ test "a sample viewer doesn't see a work with a muted tag, even one that's infer
     expect admin.delete("/tags/spider").text_at("error") == "tag_in_use"
     expect admin.delete("/viewers/no_spiders").status() == 204
     expect admin.delete("/tags/spider").status() == 204
+  })
+}
+
+test "the viewers are always one page, and an unknown one can't be deleted" {
+  with_server(() => {
+    (admin, ann) = set_up_try_it()
+    page = ann.get("/viewers?limit=1")
+    expect page.int_at("items.size") == 5 and page.json_at("next") == "null"
+    expect admin.delete("/viewers/nope").status() == 404
   })
 }

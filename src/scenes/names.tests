@@ -67,3 +67,13 @@ test "the keyboard's choice of dash or apostrophe doesn't matter, but a long vow
     expect long_vowel.text_at("label.value") == "all_ages"
   })
 }
+
+test "a rule may exclude a tag that it needs, and one that's excluded twice is listed twice" {
+  with_server(() => {
+    (admin, ann) = set_up_try_it()
+    define(admin, "/rules/never", `{"when":["blood"],"unless":["blood","blood"],"then":"fanart"}`)
+    reply = ask(ann, ["流血"])
+    expect tags_in(reply) == ["blood", "original"]
+    expect reply.json_at("blocked") == `[{"tag":"fanart","rule":"never","by":["blood","blood"]}]`
+  })
+}

@@ -195,3 +195,62 @@ test "a series that comes from another shared name gives its character's label, 
     }
   })
 }
+
+test "a series that only a suggested meaning would bring suggests nothing more" {
+  with_server(() => {
+    (admin, ann) = set_up_try_it()
+    change = `{"tags":{"ram":{"aliases":["ラム"]},"cosplay":{},"oni":{},`
+      + `"demon":{"aliases":["角"],"series":["oni"],"label":"r18"},"horn":{"aliases":["角"]}},`
+      + `"rules":{"ram":{"when":["ram"],"unless":["cosplay"],"then":"rezero"},`
+      + `"oni":{"when":["rem_rezero"],"then":"oni"}}}`
+    _ = saved_version(admin, change)
+
+    suggested = ask(ann, ["レム", "ラム", "角"])
+    expect tags_in(suggested) == ["fanart", "ram", "rezero"]
+    expect suggested.text_at("label.value") == "all_ages"
+
+    resolved = ask(ann, ["レム", "リゼロ", "角"])
+    expect tags_in(resolved) == ["fanart", "oni", "rem_rezero", "rezero"]
+    expect resolved.text_at("unresolved.0.name") == "角"
+    expect resolved.text_at("unresolved.0.reason") == "no_clue"
+    expect is_r18_only_by(resolved, [`{"unresolved_name":"角"}`])
+  })
+}
+
+test "names are tried one at a time, so what only two would bring together is missed" {
+  with_server(() => {
+    (admin, ann) = set_up_try_it()
+    for (id, alias) in [("a", "甲"), ("b", "乙")] {
+      define(admin, "/tags/{id}", `{}`)
+      for meaning in ["{id}1", "{id}2"] {
+        define(admin, "/tags/{meaning}", "\{\"aliases\":[\"{alias}\"]}")
+        define(admin, "/rules/{meaning}", "\{\"when\":[\"{meaning}\"],\"then\":\"{id}\"}")
+      }
+    }
+
+    define(admin, "/rules/both", `{"when":["a","b"],"then":"blood"}`)
+    two = ask(ann, ["甲", "乙"])
+    expect tags_in(two) == ["original"] and two.text_at("label.value") == "all_ages"
+
+    one = ask(ann, ["a1", "乙"])
+    expect tags_in(one) == ["a", "a1", "original"] and one.text_at("label.value") == "r15"
+    expect one.json_at("label.raised_by") == `[{"label":"r15","source":{"unresolved_name":"乙"}}]`
+  })
+}
+
+test "a saved work loses its label while the alias that gave it is shared" {
+  with_server(() => {
+    (admin, ann) = set_up_try_it()
+    path = "/works/{save_work(ann, "傷", ["流血"]).text_at("id")}"
+    expect ann.get(path).text_at("explanation.label.value") == "r15"
+
+    define(admin, "/tags/band", `{"aliases":["流血"]}`)
+    shown = ann.get(path)
+    expect shown.text_at("explanation.label.value") == "all_ages"
+    expect shown.text_at("explanation.unresolved.0.name") == "流血"
+    expect shown.text_at("explanation.unresolved.0.reason") == "no_clue"
+
+    expect admin.delete("/tags/band").status() == 204
+    expect ann.get(path).text_at("explanation.label.value") == "r15"
+  })
+}

@@ -1,7 +1,9 @@
 // Saving, reading, replacing and deleting works.
 import tasks
 import server/scenarios { TestClient, kill, start }
-import ./helpers { cat_work, claws_rule, define, define_cats, log_in, sign_up, with_server }
+import ./helpers {
+  cat_work, claws_rule, define, define_cats, log_in, save_work, set_up_try_it, sign_up, with_server,
+}
 
 with scenarios
 
@@ -54,5 +56,30 @@ test "whatever fails, an acknowledged work is kept and a retry doesn't save it t
 
     expect tasks.map_index(3, i => save_once(ann, i)).all(reply => reply.status() == 201)
     expect ann.get("/works").int_at("items.size") == 3
+  })
+}
+
+test "a work has a title of 1 to 200 characters, and at most 100 names" {
+  with_server(() => {
+    (_, ann) = set_up_try_it()
+    largest = save_work(ann, "絵".repeat(200), List.filled(100, "猫"))
+    expect largest.status() == 201
+    expect largest.json_at("explanation.unresolved")
+      == `[{"name":"猫","reason":"unknown","candidates":[]}]`
+
+    for title in ["絵".repeat(201), ""] {
+      refused = save_work(ann, title, ["猫"])
+      expect refused.status() == 400 and refused.text_at("field") == "title"
+    }
+
+    too_many = save_work(ann, "絵", List.filled(101, "猫"))
+    expect too_many.status() == 400 and too_many.text_at("field") == "tags"
+  })
+}
+
+test "a page has 1 to 200 works" {
+  with_server(() => {
+    (_, ann) = set_up_try_it()
+    expect [200, 0, 201].map(limit => ann.get("/works?limit={limit}").status()) == [200, 400, 400]
   })
 }
