@@ -4,16 +4,16 @@ part explanation_terms, proofs/explaining
 import json { Json }
 import ./catalog { Catalog, inference_is_exact, reordering_gives_same_tags }
 import ./inference { Finding, could_supply, infer, is_earlier, is_obeyed }
-import ./labels { Decision, Label, Minimum }
+import ./labels { Decision, Label, Minimum, Source }
 import ./meanings {
-  Effect, WorkTags, bars, calls_for, calls_for_just, calls_for_an_own_label, effects_of_resolved,
-  effects_of_unresolved, hides, is_suggested, judges_names_alike, label_of,
-  reordering_judges_names_alike, suggestion_bars, suggestion_counts, suggestion_reaches,
-  suggestion_reaches_just,
+  Effect, WorkTags, bars, calls_for, calls_for_an_own_label, calls_for_just, effects_of, has_effect,
+  hides, is_cited_as, is_suggested, judges_names_alike, label_of, may_mean,
+  reordering_judges_names_alike, suggestion_counts,
 }
-import ./names { Name, Names }
+import ./names { Citation, Name, Names }
 import ./resolution {
-  Resolution, Resolved, Unresolved, no_meaning_is_lost, reordering_settles_names_alike, resolve,
+  Outcome, Resolution, Resolved, Unresolved, no_meaning_is_lost, outcomes_of,
+  reordering_settles_names_alike, resolve,
 }
 import ./rulebook { Rulebook }
 import ./tag_rules { Rule, RuleId }
@@ -54,10 +54,17 @@ pub data Blocked { tag: TagId, rule: RuleId, by: List<TagId> }
 
 pub fn explain(catalog: Catalog, submission: Submission) -> Explanation {
   spec resolved = resolve(catalog, in_order(submission.tags)).resolved
+  spec named = named_tags(resolved)
 
   // Inference never lowers the artist's label. It raises it just as far as the work calls for.
   claim result.label.chosen == submission.label and result.label.value.rank >= submission.label.rank
-  claim has_right_label(result.label, result.tags, result.unresolved, resolved, catalog)
+  claim has_right_label(
+    result.label,
+    result.tags,
+    outcomes_of(result.unresolved, resolved),
+    named,
+    catalog,
+  )
 
   // Each of the artist's names gives the work a tag that it means, or is listed as unresolved. That
   // never happens to a name with a single meaning.
@@ -73,7 +80,7 @@ pub fn explain(catalog: Catalog, submission: Submission) -> Explanation {
   }
 
   claim every one in result.tags {
-    (if one.reason is :named(named) { not named.names.is_empty() })
+    (if one.reason is :named(why) { not why.names.is_empty() })
       and every typed in names_in(one.reason) {
         submission.tags.has(typed.name) and catalog.meanings(typed.name).has(one.tag)
       }
@@ -95,8 +102,8 @@ pub fn explain(catalog: Catalog, submission: Submission) -> Explanation {
     catalog.viewers(),
     result.label.value,
     result.tags,
-    result.unresolved,
-    resolved,
+    outcomes_of(result.unresolved, resolved),
+    named,
     catalog,
   )
 
@@ -128,6 +135,7 @@ fn expand(catalog: Catalog, resolution: Resolution) -> (List<ExplainedTag>, List
     any one in result.0 { is_named_by(one, name.name) }
   }
 
+  claim every name in resolution.resolved { lists(result.0, name.tag) }
   claim every one in result.0 { credits_names(one, resolution.resolved) }
   claim are_blocked_rules(result.1, result.0, catalog)
   claim every tag: TagId {
@@ -220,23 +228,16 @@ fn judge(
   resolution: Resolution,
   catalog: Catalog,
 ) -> (Decision, List<Verdict>) {
-  spec unresolved = resolution.unresolved
-  spec resolved = resolution.resolved
-  proved require every tag: TagId {
-    lists(tags, tag) == catalog.leads_to(named_tags(resolved), tag)
+  spec names = outcomes_of(resolution.unresolved, resolution.resolved)
+  spec named = named_tags(resolution.resolved)
+  proved require every tag: TagId { lists(tags, tag) == catalog.leads_to(named, tag) }
+  proved require every name in resolution.unresolved { name.has_true_doubt() }
+  proved require every name in resolution.resolved {
+    name.meanings.has(name.tag) and lists(tags, name.tag)
   }
 
-  proved require every name in unresolved { name.has_true_doubt() }
-  claim result.0.chosen == chosen and has_right_label(result.0, tags, unresolved, resolved, catalog)
-  claim is_audience(
-    result.1,
-    catalog.viewers(),
-    result.0.value,
-    tags,
-    unresolved,
-    resolved,
-    catalog,
-  )
+  claim result.0.chosen == chosen and has_right_label(result.0, tags, names, named, catalog)
+  claim is_audience(result.1, catalog.viewers(), result.0.value, tags, names, named, catalog)
 
   work = WorkTags {
     named: resolution.resolved.map(one => one.tag),
@@ -244,34 +245,22 @@ fn judge(
   }
 
   viewers = catalog.viewers()
-  of_unresolved = effects_of_unresolved(resolution.unresolved, work, catalog, viewers)
-  of_resolved = effects_of_resolved(resolution.resolved, work, catalog, viewers)
-  label = labels.decide(chosen, minimums_for(tags, of_unresolved, of_resolved, catalog))
+  effects = effects_of(resolution, work, catalog, viewers)
+  label = labels.decide(chosen, minimums_for(tags, effects, catalog))
   audience = List.filled_by(viewers.size, at => {
-    viewers[at].judge(
-      label.value,
-      work.tags,
-      names_that_hide(of_unresolved, at),
-      names_that_hide(of_resolved, at),
-    )
+    viewers[at].judge(label.value, work.tags, names_that_hide(effects, at))
   })
 
   (label, audience)
 }
 
-fn minimums_for(
-  tags: [ExplainedTag],
-  of_unresolved: [Effect],
-  of_resolved: [Effect],
-  catalog: Catalog,
-) -> List<Minimum> {
+fn minimums_for(tags: [ExplainedTag], effects: [Effect], catalog: Catalog) -> List<Minimum> {
   tags.map(one => Minimum { label: catalog.tag(one.tag).label, source: :tag(one.tag) })
-    + of_unresolved.map(one => Minimum { label: one.label, source: :unresolved_name(one.name) })
-    + of_resolved.map(one => Minimum { label: one.label, source: :shared_name(one.name) })
+    + effects.map(one => Minimum { label: one.label, source: Source.citing(one.name) })
 }
 
-fn names_that_hide(effects: [Effect], viewer_at: Size) -> List<Name> {
-  claim every name: Name {
+fn names_that_hide(effects: [Effect], viewer_at: Size) -> List<Citation> {
+  claim every name: Citation {
     result.has(name) == any one in effects { one.name == name and one.hides[viewer_at] }
   }
 

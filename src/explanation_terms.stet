@@ -97,21 +97,25 @@ spec fn named_tags(resolved: [Resolved]) -> [TagId] { resolved.map(one => one.ta
 spec fn is_called_for(
   minimum: Minimum,
   tags: [ExplainedTag],
-  unresolved: [Unresolved],
-  resolved: [Resolved],
+  names: [Outcome],
+  named: [TagId],
   catalog: Catalog,
 ) -> Bool {
-  named = named_tags(resolved)
-  match minimum.source {
-    :tag(id) => any one in tags {
+  if minimum.source is :tag(id) {
+    any one in tags {
       one.tag == id and label_of(catalog, one.tag) == minimum.label
     }
-    :unresolved_name(name) => any one in unresolved {
-      one.name == name and calls_for_just(one, minimum.label, named, catalog)
+  } else {
+    any name in names {
+      is_source(name, minimum.source) and calls_for_just(name, minimum.label, named, catalog)
     }
-    :shared_name(name) => any one in resolved {
-      one.name == name and suggestion_reaches_just(one, minimum.label, named, catalog)
-    }
+  }
+}
+
+spec fn is_source(name: Outcome, source: Source) -> Bool {
+  match name {
+    :unresolved(one) => source is :unresolved_name(typed) and one.name == typed
+    :resolved(one) => source is :shared_name(typed) and one.name == typed
   }
 }
 
@@ -120,28 +124,20 @@ spec fn is_called_for(
 spec fn has_right_label(
   label: Decision,
   tags: [ExplainedTag],
-  unresolved: [Unresolved],
-  resolved: [Resolved],
+  names: [Outcome],
+  named: [TagId],
   catalog: Catalog,
 ) -> Bool {
-  named = named_tags(resolved)
   label.value.rank >= label.chosen.rank
     and (every one in tags { label.value.rank >= label_of(catalog, one.tag).rank })
-    and (every name in unresolved {
+    and (every name in names {
       every least: Label {
         if calls_for(name, least, named, catalog) { label.value.rank >= least.rank }
       }
     })
-    and (every name in resolved {
-      every least: Label {
-        if suggestion_reaches(name, least, named, catalog) { label.value.rank >= least.rank }
-      }
-    })
     and (label.value == label.chosen
       or any reason in label.raised_by { reason.label == label.value })
-    and every reason in label.raised_by {
-      is_called_for(reason, tags, unresolved, resolved, catalog)
-    }
+    and every reason in label.raised_by { is_called_for(reason, tags, names, named, catalog) }
 }
 
 // There's a verdict for each viewer.
@@ -150,12 +146,12 @@ spec fn is_audience(
   viewers: [Viewer],
   label: Label,
   tags: [ExplainedTag],
-  unresolved: [Unresolved],
-  resolved: [Resolved],
+  names: [Outcome],
+  named: [TagId],
   catalog: Catalog,
 ) -> Bool {
   audience.size == viewers.size and every at, viewer in viewers {
-    is_verdict(audience[at], viewer, label, tags, unresolved, resolved, catalog)
+    is_verdict(audience[at], viewer, label, tags, names, named, catalog)
   }
 }
 
@@ -166,33 +162,33 @@ spec fn is_verdict(
   viewer: Viewer,
   label: Label,
   tags: [ExplainedTag],
-  unresolved: [Unresolved],
-  resolved: [Resolved],
+  names: [Outcome],
+  named: [TagId],
   catalog: Catalog,
 ) -> Bool {
-  named = named_tags(resolved)
   verdict.viewer == viewer.id
     and verdict.sees
       == (label.rank <= viewer.filter.up_to.rank
         and (every one in tags { not viewer.filter.muted.has(one.tag) })
-        and (every one in unresolved { not hides(one, viewer.filter, named, catalog) })
-        and every one in resolved { not suggestion_bars(one, viewer.filter, named, catalog) })
+        and every name in names { not hides(name, viewer.filter, named, catalog) })
     and verdict.hidden_by.all_distinct(reason => reason)
     and (every tag: TagId {
       verdict.hidden_by.has(:muted_tag(tag)) == (viewer.filter.muted.has(tag) and lists(tags, tag))
     })
-    and (every name: Name {
-      verdict.hidden_by.has(:unresolved_name(name)) == any one in unresolved {
-        one.name == name and hides(one, viewer.filter, named, catalog)
-      }
-    })
-    and (every name: Name {
-      verdict.hidden_by.has(:shared_name(name)) == any one in resolved {
-        one.name == name and suggestion_bars(one, viewer.filter, named, catalog)
+    and (every citation: Citation {
+      cites(verdict, citation) == any name in names {
+        is_cited_as(name, citation) and hides(name, viewer.filter, named, catalog)
       }
     })
     and every shown: Label {
       verdict.hidden_by.has(:label(shown))
         == (shown == label and label.rank > viewer.filter.up_to.rank)
     }
+}
+
+spec fn cites(verdict: Verdict, citation: Citation) -> Bool {
+  match citation {
+    :unresolved(name) => verdict.hidden_by.has(:unresolved_name(name))
+    :resolved(name) => verdict.hidden_by.has(:shared_name(name))
+  }
 }

@@ -1,5 +1,6 @@
 // Content labels, and how a work gets its own.
 import json { Json }
+import ./names { Citation }
 
 // A higher rank suits fewer viewers. r18g is for adult work that's also grotesque.
 pub table Label | rank: Int {
@@ -14,6 +15,13 @@ pub Label is Json
 // Something about a work that calls for at least this label.
 pub data Minimum { label: Label, source: Source }
 pub type Source = tag(Text) | unresolved_name(Text) | shared_name(Text)
+
+pub fn Source.citing(citation: Citation) -> Source {
+  match citation {
+    :unresolved(name) => :unresolved_name(name)
+    :resolved(name) => :shared_name(name)
+  }
+}
 
 // `raised_by` has all that calls for a higher label than the artist chose.
 pub data Decision is Json { value: Label, chosen: Label, raised_by: List<Minimum> }

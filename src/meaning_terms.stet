@@ -32,83 +32,68 @@ pub spec fn is_suggested(meaning: TagId, named: [TagId], catalog: Catalog) -> Bo
     and any series in tag.series { catalog.leads_to(named, series) }
 }
 
-pub spec fn has_suggestion(name: Resolved, named: [TagId], catalog: Catalog) -> Bool {
-  any one in name.meanings { is_suggested(one, named, catalog) }
-}
-
-// One of the name's suggested meanings has this label or a higher one.
-pub spec fn suggestion_reaches(
-  name: Resolved,
-  label: Label,
-  named: [TagId],
-  catalog: Catalog,
-) -> Bool {
-  any one in name.meanings {
-    is_suggested(one, named, catalog) and reaches(one, label, named, catalog)
+pub spec fn may_mean(name: Outcome, meaning: TagId) -> Bool {
+  match name {
+    :resolved(one) => one.meanings.has(meaning)
+    :unresolved(one) => any candidate in one.candidates { candidate.tag == meaning }
   }
 }
 
-pub spec fn suggestion_reaches_just(
-  name: Resolved,
-  label: Label,
-  named: [TagId],
-  catalog: Catalog,
-) -> Bool {
-  every other: Label {
-    suggestion_reaches(name, other, named, catalog) == (other.rank <= label.rank)
-  }
+// The meaning is suggested, or is one of those whose clues conflict.
+spec fn is_likely(meaning: TagId, name: Outcome, named: [TagId], catalog: Catalog) -> Bool {
+  (may_mean(name, meaning) and is_suggested(meaning, named, catalog))
+    or (name is :unresolved(one)
+      and one.reason is :conflicting_clues
+      and any candidate in one.candidates {
+        candidate.tag == meaning and not candidate.clues.is_empty()
+      })
 }
 
-pub spec fn suggestion_bars(
-  name: Resolved,
-  filter: Filter,
-  named: [TagId],
-  catalog: Catalog,
-) -> Bool {
-  any one in name.meanings {
-    is_suggested(one, named, catalog) and bars(one, filter, named, catalog)
-  }
+// The name has meanings, and is unresolved for want of a clue.
+spec fn lacks_clue(name: Outcome) -> Bool {
+  name is :unresolved(one)
+    and one.reason is not :conflicting_clues
+    and not one.candidates.is_empty()
 }
 
-// The name calls for this label or a higher one.
-pub spec fn calls_for(name: Unresolved, label: Label, named: [TagId], catalog: Catalog) -> Bool {
-  by_doubt = if name.reason is :conflicting_clues {
-    any one in name.candidates {
-      not one.clues.is_empty() and reaches(one.tag, label, named, catalog)
-    }
-  } else {
-    not name.candidates.is_empty()
-      and every one in name.candidates { reaches(one.tag, label, named, catalog) }
-  }
-
-  by_doubt or any one in name.candidates {
-    is_suggested(one.tag, named, catalog) and reaches(one.tag, label, named, catalog)
-  }
+// The name calls for this label or a higher one. Like `hides`, it does what any likely meaning
+// would, and if it lacks a clue, also what every meaning would.
+pub spec fn calls_for(name: Outcome, label: Label, named: [TagId], catalog: Catalog) -> Bool {
+  (any meaning: TagId {
+    is_likely(meaning, name, named, catalog) and reaches(meaning, label, named, catalog)
+  })
+    or (lacks_clue(name) and every meaning: TagId {
+      if may_mean(name, meaning) { reaches(meaning, label, named, catalog) }
+    })
 }
 
-pub spec fn calls_for_just(
-  name: Unresolved,
-  label: Label,
-  named: [TagId],
-  catalog: Catalog,
-) -> Bool {
+pub spec fn hides(name: Outcome, filter: Filter, named: [TagId], catalog: Catalog) -> Bool {
+  (any meaning: TagId {
+    is_likely(meaning, name, named, catalog) and bars(meaning, filter, named, catalog)
+  })
+    or (lacks_clue(name) and every meaning: TagId {
+      if may_mean(name, meaning) { bars(meaning, filter, named, catalog) }
+    })
+}
+
+pub spec fn calls_for_just(name: Outcome, label: Label, named: [TagId], catalog: Catalog) -> Bool {
   every other: Label {
     calls_for(name, other, named, catalog) == (other.rank <= label.rank)
   }
 }
 
-pub spec fn hides(name: Unresolved, filter: Filter, named: [TagId], catalog: Catalog) -> Bool {
-  by_doubt = if name.reason is :conflicting_clues {
-    any one in name.candidates {
-      not one.clues.is_empty() and bars(one.tag, filter, named, catalog)
-    }
-  } else {
-    not name.candidates.is_empty()
-      and every one in name.candidates { bars(one.tag, filter, named, catalog) }
-  }
+pub spec fn has_effect(name: Outcome, named: [TagId], catalog: Catalog) -> Bool {
+  lacks_clue(name) or any meaning: TagId { is_likely(meaning, name, named, catalog) }
+}
 
-  by_doubt or any one in name.candidates {
-    is_suggested(one.tag, named, catalog) and bars(one.tag, filter, named, catalog)
+pub spec fn has_true_doubt(name: Outcome) -> Bool {
+  if name is :unresolved(one) { one.has_true_doubt() }
+}
+
+pub spec fn is_cited_as(name: Outcome, citation: Citation) -> Bool {
+  match citation {
+    :unresolved(typed) => name is :unresolved(one) and one.name == typed
+    :resolved(typed) => name is :resolved(one) and one.name == typed
   }
 }
 
@@ -118,30 +103,15 @@ pub spec fn WorkTags.is_right(self, catalog: Catalog) -> Bool {
 
 pub spec fn Effect.is_of(
   self,
-  name: Unresolved,
+  name: Outcome,
   named: [TagId],
   catalog: Catalog,
   viewers: [Viewer],
 ) -> Bool {
-  @name == name.name
+  is_cited_as(name, @name)
     and calls_for_just(name, @label, named, catalog)
     and @hides.size == viewers.size
     and every at, viewer in viewers { @hides[at] == hides(name, viewer.filter, named, catalog) }
-}
-
-pub spec fn Effect.is_of_resolved(
-  self,
-  name: Resolved,
-  named: [TagId],
-  catalog: Catalog,
-  viewers: [Viewer],
-) -> Bool {
-  @name == name.name
-    and suggestion_reaches_just(name, @label, named, catalog)
-    and @hides.size == viewers.size
-    and every at, viewer in viewers {
-      @hides[at] == suggestion_bars(name, viewer.filter, named, catalog)
-    }
 }
 
 spec fn Trial.is_of(

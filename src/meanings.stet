@@ -4,8 +4,8 @@ part meaning_terms, proofs/judging
 import ./catalog { Catalog, inference_is_exact, reordering_leads_alike }
 import ./inference { infer }
 import ./labels { Label }
-import ./names { Name }
-import ./resolution { Resolved, Unresolved }
+import ./names { Citation, Name }
+import ./resolution { Outcome, Resolution, Unresolved, outcomes_of }
 import ./tags { TagId }
 import ./viewers { Filter, Viewer }
 
@@ -19,97 +19,81 @@ fn WorkTags.suggests(self, meaning: TagId, catalog: Catalog) -> Bool {
 }
 
 // The label that a name calls for, and whether it hides the work from each viewer.
-pub data Effect { name: Name, label: Label, hides: List<Bool> }
+pub data Effect { name: Citation, label: Label, hides: List<Bool> }
 
 // A meaning's label, and whether it bars each viewer.
 data Trial { label: Label, bars: List<Bool> }
 
 // Each shared name is tried on its own, while the others stay as they are.
-pub fn effects_of_unresolved(
-  names: [Unresolved],
+pub fn effects_of(
+  resolution: Resolution,
   work: WorkTags,
   catalog: Catalog,
   viewers: [Viewer],
 ) -> List<Effect> {
-  proved require work.is_right(catalog) and every name in names { name.has_true_doubt() }
+  spec names = outcomes_of(resolution.unresolved, resolution.resolved)
+  proved require work.is_right(catalog)
+  proved require every name in resolution.unresolved { name.has_true_doubt() }
+  proved require every name in resolution.resolved {
+    name.meanings.has(name.tag) and work.tags.has(name.tag)
+  }
+
   claim every effect in result {
     any name in names { effect.is_of(name, work.named, catalog, viewers) }
   }
 
   claim every name in names {
-    name.candidates.is_empty()
+    not has_effect(name, work.named, catalog)
       or any effect in result { effect.is_of(name, work.named, catalog, viewers) }
   }
 
-  names.filter_map(name => effect_of_unresolved(name, work, catalog, viewers))
+  shared = resolution.shared_names()
+
+  // The work has the tag of a name with one meaning, so that's never suggested.
+  prove every name in names {
+    shared.has(name) or not has_effect(name, work.named, catalog)
+  }
+
+  prove every name in shared { names.has(name) }
+  shared.filter_map(name => effect_of(name, work, catalog, viewers))
 }
 
-// Returns none for an unknown name.
-fn effect_of_unresolved(
-  name: Unresolved,
-  work: WorkTags,
-  catalog: Catalog,
-  viewers: [Viewer],
-) -> Effect? {
-  proved require work.is_right(catalog) and name.has_true_doubt()
-  claim (result is none) == name.candidates.is_empty()
+fn effect_of(name: Outcome, work: WorkTags, catalog: Catalog, viewers: [Viewer]) -> Effect? {
+  proved require work.is_right(catalog) and has_true_doubt(name)
+  claim (result is not none) == has_effect(name, work.named, catalog)
   claim if result is some(effect) { effect.is_of(name, work.named, catalog, viewers) }
 
-  if name.candidates.is_empty() { return none }
-
-  // The work may show any meaning that has a clue or is suggested.
-  likely = name.candidates
-    .filter(one => not one.clues.is_empty() or work.suggests(one.tag, catalog))
-    .map(one => one.tag)
+  // A name with no clue also does what all its meanings would. But a likely meaning is one of
+  // those, and so does at least that much. The others needn't be tried.
+  likely = likely_meanings(name, work, catalog)
   if not likely.is_empty() {
-    return effect_of_any(name.name, likely, work, catalog, viewers)
+    return effect_of_any(name.citation(), likely, work, catalog, viewers)
   }
 
-  // Otherwise only what all would do is sure.
-  trials = try_each(name.candidates.map(one => one.tag), work, catalog, viewers)
-  lowest = trials.min_by(one => one.label.rank) else panic("the name has meanings")
-  hides = List.filled_by(viewers.size, at => trials.all(one => one.bars[at]))
-  Effect { name: name.name, label: lowest.label, hides }
+  :unresolved(doubt) = name else return none
+  if doubt.candidates.is_empty() { return none }
+  effect_of_all(name.citation(), doubt.candidates.map(one => one.tag), work, catalog, viewers)
 }
 
-// Not every series that a work ends up with was a clue, so a name may have resolved wrongly.
-pub fn effects_of_resolved(
-  names: [Resolved],
-  work: WorkTags,
-  catalog: Catalog,
-  viewers: [Viewer],
-) -> List<Effect> {
-  proved require work.is_right(catalog)
-  claim every effect in result {
-    any name in names { effect.is_of_resolved(name, work.named, catalog, viewers) }
+// The meanings that the work may well show, though the name didn't resolve to them. Not every
+// series that a work ends up with was a clue, so even a name that resolved can have some.
+fn likely_meanings(name: Outcome, work: WorkTags, catalog: Catalog) -> List<TagId> {
+  proved require work.is_right(catalog) and has_true_doubt(name)
+  claim every meaning: TagId {
+    result.has(meaning) == is_likely(meaning, name, work.named, catalog)
   }
 
-  claim every name in names {
-    not has_suggestion(name, work.named, catalog)
-      or any effect in result { effect.is_of_resolved(name, work.named, catalog, viewers) }
+  match name {
+    :resolved(one) => one.meanings.filter(meaning => work.suggests(meaning, catalog))
+    :unresolved(one) => one.candidates
+      .filter(meaning => not meaning.clues.is_empty() or work.suggests(meaning.tag, catalog))
+      .map(meaning => meaning.tag)
   }
-
-  names.filter_map(name => effect_of_resolved(name, work, catalog, viewers))
-}
-
-fn effect_of_resolved(
-  name: Resolved,
-  work: WorkTags,
-  catalog: Catalog,
-  viewers: [Viewer],
-) -> Effect? {
-  proved require work.is_right(catalog)
-  claim (result is not none) == has_suggestion(name, work.named, catalog)
-  claim if result is some(effect) { effect.is_of_resolved(name, work.named, catalog, viewers) }
-
-  suggested = name.meanings.filter(meaning => work.suggests(meaning, catalog))
-  if suggested.is_empty() { return none }
-  effect_of_any(name.name, suggested, work, catalog, viewers)
 }
 
 // The name does all that any of these meanings would.
 fn effect_of_any(
-  name: Name,
+  name: Citation,
   meanings: [TagId],
   work: WorkTags,
   catalog: Catalog,
@@ -130,6 +114,31 @@ fn effect_of_any(
   highest = trials.max_by(one => one.label.rank) else panic("there are meanings")
   hides = List.filled_by(viewers.size, at => trials.any(one => one.bars[at]))
   Effect { name, label: highest.label, hides }
+}
+
+// The name does only what all of these meanings would.
+fn effect_of_all(
+  name: Citation,
+  meanings: [TagId],
+  work: WorkTags,
+  catalog: Catalog,
+  viewers: [Viewer],
+) -> Effect {
+  proved require work.is_right(catalog) and not meanings.is_empty()
+  claim result.name == name
+  claim every label: Label {
+    (label.rank <= result.label.rank)
+      == every one in meanings { reaches(one, label, work.named, catalog) }
+  }
+
+  claim result.hides.size == viewers.size and every at, viewer in viewers {
+    result.hides[at] == every one in meanings { bars(one, viewer.filter, work.named, catalog) }
+  }
+
+  trials = try_each(meanings, work, catalog, viewers)
+  lowest = trials.min_by(one => one.label.rank) else panic("there are meanings")
+  hides = List.filled_by(viewers.size, at => trials.all(one => one.bars[at]))
+  Effect { name, label: lowest.label, hides }
 }
 
 // Picking and staging the rules takes much longer than applying them, so the meanings share a book.
@@ -165,5 +174,5 @@ fn trial_of(brought: Set<TagId>, catalog: Catalog, viewers: [Viewer]) -> Trial {
 
   label = brought.keys().map(tag => catalog.tag(tag).label).max_by(one => one.rank)
     else panic("a meaning brings its own tag")
-  Trial { label, bars: viewers.map(viewer => not viewer.judge(label, brought, [], []).sees) }
+  Trial { label, bars: viewers.map(viewer => viewer.filter.bars(label, brought)) }
 }

@@ -4,6 +4,9 @@ import unicode
 pub type Name = Text where is_name(it), "must be 1 to 100 characters, and not blank"
 pub type Names = List<Name> where it.size <= 100
 
+// How a reply cites a shared name that raises a work's label or hides it.
+pub type Citation = unresolved(Name) | resolved(Name)
+
 // Saved names have to pass this at every start, so it mustn't come to refuse more, as `key`
 // changes.
 fn is_name(text: Str) -> Bool {

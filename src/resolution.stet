@@ -4,7 +4,7 @@ part proofs/settling
 import json { Json }
 import ./catalog { Catalog, reordering_gives_same_tags }
 import ./inference { Finding, infer }
-import ./names { Name }
+import ./names { Citation, Name }
 import ./tags { TagId }
 
 // One meaning of a shared name. Its clues are those of the work's tags that point to it: the tag
@@ -23,11 +23,55 @@ pub spec fn Unresolved.has_true_doubt(self) -> Bool {
   (@reason is :conflicting_clues) == any one in @candidates { not one.clues.is_empty() }
 }
 
+// What became of one name.
+pub type Outcome = resolved(Resolved) | unresolved(Unresolved)
+
+pub fn Outcome.citation(self) -> Citation {
+  match self {
+    :resolved(one) => :resolved(one.name)
+    :unresolved(one) => :unresolved(one.name)
+  }
+}
+
+pub spec fn outcomes_of(unresolved: [Unresolved], resolved: [Resolved]) -> [Outcome] {
+  claim every one in unresolved { result.has(:unresolved(one)) }
+  claim every one in resolved { result.has(:resolved(one)) }
+  claim every name in result {
+    match name {
+      :unresolved(one) => unresolved.has(one)
+      :resolved(one) => resolved.has(one)
+    }
+  }
+
+  unresolved.map(one => Outcome.unresolved(one)) + resolved.map(one => Outcome.resolved(one))
+}
+
 // `certain` has the tags that could serve as clues, and how each was found without a shared name.
 pub data Resolution {
   resolved: List<Resolved> = [],
   unresolved: List<Unresolved> = [],
   certain: Map<TagId, Finding> = Map(),
+}
+
+// The names that have several meanings, with the unresolved ones first, as a reply cites them.
+pub fn Resolution.shared_names(self) -> List<Outcome> {
+  claim every name: Outcome {
+    result.has(name) == match name {
+      :unresolved(one) => @unresolved.has(one) and not one.candidates.is_empty()
+      :resolved(one) => @resolved.has(one) and one.meanings.size > 1
+    }
+  }
+
+  var shared = List<Outcome>()
+  for one in @unresolved {
+    if not one.candidates.is_empty() { shared.push(:unresolved(one)) }
+  }
+
+  for one in @resolved {
+    if one.meanings.size > 1 { shared.push(:resolved(one)) }
+  }
+
+  shared
 }
 
 // Each clue is a certain tag. Each of those has a name that needed no clue, or follows from earlier
@@ -47,8 +91,6 @@ pub spec fn Resolution.has_founded_clues(self, catalog: Catalog) -> Bool {
 
 // A name, and the tags that it may mean.
 data Lookup { name: Name, meanings: List<TagId> }
-
-type Outcome = resolved(Resolved) | unresolved(Unresolved)
 
 pub fn resolve(catalog: Catalog, names: [Name]) -> Resolution {
   // No name is lost, and one that has a single meaning always resolves.

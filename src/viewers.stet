@@ -1,13 +1,17 @@
 // Sample viewers, who stand for the filters that the community's members set.
 import json { Json }
 import ./labels { Label }
-import ./names { Name }
+import ./names { Citation, Name }
 import ./tags { Id, TagId }
 
 pub type ViewerId = Id
 pub type Muted = List<TagId> where it.size <= 100
 
 pub data Filter is Json { up_to: Label, muted: Muted = [] }
+
+pub fn Filter.bars(self, label: Label, tags: Set<TagId>) -> Bool {
+  label.rank > @up_to.rank or @muted.any(tag => tags.has(tag))
+}
 
 pub data Viewer { id: ViewerId, filter: Filter }
 
@@ -18,22 +22,22 @@ pub fn built_in() -> List<Viewer> {
 
 pub type Obstacle = label(Label) | muted_tag(TagId) | unresolved_name(Name) | shared_name(Name)
 
+fn Obstacle.citing(citation: Citation) -> Obstacle {
+  match citation {
+    :unresolved(name) => :unresolved_name(name)
+    :resolved(name) => :shared_name(name)
+  }
+}
+
 pub data Verdict is Json { viewer: ViewerId, sees: Bool, hidden_by: List<Obstacle> }
 
-// `unresolved` and `resolved` have those of the work's shared names that hide it from this viewer.
-pub fn Viewer.judge(
-  self,
-  label: Label,
-  tags: Set<TagId>,
-  unresolved: [Name],
-  resolved: [Name],
-) -> Verdict {
+// `names` has those of the work's shared names that hide it from this viewer.
+pub fn Viewer.judge(self, label: Label, tags: Set<TagId>, names: [Citation]) -> Verdict {
   claim result.viewer == @id and result.sees == result.hidden_by.is_empty()
   claim result.hidden_by.all_distinct(reason => reason)
   claim result.sees
     == (label.rank <= @filter.up_to.rank
-      and unresolved.is_empty()
-      and resolved.is_empty()
+      and names.is_empty()
       and every tag in @filter.muted { not tags.has(tag) })
 
   claim every tag: TagId {
@@ -41,8 +45,8 @@ pub fn Viewer.judge(
   }
 
   claim every name: Name {
-    result.hidden_by.has(:unresolved_name(name)) == unresolved.has(name)
-      and result.hidden_by.has(:shared_name(name)) == resolved.has(name)
+    result.hidden_by.has(:unresolved_name(name)) == names.has(:unresolved(name))
+      and result.hidden_by.has(:shared_name(name)) == names.has(:resolved(name))
   }
 
   claim every shown: Label {
@@ -50,15 +54,16 @@ pub fn Viewer.judge(
   }
 
   var obstacles = @filter.muted.filter(tag => tags.has(tag)).map(tag => Obstacle.muted_tag(tag))
-    + unresolved.map(name => Obstacle.unresolved_name(name))
-    + resolved.map(name => Obstacle.shared_name(name))
+    + names.map(name => Obstacle.citing(name))
   if label.rank > @filter.up_to.rank { obstacles.push(:label(label)) }
   Verdict { viewer: @id, sees: obstacles.is_empty(), hidden_by: Set.of(obstacles).keys() }
 }
 
 test "a viewer is given every reason that a work is hidden" {
   viewer = Viewer { id: "teen", filter: Filter { up_to: :r15, muted: ["spider", "blood"] } }
-  expect viewer.judge(:r15, Set.of<TagId>(["cat"]), [], []).sees
-  expect viewer.judge(:r18, Set.of<TagId>(["cat", "blood"]), ["レム"], ["ラム"]).hidden_by
+  expect viewer.judge(:r15, Set.of<TagId>(["cat"]), []).sees
+
+  names: List<Citation> = [:unresolved("レム"), :resolved("ラム")]
+  expect viewer.judge(:r18, Set.of<TagId>(["cat", "blood"]), names).hidden_by
     == [:muted_tag("blood"), :unresolved_name("レム"), :shared_name("ラム"), :label(:r18)]
 }

@@ -40,11 +40,12 @@ pub proof fn order_of_rules_never_changes_verdicts(a: Catalog, b: Catalog, work:
     order_of_rules_never_matters(a, b, work)
     reordering_settles_names_alike(a, b, in_order(work.tags))
     resolved = resolve(a, in_order(work.tags)).resolved
-    reordering_judges_names_alike(a, b, named_tags(resolved))
-    label_is_no_higher(a, b, first, second, resolved)
-    label_is_no_higher(b, a, second, first, resolved)
-    audience_is_no_wider(a, b, first, second, resolved, a.viewers())
-    audience_is_no_wider(b, a, second, first, resolved, a.viewers())
+    (names, named) = (outcomes_of(first.unresolved, resolved), named_tags(resolved))
+    reordering_judges_names_alike(a, b, named)
+    label_is_no_higher(a, b, first, second, names, named)
+    label_is_no_higher(b, a, second, first, names, named)
+    audience_is_no_wider(a, b, first, second, names, named, a.viewers())
+    audience_is_no_wider(b, a, second, first, names, named, a.viewers())
   }
 }
 
@@ -81,12 +82,13 @@ proof fn label_is_no_higher(
   b: Catalog,
   first: Explanation,
   second: Explanation,
-  resolved: [Resolved],
+  names: [Outcome],
+  named: [TagId],
 ) {
-  require identical(a.tags, b.tags), judges_names_alike(a, b, named_tags(resolved))
-  require has_right_label(first.label, first.tags, first.unresolved, resolved, a)
-  require has_right_label(second.label, second.tags, second.unresolved, resolved, b)
-  require first.label.chosen == second.label.chosen, first.unresolved == second.unresolved
+  require identical(a.tags, b.tags), judges_names_alike(a, b, named)
+  require has_right_label(first.label, first.tags, names, named, a)
+  require has_right_label(second.label, second.tags, names, named, b)
+  require first.label.chosen == second.label.chosen
   require every tag: TagId { lists(first.tags, tag) == lists(second.tags, tag) }
   claim first.label.value.rank <= second.label.value.rank
 }
@@ -96,14 +98,15 @@ proof fn audience_is_no_wider(
   b: Catalog,
   first: Explanation,
   second: Explanation,
-  resolved: [Resolved],
+  names: [Outcome],
+  named: [TagId],
   viewers: [Viewer],
 ) {
   spec label = first.label.value
 
-  require judges_names_alike(a, b, named_tags(resolved))
-  require is_audience(first.audience, viewers, label, first.tags, first.unresolved, resolved, a)
-  require is_audience(second.audience, viewers, label, second.tags, first.unresolved, resolved, b)
+  require judges_names_alike(a, b, named)
+  require is_audience(first.audience, viewers, label, first.tags, names, named, a)
+  require is_audience(second.audience, viewers, label, second.tags, names, named, b)
   require every tag: TagId { lists(first.tags, tag) == lists(second.tags, tag) }
 
   claim every at, verdict in first.audience {
@@ -115,7 +118,8 @@ proof fn audience_is_no_wider(
 pub proof fn doubt_is_never_harmless(catalog: Catalog, work: Submission, name: Unresolved) {
   require not name.candidates.is_empty()
 
-  spec named = named_tags(resolve(catalog, in_order(work.tags)).resolved)
+  spec resolved = resolve(catalog, in_order(work.tags)).resolved
+  spec named = named_tags(resolved)
   claim if explain(catalog, work) returns explained and explained.unresolved.has(name) {
     (any one in name.candidates {
       explained.label.value.rank >= label_of(catalog, one.tag).rank
@@ -128,6 +132,7 @@ pub proof fn doubt_is_never_harmless(catalog: Catalog, work: Submission, name: U
   }
 
   if explain(catalog, work) returns explained and explained.unresolved.has(name) {
+    prove outcomes_of(explained.unresolved, resolved).has(:unresolved(name))
     calls_for_an_own_label(name, named, catalog)
   }
 }
@@ -159,6 +164,10 @@ pub proof fn series_is_never_ignored(
     named = named_tags(resolution.resolved)
     prove is_suggested(character, named, catalog)
     no_meaning_is_lost(catalog, in_order(work.tags), name, character)
+    prove any one in outcomes_of(explained.unresolved, resolution.resolved) {
+      may_mean(one, character)
+    }
+
     suggestion_counts(character, named, catalog)
   }
 }

@@ -4,7 +4,9 @@ part of meanings
 // Each meaning brings its own tag, so the name calls for at least the lowest of their own labels.
 pub proof fn calls_for_an_own_label(name: Unresolved, named: [TagId], catalog: Catalog) {
   require not name.candidates.is_empty(), name.has_true_doubt()
-  claim any one in name.candidates { calls_for(name, label_of(catalog, one.tag), named, catalog) }
+  claim any one in name.candidates {
+    calls_for(:unresolved(name), label_of(catalog, one.tag), named, catalog)
+  }
 }
 
 // A suggested meaning brings its own tag, so that counts for any name that has the meaning.
@@ -13,16 +15,8 @@ pub proof fn suggestion_counts(meaning: TagId, named: [TagId], catalog: Catalog)
 
   require is_suggested(meaning, named, catalog)
 
-  claim every name: Resolved {
-    if name.meanings.has(meaning) {
-      suggestion_reaches(name, label, named, catalog) and every filter: Filter {
-        if filter.muted.has(meaning) { suggestion_bars(name, filter, named, catalog) }
-      }
-    }
-  }
-
-  claim every name: Unresolved {
-    if any one in name.candidates { one.tag == meaning } {
+  claim every name: Outcome {
+    if may_mean(name, meaning) {
       calls_for(name, label, named, catalog) and every filter: Filter {
         if filter.muted.has(meaning) { hides(name, filter, named, catalog) }
       }
@@ -31,22 +25,14 @@ pub proof fn suggestion_counts(meaning: TagId, named: [TagId], catalog: Catalog)
 }
 
 pub spec fn judges_names_alike(a: Catalog, b: Catalog, named: [TagId]) -> Bool {
-  (every name: Unresolved {
+  every name: Outcome {
     (every label: Label {
       calls_for(name, label, named, a) == calls_for(name, label, named, b)
     })
       and every filter: Filter {
         hides(name, filter, named, a) == hides(name, filter, named, b)
       }
-  })
-    and every name: Resolved {
-      (every label: Label {
-        suggestion_reaches(name, label, named, a) == suggestion_reaches(name, label, named, b)
-      })
-        and every filter: Filter {
-          suggestion_bars(name, filter, named, a) == suggestion_bars(name, filter, named, b)
-        }
-    }
+  }
 }
 
 pub proof fn reordering_judges_names_alike(a: Catalog, b: Catalog, named: [TagId]) {
