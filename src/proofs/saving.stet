@@ -1,6 +1,21 @@
 // Why `put_rule` need only look for a cycle among the rules that the new one affects.
 part of catalog
 
+// `affected` has only saved rules, and each that tests `tag` or the tag of another in `affected`.
+spec fn Catalog.has_dependents_in(self, affected: Map<RuleId, Rule>, tag: TagId) -> Bool {
+  (every id, rule in affected { @rules.row(id) == rule }) and every id: RuleId {
+    if @rules.row(id) is some(rule)
+        and ((any tested in rule.when { is_reached(affected, tag, tested) })
+          or any tested in rule.unless { is_reached(affected, tag, tested) }) {
+      affected.has(id)
+    }
+  }
+}
+
+spec fn is_reached(affected: Map<RuleId, Rule>, start: TagId, tag: TagId) -> Bool {
+  tag == start or any _, rule in affected { rule.then == tag }
+}
+
 // Each tag that the search has reached has been looked up, or is waiting to be.
 spec fn Catalog.is_all_reached(
   self,
