@@ -1,6 +1,6 @@
 // All that the curators maintain. Only this module can edit the tables, so every edit is checked
 // here.
-part catalog/changes, catalog/terms
+part catalog/changes, catalog/indexes, catalog/picking, catalog/terms
 part proofs/outcomes, proofs/picking, proofs/saving
 
 import server/store
@@ -19,63 +19,6 @@ const max_tags = 200_000
 const max_meanings = 50
 const max_rules = 20_000
 const max_viewers = 50
-
-data TagIndexes { name: store.Index<Text>, series: store.Index<Text> }
-
-TagIndexes is store.Indexes<TagId, Tag> {
-  fn add_keys(edit self, id: TagId, tag: Tag) {
-    claim every key: Text {
-      @series.has(key) == ((old @series).has(key) or any series in tag.series { series == key })
-    }
-
-    for key in tag.name_keys(id) { @name.add(key) }
-    for series in tag.series { @series.add(series) }
-  }
-}
-
-// Stands in the `when` index for a rule that needs no tag. It's not a valid id.
-const no_tag = ""
-
-spec fn is_waiting_for(rule: Rule, key: Text) -> Bool {
-  not rule.paused
-    and ((rule.when.is_empty() and key == no_tag) or any tag in rule.when { tag == key })
-}
-
-data RuleIndexes {
-  when: store.Index<Text>,  // Only running rules, so explaining a work never meets a paused one.
-  paused_when: store.Index<Text>,
-  unless: store.Index<Text>,
-  then: store.Index<Text>,
-}
-
-RuleIndexes is store.Indexes<RuleId, Rule> {
-  fn add_keys(edit self, _id: RuleId, rule: Rule) {
-    claim every key: Text {
-      @when.has(key) == ((old @when).has(key) or is_waiting_for(rule, key))
-    }
-
-    claim every key: Text {
-      @paused_when.has(key)
-        == ((old @paused_when).has(key) or (rule.paused and any tag in rule.when { tag == key }))
-    }
-
-    claim every key: Text {
-      @unless.has(key) == ((old @unless).has(key) or any tag in rule.unless { tag == key })
-    }
-
-    claim every key: Text { @then.has(key) == ((old @then).has(key) or rule.then == key) }
-
-    if rule.paused {
-      for tag in rule.when { @paused_when.add(tag) }
-    } else {
-      if rule.when.is_empty() { @when.add(no_tag) }
-      for tag in rule.when { @when.add(tag) }
-    }
-
-    for tag in rule.unless { @unless.add(tag) }
-    @then.add(rule.then)
-  }
-}
 
 pub type Catalog {
   pub readonly tags: store.Table<TagId, Tag, store.InMemory, TagIndexes> = store.Table(),
@@ -268,40 +211,6 @@ fn Catalog.rules_affected_by(self, tag: TagId) -> Map<RuleId, Rule> {
   }
 
   affected
-}
-
-// The wanted rules that could apply to a work with these tags, if no `unless` stopped any. Other
-// rules can't affect it, so explaining a work doesn't take longer as the rest of the catalog grows.
-pub fn Catalog.rulebook_for(self, given: [TagId], wanted: Kind) -> Rulebook {
-  claim @is_covered_by(result.rules, given, wanted)
-
-  var rules = Map<RuleId, Rule>(), possible = Set<Text>(), waiting = Deque<Text>()
-  waiting.push_back(no_tag)
-  for at, tag in given {
-    invariant waiting.items().has(no_tag)
-    invariant every earlier in given[..at] { waiting.items().has(earlier) }
-
-    waiting.push_back(tag)
-  }
-
-  while waiting.pop_front() is some(tag) {
-    invariant is_all_noted(given, rules, possible, waiting.items())
-    invariant @has_picked(rules, wanted, possible, SpecMap<RuleId, Rule>())
-
-    if not possible.add(tag) { continue }
-    for row in @rules.all_with_key(it => it.when, tag) {
-      invariant is_all_noted(given, rules, possible, waiting.items())
-      invariant @has_picked(rules, wanted, possible, _rest.rows_left())
-
-      if row.read(rule => rule.is_of(wanted) and rule.when.all(needed => possible.has(needed))) {
-        rule = row.value()
-        waiting.push_back(rule.then)
-        rules[row.key()] = rule
-      }
-    }
-  }
-
-  Rulebook.of(rules) catch _ { panic("put_rule refuses every cycle") }
 }
 
 // The built-in viewers, and then the curators' own.
