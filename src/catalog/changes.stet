@@ -145,20 +145,3 @@ fn Catalog.check_deletions(self, change: Change) {
     }
   }
 }
-
-// One pass over all the rules serves for any number of new ones.
-fn Catalog.check_no_cycle(self, change: Change) {
-  claim if succeeds and (any _, rule in change.rules { rule is not none }) { @has_no_cycle() }
-
-  if change.rules.all((_, rule) => rule is none) { return }
-
-  _book = Rulebook.of(@rules.all().to_map()) catch cycle {
-    link = cycle.chain.first_where(one => change.rules.has(one.rule))
-      else panic("the saved rules have no cycle")
-    fail refusals.depends_on_own_absence(cycle).blaming(:rule(link.rule))
-  }
-
-  prove every chain: List<Dependency> { not @has_cycle(chain) } by {
-    if @has_cycle(chain) { no_tag_depends_on_its_own_absence(_book, chain) }
-  }
-}
