@@ -16,10 +16,16 @@ import ./tag_rules { Dependency, Kind, Rule, RuleId }
 import ./tags { Id, Tag, TagId }
 import ./viewers { Filter, Viewer, ViewerId }
 
-const max_tags = 200_000
-const max_meanings = 50
-const max_rules = 20_000
-const max_viewers = 50
+// How many of each a catalog may have. Built-in viewers don't count.
+table Quota | most: Int {
+  tags      | 200_000
+  rules     | 20_000
+  viewers   | 50
+}
+
+fn Quota.check(self, count: Int) {
+  if count > @most { fail refusals.limit_reached(@most, @name) }
+}
 
 pub type Catalog {
   pub readonly tags: store.Table<TagId, Tag, store.InMemory, TagIndexes> = store.Table(),

@@ -81,25 +81,26 @@ fn apply<V: Copy + Owned + Equal, By: store.Indexes<Id, V>>(
   }
 }
 
-// Only an edit that adds something can be to blame for there being too many.
+// If there are too many, the first edit that adds one is to blame.
 fn Catalog.check_counts(self, change: Change, before: Catalog) {
-  for id, _ in change.tags {
-    if @tags.size() > max_tags and not before.tags.has(id) {
-      fail refusals.limit_reached(max_tags, "tags").blaming(:tag(id))
-    }
+  Quota.tags.check(@tags.size()) catch refusal {
+    if first_added(change.tags, before.tags) is some(id) { fail refusal.blaming(:tag(id)) }
   }
 
-  for id, _ in change.rules {
-    if @rules.size() > max_rules and not before.rules.has(id) {
-      fail refusals.limit_reached(max_rules, "rules").blaming(:rule(id))
-    }
+  Quota.rules.check(@rules.size()) catch refusal {
+    if first_added(change.rules, before.rules) is some(id) { fail refusal.blaming(:rule(id)) }
   }
 
-  for id, _ in change.viewers {
-    if @filters.size() > max_viewers and not before.filters.has(id) {
-      fail refusals.limit_reached(max_viewers, "viewers").blaming(:viewer(id))
-    }
+  Quota.viewers.check(@filters.size()) catch refusal {
+    if first_added(change.viewers, before.filters) is some(id) { fail refusal.blaming(:viewer(id)) }
   }
+}
+
+fn first_added<V: Copy + Owned + Equal, By: store.Indexes<Id, V>>(
+  edits: Map<Id, V?>,
+  table: store.Table<Id, V, store.InMemory, By>,
+) -> Id? {
+  edits.keys().first_where(id => not table.has(id))
 }
 
 spec fn Catalog.defines_tags_in(self, change: Change) -> Bool {

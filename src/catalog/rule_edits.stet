@@ -12,10 +12,7 @@ pub fn Catalog.put_rule(edit self, id: RuleId, take rule: Rule) {
 
   claim identical(self, Catalog { ..old self, rules: @rules, version: @version })
 
-  if not @rules.has(id) and @rules.size() >= max_rules {
-    fail refusals.limit_reached(max_rules, "rules")
-  }
-
+  if not @rules.has(id) { Quota.rules.check(@rules.size() + 1) }
   @check_defined(rule.tags())
 
   // The saved rules have no cycle, so a new one has to lead from this rule's tag back to this rule.

@@ -1,11 +1,13 @@
 // Defines and deletes one tag at a time.
 part of catalog
 
+const max_meanings = 50
+
 pub fn Catalog.put_tag(edit self, id: TagId, take tag: Tag) {
   claim if (old self).has_no_missing_tag() { @has_no_missing_tag() }
 
   is_new = not @tags.has(id)
-  if is_new and @tags.size() >= max_tags { fail refusals.limit_reached(max_tags, "tags") }
+  if is_new { Quota.tags.check(@tags.size() + 1) }
 
   @check_tag(id, tag, is_new)
   @tags.put(id, tag)

@@ -5,10 +5,7 @@ pub fn Catalog.put_viewer(edit self, id: ViewerId, take filter: Filter) {
   claim if (old self).has_no_missing_tag() { @has_no_missing_tag() }
 
   check_not_built_in(id)
-  if not @filters.has(id) and @filters.size() >= max_viewers {
-    fail refusals.limit_reached(max_viewers, "viewers")
-  }
-
+  if not @filters.has(id) { Quota.viewers.check(@filters.size() + 1) }
   @check_defined(filter.muted)
   @filters.put(id, filter)
   @version += 1
