@@ -120,8 +120,7 @@ fn Catalog.check_definitions(self, change: Change, before: Catalog) {
 
   for id, definition in change.tags {
     tag = definition else continue
-    is_new = not before.tags.has(id)
-    @check_tag(id, tag, is_new) catch refusal { fail refusal.blaming(:tag(id)) }
+    @check_tag(id, tag, before) catch refusal { fail refusal.blaming(:tag(id)) }
   }
 
   for id, definition in change.rules {
