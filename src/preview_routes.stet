@@ -42,6 +42,9 @@ data AffectedWork {
 data Preview { items: List<AffectedWork> = [], checked: Int = 0, next: Text? }
 Preview is Json { writes_null = true }
 
+// One work that was checked, and the cursor for the work after it.
+data CheckedWork { affected: AffectedWork?, next: Text? }
+
 fn preview_rule(
   curator: Staff<Text>,
   request: Request,
@@ -57,10 +60,8 @@ fn preview_rule(
   // allow(lost-edit): a preview saves nothing.
   proposed.put_rule(id, rule) catch refusal { return refusal.to_response() }
 
-  preview = fill_page(wanted, cursor => {
-    request.compute(() => {
-      check_next(curator, state, cursor, work => { impact.of_rule(state.catalog, proposed, work) })
-    })
+  preview = preview_page(curator, request, state, wanted, work => {
+    impact.of_rule(state.catalog, proposed, work)
   })
 
   http.json_of(200, preview)
@@ -93,50 +94,58 @@ fn preview_change(
     :refused(refusal) => return refusal.to_response()
   }
 
-  preview = fill_page(wanted, cursor => {
-    request.compute(() => {
-      check_next(curator, state, cursor, work => {
-        impact.of_change(state.catalog, proposed, work, showing.show)
-      })
-    })
+  preview = preview_page(curator, request, state, wanted, work => {
+    impact.of_change(state.catalog, proposed, work, showing.show)
   })
 
   http.json_of(200, ChangePreview { version: state.catalog.version, page: Flat(preview) })
 }
 
+// `impact_on` returns none for a work that isn't to be listed.
+fn preview_page(
+  curator: Staff<Text>,
+  request: Request,
+  state: State,
+  wanted: Wanted,
+  impact_on: fn(Submission) -> Impact?,
+) -> Preview {
+  fill_page(wanted, cursor => request.compute(() => check_next(curator, state, cursor, impact_on)))
+}
+
 // Checks one work at a time, since any of them may be slow, until the page is full or too heavy,
 // its time is up or no works are left.
-fn fill_page<E>(wanted: Wanted, check_from: fn(Str) -> Preview fails E) -> Preview {
+fn fill_page<E>(wanted: Wanted, check_from: fn(Str) -> CheckedWork? fails E) -> Preview {
   deadline = Clock.monotonic() + page_time
   var preview = Preview { next: wanted.from }, weight = 0
   while preview.next is some(cursor)
       and preview.items.size < wanted.limit
       and weight < page_weight
       and Clock.monotonic() < deadline {
-    step = check_from(cursor)
-    weight += step.items.sum(item => item.impact.value.weight())
-    preview.items.append(step.items)
-    preview.checked += step.checked
-    preview.next = step.next
+    CheckedWork { affected, next } = check_from(cursor)
+      else return Preview { ..preview, next: none }
+    preview.checked += 1
+    preview.next = next
+    if take affected is some(work) {
+      weight += work.impact.value.weight()
+      preview.items.push(work)
+    }
   }
 
   preview
 }
 
-// Previews just the work that follows the cursor, if there is one.
+// Checks the work that follows the cursor, or returns none if there isn't one.
 fn check_next(
   curator: Staff<Text>,
   state: State,
   cursor: Str,
   impact_on: fn(Submission) -> Impact?,
-) -> Preview {
+) -> CheckedWork? {
   page = state.works.all()
     .page(cursor, 1, (key, stored) => (key, access.read_as_curator(curator, stored)))
-  items = page.items.filter_map((((artist, id), work)) => {
-    submitted = work.submission()
-    found = try impact_on(submitted)
-    AffectedWork { artist, work: id, title: work.title, submitted, impact: Flat(found) }
-  })
-
-  Preview { items, checked: page.items.size, next: page.next }
+  ((artist, id), work) = try page.items.first()
+  submitted = work.submission()
+  found = impact_on(submitted) else return CheckedWork { affected: none, next: page.next }
+  affected = AffectedWork { artist, work: id, title: work.title, submitted, impact: Flat(found) }
+  CheckedWork { affected, next: page.next }
 }

@@ -26,11 +26,8 @@ fn affected(number: Int) -> AffectedWork {
 fn page_among(count: Int, wanted: Wanted, check_at: fn(Int) -> AffectedWork?) -> Preview {
   fill_page(wanted, cursor => {
     at = if cursor.is_empty() { 0 } else { cursor.to_int() else panic("a cursor is a position") }
-    if at == count { return Preview { next: none } }
-
-    var step = Preview { checked: 1, next: if at + 1 < count { "{at + 1}" } else { none } }
-    if check_at(at) is some(work) { step.items.push(work) }
-    step
+    if at == count { return none }
+    CheckedWork { affected: check_at(at), next: if at + 1 < count { "{at + 1}" } else { none } }
   })
 }
 
