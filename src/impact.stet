@@ -1,4 +1,5 @@
 // What a change to the catalog would do to one work.
+import format { Flat }
 import json { Json }
 import ./catalog { Catalog }
 import ./explanation { Explanation, Submission, explain, lists }
@@ -19,28 +20,38 @@ pub data Impact is Json {
   lost_tags: List<TagId>,
   label_before: Label,
   label_after: Label,
-  // A rule's preview leaves these two out.
-  newly_unresolved: List<Name>? = none,
-  newly_resolved: List<Name>? = none,
 }
 
-fn Impact.name_count(self) -> Int {
-  (@newly_unresolved?.size else 0) + (@newly_resolved?.size else 0)
+// A change can edit tags too, and so alter which names resolve.
+pub data ChangeImpact is Json {
+  common: Flat<Impact>,
+  newly_unresolved: List<Name>,
+  newly_resolved: List<Name>,
 }
+
+// A weight counts the tags, viewers and labels that lists cite, with each name counted as several.
+pub trait Weighted { weight(self) -> Int }
 
 // A name can take eight times as many bytes as an id.
 const name_weight = 8
 
-// How many tags, viewers and labels its lists cite, with each name counted as several.
-pub fn Impact.weight(self) -> Int {
-  hidden = @hidden_from.sum(verdict => {
-    1 + verdict.hidden_by.sum(reason => match reason {
-      :label(_) | :muted_tag(_) => 1
-      :unresolved_name(_) | :shared_name(_) => name_weight
+pub Impact is Weighted {
+  fn weight(self) -> Int {
+    hidden = @hidden_from.sum(verdict => {
+      1 + verdict.hidden_by.sum(reason => match reason {
+        :label(_) | :muted_tag(_) => 1
+        :unresolved_name(_) | :shared_name(_) => name_weight
+      })
     })
-  })
 
-  @gained_tags.size + @lost_tags.size + @revealed_to.size + hidden + @name_count() * name_weight
+    @gained_tags.size + @lost_tags.size + @revealed_to.size + hidden
+  }
+}
+
+pub ChangeImpact is Weighted {
+  fn weight(self) -> Int {
+    @common.value.weight() + (@newly_unresolved.size + @newly_resolved.size) * name_weight
+  }
 }
 
 // Viewers are matched by id. One who's new counts as having seen the work.
@@ -86,19 +97,18 @@ spec fn has_just_names_only_in(names: [Name], one: Explanation, other: Explanati
   }
 }
 
-spec fn has_right_names(impact: Impact, before: Explanation, after: Explanation) -> Bool {
-  impact.newly_unresolved is some(entering)
-    and has_just_names_only_in(entering, after, before)
-    and impact.newly_resolved is some(leaving)
-    and has_just_names_only_in(leaving, before, after)
-}
-
 spec fn is_impact(impact: Impact, before: Explanation, after: Explanation) -> Bool {
   has_right_viewers(impact, before.audience, after.audience)
     and has_just_tags_only_in(impact.gained_tags, after, before)
     and has_just_tags_only_in(impact.lost_tags, before, after)
     and impact.label_before == before.label.value
     and impact.label_after == after.label.value
+}
+
+spec fn is_change_impact(impact: ChangeImpact, before: Explanation, after: Explanation) -> Bool {
+  is_impact(impact.common.value, before, after)
+    and has_just_names_only_in(impact.newly_unresolved, after, before)
+    and has_just_names_only_in(impact.newly_resolved, before, after)
 }
 
 // Returns none if the same viewers would see the work.
@@ -112,20 +122,23 @@ pub fn of_rule(current: Catalog, proposed: Catalog, work: Submission) -> Impact?
 }
 
 // Returns none if the work isn't to be listed.
-pub fn of_change(current: Catalog, proposed: Catalog, work: Submission, show: Show) -> Impact? {
+pub fn of_change(
+  current: Catalog,
+  proposed: Catalog,
+  work: Submission,
+  show: Show,
+) -> ChangeImpact? {
   spec was = explain(current, work)
   spec will_be = explain(proposed, work)
   claim (result is none)
     == (has_same_audience(was, will_be)
       and (show is :audience or has_same_tags_and_names(was, will_be)))
 
-  claim if result is some(found) {
-    is_impact(found, was, will_be) and has_right_names(found, was, will_be)
-  }
+  claim if result is some(found) { is_change_impact(found, was, will_be) }
 
   (before, after) = (explain(current, work), explain(proposed, work))
-  impact = Impact {
-    ..try compare(before, after, show),
+  impact = ChangeImpact {
+    common: Flat(try compare(before, after, show)),
     newly_unresolved: unresolved_only_in(after, before),
     newly_resolved: unresolved_only_in(before, after),
   }
@@ -134,35 +147,38 @@ pub fn of_change(current: Catalog, proposed: Catalog, work: Submission, show: Sh
   if impact.is_empty() { none } else { impact }
 }
 
-fn Impact.is_empty(self) -> Bool {
-  @hidden_from.is_empty()
-    and @revealed_to.is_empty()
-    and @gained_tags.is_empty()
-    and @lost_tags.is_empty()
-    and @name_count() == 0
+fn ChangeImpact.is_empty(self) -> Bool {
+  common = @common.value
+  common.hidden_from.is_empty()
+    and common.revealed_to.is_empty()
+    and common.gained_tags.is_empty()
+    and common.lost_tags.is_empty()
+    and @newly_unresolved.is_empty()
+    and @newly_resolved.is_empty()
 }
 
-proof fn is_empty_just_if_same(impact: Impact, before: Explanation, after: Explanation) {
-  require is_impact(impact, before, after), has_right_names(impact, before, after)
+proof fn is_empty_just_if_same(impact: ChangeImpact, before: Explanation, after: Explanation) {
+  require is_change_impact(impact, before, after)
   claim impact.is_empty()
     == (has_same_audience(before, after) and has_same_tags_and_names(before, after))
 
   // The first item of any list shows that the two differ.
-  if impact.hidden_from.first() is some(verdict) { prove impact.hidden_from.has(verdict) }
-  if impact.revealed_to.first() is some(viewer) { prove impact.revealed_to.has(viewer) }
-  if impact.gained_tags.first() is some(tag) {
+  common = impact.common.value
+  if common.hidden_from.first() is some(verdict) { prove common.hidden_from.has(verdict) }
+  if common.revealed_to.first() is some(viewer) { prove common.revealed_to.has(viewer) }
+  if common.gained_tags.first() is some(tag) {
     prove lists(after.tags, tag) != lists(before.tags, tag)
   }
 
-  if impact.lost_tags.first() is some(tag) {
+  if common.lost_tags.first() is some(tag) {
     prove lists(after.tags, tag) != lists(before.tags, tag)
   }
 
-  if impact.newly_unresolved?.first() is some(name) {
+  if impact.newly_unresolved.first() is some(name) {
     prove is_unresolved(name, after) != is_unresolved(name, before)
   }
 
-  if impact.newly_resolved?.first() is some(name) {
+  if impact.newly_resolved.first() is some(name) {
     prove is_unresolved(name, after) != is_unresolved(name, before)
   }
 }

@@ -119,15 +119,16 @@ test "any change has the model's impact, whether it adds, edits or deletes a vie
         and before.tags == after.tags
         and Set.of(names_before) == Set.of(names_after))
 
-    impact = found else continue
+    listed = found else continue
+    impact = listed.common.value
     expect impact.hidden_from
       == after.verdicts.filter(one => only_in(before.audience, after.audience).has(one.viewer))
     expect impact.revealed_to.map(id => "{id}") == only_in(after.audience, before.audience)
     expect impact.gained_tags.map(id => "{id}") == only_in(after.tags, before.tags)
     expect impact.lost_tags.map(id => "{id}") == only_in(before.tags, after.tags)
     expect (impact.label_before, impact.label_after) == (before.label, after.label)
-    expect impact.newly_unresolved?.map(name => "{name}") == only_in(names_after, names_before)
-    expect impact.newly_resolved?.map(name => "{name}") == only_in(names_before, names_after)
+    expect listed.newly_unresolved.map(name => "{name}") == only_in(names_after, names_before)
+    expect listed.newly_resolved.map(name => "{name}") == only_in(names_before, names_after)
   }
 }
 

@@ -8,7 +8,7 @@ import ./access
 import ./catalog { Catalog }
 import ./changes { Change }
 import ./explanation { Submission }
-import ./impact { Impact, Show }
+import ./impact { ChangeImpact, Impact, Show, Weighted }
 import ./paging { Wanted }
 import ./refusals { Refusal }
 import ./state { State, database }
@@ -30,20 +30,21 @@ pub fn add_routes(edit router: http.Router<Text>) {
   })
 }
 
-data AffectedWork {
+// `T` is the impact of a rule, or of a change.
+data AffectedWork<T> {
   artist: Text,
   work: Text,
   title: Text,
   submitted: Submission,
-  impact: Flat<Impact>,
+  impact: Flat<T>,
 }
 
 // `checked` counts the works that this page covers. All have been covered once `next` is none.
-data Preview { items: List<AffectedWork> = [], checked: Int = 0, next: Text? }
-Preview is Json { writes_null = true }
+data Preview<T> { items: List<AffectedWork<T>> = [], checked: Int = 0, next: Text? }
+Preview<T: Json> is Json { writes_null = true }
 
 // One work that was checked, and the cursor for the work after it.
-data CheckedWork { affected: AffectedWork?, next: Text? }
+data CheckedWork<T> { affected: AffectedWork<T>?, next: Text? }
 
 fn preview_rule(
   curator: Staff<Text>,
@@ -70,7 +71,7 @@ fn preview_rule(
 data Showing is http.Query { show: Show = :audience }
 
 // `version` is that of the catalog before the change.
-data ChangePreview { version: Int, page: Flat<Preview> }
+data ChangePreview { version: Int, page: Flat<Preview<ChangeImpact>> }
 ChangePreview is Json
 
 type Proposal = accepted(Catalog) | refused(Refusal)
@@ -102,21 +103,24 @@ fn preview_change(
 }
 
 // `impact_on` returns none for a work that isn't to be listed.
-fn preview_page(
+fn preview_page<T: Weighted + Copy + Owned>(
   curator: Staff<Text>,
   request: Request,
   state: State,
   wanted: Wanted,
-  impact_on: fn(Submission) -> Impact?,
-) -> Preview {
+  impact_on: fn(Submission) -> T?,
+) -> Preview<T> {
   fill_page(wanted, cursor => request.compute(() => check_next(curator, state, cursor, impact_on)))
 }
 
 // Checks one work at a time, since any of them may be slow, until the page is full or too heavy,
 // its time is up or no works are left.
-fn fill_page<E>(wanted: Wanted, check_from: fn(Str) -> CheckedWork? fails E) -> Preview {
+fn fill_page<T: Weighted + Owned, E>(
+  wanted: Wanted,
+  check_from: fn(Str) -> CheckedWork<T>? fails E,
+) -> Preview<T> {
   deadline = Clock.monotonic() + page_time
-  var preview = Preview { next: wanted.from }, weight = 0
+  var preview = Preview<T> { next: wanted.from }, weight = 0
   while preview.next is some(cursor)
       and preview.items.size < wanted.limit
       and weight < page_weight
@@ -135,12 +139,12 @@ fn fill_page<E>(wanted: Wanted, check_from: fn(Str) -> CheckedWork? fails E) -> 
 }
 
 // Checks the work that follows the cursor, or returns none if there isn't one.
-fn check_next(
+fn check_next<T: Owned>(
   curator: Staff<Text>,
   state: State,
   cursor: Str,
-  impact_on: fn(Submission) -> Impact?,
-) -> CheckedWork? {
+  impact_on: fn(Submission) -> T?,
+) -> CheckedWork<T>? {
   page = state.works.all()
     .page(cursor, 1, (key, stored) => (key, access.read_as_curator(curator, stored)))
   ((artist, id), work) = try page.items.first()

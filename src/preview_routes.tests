@@ -5,25 +5,31 @@ import ./names { Name }
 import ./tags { TagId }
 import ./viewers { Obstacle, Verdict }
 
-fn affected(number: Int) -> AffectedWork {
+fn affected(number: Int) -> AffectedWork<ChangeImpact> {
+  common = Impact {
+    hidden_from: [],
+    revealed_to: ["all_ages"],
+    gained_tags: [],
+    lost_tags: [],
+    label_before: :r15,
+    label_after: :all_ages,
+  }
+
   AffectedWork {
     artist: "ann",
     work: "{number}",
     title: "無題",
     submitted: Submission { tags: [], label: :all_ages },
-    impact: Flat(Impact {
-      hidden_from: [],
-      revealed_to: ["all_ages"],
-      gained_tags: [],
-      lost_tags: [],
-      label_before: :r15,
-      label_after: :all_ages,
-    }),
+    impact: Flat(ChangeImpact { common: Flat(common), newly_unresolved: [], newly_resolved: [] }),
   }
 }
 
 // A work's position is its id and its cursor. `check_at` returns none for one that isn't affected.
-fn page_among(count: Int, wanted: Wanted, check_at: fn(Int) -> AffectedWork?) -> Preview {
+fn page_among(
+  count: Int,
+  wanted: Wanted,
+  check_at: fn(Int) -> AffectedWork<ChangeImpact>?,
+) -> Preview<ChangeImpact> {
   fill_page(wanted, cursor => {
     at = if cursor.is_empty() { 0 } else { cursor.to_int() else panic("a cursor is a position") }
     if at == count { return none }
@@ -31,7 +37,11 @@ fn page_among(count: Int, wanted: Wanted, check_at: fn(Int) -> AffectedWork?) ->
   })
 }
 
-fn page_of(is_affected: [Bool], wanted: Wanted, time_at: fn(Int) -> Duration) -> Preview {
+fn page_of(
+  is_affected: [Bool],
+  wanted: Wanted,
+  time_at: fn(Int) -> Duration,
+) -> Preview<ChangeImpact> {
   page_among(is_affected.size, wanted, at => {
     _ = tasks.sleep(time_at(at))
     if is_affected[at] { affected(at) } else { none }
@@ -102,20 +112,26 @@ const longest_name: Name = "猫" + "\u{1}".repeat(99)
 
 // A work that gains and loses this many tags, and is hidden from each viewer by 100 muted tags and
 // this many names, all newly unresolved.
-fn heavy(number: Int, gained: Size, lost: Size, viewers: Size, names: Size = 0) -> AffectedWork {
+fn heavy(
+  number: Int,
+  gained: Size,
+  lost: Size,
+  viewers: Size,
+  names: Size = 0,
+) -> AffectedWork<ChangeImpact> {
   var work = affected(number)
   hidden_by = List.filled(100, Obstacle.muted_tag(longest_id))
     + List.filled(names, Obstacle.unresolved_name(longest_name))
-  work.impact.value.gained_tags = List.filled(gained, longest_id)
-  work.impact.value.lost_tags = List.filled(lost, longest_id)
   work.impact.value.newly_unresolved = List.filled(names, longest_name)
-  work.impact.value.hidden_from =
-    List.filled(viewers, Verdict { viewer: longest_id, sees: false, hidden_by })
+  edit common = work.impact.value.common.value
+  common.gained_tags = List.filled(gained, longest_id)
+  common.lost_tags = List.filled(lost, longest_id)
+  common.hidden_from = List.filled(viewers, Verdict { viewer: longest_id, sees: false, hidden_by })
   work
 }
 
 // There are 200 works, and all are affected.
-fn heavy_page(from: Text, work_at: fn(Int) -> AffectedWork) -> Preview {
+fn heavy_page(from: Text, work_at: fn(Int) -> AffectedWork<ChangeImpact>) -> Preview<ChangeImpact> {
   page_among(200, Wanted { from, limit: 200 }, at => work_at(at))
 }
 
@@ -142,7 +158,7 @@ test "a name that hides a work counts as much toward a page's size, resolved or 
   name = each(Obstacle.unresolved_name(longest_name), Obstacle.shared_name(longest_name))
   page = heavy_page("0", at => {
     var work = affected(at)
-    work.impact.value.hidden_from = [
+    work.impact.value.common.value.hidden_from = [
       Verdict { viewer: "r15", sees: false, hidden_by: List.filled(100, name) },
     ]
     work
