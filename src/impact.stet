@@ -74,13 +74,18 @@ spec fn has_same_tags_and_names(before: Explanation, after: Explanation) -> Bool
 
 // The work is hidden from just those who saw it and no longer would, and revealed to just those who
 // didn't see it and now would.
-spec fn has_right_viewers(impact: Impact, before: [Verdict], after: [Verdict]) -> Bool {
+spec fn are_right_viewers(
+  hidden_from: [Verdict],
+  revealed_to: [ViewerId],
+  before: [Verdict],
+  after: [Verdict],
+) -> Bool {
   (every verdict: Verdict {
-    impact.hidden_from.has(verdict)
+    hidden_from.has(verdict)
       == (after.has(verdict) and not verdict.sees and saw(before, verdict.viewer))
   })
     and every viewer: ViewerId {
-      impact.revealed_to.has(viewer)
+      revealed_to.has(viewer)
         == (not saw(before, viewer) and any one in after { one.viewer == viewer and one.sees })
     }
 }
@@ -98,7 +103,7 @@ spec fn has_just_names_only_in(names: [Name], one: Explanation, other: Explanati
 }
 
 spec fn is_impact(impact: Impact, before: Explanation, after: Explanation) -> Bool {
-  has_right_viewers(impact, before.audience, after.audience)
+  are_right_viewers(impact.hidden_from, impact.revealed_to, before.audience, after.audience)
     and has_just_tags_only_in(impact.gained_tags, after, before)
     and has_just_tags_only_in(impact.lost_tags, before, after)
     and impact.label_before == before.label.value
@@ -118,7 +123,9 @@ pub fn of_rule(current: Catalog, proposed: Catalog, work: Submission) -> Impact?
   claim (result is none) == has_same_audience(was, will_be)
   claim if result is some(impact) { is_impact(impact, was, will_be) }
 
-  compare(explain(current, work), explain(proposed, work), :audience)
+  (before, after) = (explain(current, work), explain(proposed, work))
+  shift = compare_audiences(before, after)
+  if shift.is_empty() { none } else { Impact.of(shift, before, after) }
 }
 
 // Returns none if the work isn't to be listed.
@@ -137,14 +144,54 @@ pub fn of_change(
   claim if result is some(found) { is_change_impact(found, was, will_be) }
 
   (before, after) = (explain(current, work), explain(proposed, work))
-  impact = ChangeImpact {
-    common: Flat(try compare(before, after, show)),
+  shift = compare_audiences(before, after)
+  match show {
+    :audience => if shift.is_empty() { none } else { ChangeImpact.of(shift, before, after) }
+    :all => {
+      impact = ChangeImpact.of(shift, before, after)
+      proof is_empty_just_if_same(impact, before, after)
+      if impact.is_empty() { none } else { impact }
+    }
+  }
+}
+
+// How a work's audience would change. It's worked out first, since the rest of an impact costs
+// more, and most works aren't listed.
+data Shift { hidden_from: List<Verdict>, revealed_to: List<ViewerId> }
+
+fn Shift.is_empty(self) -> Bool { @hidden_from.is_empty() and @revealed_to.is_empty() }
+
+fn compare_audiences(before: Explanation, after: Explanation) -> Shift {
+  claim result.is_empty() == has_same_audience(before, after)
+  claim are_right_viewers(result.hidden_from, result.revealed_to, before.audience, after.audience)
+
+  // An added viewer isn't among these, and so counts as having seen the work.
+  barred = Set.of(before.audience.filter_map(one => if one.sees { none } else { one.viewer }))
+  prove every viewer: ViewerId { barred.has(viewer) == not saw(before.audience, viewer) }
+  hidden_from = after.audience.filter(one => not one.sees and not barred.has(one.viewer))
+  revealed_to =
+    after.audience.filter(one => one.sees and barred.has(one.viewer)).map(one => one.viewer)
+  Shift { hidden_from, revealed_to }
+}
+
+fn Impact.of(take shift: Shift, before: Explanation, after: Explanation) -> Impact {
+  Shift { hidden_from, revealed_to } = take shift
+  Impact {
+    hidden_from,
+    revealed_to,
+    gained_tags: tags_only_in(after, before),
+    lost_tags: tags_only_in(before, after),
+    label_before: before.label.value,
+    label_after: after.label.value,
+  }
+}
+
+fn ChangeImpact.of(take shift: Shift, before: Explanation, after: Explanation) -> ChangeImpact {
+  ChangeImpact {
+    common: Flat(Impact.of(shift, before, after)),
     newly_unresolved: unresolved_only_in(after, before),
     newly_resolved: unresolved_only_in(before, after),
   }
-
-  proof is_empty_just_if_same(impact, before, after)
-  if impact.is_empty() { none } else { impact }
 }
 
 fn ChangeImpact.is_empty(self) -> Bool {
@@ -180,29 +227,6 @@ proof fn is_empty_just_if_same(impact: ChangeImpact, before: Explanation, after:
 
   if impact.newly_resolved.first() is some(name) {
     prove is_unresolved(name, after) != is_unresolved(name, before)
-  }
-}
-
-// Gives up early on a work whose audience stays the same, unless all are to be shown.
-fn compare(before: Explanation, after: Explanation, show: Show) -> Impact? {
-  claim (result is none) == (show is :audience and has_same_audience(before, after))
-  claim if result is some(impact) { is_impact(impact, before, after) }
-
-  // An added viewer isn't among these, and so counts as having seen the work.
-  barred = Set.of(before.audience.filter_map(one => if one.sees { none } else { one.viewer }))
-  prove every viewer: ViewerId { barred.has(viewer) == not saw(before.audience, viewer) }
-  hidden_from = after.audience.filter(one => not one.sees and not barred.has(one.viewer))
-  revealed_to =
-    after.audience.filter(one => one.sees and barred.has(one.viewer)).map(one => one.viewer)
-
-  if show is :audience and hidden_from.is_empty() and revealed_to.is_empty() { return none }
-  Impact {
-    hidden_from,
-    revealed_to,
-    gained_tags: tags_only_in(after, before),
-    lost_tags: tags_only_in(before, after),
-    label_before: before.label.value,
-    label_after: after.label.value,
   }
 }
 
