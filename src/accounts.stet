@@ -5,6 +5,7 @@ import settings
 import server/account
 import server/http { Anyone, NoLimit, Request, Response, SignedIn, Staff }
 import server/members { Members }
+import server/saved_state { Tx }
 import server/verbs { HasRole, Verbs }
 import ./paging { Page, Wanted }
 import ./roles
@@ -88,27 +89,34 @@ fn curators_among(everyone: Members, wanted: Wanted) -> Page<Curator> {
 }
 
 fn appoint_curator(caller: Staff<Text>, request: Request, name: Str) -> Response {
-  set_role(caller, request, name, roles.curator)
-}
-
-fn dismiss_curator(caller: Staff<Text>, request: Request, name: Str) -> Response {
-  set_role(caller, request, name, roles.artist)
-}
-
-fn set_role(caller: Staff<Text>, request: Request, name: Str, role: Int) -> Response {
   database.write(request, caller, (_, tx) => {
-    if tx.role < roles.admin { fail error.forbidden("Only an admin chooses curators.") }
+    member = chosen_by_admin(tx, name)
+    if member.role >= roles.admin { fail stays_admin() }
 
-    // `by_name` takes a name with an @ for an unconfirmed address. Here it's a name like any other.
-    member = error.found(tx.members.any_by_name(name))
-    if member.role >= roles.admin and (role != roles.artist or member.role >= tx.role) {
-      fail error.conflict(
-        "An admin stays one until a later admin dismisses them.",
-        code: "is_admin",
-      )
-    }
-
-    members.set_role(edit tx, member.id, role, members.as_staff(caller), database)
+    members.set_role(edit tx, member.id, roles.curator, members.as_staff(caller), database)
     http.empty(204)
   })
+}
+
+// An admin outranks the curators and the earlier admins, and may dismiss any of them.
+fn dismiss_curator(caller: Staff<Text>, request: Request, name: Str) -> Response {
+  database.write(request, caller, (_, tx) => {
+    member = chosen_by_admin(tx, name)
+    if member.role >= tx.role { fail stays_admin() }
+
+    members.set_role(edit tx, member.id, roles.artist, members.as_staff(caller), database)
+    http.empty(204)
+  })
+}
+
+// The member whose role is to change. It fails unless the caller is an admin.
+fn chosen_by_admin(tx: Tx, name: Str) -> members.Member {
+  if tx.role < roles.admin { fail error.forbidden("Only an admin chooses curators.") }
+
+  // `by_name` takes a name with an @ for an unconfirmed address. Here it's a name like any other.
+  error.found(tx.members.any_by_name(name))
+}
+
+fn stays_admin() -> error.Error {
+  error.conflict("An admin stays one until a later admin dismisses them.", code: "is_admin")
 }
