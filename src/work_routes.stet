@@ -19,6 +19,8 @@ pub fn add_routes(edit router: http.Router<Text>) {
   router.write("DELETE /works/:id", delete_work)
 }
 
+// It repeats `Work`, so that a field that's added to the stored type isn't one that artists can
+// set.
 data SentWork is Json { title: Title, tags: Names, label: Label }
 
 fn SentWork.to_work(self) -> Work { Work { title: @title, tags: @tags, label: @label } }
@@ -36,8 +38,13 @@ fn explained(id: Str, work: Work, take explanation: Explanation) -> ExplainedWor
   ExplainedWork { id, title: work.title, submitted: work.submission(), explanation }
 }
 
-fn try_tags(_: SignedIn<Text>, request: Request, submission: Submission) -> Explanation {
+// A handler that saves a work calls this before its change, which other writers have to wait for.
+fn explain_now(request: Request, submission: Submission) -> Explanation {
   database.read(request, state => explain(state.catalog, submission))
+}
+
+fn try_tags(_: SignedIn<Text>, request: Request, submission: Submission) -> Explanation {
+  explain_now(request, submission)
 }
 
 fn list_works(caller: SignedIn<Text>, request: Request, wanted: Wanted) -> Page<ListedWork> {
@@ -57,11 +64,9 @@ fn show_work(caller: SignedIn<Text>, request: Request, id: Str) -> ExplainedWork
   })
 }
 
-// This and `replace_work` explain the work before their change, which other writers have to wait
-// for.
 fn add_work(caller: SignedIn<Text>, request: Request, sent: SentWork) -> Response {
   work = sent.to_work()
-  explanation = try_tags(caller, request, work.submission())
+  explanation = explain_now(request, work.submission())
   database.write(request, caller, (state, tx) => {
     id = tx.new_id()
     state.works.insert(access.writer_for(tx).key(id), Private(tx.user_id, work))
@@ -71,7 +76,7 @@ fn add_work(caller: SignedIn<Text>, request: Request, sent: SentWork) -> Respons
 
 fn replace_work(caller: SignedIn<Text>, request: Request, id: Str, sent: SentWork) -> Response {
   work = sent.to_work()
-  explanation = try_tags(caller, request, work.submission())
+  explanation = explain_now(request, work.submission())
   database.write(request, caller, (state, tx) => {
     artist = access.writer_for(tx)
     _ = artist.work(state, id)  // This fails unless the artist has such a work.
