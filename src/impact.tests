@@ -2,9 +2,7 @@ import json
 import ./changes { Change }
 import ./model { CatalogSketch, Model, WorkSketch }
 import ./names { Name }
-import ./samples {
-  Letter, Sketch, allowed_rules, catalog_of, has_tag_that_needs_own_absence, model_tags, rule,
-}
+import ./samples { Letter, Sketch, allowed_rules, catalog_of, has_tag_that_needs_own_absence, rule }
 import ./tags { Tag }
 import ./viewers { Filter }
 import ./tag_rules
@@ -35,38 +33,17 @@ test "a work that's already hidden isn't listed" {
   expect of_rule(moderated([]), moderated([rule("a > e")]), work) is none
 }
 
-fn model_audience(tags: [Text]) -> List<Text> {
-  var audience: List<Text> = if tags.has("e") {
-    ["r18", "r18g"]
-  } else {
-    ["all_ages", "r15", "r18", "r18g"]
-  }
-
-  if not tags.has("f") { audience.push("no_f") }
-  audience
-}
-
-test "a rule's impact is the model's" (sketches: List<Sketch>, letters: [Letter; 2]) {
-  rules = allowed_rules(sketches)
-  work = Submission { tags: letters.map(letter => Name(letter.name)), label: :all_ages }
-  for count in 0..rules.size {
-    before = model_audience(model_tags(rules[..count], letters))
-    after = model_audience(model_tags(rules[..count + 1], letters))
-    if of_rule(moderated(rules[..count]), moderated(rules[..count + 1]), work) is some(impact) {
-      expect impact.hidden_from.map(one => "{one.viewer}") == before.filter(id => not after.has(id))
-      expect impact.revealed_to.map(id => "{id}") == after.filter(id => not before.has(id))
-    } else {
-      expect before == after
-    }
-  }
-}
-
 test "adding or replacing a rule has the model's impact, with shared names and any labels" (
   sketch: CatalogSketch,
+  other_rules: List<Sketch>,
   proposal: Sketch,
   works: [WorkSketch; 4],
+  ids: [Letter; 2],
 ) {
-  model = sketch.to_model()
+  // A sketch has at most eight rules, and a work's always has aliases, so these go beyond both.
+  model = each(sketch.to_model(), Model { ..sketch.to_model(), rules: allowed_rules(other_rules) })
+  plain = Submission { tags: ids.map(id => Name(id.name)), label: :all_ages }
+
   current = model.to_catalog()
   for at in 0..=model.rules.size {
     rules = model.rules[..at] + [proposal.to_rule()] + model.rules[min(at + 1, model.rules.size)..]
@@ -74,7 +51,7 @@ test "adding or replacing a rule has the model's impact, with shared names and a
 
     var proposed = copy current
     proposed.put_rule("r{at}", proposal.to_rule())
-    for work in works.map(one => one.to_submission()) {
+    for work in works.map(one => one.to_submission()) + [plain] {
       (before, after) = (model.explain(work), Model { ..model, rules }.explain(work))
       found = of_rule(current, proposed, work)
       expect (found is none) == (before.audience == after.audience)
