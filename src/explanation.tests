@@ -1,6 +1,6 @@
 import random
 import tasks
-import ./model { CatalogSketch, Model, WorkSketch }
+import ./model { Alias, CatalogSketch, Model, WorkSketch }
 import ./refusals { Refusal }
 import ./samples { Letter, Sketch, allowed_rules, catalog_of, model_tags, rule }
 import ./tags { Tag }
@@ -138,11 +138,9 @@ test "a tag that was its own clue is explained by the rule that supplied it" {
       + `"names":[{"name":"レム","clues":["a"]}]}`
 }
 
-// There are two aliases, so that tags often share one.
-type Alias = sakura | rem
-
+// A tag gets two aliases, so that tags often share one.
 type Edit =
-  | put_tag(Letter, Alias, Letter, Label)
+  | put_tag(Letter, [Alias; 2], Letter, Label)
   | remove_tag(Letter)
   | put_rule(Letter, Sketch)
   | remove_rule(Letter)
@@ -151,8 +149,11 @@ type Edit =
 
 fn Edit.apply(self, edit catalog: Catalog) {
   match self {
-    :put_tag(id, alias, series, label) =>
-      catalog.put_tag(id.name, Tag { aliases: [alias.name], series: [series.name], label })
+    :put_tag(id, aliases, series, label) => catalog.put_tag(id.name, Tag {
+      aliases: aliases.map(alias => Name(alias.name)),
+      series: [series.name],
+      label,
+    })
     :remove_tag(id) => catalog.remove_tag(id.name)
     :put_rule(id, sketch) => catalog.put_rule(id.name, sketch.to_rule())
     :remove_rule(id) => catalog.remove_rule(id.name)
@@ -173,7 +174,7 @@ test "after any edits, each name is accounted for once, and each clue is one of 
   letters: [Letter; 2],
 ) {
   var catalog = catalog_of([])
-  names = submit(letters).tags + ["sakura", "rem"]
+  names = submit(letters).tags + Alias.all.map(alias => Name(alias.name))
   for one in edits {
     one.apply(edit catalog) catch Refusal(_) { continue }
     explained = explain(catalog, Submission { tags: names, label: :all_ages })
@@ -225,8 +226,8 @@ test "leaving a name in doubt never shows a work to a viewer who'd be spared it 
 ) {
   catalog = sketch.to_model().to_catalog()
   plain = submit(ids.filter_map(id => id))
-  for alias in ["sakura", "rem", "ram"] {
-    doubtful = explain(catalog, Submission { ..plain, tags: plain.tags + [Name(alias)] })
+  for alias in Alias.all {
+    doubtful = explain(catalog, Submission { ..plain, tags: plain.tags + [Name(alias.name)] })
     [name] = doubtful.unresolved else continue
     if name.reason is :unknown { continue }
 
