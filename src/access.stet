@@ -36,7 +36,8 @@ pub fn Artist.work(self, state: State, id: Str) -> Work {
   error.found(@read(error.found(state.works.get(@key(id)))))
 }
 
-// A curator may read any artist's work, so as to preview a rule. Only sign-in can make a `Staff`.
+// A curator may read any artist's work, so as to preview a rule or a change. Only sign-in can make
+// a `Staff`.
 pub fn read_as_curator(_: http.Staff<Text>, stored: Private<Work>) -> Work {
   stored.read(private_rows.read_as(stored.owner)) else panic("its owner can read a row")
 }

@@ -52,8 +52,8 @@ test "a full catalog takes a change that deletes as much as it adds, and blames 
   }
 }
 
-// A slow model of a catalog, from the ticket's words. It has no indexes, and looks at every
-// definition for every fault.
+// A slow model of a catalog, written from README.md and NOTES.md. It has no indexes, and looks at
+// every definition for every fault.
 data Listing { tags: Map<TagId, Tag>, rules: Map<RuleId, Rule>, viewers: Map<ViewerId, Filter> }
 
 fn Listing.of(catalog: Catalog) -> Listing {

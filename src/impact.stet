@@ -1,4 +1,4 @@
-// What a change to the catalog would do to one work.
+// What a rule or a change would do to one work.
 import format { Flat }
 import json { Json }
 import ./catalog { Catalog }

@@ -30,7 +30,8 @@ fn add_routes(edit router: http.Router<Text>) {
   preview_routes.add_routes(edit router)
 
   // Saving a rule or explaining a work takes about half a second if every rule is involved. Each
-  // meaning of an unresolved name takes another pass over them, so such a work can run out of time.
+  // meaning that's tried for a shared name, resolved or not, takes another pass over them, so such
+  // a work can run out of time.
   router.with(http.Options { cpu: 5s }, group => {
     catalog_routes.add_routes(edit group)
     work_routes.add_routes(edit group)

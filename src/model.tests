@@ -1,5 +1,5 @@
-// A slow model of a whole explanation, written from NOTES.md. It has no indexes, stages or
-// rulebooks, and calls none of the code that it checks.
+// A slow model of a whole explanation, written from README.md and NOTES.md. It has no indexes,
+// stages or rulebooks, and calls none of the code that it checks.
 import ./catalog { Catalog }
 import ./changes { Change }
 import ./explanation { Blocked, Submission }

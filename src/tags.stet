@@ -16,7 +16,9 @@ pub type Aliases = List<Name> where it.size <= 50
 
 // A work that has this tag gets at least its `label`.
 //
-// `series` only settles an alias that's shared with other tags. It takes a rule to add the series.
+// `series` matters only for an alias that's shared with other tags. A work that has one of the
+// series may have the alias resolved to this tag, or else is judged as if it might show it. It
+// takes a rule to add the series.
 pub data Tag is Json { aliases: Aliases = [], series: TagIds = [], label: Label = :all_ages }
 
 // The keys of all the names that mean this tag, each once. Its id is one of them.
