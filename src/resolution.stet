@@ -215,13 +215,18 @@ fn settle_shared(name: Name, candidates: [Candidate]) -> Outcome {
   }
 }
 
-fn gather(outcomes: [Outcome]) -> Resolution {
-  claim every one: Resolved { result.resolved.has(one) == outcomes.has(:resolved(one)) }
-  claim every one: Unresolved { result.unresolved.has(one) == outcomes.has(:unresolved(one)) }
+fn gather(take outcomes: List<Outcome>) -> Resolution {
+  claim every one: Resolved {
+    result.resolved.has(one) == (old outcomes).has(:resolved(one))
+  }
+
+  claim every one: Unresolved {
+    result.unresolved.has(one) == (old outcomes).has(:unresolved(one))
+  }
 
   var resolution = Resolution {}
-  for outcome in outcomes {
-    match outcome {
+  for outcome in take outcomes {
+    match take outcome {
       :resolved(one) => resolution.resolved.push(one)
       :unresolved(one) => resolution.unresolved.push(one)
     }
