@@ -1,64 +1,64 @@
 # Notes
 
+README.md explains the terms, and lists the known limits.
+
 ## Open questions
 None.
 
 ## Rules that must always hold
 1. I get the same tags, label and verdicts whatever order I type mine in, and whatever order the curators wrote their rules in.
 2. I get every tag that the running rules call for, and no tag without a reason that leads back to what I typed or left out.
-3. A rule that would make a tag depend on its own absence is refused, and changes nothing.
-4. My work's label is never lower than the one I chose, or than the lowest of an unresolved name's meanings' own labels.
-5. A viewer is never said to see a work that's above their limit, or has a tag that they muted. Nor are they if every meaning of one of its unresolved names would bar them.
-6. A preview saves nothing, and lists just the works that saving the rule or the change would hide or reveal, unless I ask it to show all.
-7. Only curators change tags, rules and viewers. Only I change my works, and no other artist can read them.
-8. A request that runs out of time fails, and never gives a milder answer.
-9. A change is saved whole or not at all. Nobody ever sees part of one, even after a crash, and a refused one changes nothing.
-10. No change leaves a tag depending on its own absence, or a definition that names a missing tag.
-11. If I preview and save a change with the same `version`, it's either refused as stale, or does to each work that's unedited since just what the preview said.
-12. While a rule is paused, my work has just the tags, label and audience that it would have if the rule were deleted.
-13. Pausing or resuming a rule never alters its `when`, `unless` or `then`, or any other rule.
-14. If my work has the series of a character whose shared name I typed, its label is at least that character's, and no viewer who muted that character sees it.
-15. The list of curators has everyone who can change tags, rules and viewers, and nobody else.
-16. A preview's pages cover each saved work once, however slow the works are.
+3. My work's label is never lower than the one I chose, or than the lowest of an unresolved name's meanings' own labels.
+4. A viewer is never said to see a work that's above their limit, or has a tag that they muted. Nor are they if every meaning of one of its unresolved names would bar them.
+5. If my work has the series of a character whose shared name I typed, its label is at least that character's, and no viewer who muted that character sees it.
+6. No edit leaves a tag depending on its own absence, or a definition that names a missing tag.
+7. An edit or a change is saved whole or not at all. Nobody ever sees part of one, even after a crash, and a refused one changes nothing.
+8. While a rule is paused, my work has just the tags, label and audience that it would have if the rule were deleted. Pausing or resuming it never alters its `when`, `unless` or `then`, or any other rule.
+9. A preview saves nothing, and lists just the works that saving would hide or reveal, unless I ask it to show all. If I then save a change with its preview's `version`, it's either refused as stale, or does to each work that's unedited since just what the preview said.
+10. A preview's pages cover each saved work once, however slow the works are. A page or any other request that runs out of time fails and saves nothing, rather than leave a work out or give a milder answer.
+11. Only curators change tags, rules and viewers, and the list of curators has just those who can. Only I change my works, and no other artist can read them.
 
 ## Other rules
-- There are four labels, in rising order: `all_ages`, `r15`, `r18` and `r18g`. A viewer who accepts one accepts those below it, so nobody can ask for `r18g` without `r18`.
-- Spellings are the same name if they differ only in width, case, extra spaces, invisible characters, or 〜 for ～. Control characters and U+FFF9 to U+FFFB count as invisible, U+2800 (blank braille) is a space, and ゛ and ゜ are the wide forms of ﾞ and ﾟ. A space between words still counts, so 初音 ミク and 初音ミク need an alias each.
-- U+2010 to U+2015 and U+2212 are the same spelling as `-`, ‘ and ’ as `'`, and “ and ” as `"`. So are their small, raised, lowered and vertical forms.
-- Hiragana and katakana aren't the same spelling, since they can name different characters. A curator adds both as aliases.
-- A name of nothing but control characters, U+2800 or U+FFF9 to U+FFFB isn't refused as blank, since saved data may have one.
-- A tag's id is also one of its names, and can't be another tag's alias, so typing the id always settles a doubt. An alias that an older build saved is ignored if it's now the same name as another tag's id. That tag can still be edited, but the alias has to go when its own tag is next defined.
-- Aliases that an older build saved may add up to more than 50 meanings for a name. All of them count, but no tag can be defined with that alias while 50 others have it.
-- A name with one meaning always resolves. A shared name resolves if just one of its meanings has a clue: the work has that tag already, or one of its `series`. Otherwise it's unresolved, as `no_clue` or `conflicting_clues`. So it stays unresolved when both series are clues: the service doesn't guess, and doesn't take both.
-- Clues come from names with one meaning, and from running rules that have no `unless`. One shared name never settles another.
-- Naming a `series` doesn't add it to a work. That takes a rule.
-- An unresolved name adds no tag and blocks no rule. A shared one is judged by its meanings. A meaning *brings* its own tag, and each tag that the work would gain, by any running rule, if that name had resolved to it while the others stayed as they are. Its label is the highest among those tags. It *bars* a viewer if that label is above their limit, or they muted a tag that it brings.
-- With `no_clue`, a name calls for the lowest of its meanings' labels, and hides the work from a viewer if every meaning bars them. With `conflicting_clues`, only the meanings that have clues count. The name calls for the highest of their labels, and hides the work from a viewer if any of them bars that viewer.
-- On top of that, a meaning of a shared name, resolved or not, is *suggested* if the work ends up without that tag but with one of its series, however the series came. It brings its own tag, and each that the work would gain if it were added to those that the names resolved to. The name calls for at least the highest label among those, and hides the work from each viewer whom that meaning bars. It adds no tag and is no clue.
-- A series that only a suggested meaning would bring suggests nothing more, since the work doesn't have it.
-- Rules only add tags, and never remove one that the artist named. Tags may imply each other. A rule needs at least one condition.
-- A rule can show a work to more people, by supplying a tag whose absence another rule needed. A preview lists such works too.
-- A cycle through an absence is refused even if no work could set it off.
-- A paused rule is never a reason, and is never in `blocked`. But edits are checked as if it were running: it counts toward a cycle and toward the 20,000, its tags have to exist, and they can't be deleted. So resuming is never refused.
-- Each accepted pause or resumption moves the version by one, even if it alters nothing, as a `PUT` does. So a change that carries the `version` of an earlier preview is stale.
+
+### Spellings
+- Spellings are the same name if they differ only in width, case, extra spaces, invisible characters, or 〜 for ～. Control characters and U+FFF9 to U+FFFB count as invisible, U+2800 (blank braille) is a space, and ゛ and ゜ are the wide forms of ﾞ and ﾟ. A name of only control characters, U+2800 or U+FFF9 to U+FFFB isn't refused as blank.
+- U+2010 to U+2015 and U+2212 are the same spelling as `-`, ‘ and ’ as `'`, and “ and ” as `"`. So are their small, raised, lowered and vertical forms. The long vowel ー and the kanji 一 aren't dashes.
+- Hiragana and katakana are different spellings, and a space between words counts, so 初音 ミク and 初音ミク need an alias each.
+- A tag's id can't be another tag's alias, so typing the id always settles a doubt.
+- Aliases that an older build saved, and that now match, are one shared name. All its meanings count, even past 50, but no tag can be defined with that alias while 50 others have it. One that now matches another tag's id is ignored, and has to go when its own tag is next defined. Neither clash stops an edit to a tag without that alias.
+
+### Shared names
+- A meaning has a clue if the work has that tag or one of its `series`, from names with one meaning and running rules that have no `unless`. So one shared name never settles another. A name that doesn't resolve is `unknown`, `no_clue` or `conflicting_clues`, and blocks no rule.
+- A meaning is *suggested* if the work ends up without that tag but with one of its series, however the series came. A series that only a suggested meaning would bring suggests nothing more.
+- A meaning *brings* its own tag, and each tag that the work would gain if it were added to those that the names resolved to. Its label is the highest among those tags. It *bars* a viewer if that label is above their limit, or they muted a tag that it brings.
+- A meaning is *likely* if it's suggested, or is one of those whose clues conflict. A shared name, resolved or not, calls for the highest label among its likely meanings, and hides the work from each viewer whom any of them bars. A name with `no_clue` also calls for the lowest label among all its meanings, and hides the work from each viewer whom they all bar. None of this adds a tag.
+
+### Explanations
+- Rules only add tags, and never remove one that the artist named. Naming a `series` doesn't add it to a work.
 - If several rules support a tag, the reason names one of them. A tag that could be a clue gets a reason that needs no shared name. If that's a rule, any shared names that also mean the tag are listed in the reason's `names`.
-- A saved work keeps only what its artist sent, and is explained by the catalog as it is at each read. So a curator's edit applies to old works at once. An artist may change the label that they chose, in either direction.
-- A saved work may be seen by its artist, and by any curator whose preview lists it. Viewers are only sample filters, and the service shows them nothing.
-- `PUT` replaces a whole definition, and the last one wins. A tag can't be deleted while a rule, a viewer or another tag names it.
-- `hidden_by` gives each reason once: muted tags, then unresolved names, then resolved ones, then the label. `raised_by` has tags and names in that order too, each name with the highest label that it calls for. A name that's typed in two spellings is listed in both, as it is in `unresolved`.
+- `hidden_by` gives muted tags, then each `unresolved_name`, then each `shared_name` that resolved, and then the label. `raised_by` has tags and names in that order too, each name with the highest label that it calls for. A name that's typed twice is listed once for each spelling, there and in `unresolved`.
 - A tag that's twice in a rule's `unless`, or twice in a tag's `series`, is listed twice in `blocked` or in the clues.
-- Each label has a built-in viewer of the same name, who mutes nothing and can't be changed.
-- A preview stands in for the saved rule with the same id, and is refused just as saving would be. It leaves out works whose audience wouldn't change. Each page sees the data as it is then.
-- A preview's page that runs out of its 30 seconds fails, rather than leave a work out. So a work that takes over 25 seconds to preview alone can stop every preview there, until its artist changes it or curators trim the rules.
-- A change's `version` may be left out, but null gets 400, so that a client's slip can't turn the check off.
-- If a change leaves too many tags, rules or viewers, `at` is one that it adds. For a cycle, it's one of the change's rules that's in the `cycle`.
-- A change's names are checked only for the tags that it defines, as for `PUT`. So a clash that an older build saved doesn't stop other changes.
-- A `?from=` that isn't a page's `next` gets the first page of a list or a preview, and not an error.
-- A write that's repeated with the same `idempotency-key` is done once, and so moves the version once. The repeat gets the first reply, or 409 `already_done` if that was too large to keep.
-- Anyone may join as an artist, under any name that's free. One that looks like an e-mail address isn't checked, so it says nothing of who they are. Leaving deletes a member's works, and keeps what they curated.
-- An admin may dismiss any admin who was added before them. That makes them an artist at once, on the tokens that they hold too, and their old `ADMIN_NAME` doesn't bring them back. Their works, their edits and the curators that they appointed stay.
-- A start warns about `ADMIN_NAME` only if that isn't a working admin's name, and can't be added. It never changes a member's role.
-- Dismissing oneself or a later admin, or `PUT /curators` on any admin, gets 409 `is_admin`. Admins that were added before admins could be dismissed count as added together, so none of them can dismiss another.
-- The `role` in a login's reply is 0 for an artist, 1 for a curator, and 2 or more for an admin. A later admin's is higher.
-- A work has at most 100 names of 100 characters, and a title of 200. An artist has at most 10,000 works. There's no quota in bytes, so one artist's works may take about 400 MB of memory. A few dozen accounts could fill a server, which then refuses new works.
+- Each label has a built-in viewer of the same name, who mutes nothing and can't be changed. The service shows viewers nothing.
+- A saved work is explained by the catalog as it is at each read, so an edit applies to old works at once. Its artist may raise or lower the label that they chose. A curator sees it only if their preview lists it.
+
+### Edits and changes
+- `PUT` replaces a whole definition, and the last one wins. A rule needs at least one condition. Tags may imply each other, but a cycle through an absence is refused even if no work could set it off.
+- A definition may have `"paused":true` wherever a rule is sent, and one without it is running. A paused rule is listed with `paused`, but is never a reason or in `blocked`. Edits are checked as if it were running, so it counts toward a cycle and the limit, and its tags can't be deleted. So resuming is never refused.
+- Each accepted edit, change, pause or resumption moves the version by one, even if it alters nothing. A change's `version` may be left out, but null gets 400, so that a client's slip can't turn the check off.
+- A change is judged only by the catalog that it would leave. Any refusal but `stale` has `at`, an edit that takes part in the fault, such as `{"rule":"oni"}`. For too many tags, rules or viewers, that's one that it adds, and for a cycle, one of its rules that's in the `cycle`.
+- A write that's repeated with the same `idempotency-key` is done once. The repeat gets the first reply, or 409 `already_done` if that was too large to keep.
+
+### Previews and pages
+- A preview is refused just as saving would be, and a previewed rule stands in for the saved one with its id. An added viewer counts as having seen every work, and a deleted one is left out. Only a change's preview has `version`, `newly_unresolved` and `newly_resolved`.
+- Each page sees the data as it is then. It ends once it cites about 100,000 tags and viewers, where a name counts as eight, or with the work at hand once five seconds are up. It has 30 seconds in all, so none fails if each work can be previewed alone within 20.
+- A `?from=` that isn't a page's `next` gets the first page of a list or a preview.
+
+### Members
+- Anyone may join as an artist, under any name that's free. One that looks like an e-mail address isn't checked. Leaving deletes a member's works, and keeps what they curated.
+- A `role` is 0 for an artist, 1 for a curator, and 2 or more for an admin. A later admin's is higher. `GET /curators` gives each curator's and admin's `name` and `role`, in the order that they joined.
+- An admin may dismiss any admin who was added before them. That makes them an artist at once, on the tokens that they hold too, and keeps their works and edits. Any other attempt on an admin's role gets 409 `is_admin`. Admins whom older builds gave the same role can't dismiss each other.
+- A start never changes a member's role, so a dismissed admin's `ADMIN_NAME` doesn't bring them back. It warns only if that name isn't a working admin's, and can't be added.
+
+### Sizes
+- A work has at most 100 names of 100 characters, and a title of 1 to 200. A change has 1 to 1,000 edits, and a request's body at most 256 KiB.
 - An id is 1 to 64 of a-z, 0-9, _ and -. There are at most 200,000 tags, each with 50 aliases and 10 series, and 50 meanings for a name. There are at most 20,000 rules, each with 10 tags in `when` and 10 in `unless`, and 50 viewers besides the built-in ones, each muting 100 tags.
