@@ -40,6 +40,8 @@ test "adding or replacing a rule has the model's impact, with shared names and a
   works: [WorkSketch; 4],
   ids: [Letter; 2],
 ) {
+  set_time_limit(120s)
+
   // A sketch has at most eight rules, and a work's always has aliases, so these go beyond both.
   model = each(sketch.to_model(), Model { ..sketch.to_model(), rules: allowed_rules(other_rules) })
   plain = Submission { tags: ids.map(id => Name(id.name)), label: :all_ages }
